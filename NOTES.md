@@ -1,0 +1,15 @@
+# Notes
+
+## Open questions
+- **What order does a feed get when the spacing can't be met?** SPEC.md only says to report the shortfall. We use the widest distance that the counts allow, throughout the feed. The alternative is to keep the full distance at the top and let the bottom clump.
+
+## Rules that always hold
+1. Every item appears exactly once.
+2. Each seller's items keep their ranked order.
+3. The spacing is met whenever some order meets it. Otherwise the report says how far short it fell.
+4. A feed that already meets the spacing is unchanged.
+5. No item is passed over unless the spacing requires it.
+6. The report says how far the items really moved.
+
+## Other rules
+- Distance is the difference between two positions, so neighbors are at distance 1.
