@@ -1,0 +1,41 @@
+// The specification by brute force, which shares nothing with the package. A feed has one byte for
+// each item, which is its seller, and an order lists ranks from the top of the feed down.
+
+// Of all the orders that meet the spacing and keep each seller's items in order, the one with the
+// best first item, then the best second item, and so on.
+pub fn best_order(feed: [u8], distance: Int) -> List<Int>? {
+  var order = List<Int>()
+  if complete(edit order, feed, distance) { order } else { none }
+}
+
+fn complete(edit order: List<Int>, feed: [u8], distance: Int) -> Bool {
+  if order.size == feed.size { return true }
+
+  for rank, seller in feed {
+    is_next = order.count(placed => feed[placed] == seller) == feed[..rank].count(s => s == seller)
+    is_too_close = order.last_items(distance - 1).any(placed => feed[placed] == seller)
+    if not is_next or is_too_close { continue }
+
+    order.push(rank)
+    if complete(edit order, feed, distance) { return true }
+    _ = order.pop()
+  }
+
+  false
+}
+
+// Every feed of this size, apart from those that only rename another's sellers.
+pub fn all_feeds(size: Size) -> List<List<u8>> {
+  if size == 0 { return [[]] }
+
+  all_feeds(size - 1).flat_map(feed => {
+    List.filled_by(Set.of(feed).size + 1, seller => feed + [u8(seller)])
+  })
+}
+
+// The 7th Bell number counts the ways to group 7 things.
+expect all_feeds(7).size == 877
+
+expect best_order("aab", 2) == [0, 2, 1]
+expect best_order("baa", 2) == [1, 0, 2]
+expect best_order("aab", 3) is none
