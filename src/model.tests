@@ -39,3 +39,10 @@ expect all_feeds(7).size == 877
 expect best_order("aab", 2) == [0, 2, 1]
 expect best_order("baa", 2) == [1, 0, 2]
 expect best_order("aab", 3) is none
+
+// The position of each rank in an order.
+pub fn positions_in(order: [Int]) -> List<u32> {
+  var positions = List.filled(order.size, u32(0))
+  for position, rank in order { positions[rank] = u32(position) }
+  positions
+}
