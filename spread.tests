@@ -1,0 +1,134 @@
+import random
+import ./src/model
+
+// Each letter is an item, and is also its seller.
+fn spread_letters(feed: Str, distance: Distance) -> Text {
+  var letters = copy feed.bytes
+  _ = by_seller(edit letters, distance, letter => letter)
+  letters.utf8_lossy()
+}
+
+test spread_letters {
+  "", 3        => ""
+  "a", 3       => "a"
+  "aabb", 1    => "aabb"
+  "aabb", 2    => "abab"
+  "abcabc", 3  => "abcabc"
+  "aabcde", 3  => "abcade"
+  "bcdeaaa", 2 => "bcadaea"
+  "cdeaabb", 4 => "cabdeab"
+  "aabbcc", 4  => "abcabc"
+}
+
+test "a shortfall gives the distance achieved, and points at the crowded seller" {
+  var letters = copy "bcdeaaa".bytes
+  expect by_seller(edit letters, 5, letter => letter) == Report {
+    spacing: :short(Shortfall { wanted: 5, achieved: 3, crowded_position: 0, crowded_count: 3 }),
+    movement: Movement { items_moved: 6, total_distance: 12, furthest_up: 4, furthest_down: 2 },
+  }
+
+  expect letters.utf8_lossy() == "abcadea"
+}
+
+test "a distance may be any size" {
+  expect_rules(each("", "a", "abc", "aabbc").bytes.map(letter => Int(letter)), Int.max_value())
+}
+
+unique type Listing { shop: Text, id: Int }
+
+test "items needn't be copyable, and a seller can be borrowed text" {
+  var feed = List<Listing>()
+  for id, shop in ["ann", "ann", "bo"] { feed.push(Listing { shop, id }) }
+  expect by_seller(edit feed, 2, listing => listing.shop[..]).spacing == :met
+  expect feed.map(listing => listing.id) == [0, 2, 1]
+}
+
+test "part of a list can be spread by itself" {
+  var sellers = [1, 1, 1, 1, 2, 2, 2]
+  _ = by_seller(edit sellers[2..6], 2, seller => seller)
+  expect sellers == [1, 1, 1, 2, 1, 2, 2]
+}
+
+test "every small feed keeps the rules, in the best order at the widest distance" {
+  for feed in model.all_feeds(each(0..=7)) {
+    var best = List<Int>(), widest = 0
+    for distance in 1..=feed.size + 1 {
+      if model.best_order(feed, distance) is some(order) { (best, widest) = (order, distance) }
+
+      sellers = feed.map(seller => Int(seller))
+      expect_rules(sellers, distance)
+      (order, report) = spread_ranks(sellers, distance)
+      expect order == best
+      expect report.distance_kept(distance) == widest
+    }
+  }
+}
+
+test "long feeds keep the rules, at and around the widest distance" (seed: u32) {
+  var rng = random.new(seed)
+  sellers = clumped_feed(edit rng)
+  widest = spread_ranks(sellers, sellers.size).1.distance_kept(sellers.size)
+  for distance in [1 + rng.below(widest), widest, widest + 1] { expect_rules(sellers, distance) }
+}
+
+// Each seller's items start out together, and then some are scattered. Many sellers tie for the
+// most items, which is the hard case.
+fn clumped_feed(edit rng: random.Rng) -> List<Int> {
+  var sellers = List<Int>()
+  most = 1 + rng.below(30)
+  for seller in 0..=rng.below(1 + rng.below(100)) {
+    sellers.grow_by(if rng.chance(0.2) { most } else { 1 + rng.below(most) }, seller)
+  }
+
+  for _ in 0..rng.below(sellers.size) {
+    sellers.swap(rng.below(sellers.size), rng.below(sellers.size))
+  }
+
+  sellers
+}
+
+// Returns the ranks in their new order.
+fn spread_ranks(sellers: [Int], distance: Distance) -> (List<Int>, Report) {
+  var order = List.filled_by(sellers.size, rank => rank)
+  report = by_seller(edit order, distance, rank => sellers[rank])
+  (order, report)
+}
+
+fn Report.distance_kept(self, wanted: Int) -> Int {
+  if @spacing is :short(shortfall) { shortfall.achieved } else { wanted }
+}
+
+// The rules of NOTES.md that can be checked without a search.
+fn expect_rules(sellers: [Int], distance: Distance) {
+  (order, report) = spread_ranks(sellers, distance)
+  ranks = List.filled_by(sellers.size, rank => rank)
+  expect order.sorted() == ranks
+
+  var last_seen = Map<Int, Int>(), closest: Int = distance
+  for position, rank in order {
+    before = last_seen.put(sellers[rank], position) else continue
+    expect order[before] < rank
+    closest = min(closest, position - before)
+  }
+
+  match report.spacing {
+    :met => expect closest == distance
+    :short(shortfall) => {
+      expect shortfall.wanted == distance and shortfall.achieved == closest and closest < distance
+      groups = sellers.group_by(seller => seller)
+      expect groups.map((_, group) => group.size).max() == shortfall.crowded_count
+      expect groups[sellers[order[shortfall.crowded_position]]].size == shortfall.crowded_count
+    }
+  }
+
+  drops = ranks.map(position => position - order[position])
+  expect report.movement == Movement {
+    items_moved: drops.count(drop => drop != 0),
+    total_distance: drops.sum(drop => drop.abs()),
+    furthest_up: -(drops.min() else 0),
+    furthest_down: drops.max() else 0,
+  }
+
+  // Spreading it again changes nothing.
+  expect spread_ranks(order.map(rank => sellers[rank]), distance).0 == ranks
+}
