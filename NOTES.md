@@ -2,13 +2,14 @@
 
 ## Open questions
 - **What order does a feed get when the spacing can't be met?** SPEC.md only says to report the shortfall. We use the widest distance that the counts allow, throughout the feed. The alternative is to keep the full distance at the top and let the bottom clump.
+- **And when one seller has so many items that some must be neighbors?** The widest distance is then 1, which would leave the feed as it is. We alternate that seller with the rest from the top, and put its surplus at the bottom. That gives the fewest neighbors, and puts them as low as they can go.
 
 ## Rules that always hold
 1. Every item appears exactly once.
 2. Each seller's items keep their ranked order.
 3. The spacing is met whenever some order meets it. Otherwise the report says how far short it fell.
 4. A feed that already meets the spacing is unchanged.
-5. No item is passed over unless the spacing requires it.
+5. No item is passed over unless the spacing requires it, apart from the alternating order above.
 6. The report says how far the items really moved.
 
 ## Other rules

@@ -4,6 +4,7 @@
 pub module
 
 import ./src/crowding { Crowding }
+import ./src/majority
 import ./src/queues as seller_queues { Queues }
 import ./src/reorder
 import ./src/schedule
@@ -33,6 +34,7 @@ pub data Shortfall {
 // Reorders items, which are ranked best first, so that any two from one seller are at least
 // min_distance apart. Each position, from the top, gets the best item that leaves that possible.
 // If the sellers' counts rule it out, the widest distance that they allow is used and reported.
+// If even a distance of 2 is impossible, the crowded seller alternates with the rest from the top.
 //
 // seller_of is called once for each item, before anything moves.
 pub fn by_seller<T, K: Key + Copy>(
@@ -47,10 +49,16 @@ pub fn by_seller<T, K: Key + Copy>(
   queues = Queues.of(items, seller_of)
   crowding = Crowding.of(queues) else return Report { spacing: :met, movement: Movement {} }
   achieved = crowding.widest_distance(min_distance)
+  has_majority = achieved == 1 and min_distance > 1
 
   var movement = Movement {}, crowded_position = crowding.longest.first
-  if not queues.are_spaced(achieved) {
-    positions = schedule.positions(queues, achieved)
+  if has_majority or not queues.are_spaced(achieved) {
+    positions = if has_majority {
+      majority.positions(take queues.links, crowding.longest)
+    } else {
+      schedule.positions(queues, achieved)
+    }
+
     movement = Movement.of(positions)
     crowded_position = positions[crowded_position]
     reorder.apply(edit items, positions)

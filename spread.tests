@@ -18,6 +18,10 @@ test spread_letters {
   "bcdeaaa", 2 => "bcadaea"
   "cdeaabb", 4 => "cabdeab"
   "aabbcc", 4  => "abcabc"
+  "aaaaabc", 3 => "abacaaa"
+  "bbaaaa", 2  => "ababaa"
+  "aaaab", 1   => "aaaab"
+  "aaa", 2     => "aaa"
 }
 
 test "a shortfall gives the distance achieved, and points at the crowded seller" {
@@ -58,7 +62,7 @@ test "every small feed keeps the rules, in the best order at the widest distance
       sellers = feed.map(seller => Int(seller))
       expect_rules(sellers, distance)
       (order, report) = spread_ranks(sellers, distance)
-      expect order == best
+      expect order == if widest == 1 and distance > 1 { model.alternated(feed) } else { best }
       expect report.distance_kept(distance) == widest
     }
   }

@@ -24,6 +24,25 @@ fn complete(edit order: List<Int>, feed: [u8], distance: Int) -> Bool {
   false
 }
 
+// The order for a feed that one seller has most of.
+pub fn alternated(feed: [u8]) -> List<Int> {
+  var crowded = List<Int>(), others = List<Int>(), order = List<Int>()
+  for rank, seller in feed {
+    if 2 * feed.count(s => s == seller) > feed.size {
+      crowded.push(rank)
+    } else {
+      others.push(rank)
+    }
+  }
+
+  for turn, rank in crowded {
+    order.push(rank)
+    if others.get(turn) is some(other) { order.push(other) }
+  }
+
+  order
+}
+
 // Every feed of this size, apart from those that only rename another's sellers.
 pub fn all_feeds(size: Size) -> List<List<u8>> {
   if size == 0 { return [[]] }
