@@ -18,24 +18,34 @@ pub data Queues {
 pub fn Queues.of<T: Any, K: Key + Copy>(items: [T], seller_of: fn(T) -> K) -> Queues {
   require items.size <= max_items
 
-  var links = List.filled(items.size, end_of_queue)
-  var sellers = Map<K, Queue>()
-  var closest = items.size
+  // Numbering the sellers is a pass of its own so that one lookup needn't wait for the last.
+  var numbers = Map<K, ()>(), entries = List.filled(items.size, u32(0))
+  for rank, item in items {
+    entries[rank] = u32(numbers.position_or_insert(seller_of(item), ()))
+  }
+
+  thread(entries, numbers.size)
+}
+
+// How many items ahead a seller's queue is fetched into the cache.
+const lookahead = 32
+
+// Replaces the seller's number in each item's entry with its link.
+fn thread(take entries: List<u32>, seller_count: Size) -> Queues {
+  size = entries.size
+  var sellers = List.filled(seller_count, Queue { first: end_of_queue, size: 0 })
+  var closest = size
 
   // Going backward puts each item at the front of its queue, so the links are written in sequence.
-  for rank, item in reverse items {
-    edit queue = sellers.get_or_insert(seller_of(item), Queue { first: end_of_queue, size: 0 })
+  for rank in reverse 0..size {
+    if rank >= lookahead { sellers.prefetch(entries[rank - lookahead]) }
+    edit queue = sellers[entries[rank]]
     if queue.size > 0 { closest = min(closest, Int(queue.first) - rank) }
-    links[rank] = queue.first
-    queue.first = u32(rank)
+    entries[rank] = replace(edit queue.first, u32(rank))
     queue.size += 1
   }
 
-  Queues {
-    links,
-    sellers: sellers.values(),
-    closest: if closest < items.size { closest } else { none },
-  }
+  Queues { links: entries, sellers, closest: if closest < size { closest } else { none } }
 }
 
 // Whether the ranking already keeps each seller's items this far apart.

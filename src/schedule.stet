@@ -132,5 +132,6 @@ inline fn Schedule.place_best(edit self, position: u32, slots_after: Int) -> u32
   }
 
   seller.left -= 1
+  @entries.prefetch(seller.next)  // This can be far down the feed, so it's fetched during the rest.
   number
 }
