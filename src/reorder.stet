@@ -22,38 +22,40 @@ pub fn Movement.of(positions: [u32]) -> Movement {
 }
 
 // Enough chains of swaps to keep the memory system busy.
-const block_size = 256
+const chain_count = 64
 
 // Moves items[i] to positions[i]. Each position has to be listed once.
 //
 // Each swap sends an item to its final position, and brings back one that has to be sent on in
-// turn. Following one such chain would wait for a cache miss at every step, so the chains of a
-// whole block take turns, and their misses overlap.
+// turn. Following one such chain would wait for a cache miss at every step, so many chains take
+// turns, and their misses overlap.
 pub fn apply<T>(edit items: [T], take positions: List<u32>) {
   require positions.size == items.size
 
   claim is_permutation(items, old items)
 
-  var unsettled = List<Int>()
-  for start in 0..items.size by block_size {
-    for at in start..min(start + block_size, items.size) {
-      if positions[at] != at { unsettled.push(at) }
+  // Every position before `scanned` has its final item, or is in `unsettled`.
+  var unsettled = List<Int>(), scanned = 0
+  loop {
+    while unsettled.size < chain_count and scanned < items.size {
+      if positions[scanned] != scanned { unsettled.push(scanned) }
+      scanned += 1
     }
 
-    while not unsettled.is_empty() {
-      var kept = 0
-      for turn in 0..unsettled.size {
-        at = unsettled[turn]
-        target = positions[at]
-        items.swap(at, target)
-        positions.swap(at, target)
+    if unsettled.is_empty() { return }
 
-        // This doesn't look at what came back, since that would wait for it.
-        unsettled[kept] = at
-        kept += Int(target != at)
-      }
+    var kept = 0
+    for turn in 0..unsettled.size {
+      at = unsettled[turn]
+      target = positions[at]
+      items.swap(at, target)
+      positions.swap(at, target)
 
-      unsettled.truncate(kept)
+      // This doesn't look at what came back, since that would wait for it.
+      unsettled[kept] = at
+      kept += Int(target != at)
     }
+
+    unsettled.truncate(kept)
   }
 }
