@@ -6,6 +6,7 @@
 // until the round has only as many slots left as due sellers, and from then on only those may.
 // That's the last moment to promote them, so no item is ever passed over needlessly.
 
+import ./crowding { Crowding }
 import ./queues { Queues, end_of_queue }
 import ./rank_set { RankSet }
 
@@ -38,9 +39,10 @@ type Schedule {
   to_check: List<u32> = [],
 }
 
-// Returns the new position of each rank. The sellers' counts have to allow the distance.
+// Returns the new position of each rank.
 pub fn positions(take queues: Queues, distance: Int) -> List<u32> {
   require 1 <= distance <= queues.links.size
+  require Crowding.of(queues) is some(crowding) and crowding.widest_distance(distance) == distance
 
   size = queues.links.size
   var schedule = Schedule.new(queues, size.ceil_div(distance))
