@@ -68,19 +68,31 @@ test "every small feed keeps the rules, in the best order at the widest distance
   }
 }
 
+test "longer feeds get the plain version's order" (seed: u32) {
+  set_time_limit(120s)
+  var rng = random.new(seed)
+  sellers = clumped_feed(edit rng, 30)
+  feed = sellers.map(seller => u8(seller))
+  widest = widest_reported(sellers)
+  expect widest == sellers.size or model.plain_order(feed, widest + 1) is none
+  for distance in [1 + rng.below(widest), widest] {
+    expect model.plain_order(feed, distance) == spread_ranks(sellers, distance).0
+  }
+}
+
 test "long feeds keep the rules, at and around the widest distance" (seed: u32) {
   var rng = random.new(seed)
-  sellers = clumped_feed(edit rng)
-  widest = spread_ranks(sellers, sellers.size).1.distance_kept(sellers.size)
+  sellers = clumped_feed(edit rng, 100)
+  widest = widest_reported(sellers)
   for distance in [1 + rng.below(widest), widest, widest + 1] { expect_rules(sellers, distance) }
 }
 
 // Each seller's items start out together, and then some are scattered. Many sellers tie for the
 // most items, which is the hard case.
-fn clumped_feed(edit rng: random.Rng) -> List<Int> {
+fn clumped_feed(edit rng: random.Rng, max_sellers: Int) -> List<Int> {
   var sellers = List<Int>()
   most = 1 + rng.below(30)
-  for seller in 0..=rng.below(1 + rng.below(100)) {
+  for seller in 0..=rng.below(1 + rng.below(max_sellers)) {
     sellers.grow_by(if rng.chance(0.2) { most } else { 1 + rng.below(most) }, seller)
   }
 
@@ -96,6 +108,11 @@ fn spread_ranks(sellers: [Int], distance: Distance) -> (List<Int>, Report) {
   var order = List.filled_by(sellers.size, rank => rank)
   report = by_seller(edit order, distance, rank => sellers[rank])
   (order, report)
+}
+
+fn widest_reported(sellers: [Int]) -> Int {
+  (_, report) = spread_ranks(sellers, sellers.size)
+  report.distance_kept(sellers.size)
 }
 
 fn Report.distance_kept(self, wanted: Int) -> Int {

@@ -24,6 +24,52 @@ fn complete(edit order: List<Int>, feed: [u8], distance: Int) -> Bool {
   false
 }
 
+// The same order for feeds that are too long to search. It tries each seller's next item, best
+// first, and keeps the first after which the feed can still be finished.
+pub fn plain_order(feed: [u8], distance: Int) -> List<Int>? {
+  ranks = List.filled_by(feed.size, rank => rank)
+  queues = ranks.group_by(rank => feed[rank]).values()
+  var sellers = queues.map(queue => Progress { left: queue.size, free_at: 0 }), order = List<Int>()
+  for position in 0..feed.size {
+    var choices = List<(Int, Int)>()
+    for number, queue in queues {
+      if queue.get(queue.size - sellers[number].left) is some(rank) { choices.push((rank, number)) }
+    }
+
+    choices.sort()
+    (rank, number) =
+      try choices.first_where(choice => { can_finish(sellers, choice.1, position, distance) })
+
+    sellers[number] = Progress { left: sellers[number].left - 1, free_at: position + distance }
+    order.push(rank)
+  }
+
+  order
+}
+
+data Progress { left: Int, free_at: Int }
+
+// Places the chosen seller at start, and from then on the free seller that has the most items left,
+// which is the textbook way to schedule tasks with a cooldown.
+fn can_finish(take sellers: List<Progress>, chosen: Int, start: Int, distance: Int) -> Bool {
+  var number = chosen
+  for position in start..start + sellers.sum(seller => seller.left) {
+    if sellers[number].left == 0 or sellers[number].free_at > position { return false }
+    sellers[number] = Progress { left: sellers[number].left - 1, free_at: position + distance }
+    fullest = sellers.find_max_by(seller => (seller.free_at <= position + 1, seller.left))
+    number = fullest else panic("the chosen seller is one")
+  }
+
+  true
+}
+
+test "the plain version agrees with the search" {
+  distance = each(1..=7)
+  for feed in all_feeds(7) {
+    expect plain_order(feed, distance) == best_order(feed, distance)
+  }
+}
+
 // The order for a feed that one seller has most of.
 pub fn alternated(feed: [u8]) -> List<Int> {
   var crowded = List<Int>(), others = List<Int>(), order = List<Int>()
