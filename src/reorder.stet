@@ -21,6 +21,13 @@ pub fn Movement.of(positions: [u32]) -> Movement {
   movement
 }
 
+pub fn Movement.add(edit self, more: Movement) {
+  @items_moved += more.items_moved
+  @total_distance += more.total_distance
+  @furthest_up = max(@furthest_up, more.furthest_up)
+  @furthest_down = max(@furthest_down, more.furthest_down)
+}
+
 // Enough chains of swaps to keep the memory system busy.
 const chain_count = 64
 
