@@ -16,7 +16,7 @@ pub type Fronts = [Int; max_lanes]
 pub fn longest_run(distance: Width) -> RunSize { min(63 / distance, max_run_size) }
 
 pub type Lanes<K> {
-  distance: Width,
+  pub readonly distance: Width,
   // A lane that hasn't been used yet repeats the owner of lane 0, which is found first.
   pub readonly owners: [K; max_lanes],
   // The first position that has no item.

@@ -1,0 +1,35 @@
+import ./model
+import ./queues { Queues }
+import ./runs { Runs }
+
+fn outcome_for(sellers: [u8], distance: Width) -> Outcome {
+  var feed = Runs<u8>.with_room(sellers.size), lanes = Lanes.new(distance, sellers[0])
+  feed.read(sellers, picking.longest_run(distance), seller => seller)
+  lanes.advance(feed.sellers, edit feed.runs, () => {})
+  finish(lanes, feed.sellers, edit feed.runs, sellers.size)
+}
+
+test "a crowded seller is promoted at the last moment" {
+  expect outcome_for("bcdeaaa", 2) == :fits(Tail { first_run: 0, positions: [0, 1, 3, 5, 2, 4, 6] })
+}
+
+test "the feed above the missed round isn't looked at again" {
+  expect outcome_for("bcdefghijkaa", 2)
+    == :fits(Tail { first_run: 6, positions: [6, 7, 8, 10, 9, 11] })
+}
+
+test "every small feed gets the best order that a search can find, or else its counts" {
+  for feed in model.all_feeds(each(2..=8)) {
+    counts = Crowding.of(Queues.of(feed, seller => seller)) else panic("the feed has items")
+    for distance in 2..=feed.size {
+      if counts.widest_distance(distance) < distance {
+        expect outcome_for(feed, distance) == :too_crowded(counts)
+        continue
+      }
+
+      order = model.best_order(feed, distance) else panic("the counts allow it")
+      expect outcome_for(feed, distance) is :fits(tail)
+        and model.positions_in(order).ends_with(tail.positions.map(position => u32(position)))
+    }
+  }
+}
