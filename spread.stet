@@ -3,14 +3,14 @@
 
 pub module
 
-import ./src/crowding { Crowding }
-import ./src/majority
-import ./src/queues as seller_queues { Queues }
+import ./src/narrow
+import ./src/outcome { Outcome }
+import ./src/queues
 import ./src/reorder
-import ./src/schedule
+import ./src/wide
 
 // Positions are stored in 32 bits, which halves the memory that a call needs for each item.
-pub const max_items: Int = seller_queues.max_items
+pub const max_items: Int = queues.max_items
 
 // The difference between two positions. Neighbors are at distance 1, so every feed meets that, and
 // a distance of 3 leaves two other items in between.
@@ -44,29 +44,18 @@ pub fn by_seller<T, K: Key + Copy>(
 ) -> Report {
   require items.size <= max_items
 
-  claim is_permutation(items, old items)
+  tested claim is_permutation(items, old items)
 
-  queues = Queues.of(items, seller_of)
-  crowding = Crowding.of(queues) else return Report { spacing: :met, movement: Movement {} }
-  achieved = crowding.widest_distance(min_distance)
-  has_majority = achieved == 1 and min_distance > 1
-
-  var movement = Movement {}, crowded_position = crowding.longest.first
-  if has_majority or not queues.are_spaced(achieved) {
-    positions = if has_majority {
-      majority.positions(take queues.links, crowding.longest)
-    } else {
-      schedule.positions(queues, achieved)
-    }
-
-    movement = Movement.of(positions)
-    crowded_position = positions[crowded_position]
-    reorder.apply(edit items, positions)
+  Outcome { achieved, movement, crowded_position, crowded_count } = if narrow.can_spread(
+    items.size, min_distance,
+  ) {
+    narrow.spread(edit items, min_distance, seller_of)
+  } else {
+    wide.spread(edit items, min_distance, seller_of)
   }
 
   if achieved == min_distance { return Report { spacing: :met, movement } }
 
-  crowded_count = crowding.longest.size
   shortfall = Shortfall { wanted: min_distance, achieved, crowded_position, crowded_count }
   Report { spacing: :short(shortfall), movement }
 }

@@ -153,3 +153,14 @@ fn expect_rules(sellers: [Int], distance: Distance) {
   // Spreading it again changes nothing.
   expect spread_ranks(order.map(rank => sellers[rank]), distance).0 == ranks
 }
+
+test "each item is asked for its seller once, in ranked order" {
+  letters = each("abcabc", "bcdefghaaa", "aaaaab").repeat(each(1, 100))
+  var order = List.filled_by(letters.size, rank => rank), asked = List<Int>()
+  _ = by_seller(edit order, each(1, 3, 8, 40), rank => {
+    asked.push(rank)
+    letters.bytes[rank]
+  })
+
+  expect asked == order.sorted()
+}

@@ -1,0 +1,64 @@
+import random
+import ./model
+import ./wide
+
+// wide.spread is the plain version, which gave every feed its order before this module was written.
+fn expect_plain_answer(sellers: [Int], distance: Width) {
+  var order = List.filled_by(sellers.size, rank => rank), plain_order = copy order
+  outcome = spread(edit order, distance, rank => sellers[rank])
+  plain = wide.spread(edit plain_order, distance, rank => sellers[rank])
+  expect order == plain_order
+  expect outcome.achieved == plain.achieved and outcome.movement == plain.movement
+  if plain.achieved < distance { expect outcome == plain }
+}
+
+test "every small feed gets the plain answer" {
+  distance = each(2, 3, 4, 9)
+  for feed in model.all_feeds(each(1..=8)) { expect_plain_answer(feed.map(Int), distance) }
+}
+
+// A few sellers each have about as many items as one lane can hold, so some are promoted, and some
+// feeds fall short. Each part of the feed has its own mix.
+fn crowded_feed(edit rng: random.Rng, size: Size, distance: Width) -> List<Int> {
+  var sellers = List<Int>()
+  while sellers.size < size {
+    (crowded, others) = (rng.below(distance + 1), 1 + rng.below(size))
+    (longest_run, end) = (1 + rng.below(12), sellers.size + 1 + rng.below(size))
+    while sellers.size < end {
+      lane = rng.below(distance + 1)
+      seller = if lane < crowded { lane } else { rng.below(others) }
+      sellers.grow_by(1 + rng.below(longest_run), seller)
+    }
+  }
+
+  sellers.truncate(size)
+  sellers
+}
+
+test "crowded feeds get the plain answer" (seed: u32, distance: Width) {
+  var rng = random.new(seed)
+  expect_plain_answer(crowded_feed(edit rng, 1 + rng.below(30 * distance), distance), distance)
+}
+
+test "feeds whose sellers tie for the most items get the plain answer" (
+  seed: u32,
+  distance: Width,
+) {
+  var rng = random.new(seed), sellers = List<Int>()
+  rounds = 1 + rng.below(10)
+  for seller in 0..=rng.below(distance) { sellers.grow_by(rounds, seller) }
+  size = (rounds - 1) * distance + 1 + rng.below(distance)
+  while sellers.size < size {
+    sellers.grow_by(min(1 + rng.below(rounds), size - sellers.size), -sellers.size)
+  }
+
+  for _ in 0..rng.below(2 * size) { sellers.swap(rng.below(size), rng.below(size)) }
+  if rng.chance(0.5) { sellers.reverse() }
+  expect_plain_answer(sellers, distance)
+}
+
+test "feeds of many batches and blocks get the plain answer" {
+  distance = each(2, 8, 16)
+  var rng = random.new(each(0..4))
+  expect_plain_answer(crowded_feed(edit rng, 10_000, distance), distance)
+}
