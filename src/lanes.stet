@@ -5,22 +5,19 @@
 // compared with those few owners, and joins its seller's queue if it has to wait. No other seller
 // needs a queue, so nothing is hashed or counted.
 
-import ./runs { Lane, Run, RunSize, max_lanes, max_run_size }
-
-pub type Width = Int where 2 <= it <= max_lanes
-
-// For each lane, the position that its next item takes.
-pub type Fronts = [Int; max_lanes]
+import hint
+import ./runs { Lane, Run, RunSize, SmallDistance, max_lanes, max_run_size }
 
 // The longest run whose end still fits in `openings`.
-pub fn longest_run(distance: Width) -> RunSize { min(63 / distance, max_run_size) }
+pub fn longest_run(distance: SmallDistance) -> RunSize { min(63 / distance, max_run_size) }
 
-pub type Lanes<K> {
-  pub readonly distance: Width,
+// `width` is how many owners are compared at once, as a vector. It's at least the distance.
+pub type Lanes<K, width> {
+  pub readonly distance: SmallDistance,
   // A lane that hasn't been used yet repeats the owner of lane 0, which is found first.
-  pub readonly owners: [K; max_lanes],
+  pub readonly owners: [K; width],
   // The first position that has no item.
-  position: Int,
+  position: Size,
   // A bit for each open lane, which says how far below `position` its current run ends.
   openings: u64,
   // The first run that's neither placed nor queued.
@@ -28,81 +25,118 @@ pub type Lanes<K> {
   waiting: Waiting,
 }
 
-pub fn Lanes.new<K: Copy>(distance: Width, take first_seller: K) -> Lanes<K> {
-  owners = [first_seller; max_lanes]
-  openings = (u64(1) << distance) - 1
-  Lanes { distance, owners, position: 0, openings, unseen: 0, waiting: Waiting.new() }
+pub fn Lanes.new<K: Copy, width>(distance: SmallDistance, take first_seller: K) -> Lanes<K, width> {
+  require distance <= width
+
+  owners = [first_seller; width]
+  Lanes {
+    distance,
+    owners,
+    position: 0,
+    openings: low_bits(distance),
+    unseen: 0,
+    waiting: nobody_waiting,
+  }
 }
 
 // Goes on from another position and run. Only the lanes of the next `open_count` positions take
 // new sellers, and the others are kept for their owners.
-pub fn Lanes.restart(edit self, position: Int, run: Size, open_count: Int) {
+pub fn Lanes.restart(edit self, position: Size, run: Size, open_count: Int) {
   require 1 <= open_count <= @distance
 
-  (@position, @unseen, @openings) = (position, run, (u64(1) << open_count) - 1)
+  (@position, @unseen, @openings) = (position, run, low_bits(open_count))
 }
 
 pub fn Lanes.set_owner(edit self, lane: Lane, take seller: K) { @owners[lane] = seller }
 
-pub inline fn Lanes.owned_by<K: Equal>(self, seller: K) -> Lane? {
-  for lane in 0..8 {
-    if @owners[lane] == seller and lane < @distance { return lane }
+// A bit for each lane that passes a test.
+pub inline fn lanes_where<width>(passes: fn(Int) -> Bool) -> u64 {
+  var bits: u64 = 0
+  for lane in 0..width {
+    bits |= if passes(lane) { u64(1) << lane } else { 0 }
   }
 
-  for lane in 8..@distance {
-    if @owners[lane] == seller { return lane }
-  }
-
-  none
+  bits
 }
 
-// Gives runs their lanes, until a position needs a run that hasn't been read yet.
-pub inline fn Lanes.advance<K: Equal + Copy>(
+fn low_bits(count: Int) -> u64 { (u64(1) << count) - 1 }
+
+// What `advance` would otherwise have to multiply and divide for.
+type Steps {
+  // The lane of each small position.
+  lanes: [u8; 128],
+  // For each size of run, the opening that it takes and the one that it leaves.
+  openings: [u64; max_run_size + 1],
+}
+
+fn Steps.of(distance: SmallDistance) -> Steps {
+  var steps = Steps { lanes: [0; 128], openings: [0; max_run_size + 1] }
+  for position, edit lane in steps.lanes { lane = u8(position % distance) }
+  for size in 1..=longest_run(distance) { steps.openings[size] = (u64(1) << (size * distance)) | 1 }
+  steps
+}
+
+const steps_from_2: List<Steps> = List.filled_by(max_lanes - 1, index => Steps.of(index + 2))
+
+// Gives runs their lanes, until a position needs a run that hasn't been read yet. It skips the
+// empty ones, and calls `on_run` as it first comes to each.
+pub simd fn Lanes.advance<K: Equal + Copy, width>(
   edit self,
   sellers: [K],
   edit runs: [Run],
-  on_each_run: fn(),
+  on_run: fn(),
 ) {
   require sellers.size == runs.size
   from sellers
 
-  distance = @distance
-  reciprocal = u64.max_value() / u64(distance) + 1
-  var position = @position, openings = @openings, unseen = @unseen
-  loop {
-    on_each_run()
-    lane = Int((reciprocal *% u64.wrap(position)).mul_high(u64(distance)) % max_lanes)
+  hint.no_inline()
 
+  steps = steps_from_2[@distance - 2]
+  all_lanes = low_bits(@distance)
+  var owners = copy @owners, position: Int = @position, openings = @openings, unseen: Size = @unseen
+  var lane: Lane = @position % @distance
+  loop {
     // Whatever is queued ranks above all that's unseen.
-    var best = unseen
+    var size: RunSize = 0
     if @waiting.has_any(lane) {
-      best = @waiting.pop(lane)
+      hint.cold_path()
+      size = runs[@waiting.pop(lane)].put_in(lane)
     } else {
       if unseen >= runs.size { break }
+      on_run()
+      run = unseen
       unseen += 1
-      if runs[best].size() == 0 { continue }
-      if @owned_by(sellers[best]) is some(owned) {
-        @waiting.push(owned, best)
+      if runs[run].size() == 0 { continue }
+
+      seller = sellers[run]
+      owned = lanes_where<width>(k => owners[k] == seller)
+      if (owned & all_lanes) != 0 {
+        hint.cold_path()
+        @waiting.push(owned.trailing_zeros(), run)
         continue
       }
 
-      @owners[lane] = sellers[best]
+      // Indexing by the lane would keep the owners in memory.
+      for k in 0..width {
+        if k == lane { owners[k] = seller }
+      }
+
+      size = runs[run].put_in(lane)
     }
 
-    size = runs[best].size()
-    runs[best] = Run(size, lane)
-    openings ^= (u64(1) << (size * distance)) | 1
+    openings ^= steps.openings[size]
     step = openings.trailing_zeros()
     openings >>= step
     position += step
+    lane = steps.lanes[lane + step]
   }
 
-  (@position, @openings, @unseen) = (position, openings, unseen)
+  (@owners, @position, @openings, @unseen) = (owners, position, openings, unseen)
 }
 
 // Once every run has been seen, this leaves each queue in its owner's lane, even past the bottom of
 // the feed. It moves each lane's front from where it started to where it ends.
-pub fn Lanes.finish(edit self, edit runs: [Run], edit fronts: Fronts) {
+pub fn Lanes.finish(edit self, edit runs: [Run], edit fronts: [Int; width]) {
   while @openings != 0 {
     position = @position + @openings.trailing_zeros()
     fronts[position % @distance] = position
@@ -132,12 +166,19 @@ type Link { run: u32 = 0, next: u32 = no_link }
 // No link leads to a head.
 const no_link: u32 = 0
 
-fn Waiting.new() -> Waiting {
-  var waiting = Waiting { links: [], tails: [0; max_lanes] }
-  waiting.links.reserve(4 * max_lanes)
-  waiting.links.grow_by(max_lanes, Link {})
+// It has enough spare links that most small feeds never add one.
+const nobody_waiting = Waiting.with_links(64)
+
+fn Waiting.with_links(count: Size) -> Waiting {
+  var waiting = Waiting { links: List.filled(max_lanes, Link {}), tails: [0; max_lanes] }
   for lane in 0..max_lanes { waiting.tails[lane] = u32(lane) }
+  while waiting.links.size < count { waiting.add_spare() }
   waiting
+}
+
+fn Waiting.add_spare(edit self) {
+  @links.push(Link { next: @spare })
+  @spare = u32(@links.size - 1)
 }
 
 fn Waiting.has_any(self, lane: Lane) -> Bool { ((@lanes >> lane) & 1) == 1 }
@@ -145,10 +186,7 @@ fn Waiting.has_any(self, lane: Lane) -> Bool { ((@lanes >> lane) & 1) == 1 }
 fn Waiting.first_lane(self) -> Lane? { Lane.of(@lanes.trailing_zeros()) }
 
 inline fn Waiting.push(edit self, lane: Lane, run: Size) {
-  if @spare == no_link {
-    @spare = u32(@links.size)
-    @links.push(Link {})
-  }
+  if @spare == no_link { @add_spare() }
 
   link = @spare
   @spare = replace(edit @links[link], Link { run: u32(run) }).next
@@ -162,7 +200,9 @@ inline fn Waiting.pop(edit self, lane: Lane) -> Size {
   Link { run, next } = @links[link]
   @links[lane].next = next
   @links[link].next = replace(edit @spare, link)
-  @tails[lane] = if next == no_link { u32(lane) } else { @tails[lane] }
+
+  // Whether that emptied the queue can't be predicted, so this doesn't branch on it.
+  @tails[lane] = max(@tails[lane] * u32(Int(next != no_link)), u32(lane))
   @lanes ^= u64(Int(next == no_link)) << lane
   run
 }

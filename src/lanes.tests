@@ -1,8 +1,9 @@
 import ./runs { Runs }
 
 // Shows the lanes side by side, with a dot for a position that stays empty.
-fn laid_out(letters: Str, distance: Width, batch_size: Int) -> Text {
-  var feed = Runs<u8>.with_room(letters.size), lanes = Lanes.new(distance, letters.bytes[0])
+fn laid_out(letters: Str, distance: SmallDistance, batch_size: Int) -> Text {
+  var feed = Runs<u8>.with_room(letters.size)
+  var lanes = Lanes<u8, max_lanes>.new(distance, letters.bytes[0])
   for batch in letters.bytes.chunks(batch_size) {
     feed.read(batch, longest_run(distance), letter => letter)
     lanes.advance(feed.sellers, edit feed.runs, () => {})
@@ -21,7 +22,7 @@ fn laid_out(letters: Str, distance: Width, batch_size: Int) -> Text {
   shown.utf8_lossy()
 }
 
-fn picked(letters: Str, distance: Width) -> Text { laid_out(letters, distance, 100) }
+fn picked(letters: Str, distance: SmallDistance) -> Text { laid_out(letters, distance, 100) }
 
 test picked {
   "a", 3          => "a"
@@ -35,7 +36,7 @@ test picked {
 
 test "a seller's items are always apart, however the feed is read" (
   numbers: List<u8>,
-  distance: Width,
+  distance: SmallDistance,
 ) {
   letters = "a" + numbers.map(number => 'a' + number % 5 * (number % 4)).utf8_lossy()
   shown = laid_out(letters, distance, each(1, 3))

@@ -1,17 +1,17 @@
 // Spreads a feed to a small distance. It goes over the items twice: once to read their runs and
 // give those lanes, and once to move them.
 
-import ./lanes as picking { Lanes, Width }
+import ./lanes as picking { Lanes }
 import ./majority
 import ./outcome { Outcome }
 import ./promotion { Tail }
 import ./queues { Queue, end_of_queue }
 import ./reorder { Movement }
-import ./runs as feed_runs { Run, Runs, max_lanes, max_run_size }
-import ./sweep as sweeping { Sweep }
+import ./runs as feed_runs { Run, Runs, SmallDistance, max_items, max_lanes, row_size }
+import ./sweep { Sweep }
 
 pub fn can_spread(item_count: Size, distance: Int) -> Bool {
-  1 <= item_count <= sweeping.max_items and 2 <= distance <= max_lanes
+  1 <= item_count <= max_items and 2 <= distance <= max_lanes
 }
 
 // Reading and picking take turns, so that one batch is fetched from memory while the last is
@@ -20,14 +20,19 @@ const batch_size = 256
 
 pub fn spread<T, K: Equal + Copy>(
   edit items: [T],
-  wanted: Width,
+  wanted: SmallDistance,
   seller_of: fn(T) -> K,
 ) -> Outcome {
   require can_spread(items.size, wanted)
 
   tested claim is_permutation(items, old items)
 
-  (plan, crowded) = plan_for(items, wanted, seller_of)
+  (plan, crowded) = if wanted <= 8 {
+    plan_for<T, K, 8>(items, wanted, seller_of)
+  } else {
+    plan_for<T, K, max_lanes>(items, wanted, seller_of)
+  }
+
   match take plan {
     :in_lanes(distance, runs, tail) => {
       (movement, crowded_position) = apply(edit items, distance, runs, tail, crowded.first)
@@ -41,14 +46,14 @@ pub fn spread<T, K: Equal + Copy>(
   }
 }
 
-type Plan = in_lanes(Width, List<Run>, Tail) | alternating(List<u32>)
+type Plan = in_lanes(SmallDistance, List<Run>, Tail) | alternating(List<u32>)
 
-fn plan_for<T: Any, K: Equal + Copy>(
+fn plan_for<T: Any, K: Equal + Copy, width>(
   items: [T],
-  wanted: Width,
+  wanted: SmallDistance,
   seller_of: fn(T) -> K,
 ) -> (Plan, Queue) {
-  var (feed, lanes) = read_and_pick(items, wanted, seller_of)
+  var (feed, lanes) = read_and_pick<T, K, width>(items, wanted, seller_of)
   var crowded = Queue { first: 0, size: 0 }
   loop {
     distance = lanes.distance
@@ -56,7 +61,7 @@ fn plan_for<T: Any, K: Equal + Copy>(
       :fits(tail) => return (:in_lanes(distance, take feed.runs, tail), crowded)
       :too_crowded(crowding) => {
         crowded = crowding.longest
-        widest = Width.of(crowding.widest_distance(wanted)) else break
+        widest = SmallDistance.of(crowding.widest_distance(wanted)) else break
         lanes = Lanes.new(widest, feed.sellers[0])
         lanes.advance(feed.sellers, edit feed.runs, () => {})
       }
@@ -66,27 +71,29 @@ fn plan_for<T: Any, K: Equal + Copy>(
   (:alternating(majority.positions(links_from(feed, crowded.first, items.size), crowded)), crowded)
 }
 
-simd fn read_and_pick<T: Any, K: Equal + Copy>(
+simd fn read_and_pick<T: Any, K: Equal + Copy, width>(
   items: [T],
-  distance: Width,
+  distance: SmallDistance,
   seller_of: fn(T) -> K,
-) -> (Runs<K>, Lanes<K>) {
+) -> (Runs<K>, Lanes<K, width>) {
   var feed = Runs<K>.with_room(items.size)
   longest = picking.longest_run(distance)
-  feed.read(items[..1], longest, seller_of)
-  var lanes = Lanes.new(distance, feed.sellers[0])
-  var start = 1
+  var end = min(batch_size, items.size), first_run = 0
+  feed.read(items[..end], longest, seller_of)
+  var lanes = Lanes<K, width>.new(distance, feed.sellers[0])
   loop {
-    end = min(start + batch_size, items.size)
-    if start < end { feed.read(items[start..end], longest, seller_of) }
-    var fetched = end
+    // Each run fetches its share of the next batch. These count 256ths of an item.
+    var fetched = end << 8
+    share = (batch_size << 8) / (feed.runs.size - first_run)
     lanes.advance(feed.sellers, edit feed.runs, () => {
-      items.prefetch(fetched)
-      fetched += 2
+      items.prefetch(fetched >> 8)
+      fetched += share
     })
 
     if end == items.size { return (feed, lanes) }
-    start = end
+    first_run = feed.runs.size
+    start = replace(edit end, min(end + batch_size, items.size))
+    feed.read(items[start..end], longest, seller_of)
   }
 }
 
@@ -113,50 +120,28 @@ fn links_from<K: Equal>(feed: Runs<K>, first_rank: Size, size: Size) -> List<u32
 }
 
 const block_runs = 128
-const row = max_run_size + 1
 
 // Returns the movement, and where the item with the watched rank went.
 fn apply<T>(
   edit items: [T],
-  distance: Width,
+  distance: SmallDistance,
   runs: [Run],
   tail: Tail,
   watched: Size,
 ) -> (Movement, Size) {
   tested claim is_permutation(items, old items)
 
-  var sweep = Sweep.new(items.size), fronts = [i32(0); max_lanes]
-  for lane in 0..max_lanes { fronts[lane] = i32(lane) }
-  var block = [i32(0); block_runs * row], rank = 0, watched_position = 0
+  var sweep = Sweep.new(items.size), fronts = [u32(0); max_lanes]
+  for lane in 0..max_lanes { fronts[lane] = u32(lane) }
+  var block = [u32(0); block_runs * row_size], rank = 0, watched_position = 0
   for some_runs in runs[..tail.first_run].chunks(block_runs) {
-    count = list_positions(some_runs, distance, edit fronts, edit block)
+    count = feed_runs.list_positions(some_runs, distance, edit fronts, edit block)
     if block[..count].get(watched - rank) is some(position) { watched_position = position }
     sweep.send(edit items, block[..count])
     rank += count
   }
 
   if tail.positions.get(watched - rank) is some(position) { watched_position = position }
-  for positions in tail.positions.chunks(1024) { sweep.send(edit items, positions) }
+  for positions in tail.positions.chunks(block.size) { sweep.send(edit items, positions) }
   (sweep.movement, watched_position)
-}
-
-// Writes the positions of the runs' items, and returns how many there are. Each run writes a whole
-// row, whatever its size, and the next run overwrites what it didn't need.
-simd fn list_positions(
-  runs: [Run],
-  distance: Width,
-  edit fronts: [i32; max_lanes],
-  edit positions: [i32],
-) -> Size {
-  var count: Size = 0
-  for run in runs {
-    front = fronts[run.lane()]
-    if front > sweeping.max_items { panic("a run starts inside the feed") }
-    edit out = positions[count..count + row]
-    for k in 0..row { out[k] = front + i32(k * distance) }
-    fronts[run.lane()] = front + i32(run.size() * distance)
-    count += run.size()
-  }
-
-  count
 }

@@ -3,7 +3,7 @@ import ./model
 import ./wide
 
 // wide.spread is the plain version, which gave every feed its order before this module was written.
-fn expect_plain_answer(sellers: [Int], distance: Width) {
+fn expect_plain_answer(sellers: [Int], distance: SmallDistance) {
   var order = List.filled_by(sellers.size, rank => rank), plain_order = copy order
   outcome = spread(edit order, distance, rank => sellers[rank])
   plain = wide.spread(edit plain_order, distance, rank => sellers[rank])
@@ -19,7 +19,7 @@ test "every small feed gets the plain answer" {
 
 // A few sellers each have about as many items as one lane can hold, so some are promoted, and some
 // feeds fall short. Each part of the feed has its own mix.
-fn crowded_feed(edit rng: random.Rng, size: Size, distance: Width) -> List<Int> {
+fn crowded_feed(edit rng: random.Rng, size: Size, distance: SmallDistance) -> List<Int> {
   var sellers = List<Int>()
   while sellers.size < size {
     (crowded, others) = (rng.below(distance + 1), 1 + rng.below(size))
@@ -35,14 +35,14 @@ fn crowded_feed(edit rng: random.Rng, size: Size, distance: Width) -> List<Int> 
   sellers
 }
 
-test "crowded feeds get the plain answer" (seed: u32, distance: Width) {
+test "crowded feeds get the plain answer" (seed: u32, distance: SmallDistance) {
   var rng = random.new(seed)
   expect_plain_answer(crowded_feed(edit rng, 1 + rng.below(30 * distance), distance), distance)
 }
 
 test "feeds whose sellers tie for the most items get the plain answer" (
   seed: u32,
-  distance: Width,
+  distance: SmallDistance,
 ) {
   var rng = random.new(seed), sellers = List<Int>()
   rounds = 1 + rng.below(10)

@@ -1,9 +1,10 @@
+import ./lanes as picking
 import ./model
 import ./queues { Queues }
 import ./runs { Runs }
 
-fn outcome_for(sellers: [u8], distance: Width) -> Outcome {
-  var feed = Runs<u8>.with_room(sellers.size), lanes = Lanes.new(distance, sellers[0])
+fn outcome_for(sellers: [u8], distance: SmallDistance) -> Outcome {
+  var feed = Runs<u8>.with_room(sellers.size), lanes = Lanes<u8, 8>.new(distance, sellers[0])
   feed.read(sellers, picking.longest_run(distance), seller => seller)
   lanes.advance(feed.sellers, edit feed.runs, () => {})
   finish(lanes, feed.sellers, edit feed.runs, sellers.size)
@@ -29,7 +30,7 @@ test "every small feed gets the best order that a search can find, or else its c
 
       order = model.best_order(feed, distance) else panic("the counts allow it")
       expect outcome_for(feed, distance) is :fits(tail)
-        and model.positions_in(order).ends_with(tail.positions.map(position => u32(position)))
+        and model.positions_in(order).ends_with(tail.positions)
     }
   }
 }

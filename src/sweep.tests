@@ -2,7 +2,7 @@ import random
 
 test "each item ends up at its position, whether the moves are near or far" {
   (size, reach, block_size) = (each(0, 1, 7, 9000), each(1, 2, 40, 3000, 9000), each(1, 500))
-  var positions = List.filled_by(size, rank => i32(rank)), rng = random.new(size + reach)
+  var positions = List.filled_by(size, rank => u32(rank)), rng = random.new(size + reach)
   for rank in 0..size {
     positions.swap(rank, rank + rng.below(min(reach, size - rank)))
   }
@@ -10,5 +10,5 @@ test "each item ends up at its position, whether the moves are near or far" {
   var items = List.filled_by(size, rank => rank), sweep = Sweep.new(size)
   for block in positions.chunks(block_size) { sweep.send(edit items, block) }
   for rank, position in positions { expect items[position] == rank }
-  expect sweep.movement == Movement.of(positions.map(position => u32(position)))
+  expect sweep.movement == Movement.of(positions)
 }
