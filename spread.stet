@@ -44,16 +44,15 @@ pub fn by_seller<T, K: Key + Copy>(
 ) -> Report {
   require items.size <= max_items
 
-  tested claim is_permutation(items, old items)
+  claim is_permutation(items, old items)
 
-  Outcome { achieved, movement, crowded_position, crowded_count } = if narrow.can_spread(
-    items.size, min_distance,
-  ) {
+  outcome = if narrow.can_spread(items.size, min_distance) {
     narrow.spread(edit items, min_distance, seller_of)
   } else {
     wide.spread(edit items, min_distance, seller_of)
   }
 
+  Outcome { achieved, movement, crowded_position, crowded_count } = outcome
   if achieved == min_distance { return Report { spacing: :met, movement } }
 
   shortfall = Shortfall { wanted: min_distance, achieved, crowded_position, crowded_count }

@@ -25,7 +25,7 @@ pub fn spread<T, K: Equal + Copy>(
 ) -> Outcome {
   require can_spread(items.size, wanted)
 
-  tested claim is_permutation(items, old items)
+  claim is_permutation(items, old items)
 
   (plan, crowded) = if wanted <= 8 {
     plan_for<T, K, 8>(items, wanted, seller_of)
@@ -129,7 +129,7 @@ fn apply<T>(
   tail: Tail,
   watched: Size,
 ) -> (Movement, Size) {
-  tested claim is_permutation(items, old items)
+  claim is_permutation(items, old items)
 
   var sweep = Sweep.new(items.size), fronts = [u32(0); max_lanes]
   for lane in 0..max_lanes { fronts[lane] = u32(lane) }

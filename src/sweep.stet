@@ -30,7 +30,7 @@ pub fn Sweep.new(item_count: Size) -> Sweep {
 
 // Sends the next items in ranked order to these positions. No position may be given twice.
 pub fn Sweep.send<T>(edit self, edit items: [T], positions: [u32]) {
-  tested claim is_permutation(items, old items)
+  claim is_permutation(items, old items)
 
   if @sent >= @slide_at { @slide() }
 
