@@ -5,7 +5,6 @@
 // compared with those few owners, and joins its seller's queue if it has to wait. No other seller
 // needs a queue, so nothing is hashed or counted.
 
-import hint
 import ./runs { Lane, Run, RunSize, SmallDistance, max_lanes, max_run_size }
 
 // The longest run whose end still fits in `openings`.
@@ -89,8 +88,6 @@ pub simd fn Lanes.advance<K: Equal + Copy, width>(
   require sellers.size == runs.size
   from sellers
 
-  hint.no_inline()
-
   steps = steps_from_2[@distance - 2]
   all_lanes = low_bits(@distance)
   var owners = copy @owners, position: Int = @position, openings = @openings, unseen: Size = @unseen
@@ -99,7 +96,6 @@ pub simd fn Lanes.advance<K: Equal + Copy, width>(
     // Whatever is queued ranks above all that's unseen.
     var size: RunSize = 0
     if @waiting.has_any(lane) {
-      hint.cold_path()
       size = runs[@waiting.pop(lane)].put_in(lane)
     } else {
       if unseen >= runs.size { break }
@@ -111,7 +107,6 @@ pub simd fn Lanes.advance<K: Equal + Copy, width>(
       seller = sellers[run]
       owned = lanes_where<width>(k => owners[k] == seller)
       if (owned & all_lanes) != 0 {
-        hint.cold_path()
         @waiting.push(owned.trailing_zeros(), run)
         continue
       }

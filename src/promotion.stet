@@ -6,7 +6,6 @@
 // lanes pick again from there, until nobody misses a round. Each pass reserves at least one more
 // lane.
 
-import hint
 import ./crowding { Crowding }
 import ./lanes { Lanes, lanes_where }
 import ./queues { Queue }
@@ -106,7 +105,6 @@ simd fn Cursor.back_to_missed_round<width, K: Equal>(
 
     owned = lanes_where<width>(k => lanes.owners[k] == sellers[run])
     if (owned & late_lanes) != 0 {
-      hint.cold_path()
       owner = owned.trailing_zeros()
       if count > 0 and end - distance >= deadlines[owner] {
         deadlines[owner] -= count * distance

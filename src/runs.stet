@@ -1,8 +1,6 @@
 // A feed as a list of runs, which are stretches of neighboring items from one seller. A run is
 // scheduled in one step, and a long stretch is simply several runs.
 
-import hint
-
 pub const max_lanes = 16
 pub const max_run_size = 7
 pub const row_size = max_run_size + 1
@@ -65,7 +63,6 @@ pub inline fn Runs.read<K: Equal + Copy, T: Any>(
     sellers[last] = replace(edit seller, next)
     runs[last] = Run(size)
     if size == longest {
-      hint.cold_path()
       (last, size) = (last + 1, 1)
     } else {
       (last, size) = (last + 1 - is_same, (size & -is_same) + 1)

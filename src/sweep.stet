@@ -1,7 +1,6 @@
 // Moves items to their new positions in one sweep down the feed, and measures how far they go. It's
 // given the positions a block at a time, and only keeps track of the stretch that's in motion.
 
-import hint
 import ./reorder { Movement }
 import ./runs { max_items }
 
@@ -49,8 +48,6 @@ pub fn Sweep.send<T>(edit self, edit items: [T], positions: [u32]) {
 
 fn swap_each<T>(edit items: [T], edit partners: [i32], positions: [u32], top: Size, sent: Size) {
   require sent + positions.size <= partners.size, partners.size == items.size
-
-  hint.no_inline()
 
   // The processor makes each read of `partners` wait for the writes before it, which often hit the
   // same place. So two items share one wait, and the second allows for what the first did.
