@@ -13,6 +13,8 @@ table Shape           | distance: Int {
   million_sellers     | 10
   mostly_single_items | 10
   long_tail           | 8
+  in_runs             | 8
+  eight_blocks        | 8
   sorted_by_seller    | 1000
   crowded_at_top      | 10
   crowded_at_bottom   | 10
@@ -20,7 +22,8 @@ table Shape           | distance: Int {
   majority            | 4
 }
 
-fn Shape.seller_at(self, rank: Int, size: Int, edit rng: random.Rng) -> Int {
+// `above` is the seller of the item that ranks just above this one.
+fn Shape.seller_at(self, rank: Int, size: Int, above: Int, edit rng: random.Rng) -> Int {
   match self {
     :already_spaced => rank % 1000
     :ten_sellers => rng.below(10)
@@ -28,6 +31,8 @@ fn Shape.seller_at(self, rank: Int, size: Int, edit rng: random.Rng) -> Int {
     :million_sellers | :huge_distance => rng.below(1_000_000)
     :mostly_single_items => if rng.chance(0.1) { rank - 1 } else { rank }
     :long_tail => rng.below(1 << rng.below(20))
+    :in_runs => if rng.chance(0.55) { above } else { max(rng.below(1_000_000), 100_000) }
+    :eight_blocks => rank * 8 / size
     :sorted_by_seller => rank * 1000 / size
     :crowded_at_top => if rank < size / 10 { -1 } else { rng.below(10_000) }
     :crowded_at_bottom => if size - rank <= size / 10 { -1 } else { rng.below(10_000) }
@@ -70,9 +75,10 @@ fn main() {
   }
 
   for shape in Shape.all {
-    var rng = random.new(1), ranked = List<Item>()
+    var rng = random.new(1), ranked = List<Item>(), seller = 0
     for rank in 0..size {
-      ranked.push(Item { seller: shape.seller_at(rank, size, edit rng), rank })
+      seller = shape.seller_at(rank, size, seller, edit rng)
+      ranked.push(Item { seller, rank })
     }
 
     var feed = copy ranked
