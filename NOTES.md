@@ -3,6 +3,8 @@
 ## Open questions
 - **What order does a feed get when the spacing can't be met?** SPEC.md only says to report the shortfall. We use the widest distance that the counts allow, throughout the feed. The alternative is to keep the full distance at the top and let the bottom clump.
 - **And when one seller has so many items that some must be neighbors?** The widest distance is then 1, which would leave the feed as it is. We alternate that seller with the rest from the top, and put its surplus at the bottom. That gives the fewest neighbors, and puts them as low as they can go.
+- **Does every seller need a queue?** SPEC.md says that per-seller queues are threaded through one index array. At a distance of up to 16 we queue runs of items, and only while their seller is resting, since any other seller's next item is found in the ranking. Promotions are then worked out by going back to the first round that a seller missed. The order is the same.
+- **May `seller_of` be called twice for an item?** We keep to once, so a call has to remember each run's seller in case a promotion reaches back to it. That's nine tenths of its memory on a typical large feed.
 
 ## Rules that always hold
 1. Every item appears exactly once.
@@ -14,3 +16,5 @@
 
 ## Other rules
 - Distance is the difference between two positions, so neighbors are at distance 1.
+- `seller_of` is called once for each item, in ranked order, before anything moves.
+- An item may hold anything, such as an open file. A parallel loop over the items would stop such callers from compiling.

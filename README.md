@@ -41,25 +41,32 @@ If no order meets the spacing, the feed gets the widest distance that the seller
 | `movement.furthest_up`, `.furthest_down` | The largest promotion and the largest demotion |
 
 ## Speed
-The work grows about linearly with the feed. These are times for 10 million items of 16 bytes, on one core.
+The work grows about linearly with the feed, and a call uses one core. In these loads a listing has 24 bytes, the distance is 8, one seller has a tenth of the items, and items often come in runs of up to five from one seller.
+
+| Load | Time | Memory, beyond the feeds |
+|-|-|-|
+| `large`: 10 million listings from a million sellers | 0.09 s | 42 MB |
+| `small`: 10,000 feeds of 1,000 listings | 0.12 s | Under 20 KB for a call |
+| `tiny`: a million feeds of 10 listings | 0.5 s | Under 2 KB for a call |
+
+To repeat them, run `stet build bench/main.stet -o tmp/bench && tmp/bench large 30`. These other feeds have 10 million items of 16 bytes, and `stet build test/scale.stet -o tmp/scale && tmp/scale 10000000` times them.
 
 | Feed | Time |
 |-|-|
-| 1,000 sellers, already spaced | 0.05 s |
-| 10 or 1,000 sellers, at random | 0.2 s |
-| Sorted by seller, or with a crowded seller at either end | 0.3 s |
-| A million sellers or more | 1 to 1.3 s |
-| A million sellers, kept 357,142 apart | 2.1 s |
+| Already spaced, or 1,000 sellers or more at random | 0.05 to 0.12 s |
+| 10 sellers, or a crowded seller at either end | 0.15 to 0.3 s |
+| Sorted by seller, or mostly from one seller | 0.3 to 0.4 s |
+| A million sellers, kept 357,142 apart | 1.2 s |
 
-To repeat them, run `stet build test/scale.stet -o tmp/scale && tmp/scale 10000000`. A billion one-byte items with a crowded seller took 65 s and 5.3 GB.
+**At a distance of 2 to 16,** only the sellers that are resting have queues, so no seller is hashed and the number of sellers hardly matters. A call keeps a seller and a byte for each run. It also needs 4 bytes for each position that the furthest move spans, and about 5 for each item below the first promotion. Sellers are compared often, so a number is faster than text, and borrowed text is faster than a copy. The tops of src/lanes.stet and src/promotion.stet explain the method.
 
-A call needs a little over 4 bytes for each item, or up to 2 more if one seller is very crowded, and some tens of bytes for each seller. The top of src/schedule.stet explains the method.
+**At any other distance,** or with about 2^31 items or more, every seller is counted in a Map and has a queue. That needs 4 to 6 bytes for each item, and some tens of bytes for each seller. The top of src/schedule.stet explains it.
 
 ## What's proved
 - The feed ends up with exactly the items that it had, so none is lost or repeated. That's proved for the item types that this project's own programs use.
 - The distance chosen is the widest, up to the wanted one, for which `(most - 1) * distance + tied <= items`. There `most` is the largest seller's count, and `tied` is how many sellers have it. Finding those counts, and that this is exactly when an order exists, are only tested.
 
 ## What's only tested
-The spacing, each seller's order, that a spaced feed is unchanged, that the best item is picked, and the report. The order is compared with a brute-force search on every feed of up to 7 items, and with a plain version on random feeds of up to a few hundred. test/scale.stet checks feeds of 3 million.
+The spacing, each seller's order, that a spaced feed is unchanged, that the best item is picked, and the report. The order is compared with a brute-force search on every feed of up to 7 items, and with a plain version on random feeds of up to a few hundred. The code for distances of up to 16 is also compared with the code for any distance, on feeds of up to 10,000. test/scale.stet checks feeds of 3 million.
 
 That a call finishes without a panic is also only tested. The distance's range, the feed's size and the unproved indexes are checked at run time.
