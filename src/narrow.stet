@@ -57,7 +57,7 @@ fn plan_for<T: Any, K: Equal + Copy, width>(
   var crowded = Queue { first: 0, size: 0 }
   loop {
     distance = lanes.distance
-    match promotion.finish(lanes, feed.sellers, edit feed.runs, items.size) {
+    match promotion.finish(lanes, edit feed, items.size) {
       :fits(tail) => return (:in_lanes(distance, take feed.runs, tail), crowded)
       :too_crowded(crowding) => {
         crowded = crowding.longest

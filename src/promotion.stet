@@ -9,7 +9,7 @@
 import ./crowding { Crowding }
 import ./lanes { Lanes, lanes_where }
 import ./queues { Queue }
-import ./runs as feed_runs { Run, SmallDistance, max_lanes, row_size }
+import ./runs as feed_runs { Run, Runs, SmallDistance, max_lanes, row_size }
 
 // The bottom of the feed, where a run's lane no longer says where its items go.
 pub data Tail { first_run: Size, positions: List<u32> }
@@ -19,12 +19,12 @@ pub type Outcome = fits(Tail) | too_crowded(Crowding)
 // Finishes the lanes, which have seen all the runs of a feed of `size` items.
 pub fn finish<K: Equal + Copy, width>(
   take lanes: Lanes<K, width>,
-  sellers: [K],
-  edit runs: [Run],
+  edit feed: Runs<K>,
   size: Size,
 ) -> Outcome {
   var ends = [0; width]
-  lanes.finish(edit runs, edit ends)
+  lanes.finish(edit feed.runs, edit ends)
+  (sellers, runs) = (feed.sellers[..], feed.runs[..])
   var cursor = Cursor { run: runs.size, rank: size, fronts: ends }
   var due = List<Item>()
   var rounds_left = cursor.back_to_missed_round(lanes, sellers, runs, runs, 0, edit due)

@@ -7,7 +7,7 @@ fn outcome_for(sellers: [u8], distance: SmallDistance) -> Outcome {
   var feed = Runs<u8>.with_room(sellers.size), lanes = Lanes<u8, 8>.new(distance, sellers[0])
   feed.read(sellers, picking.longest_run(distance), seller => seller)
   lanes.advance(feed.sellers, edit feed.runs, () => {})
-  finish(lanes, feed.sellers, edit feed.runs, sellers.size)
+  finish(lanes, edit feed, sellers.size)
 }
 
 test "a crowded seller is promoted at the last moment" {
