@@ -47,7 +47,7 @@ The work grows about linearly with the feed, and a call uses one core. In these 
 |-|-|-|
 | `large`: 10 million listings from a million sellers | 0.09 s | 42 MB |
 | `small`: 10,000 feeds of 1,000 listings | 0.12 s | Under 20 KB for a call |
-| `tiny`: a million feeds of 10 listings | 0.5 s | Under 2 KB for a call |
+| `tiny`: a million feeds of 10 listings | 0.5 s | A few KB for a call |
 
 To repeat them, run `stet build bench/main.stet -o tmp/bench && tmp/bench large 30`. These other feeds have 10 million items of 16 bytes, and `stet build test/scale.stet -o tmp/scale && tmp/scale 10000000` times them.
 
@@ -56,7 +56,7 @@ To repeat them, run `stet build bench/main.stet -o tmp/bench && tmp/bench large 
 | Already spaced, or 1,000 sellers or more at random | 0.05 to 0.12 s |
 | 10 sellers, or a crowded seller at either end | 0.15 to 0.3 s |
 | Sorted by seller, or mostly from one seller | 0.3 to 0.4 s |
-| A million sellers, kept 357,142 apart | 1.2 s |
+| A million sellers, kept 357,142 apart | 1.3 s |
 
 **At a distance of 2 to 16,** only the sellers that are resting have queues, so no seller is hashed and the number of sellers hardly matters. A call keeps a seller and a byte for each run. It also needs 4 bytes for each position that the furthest move spans, and about 5 for each item below the first promotion. Sellers are compared often, so a number is faster than text, and borrowed text is faster than a copy. The tops of src/lanes.stet and src/promotion.stet explain the method.
 
