@@ -34,6 +34,12 @@ test "a shortfall gives the distance achieved, and points at the crowded seller"
   expect letters.utf8_lossy() == "abcadea"
 }
 
+test "the crowded seller's first item is named, even if it's not at the top" {
+  // Distances of 2 and 16 take one path, and 17 the other.
+  expect_rules("abcdeddeefgde".bytes.map(Int), each(5, 16, 17))
+  expect_rules("abbbbbcb".bytes.map(Int), each(2, 16, 17))
+}
+
 test "a distance may be any size" {
   expect_rules(each("", "a", "abc", "aabbc").bytes.map(letter => Int(letter)), Int.max_value())
 }
@@ -138,7 +144,10 @@ fn expect_rules(sellers: [Int], distance: Distance) {
       expect shortfall.wanted == distance and shortfall.achieved == closest and closest < distance
       groups = sellers.group_by(seller => seller)
       expect groups.map((_, group) => group.size).max() == shortfall.crowded_count
-      expect groups[sellers[order[shortfall.crowded_position]]].size == shortfall.crowded_count
+
+      // Of several such sellers, the one with the best item is named.
+      first = sellers.find_where(seller => groups[seller].size == shortfall.crowded_count)
+      expect first == order[shortfall.crowded_position]
     }
   }
 

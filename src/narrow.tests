@@ -62,3 +62,9 @@ test "feeds of many batches and blocks get the plain answer" {
   var rng = random.new(each(0..4))
   expect_plain_answer(crowded_feed(edit rng, 10_000, distance), distance)
 }
+
+// Its positions are i32s, and the last run may write a row of 8 that are 16 apart.
+test "a feed whose positions could overflow is left to the other path" {
+  expect can_spread(2_000_000_000, each(2, 16))
+  expect not can_spread(each((1 << 31) - 8 * 16, 1 << 31, (1 << 32) - 1), each(2, 16))
+}

@@ -12,3 +12,12 @@ test "each item ends up at its position, whether the moves are near or far" {
   for rank, position in positions { expect items[position] == rank }
   expect sweep.movement == Movement.of(positions)
 }
+
+test "a block's moves may add up to more than 32 bits" {
+  positions = List.filled_by(1024, rank => u32(2_000_000_000 + rank))
+  expect measure(positions, 0) == Movement {
+    items_moved: 1024,
+    total_distance: 2 * 1024 * 2_000_000_000,
+    furthest_down: 2_000_000_000,
+  }
+}
