@@ -20,6 +20,10 @@ table Shape           | distance: Int {
   crowded_at_bottom   | 10
   huge_distance       | 1_000_000
   majority            | 4
+  short_narrow        | 16
+  short_wide          | 40
+  promoted_wide       | 20
+  majority_wide       | 40
 }
 
 // `above` is the seller of the item that ranks just above this one.
@@ -37,17 +41,41 @@ fn Shape.seller_at(self, rank: Int, size: Int, above: Int, edit rng: random.Rng)
     :crowded_at_top => if rank < size / 10 { -1 } else { rng.below(10_000) }
     :crowded_at_bottom => if size - rank <= size / 10 { -1 } else { rng.below(10_000) }
     :majority => if rng.chance(0.7) { -1 } else { rng.below(10_000) }
+    :short_narrow | :short_wide => if rank < 100 { rank } else { max(rng.below(1000), 150) }
+    :promoted_wide => if size - rank <= size / 10 { -1 - rank % 2 } else { rng.below(10_000) }
+    :majority_wide => if rank > 100 and rng.chance(0.7) { -1 } else { rng.below(10_000) }
   }
 }
 
-type Problem = bad_size | item_lost | seller_reordered | wrong_spacing | not_widest | wrong_movement
+type Problem =
+  | bad_size
+  | item_lost
+  | seller_reordered
+  | wrong_spacing
+  | not_widest
+  | wrong_shortfall
+  | wrong_movement
+  | passed_over
+  | not_alternating
 
 fn check(ranked: [Item], feed: [Item], wanted: Int, report: spread.Report) {
-  var last_seen = Map<Int, Int>(), counts = Map<Int, Int>(), closest = wanted, total_distance = 0
+  distance = distance_kept(report, wanted)
+  if closest_pair(ranked, feed, wanted) != distance { fail Problem.wrong_spacing }
+  if movement_in(feed) != report.movement { fail Problem.wrong_movement }
+
+  if report.spacing is :short(shortfall) {
+    check_shortfall(ranked, feed, wanted, shortfall)
+    if distance == 1 { return check_alternating(feed, shortfall.crowded_count) }
+  }
+
+  check_picks(ranked, feed, distance)
+}
+
+// The least distance between two items from one seller, up to the wanted one.
+fn closest_pair(ranked: [Item], feed: [Item], wanted: Int) -> Int {
+  var last_seen = Map<Int, Int>(), closest = wanted
   for position, item in feed {
     if item != ranked[item.rank] { fail Problem.item_lost }
-    total_distance += (position - item.rank).abs()
-    counts.increment(item.seller)
 
     // This also catches an item that appears twice.
     before = last_seen.put(item.seller, position) else continue
@@ -55,12 +83,89 @@ fn check(ranked: [Item], feed: [Item], wanted: Int, report: spread.Report) {
     closest = min(closest, position - before)
   }
 
-  if closest != distance_kept(report, wanted) { fail Problem.wrong_spacing }
-  if total_distance != report.movement.total_distance { fail Problem.wrong_movement }
+  closest
+}
 
-  most = counts.values().max() else return
-  room_for_wider = (most - 1) * (closest + 1) + counts.count((_, count) => count == most)
-  if report.spacing is :short(_) and room_for_wider <= feed.size { fail Problem.not_widest }
+fn movement_in(feed: [Item]) -> spread.Movement {
+  drops = List.filled_by(feed.size, position => position - feed[position].rank)
+  spread.Movement {
+    items_moved: drops.count(drop => drop != 0),
+    total_distance: drops.sum(drop => drop.abs()),
+    furthest_up: -(drops.min() else 0),
+    furthest_down: drops.max() else 0,
+  }
+}
+
+fn check_shortfall(ranked: [Item], feed: [Item], wanted: Int, shortfall: spread.Shortfall) {
+  var counts = Map<Int, Int>()
+  for item in ranked { counts.increment(item.seller) }
+  most = counts.values().max() else fail Problem.wrong_shortfall
+  tied = counts.count((_, count) => count == most)
+  if (most - 1) * (shortfall.achieved + 1) + tied <= feed.size { fail Problem.not_widest }
+
+  first = ranked.find_where(item => counts[item.seller] == most)
+  is_right = shortfall.wanted == wanted
+    and shortfall.crowded_count == most
+    and first == feed[shortfall.crowded_position].rank
+  if not is_right { fail Problem.wrong_shortfall }
+}
+
+// The crowded seller is at the top, and the others' items are in ranked order between its own.
+fn check_alternating(feed: [Item], crowded_count: Int) {
+  for position, item in feed {
+    is_other = position % 2 == 1 and position < 2 * (feed.size - crowded_count)
+    if is_other == (item.seller == feed[0].seller) { fail Problem.not_alternating }
+    if is_other and position > 1 and feed[position - 2].rank > item.rank {
+      fail Problem.passed_over
+    }
+  }
+}
+
+// Each position has to get the best item whose seller has rested. The exception is where the
+// sellers with the most items left have no room to spare, and then it gets the best of theirs.
+fn check_picks(ranked: [Item], feed: [Item], distance: Int) {
+  // For each rank, the seller's next item, and how many it has from this one on.
+  var next = List<Int?>.filled(ranked.size, none), left = List.filled(ranked.size, 1)
+  var firsts = Map<Int, Int>()
+  for rank, item in reverse ranked {
+    next[rank] = firsts.put(item.seller, rank)
+    if next[rank] is some(later) { left[rank] += left[later] }
+  }
+
+  var most = left.max() else return
+  var sellers_with = List.filled(most + 1, 0), offers = Offers {}
+  for _, rank in firsts {
+    sellers_with[left[rank]] += 1
+    offers.add(rank, left[rank])
+  }
+
+  var is_placed = List.filled(ranked.size, false)
+  for position, item in feed {
+    if feed.get(position - distance) is some(above) and next[above.rank] is some(rank) {
+      offers.add(rank, left[rank])
+    }
+
+    while sellers_with[most] == 0 { most -= 1 }
+    is_tight = (most - 1) * distance + sellers_with[most] == feed.size - position
+    if offers.best(is_tight, is_placed) != item.rank { fail Problem.passed_over }
+    is_placed[item.rank] = true
+    sellers_with[left[item.rank]] -= 1
+    sellers_with[left[item.rank] - 1] += 1
+  }
+}
+
+// The ranks that have been offered, in two orders. A placed one is dropped when it comes up.
+type Offers { by_rank: Heap<(Int, Int)> = Heap(), fullest_first: Heap<(Int, Int)> = Heap() }
+
+fn Offers.add(edit self, rank: Int, items_left: Int) {
+  @by_rank.push((0, rank), (a, b) => a < b)
+  @fullest_first.push((-items_left, rank), (a, b) => a < b)
+}
+
+fn Offers.best(edit self, is_tight: Bool, is_placed: [Bool]) -> Int? {
+  edit heap = if is_tight { @fullest_first } else { @by_rank }
+  while heap.peek() is some((_, rank)) and is_placed[rank] { heap.pop((a, b) => a < b) }
+  heap.peek().map(offer => offer.1)
 }
 
 fn distance_kept(report: spread.Report, wanted: Int) -> Int {
