@@ -1,5 +1,7 @@
 // Moves items to their new positions in place, and measures how far that takes them.
 
+import ./rules { is_moved, is_reordering }
+
 // Distances are in positions, and up is toward the top of the feed.
 pub data Movement {
   items_moved: Int = 0,
@@ -8,9 +10,36 @@ pub data Movement {
   furthest_down: Int = 0,
 }
 
+// Whether this is how far the first `count` items move, on their way to these positions.
+pub spec fn Movement.measures(self, positions: [Int], count: Int) -> Bool {
+  0 <= count <= positions.size
+    and @items_moved == range_list(0, count).count(rank => positions[rank] != rank)
+    and @total_distance == range_list(0, count).sum(rank => (positions[rank] - rank).abs())
+    and @furthest_up == largest_rise(positions, count)
+    and @furthest_down == largest_drop(positions, count)
+}
+
+pub spec fn largest_rise(positions: [Int], count: Int) -> Int {
+  require count <= positions.size
+
+  if count <= 0 { return 0 }
+  max(largest_rise(positions, count - 1), count - 1 - positions[count - 1])
+}
+
+pub spec fn largest_drop(positions: [Int], count: Int) -> Int {
+  require count <= positions.size
+
+  if count <= 0 { return 0 }
+  max(largest_drop(positions, count - 1), positions[count - 1] - (count - 1))
+}
+
 pub fn Movement.of(positions: [u32]) -> Movement {
+  claim result.measures(positions, positions.size)
+
   var movement = Movement {}
   for rank, position in positions {
+    invariant movement.measures(positions, rank)
+
     drop = Int(position) - rank
     movement.items_moved += Int(drop != 0)
     movement.total_distance += drop.abs()
@@ -39,12 +68,28 @@ const chain_count = 64
 pub fn apply<T>(edit items: [T], take positions: List<u32>) {
   require positions.size == items.size
 
+  proved require is_reordering(positions)
+
   claim is_permutation(items, old items)
+  claim is_moved(items, old items, old positions)
+  claim never panics
+  claim terminates
 
   // Every position before `scanned` has its final item, or is in `unsettled`.
   var unsettled = List<Int>(), scanned = 0
   loop {
+    invariant is_permutation(items, old items)
+    invariant is_under_way(items, positions, old items, old positions)
+    invariant 0 <= scanned <= items.size, every at in unsettled { 0 <= at < items.size }
+    invariant every at in 0..scanned { positions[at] == at or unsettled.has(at) }
+    decreases misplaced_count(positions) + unsettled.size + 2 * (items.size - scanned)
+
+    spec work = unsettled.size + 2 * (items.size - scanned)
     while unsettled.size < chain_count and scanned < items.size {
+      invariant 0 <= scanned <= items.size, every at in unsettled { 0 <= at < items.size }
+      invariant every at in 0..scanned { positions[at] == at or unsettled.has(at) }
+      invariant unsettled.size + 2 * (items.size - scanned) <= work
+
       if positions[scanned] != scanned { unsettled.push(scanned) }
       scanned += 1
     }
@@ -52,11 +97,24 @@ pub fn apply<T>(edit items: [T], take positions: List<u32>) {
     if unsettled.is_empty() { return }
 
     var kept = 0
+    spec (turns, misplaced) = (unsettled, misplaced_count(positions))
     for turn in 0..unsettled.size {
+      invariant is_permutation(items, old items)
+      invariant is_under_way(items, positions, old items, old positions)
+      invariant 0 <= kept <= turn, unsettled.size == turns.size
+      invariant every at in unsettled { 0 <= at < items.size }
+      invariant every at in 0..scanned {
+        positions[at] == at or unsettled[..kept].has(at) or unsettled[turn..].has(at)
+      }
+
+      invariant misplaced_count(positions) + kept <= misplaced
+
       at = unsettled[turn]
       target = positions[at]
+      spec before = positions
       items.swap(at, target)
       positions.swap(at, target)
+      proof swap_settles(before, positions, at, target)
 
       // This doesn't look at what came back, since that would wait for it.
       unsettled[kept] = at
@@ -65,4 +123,33 @@ pub fn apply<T>(edit items: [T], take positions: List<u32>) {
 
     unsettled.truncate(kept)
   }
+}
+
+// Each item, wherever it is now, is listed with the position that it has to reach.
+spec fn is_under_way<T: Exact>(items: [T], positions: [Int], ranked: [T], targets: [Int]) -> Bool {
+  items.size == ranked.size
+    and positions.size == ranked.size
+    and targets.size == ranked.size
+    and is_reordering(positions)
+    and every at in 0..items.size {
+      every rank in 0..items.size {
+        if positions[at] == targets[rank] { identical(items[at], ranked[rank]) }
+      }
+    }
+}
+
+spec fn misplaced_count(positions: [Int]) -> Int {
+  range_list(0, positions.size).count(at => positions[at] != at)
+}
+
+proof fn swap_settles(before: [Int], after: [Int], at: Int, target: Int) {
+  require is_reordering(before), 0 <= at < before.size, target == before[at]
+  require after == before.with_item_at(at, before[target]).with_item_at(target, target)
+
+  claim misplaced_count(after) + Int(target != at) <= misplaced_count(before)
+
+  spec between = before.with_item_at(at, before[target])
+  spec all = range_list(0, before.size)
+  count_differs_at(all, at, k => before[k] != k, k => between[k] != k)
+  count_differs_at(all, target, k => between[k] != k, k => after[k] != k)
 }
