@@ -1,5 +1,32 @@
 // The words that the claims use. An item is known by its rank, so `sellers[rank]` is its seller and
-// `positions[rank]` is where it goes.
+// `positions[rank]` is where it goes. Sellers are given as numbers here, whatever their real type.
+
+// Two items have the same number exactly if they have the same seller.
+pub spec fn numbers_stand_for<K: Exact + Equal>(numbers: [Int], sellers: [K]) -> Bool {
+  numbers.size == sellers.size and every a in 0..sellers.size {
+    every b in 0..sellers.size { (numbers[a] == numbers[b]) == (sellers[a] == sellers[b]) }
+  }
+}
+
+// How many items a seller has, from this rank on.
+pub spec fn count_from(sellers: [Int], seller: Int, rank: Int) -> Int {
+  require rank >= 0
+  decreases sellers.size - rank
+
+  claim 0 <= result <= max(sellers.size - rank, 0)
+
+  if rank >= sellers.size { return 0 }
+  Int(sellers[rank] == seller) + count_from(sellers, seller, rank + 1)
+}
+
+// No two items from one seller are closer than `distance`.
+pub spec fn is_spaced<K: Exact + Equal>(sellers: [K], distance: Int) -> Bool {
+  every later in 0..sellers.size {
+    every earlier in 0..later {
+      if sellers[earlier] == sellers[later] { later - earlier >= distance }
+    }
+  }
+}
 
 // Each item gets a position of its own, inside the feed.
 pub spec fn is_reordering(positions: [Int]) -> Bool {
