@@ -1,6 +1,8 @@
 // How much spacing the sellers' counts allow. Only the sellers with the most items matter.
 
+import ./counting { is_crowd }
 import ./queues { Queue, Queues }
+import ./rules { count_from, is_most_crowded, is_out_of_reach, is_spaced }
 
 pub data Crowding {
   item_count: u32,
@@ -10,10 +12,34 @@ pub data Crowding {
   tied: u32,
 }
 
+// Whether it's true of a feed with these sellers.
+pub spec fn Crowding.describes(self, sellers: [Int]) -> Bool {
+  @item_count == sellers.size
+    and is_most_crowded(sellers, @longest.first, @longest.size)
+    and @tied >= 1
+    and @longest.size >= 1
+    and any crowd: List<Int> {
+      crowd.size == @tied and is_crowd(sellers, crowd, @longest.size)
+    }
+}
+
 // Returns none for an empty feed.
 pub fn Crowding.of(queues: Queues) -> Crowding? {
+  proved require queues.is_threaded()
+
+  claim if result is some(crowding) {
+    crowding.describes(queues.numbers)
+  } else {
+    queues.links.size == 0
+  }
+
   longest = try queues.sellers.min_by(queue => (-Int(queue.size), queue.first))
   tied = queues.sellers.count(queue => queue.size == longest.size)
+  prove is_crowd(
+    queues.numbers,
+    tied_numbers(queues.sellers, longest.size, queues.sellers.size),
+    longest.size,
+  )
   Crowding { item_count: u32(queues.links.size), longest, tied: u32(tied) }
 }
 
@@ -32,4 +58,45 @@ pub fn Crowding.widest_distance(self, wanted: Int) -> Int {
 // own to end at.
 pub spec fn Crowding.has_room(self, distance: Int) -> Bool {
   (@longest.size - 1) * distance + @tied <= @item_count
+}
+
+// What the counts say about any order of the feed.
+pub proof fn limits_of(crowding: Crowding, sellers: [Int], distance: Int) {
+  require crowding.describes(sellers), distance >= 1
+
+  spec most = Int(crowding.longest.size)
+  claim most - 1 + crowding.tied <= crowding.item_count
+  claim crowding.has_room(2) or crowding.item_count < 2 * most
+  claim crowding.has_room(distance)
+    or (is_out_of_reach(sellers, distance) and not is_spaced(sellers, distance))
+
+  prove every crowd: List<Int> {
+    if crowd.size == crowding.tied and is_crowd(sellers, crowd, most) {
+      crowding.tied * most <= sellers.size
+        and (crowding.has_room(distance)
+          or (is_out_of_reach(sellers, distance) and not is_spaced(sellers, distance)))
+    }
+  } by {
+    counting.crowd_fits(sellers, crowd, most)
+    if not crowding.has_room(distance) { counting.crowd_rules_out(sellers, crowd, most, distance) }
+  }
+
+  prove (crowding.tied - 1) * (most - 1) >= 0
+  prove crowding.tied < 2 or (crowding.tied - 2) * (most - 1) >= 0
+}
+
+// The first `count` queues' numbers, but only for those that have `most` items.
+spec fn tied_numbers(sellers: [Queue], most: Int, count: Int) -> [Int] {
+  require 0 <= count <= sellers.size
+
+  claim result.size == sellers[..count].count(queue => queue.size == most)
+  claim every later in 0..result.size {
+    0 <= result[later] < count
+      and sellers[result[later]].size == most
+      and every earlier in 0..later { result[earlier] < result[later] }
+  }
+
+  if count == 0 { return [] }
+  above = tied_numbers(sellers, most, count - 1)
+  if sellers[count - 1].size == most { above + [count - 1] } else { above }
 }

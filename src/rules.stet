@@ -46,3 +46,41 @@ pub spec fn is_moved<T: Exact>(items: [T], ranked: [T], positions: [Int]) -> Boo
     0 <= positions[rank] < items.size and identical(items[positions[rank]], ranked[rank])
   }
 }
+
+// The same, once the items are at these positions.
+pub spec fn spaces<K: Exact + Equal>(positions: [Int], sellers: [K], distance: Int) -> Bool {
+  positions.size == sellers.size and every later in 0..sellers.size {
+    every earlier in 0..later {
+      if sellers[earlier] == sellers[later] {
+        (positions[later] - positions[earlier]).abs() >= distance
+      }
+    }
+  }
+}
+
+// No order at all meets this distance, even one that changes the order of a seller's items.
+pub spec fn is_out_of_reach<K: Exact + Equal>(sellers: [K], distance: Int) -> Bool {
+  opaque
+
+  every positions: List<u32> {
+    not (is_reordering(positions) and spaces(positions, sellers, distance))
+  }
+}
+
+// The item with rank `first` is the best of all whose sellers have the most items, which is `most`.
+pub spec fn is_most_crowded(sellers: [Int], first: Int, most: Int) -> Bool {
+  0 <= first < sellers.size
+    and count_from(sellers, sellers[first], 0) == most
+    and every rank in 0..sellers.size {
+      count_from(sellers, sellers[rank], 0) + Int(rank < first) <= most
+    }
+}
+
+// Each seller's items keep their ranked order, and are at least `distance` apart.
+pub spec fn keeps_apart(positions: [Int], sellers: [Int], distance: Int) -> Bool {
+  positions.size == sellers.size and every later in 0..sellers.size {
+    every earlier in 0..later {
+      if sellers[earlier] == sellers[later] { positions[earlier] + distance <= positions[later] }
+    }
+  }
+}

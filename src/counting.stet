@@ -1,0 +1,156 @@
+// Why the sellers' counts limit the distance. It's all proof, and none of it runs.
+
+import ./rules { count_from, is_out_of_reach, is_reordering, is_spaced, spaces }
+
+// These are different sellers, and each has `most` items.
+pub spec fn is_crowd(sellers: [Int], crowd: [Int], most: Int) -> Bool {
+  every later in 0..crowd.size {
+    count_from(sellers, crowd[later], 0) == most
+      and every earlier in 0..later { crowd[earlier] != crowd[later] }
+  }
+}
+
+// A seller's last item can't be above position (most - 1) * distance, and the crowd's last items
+// each need a position of their own.
+pub proof fn crowd_needs_room(
+  sellers: [Int],
+  crowd: [Int],
+  most: Int,
+  positions: [Int],
+  distance: Int,
+) {
+  require is_crowd(sellers, crowd, most), most >= 1, crowd.size >= 1, distance >= 1
+  require is_reordering(positions), spaces(positions, sellers, distance)
+
+  claim (most - 1) * distance + crowd.size <= sellers.size
+
+  spec size = sellers.size
+  spec lowest = (most - 1) * distance
+  prove every seller in crowd {
+    lowest <= last_position(sellers, positions, seller, size) < size
+  } by {
+    last_is_low(sellers, positions, distance, seller, size)
+    all_are_above(sellers, positions, seller, 0)
+  }
+
+  prove lowest <= last_position(sellers, positions, crowd[0], size) < size
+  pigeonhole_in_range(
+    crowd,
+    seller => last_position(sellers, positions, seller, size),
+    lowest,
+    size,
+  )
+}
+
+pub proof fn crowd_rules_out(sellers: [Int], crowd: [Int], most: Int, distance: Int) {
+  require is_crowd(sellers, crowd, most), most >= 1, crowd.size >= 1, distance >= 1
+  require (most - 1) * distance + crowd.size > sellers.size
+
+  claim is_out_of_reach(sellers, distance) and not is_spaced(sellers, distance)
+
+  prove every positions: List<u32> {
+    not (is_reordering(positions) and spaces(positions, sellers, distance))
+  } by {
+    crowd_needs_room(sellers, crowd, most, positions, distance)
+  }
+
+  if is_spaced(sellers, distance) {
+    crowd_needs_room(sellers, crowd, most, range_list(0, sellers.size), distance)
+  }
+}
+
+// The crowd's items are all different ones.
+pub proof fn crowd_fits(sellers: [Int], crowd: [Int], most: Int) {
+  require is_crowd(sellers, crowd, most)
+
+  claim crowd.size * most <= sellers.size
+
+  counts_fit(sellers, crowd, most, 0)
+  sum_bounds(crowd, seller => count_from(sellers, seller, 0), most, most)
+}
+
+proof fn counts_fit(sellers: [Int], crowd: [Int], most: Int, rank: Int) {
+  require is_crowd(sellers, crowd, most), 0 <= rank <= sellers.size
+  decreases sellers.size - rank
+
+  claim crowd.sum(seller => count_from(sellers, seller, rank)) <= sellers.size - rank
+
+  if rank < sellers.size {
+    counts_fit(sellers, crowd, most, rank + 1)
+    if crowd.find(sellers[rank]) is some(at) {
+      sum_differs_at(
+        crowd,
+        at,
+        seller => count_from(sellers, seller, rank),
+        seller => count_from(sellers, seller, rank + 1),
+      )
+    } else {
+      sum_same(
+        crowd,
+        seller => count_from(sellers, seller, rank),
+        seller => count_from(sellers, seller, rank + 1),
+      )
+    }
+  }
+}
+
+// The last position above `end` that the seller has, or -1.
+spec fn last_position(sellers: [Int], positions: [Int], seller: Int, end: Int) -> Int {
+  claim result == -1 or (0 <= result < end and has_position(sellers, positions, seller, result))
+
+  if end <= 0 { return -1 }
+  if has_position(sellers, positions, seller, end - 1) { return end - 1 }
+  last_position(sellers, positions, seller, end - 1)
+}
+
+spec fn has_position(sellers: [Int], positions: [Int], seller: Int, position: Int) -> Bool {
+  positions.size == sellers.size
+    and any rank in 0..sellers.size { sellers[rank] == seller and positions[rank] == position }
+}
+
+// How many of the seller's items from this rank on have positions above `end`.
+spec fn count_above(sellers: [Int], positions: [Int], seller: Int, end: Int, rank: Int) -> Int {
+  require positions.size == sellers.size, rank >= 0
+  decreases sellers.size - rank
+
+  if rank >= sellers.size { return 0 }
+  Int(sellers[rank] == seller and 0 <= positions[rank] < end)
+    + count_above(sellers, positions, seller, end, rank + 1)
+}
+
+proof fn all_are_above(sellers: [Int], positions: [Int], seller: Int, rank: Int) {
+  require positions.size == sellers.size, is_reordering(positions), rank >= 0
+  decreases sellers.size - rank
+
+  claim count_above(sellers, positions, seller, sellers.size, rank)
+    == count_from(sellers, seller, rank)
+  claim count_above(sellers, positions, seller, 0, rank) == 0
+
+  if rank < sellers.size { all_are_above(sellers, positions, seller, rank + 1) }
+}
+
+proof fn one_more_above(sellers: [Int], positions: [Int], seller: Int, end: Int, rank: Int) {
+  require positions.size == sellers.size, is_reordering(positions), rank >= 0
+  decreases sellers.size - rank
+
+  claim count_above(sellers, positions, seller, end + 1, rank)
+    == count_above(sellers, positions, seller, end, rank)
+      + Int(any at in rank..sellers.size { sellers[at] == seller and positions[at] == end })
+
+  if rank < sellers.size { one_more_above(sellers, positions, seller, end, rank + 1) }
+}
+
+proof fn last_is_low(sellers: [Int], positions: [Int], distance: Int, seller: Int, end: Int) {
+  require is_reordering(positions), spaces(positions, sellers, distance), end >= 0, distance >= 1
+  decreases end
+
+  spec count = count_above(sellers, positions, seller, end, 0)
+  claim count == 0
+    or (count > 0 and last_position(sellers, positions, seller, end) >= (count - 1) * distance >= 0)
+
+  all_are_above(sellers, positions, seller, 0)
+  if end > 0 {
+    last_is_low(sellers, positions, distance, seller, end - 1)
+    one_more_above(sellers, positions, seller, end - 1, 0)
+  }
+}
