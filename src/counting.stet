@@ -2,6 +2,15 @@
 
 import ./rules { count_from, is_out_of_reach, is_reordering, is_spaced, spaces }
 
+pub proof fn counts_down(sellers: [Int], seller: Int, rank: Int, later: Int) {
+  require 0 <= rank <= later
+  decreases later - rank
+
+  claim 0 <= count_from(sellers, seller, rank) - count_from(sellers, seller, later) <= later - rank
+
+  if rank < later { counts_down(sellers, seller, rank + 1, later) }
+}
+
 // These are different sellers, and each has `most` items.
 pub spec fn is_crowd(sellers: [Int], crowd: [Int], most: Int) -> Bool {
   every later in 0..crowd.size {

@@ -2,16 +2,35 @@
 // Every order meets the widest distance there, which is 1, so that alone would leave the worst
 // feeds as they are.
 
-import ./queues { Queue }
+import ./counting { counts_down }
+import ./queues { Queue, max_items, next_from }
+import ./rules { count_from, is_most_crowded, is_reordering, keeps_apart }
 
 // Returns the new position of each rank. The crowded seller's items alternate with the others from
 // the top of the feed, and its surplus goes to the bottom.
-pub fn positions(take links: List<u32>, crowded: Queue) -> List<u32> {
+pub fn positions(
+  take links: List<u32>,
+  crowded: Queue,
+  sellers: ProofOnly<List<Int>>,
+) -> List<u32> {
   require links.size < 2 * Int(crowded.size)
+  proved require sellers.size == links.size <= max_items
+    and is_most_crowded(sellers, crowded.first, crowded.size)
+  proved require is_threaded(links, sellers, sellers[crowded.first])
 
+  claim is_reordering(result) and keeps_apart(result, sellers, 1)
+
+  spec (seller, size) = (sellers[crowded.first], sellers.size)
   other_count = links.size - crowded.size
   var next_crowded = crowded.first, crowded_above = 0
+  prove next_from(sellers, seller, 0) == crowded.first
   for rank, edit entry in links {
+    invariant next_crowded == next_from(sellers, seller, rank)
+    invariant crowded_above == crowded.size - count_from(sellers, seller, rank)
+    invariant every above in 0..rank { links[above] == alternating(sellers, seller, above) }
+    invariant every below in rank..size { links[below] == (old links)[below] }
+
+    proof counts_down(sellers, seller, 0, rank)
     if rank == next_crowded {
       next_crowded = replace(edit entry, u32(crowded_above + min(crowded_above, other_count)))
       crowded_above += 1
@@ -20,5 +39,35 @@ pub fn positions(take links: List<u32>, crowded: Queue) -> List<u32> {
     }
   }
 
+  prove every later in 0..size {
+    every rank in 0..later {
+      links[rank] != links[later]
+        and (sellers[rank] != sellers[later] or links[rank] < links[later])
+    }
+  } by {
+    counts_down(sellers, seller, 0, rank)
+    counts_down(sellers, seller, rank + 1, later)
+  }
+
+  prove every rank in 0..size { links[rank] < size } by { counts_down(sellers, seller, 0, rank) }
   links
+}
+
+// Each of this seller's items links to its next one.
+pub spec fn is_threaded(links: [Int], sellers: [Int], seller: Int) -> Bool {
+  links.size == sellers.size <= max_items and every rank in 0..links.size {
+    if sellers[rank] == seller { links[rank] == next_from(sellers, seller, rank + 1) }
+  }
+}
+
+spec fn alternating(sellers: [Int], crowded: Int, rank: Int) -> Int {
+  require 0 <= rank < sellers.size
+
+  most = count_from(sellers, crowded, 0)
+  above = most - count_from(sellers, crowded, rank)
+  if sellers[rank] == crowded {
+    above + min(above, sellers.size - most)
+  } else {
+    2 * (rank - above) + 1
+  }
 }

@@ -68,7 +68,12 @@ fn plan_for<T: Any, K: Equal + Copy, width>(
     }
   }
 
-  (:alternating(majority.positions(links_from(feed, crowded.first, items.size), crowded)), crowded)
+  (
+    :alternating(
+      majority.positions(links_from(feed, crowded.first, items.size), crowded, proof_only([]))
+    ),
+    crowded,
+  )
 }
 
 simd fn read_and_pick<T: Any, K: Equal + Copy, width>(

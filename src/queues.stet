@@ -21,7 +21,8 @@ pub data Queues {
 
 // Each queue has all of its seller's items and no others, in ranked order.
 pub spec fn Queues.is_threaded(self) -> Bool {
-  @links.size == @numbers.size <= max_items
+  @links.size == @numbers.size
+    and @sellers.size <= @numbers.size <= max_items
     and @sellers.sum(queue => queue.size) == @numbers.size
     and (every rank in 0..@numbers.size {
       @numbers[rank] < @sellers.size

@@ -6,9 +6,13 @@
 // until the round has only as many slots left as due sellers, and from then on only those may.
 // That's the last moment to promote them, so no item is ever passed over needlessly.
 
-import ./crowding { Crowding }
-import ./queues { Queues, end_of_queue }
+must only panic explicitly
+
+part proofs/schedule
+
+import ./queues { Queues, end_of_queue, max_items, next_from }
 import ./rank_set { RankSet }
+import ./rules { count_from, is_reordering, keeps_apart }
 
 const nobody: u32 = 0xffff_ffff
 
@@ -37,36 +41,106 @@ type Schedule {
   rounds_left: Int,
   // For each number of rounds left, a list of the sellers that could first be due then.
   to_check: List<u32> = [],
+  // For proofs: each rank's seller, the first empty position, and who is where in those lists.
+  numbers: ProofOnly<List<u32>>,
+  distance: ProofOnly<Int>,
+  filled: ProofOnly<Int> = proof_only(0),
+  lists: ProofOnly<Lists>,
 }
 
 // Returns the new position of each rank.
 pub fn positions(take queues: Queues, distance: Int) -> List<u32> {
   require 1 <= distance <= queues.links.size
-  require Crowding.of(queues) is some(crowding) and crowding.widest_distance(distance) == distance
+  proved require queues.is_threaded() and fits_in_rounds(queues, distance)
+
+  claim is_reordering(result) and keeps_apart(result, old queues.numbers, distance)
+  claim never panics
+  claim terminates
 
   size = queues.links.size
-  var schedule = Schedule.new(queues, size.ceil_div(distance))
+  var schedule = Schedule.new(queues, size.ceil_div(distance), proof_only(distance))
 
   // Who took each slot of the round before. A seller has rested when its slot comes around again.
   var resting = List.filled(distance, nobody)
   var position = 0
   while schedule.rounds_left > 0 {
+    spec rounds = schedule.rounds_left
+
+    invariant schedule.numbers == old queues.numbers, schedule.distance == distance
+    invariant schedule.filled == position, schedule.is_sound(), resting.size == distance
+    invariant rounds >= 0, (rounds - 1) * distance < size - position <= rounds * distance
+    invariant position == 0 or size - position == rounds * distance
+    invariant schedule.is_between_rounds() and schedule.rests_are(resting, -1)
+    invariant rounds == 0
+      or due_in(schedule.sellers, rounds) <= size - position - (rounds - 1) * distance
+    decreases schedule.rounds_left
+
+    spec round = schedule.rounds_left
     schedule.find_due_sellers()
     slots = size - position - (schedule.rounds_left - 1) * distance
     for slots_after in reverse 0..slots {
-      if resting[slots_after] != nobody { schedule.offer_next(resting[slots_after]) }
-      resting[slots_after] = schedule.place_best(u32(position), slots_after)
+      invariant schedule.numbers == old queues.numbers, schedule.distance == distance
+      invariant schedule.filled == position, schedule.is_sound(), resting.size == distance
+      invariant schedule.rounds_left == round,
+        size - position == (round - 1) * distance + slots_after
+      invariant schedule.is_in_round() and schedule.rests_are(resting, slots_after - 1)
+      invariant schedule.due_count <= slots_after
+
+      schedule.fill_slot(edit resting, u32(position), slots_after)
       position += 1
     }
 
+    proof count_range(schedule.sellers, seller => seller.left == round)
+    prove every rank: u32 { not schedule.due_offers.holds(rank) }
+    proof next_round_fits(schedule.sellers, round, distance)
     schedule.rounds_left -= 1
   }
 
+  prove every rank in 0..size { schedule.is_placed(rank) }
   take schedule.entries
 }
 
-fn Schedule.new(take queues: Queues, rounds: Int) -> Schedule {
-  Queues { links, sellers, .. } = take queues
+inline fn Schedule.fill_slot(edit self, edit resting: [u32], position: u32, slot: Int) {
+  proved require @is_sound(), @is_in_round(), @rests_are(resting, slot), position == @filled
+  proved require 0 <= slot < resting.size == @distance, @due_count <= slot + 1
+  proved require @numbers.size - position == (@rounds_left - 1) * @distance + slot + 1
+
+  claim @is_sound(), @is_in_round(), @rests_are(resting, slot - 1), @due_count <= slot
+  claim @numbers == old @numbers, @distance == old @distance, @rounds_left == old @rounds_left
+  claim @filled == position + 1
+
+  if resting[slot] != nobody { @offer_next(resting[slot]) }
+  prove @rests_are(resting.with_item_at(slot, nobody), slot) by {
+    if resting[slot] != nobody { offering_ends_rest(old self, self, resting, slot) }
+  }
+
+  spec (offered, others) = (self, resting.with_item_at(slot, nobody))
+  proof someone_has_rested(self, others, slot)
+  resting[slot] = @place_best(position, slot)
+  proof placing_starts_rest(offered, self, others, resting, slot)
+}
+
+// No seller has more items than there are rounds, and those that are due at once fit the top one.
+pub spec fn fits_in_rounds(queues: Queues, distance: Int) -> Bool {
+  require distance >= 1
+
+  rounds = queues.links.size.ceil_div(distance)
+  (every queue in queues.sellers { queue.size <= rounds })
+    and queues.sellers.count(queue => queue.size == rounds)
+      <= queues.links.size - (rounds - 1) * distance
+}
+
+fn Schedule.new(take queues: Queues, rounds: Int, distance: ProofOnly<Int>) -> Schedule {
+  proved require queues.is_threaded(),
+    rounds >= 1,
+    every queue in queues.sellers { queue.size <= rounds }
+
+  claim result.numbers == old queues.numbers, result.distance == distance, result.filled == 0
+  claim result.rounds_left == rounds, result.is_sound(), result.is_between_rounds()
+  claim every seller in result.sellers { result.offers.holds(seller.offered) }
+  claim due_in(result.sellers, rounds) == (old queues.sellers).count(queue => queue.size == rounds)
+
+  Queues { links, sellers, numbers, .. } = take queues
   size = links.size
   var schedule = Schedule {
     entries: links,
@@ -76,9 +150,28 @@ fn Schedule.new(take queues: Queues, rounds: Int) -> Schedule {
     offers: RankSet.new(size),
     due_offers: RankSet.new(size),
     rounds_left: rounds,
+    numbers,
+    distance,
+    lists: proof_only(Lists { sizes: range_list(0, rounds + 1).map(_ => 0) }),
   }
 
   for number, queue in sellers {
+    invariant schedule.numbers == old queues.numbers,
+      schedule.distance == distance,
+      schedule.filled == 0
+    invariant schedule.rounds_left == rounds, schedule.is_sound(), schedule.due_count == 0
+    invariant schedule.sellers.size == sellers.size, schedule.lists.buckets.size == number
+    invariant schedule.are_listed(rounds + 1), schedule.offers_only_due()
+    invariant every other in 0..sellers.size {
+      schedule.sellers[other].left == sellers[other].size
+        and schedule.offers.holds(schedule.sellers[other].offered) == (other < number)
+    }
+
+    invariant every other in 0..number { schedule.lists.buckets[other] == sellers[other].size }
+    invariant every other in number..sellers.size {
+      schedule.sellers[other].next == sellers[other].first
+    }
+
     schedule.to_check.grow_to(Int(queue.size) + 1, nobody)
     schedule.check_later(u32(number), queue.size)
     schedule.offer_next(u32(number))
@@ -90,10 +183,33 @@ fn Schedule.new(take queues: Queues, rounds: Int) -> Schedule {
 // A seller with n items left can't be due until n rounds are left, so it isn't looked at till then.
 // That comes to at most one look for each item.
 fn Schedule.find_due_sellers(edit self) {
+  proved require @is_sound(), @is_between_rounds(), @rounds_left >= 1
+
+  claim @is_sound(), @is_in_round(), @has_only_relisted(old self)
+  claim @due_count == due_in(old @sellers, @rounds_left)
+
   if @rounds_left >= @to_check.size { return }
 
   var number = @to_check[@rounds_left]
+  proof all_are_found(@sellers, @lists.buckets, @rounds_left)
   while number != nobody {
+    invariant @is_sound(),
+      @has_only_relisted(old self),
+      @are_listed(@rounds_left),
+      @offers_only_due()
+    invariant @lists.buckets.size == @sellers.size, @rounds_left < @to_check.size
+    invariant @lists.leads_to(number, @rounds_left, @lists.size_of(@rounds_left))
+    invariant every other in 0..@sellers.size {
+      @sellers[other].left <= @rounds_left
+        and @lists.buckets[other] <= @rounds_left
+        and (@lists.buckets[other] == @rounds_left or @is_watched(other))
+    }
+
+    invariant @due_count == found_due(old @sellers, @lists.buckets, @rounds_left)
+    decreases @lists.size_of(@rounds_left)
+
+    spec buckets = @lists.buckets
+    proof all_are_found(old @sellers, buckets, @rounds_left)
     seller = @sellers[number]
     if seller.left == @rounds_left {
       @due_count += 1
@@ -101,15 +217,48 @@ fn Schedule.find_due_sellers(edit self) {
     }
 
     @check_later(number, min(Int(seller.left), @rounds_left - 1))
+    proof one_more_found(old @sellers, buckets, @lists.buckets, @rounds_left, number)
     number = seller.next_to_check
   }
+
+  proof all_are_found(old @sellers, @lists.buckets, @rounds_left)
 }
 
 fn Schedule.check_later(edit self, number: u32, rounds_left: Int) {
+  // The seller is either new, or first in this round's list.
+  spec is_new = number == (old @lists).buckets.size
+  spec end = old @rounds_left + Int(is_new)
+  proved require @is_sound(), @are_listed(end), number < @sellers.size
+  proved require 0 <= rounds_left < min(end, @to_check.size)
+  proved require is_new or @lists.leads_to(number, @rounds_left, @lists.size_of(@rounds_left))
+
+  claim @is_sound(), @are_listed(end), @has_only_relisted(old self)
+  claim @lists.buckets
+    == if is_new {
+      old @lists.buckets + [rounds_left]
+    } else {
+      (old @lists.buckets).with_item_at(number, rounds_left)
+    }
+
+  claim if not is_new {
+    @lists.size_of(@rounds_left) == (old @lists).size_of(@rounds_left) - 1 >= 0
+      and @lists.leads_to(
+        (old @sellers)[number].next_to_check,
+        @rounds_left,
+        @lists.size_of(@rounds_left),
+      )
+  }
+
   @sellers[number].next_to_check = replace(edit @to_check[rounds_left], number)
+  @lists = proof_only(@lists.with_front(rounds_left, number))
 }
 
 inline fn Schedule.offer_next(edit self, number: u32) {
+  proved require @is_sound(), number < @sellers.size, @has_rested(number)
+  proved require not @offers.holds(@sellers[number].offered)
+
+  claim @is_sound(), @has_only_offered(old self, number)
+
   edit seller = @sellers[number]
   rank = seller.next
   if rank == end_of_queue { return }
@@ -122,10 +271,16 @@ inline fn Schedule.offer_next(edit self, number: u32) {
 
 // Gives the position to the best item allowed, and returns its seller's number.
 inline fn Schedule.place_best(edit self, position: u32, slots_after: Int) -> u32 {
+  proved require @is_sound(), @is_in_round(), position == @filled, @due_count <= slots_after + 1
+  proved require @has_offer(slots_after)
+
+  claim @is_sound(), @is_in_round(), @due_count <= slots_after, @has_only_placed(old self, result)
+
   best = if @due_count > slots_after { @due_offers.best() } else { @offers.best() }
   rank = best else panic("some seller has rested, since the counts allow the distance")
   number = replace(edit @entries[rank], position)
   @offers.remove(rank)
+  @filled = proof_only(position + 1)
 
   edit seller = @sellers[number]
   if seller.left == @rounds_left {

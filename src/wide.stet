@@ -20,7 +20,7 @@ pub fn spread<T, K: Key + Copy>(edit items: [T], wanted: Int, seller_of: fn(T) -
   var movement = Movement {}, crowded_position = crowding.longest.first
   if has_majority or not queues.are_spaced(achieved) {
     positions = if has_majority {
-      majority.positions(take queues.links, crowding.longest)
+      majority.positions(take queues.links, crowding.longest, proof_only(queues.numbers))
     } else {
       schedule.positions(queues, achieved)
     }
