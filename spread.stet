@@ -52,7 +52,7 @@ pub fn by_seller<T, K: Key + Copy>(
     wide.spread(edit items, min_distance, seller_of)
   }
 
-  Outcome { achieved, movement, crowded_position, crowded_count } = outcome
+  Outcome { achieved, movement, crowded_position, crowded_count, .. } = outcome
   if achieved == min_distance { return Report { spacing: :met, movement } }
 
   shortfall = Shortfall { wanted: min_distance, achieved, crowded_position, crowded_count }

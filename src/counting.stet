@@ -1,6 +1,7 @@
-// Why the sellers' counts limit the distance. It's all proof, and none of it runs.
+// Counting arguments, above all why the sellers' counts limit the distance. It's all proof, and
+// none of it runs.
 
-import ./rules { count_from, is_out_of_reach, is_reordering, is_spaced, spaces }
+import ./rules { are_distinct, count_from, is_out_of_reach, is_reordering, is_spaced, spaces }
 
 pub proof fn counts_down(sellers: [Int], seller: Int, rank: Int, later: Int) {
   require 0 <= rank <= later
@@ -9,6 +10,65 @@ pub proof fn counts_down(sellers: [Int], seller: Int, rank: Int, later: Int) {
   claim 0 <= count_from(sellers, seller, rank) - count_from(sellers, seller, later) <= later - rank
 
   if rank < later { counts_down(sellers, seller, rank + 1, later) }
+}
+
+// The rank of the item that goes to each position.
+pub spec fn inverse(positions: [Int]) -> [Int] {
+  opaque
+
+  claim result.size == positions.size
+
+  range_list(0, positions.size).map(position => positions.find(position) else 0)
+}
+
+pub spec fn is_inverse(ranks: [Int], positions: [Int]) -> Bool {
+  ranks.size == positions.size and every at in 0..ranks.size {
+    0 <= ranks[at] < ranks.size
+      and positions[ranks[at]] == at
+      and 0 <= positions[at] < ranks.size
+      and ranks[positions[at]] == at
+  }
+}
+
+pub proof fn every_position_is_filled(positions: [Int]) {
+  require is_reordering(positions)
+
+  claim is_inverse(inverse(positions), positions)
+
+  pigeonhole_in_range(positions, position => position, 0, positions.size)
+  prove every at in 0..positions.size { positions.has(at) }
+  unfold inverse(positions)
+}
+
+pub proof fn is_permutation_of_ranks(positions: [Int]) {
+  require is_reordering(positions)
+
+  claim is_permutation(positions, range_list(0, positions.size))
+
+  spec ranks = range_list(0, positions.size)
+  every_position_is_filled(positions)
+  prove every at in 0..positions.size { positions.count_of(at) == 1 == ranks.count_of(at) } by {
+    appears_once(positions, inverse(positions)[at])
+    appears_once(ranks, at)
+  }
+}
+
+proof fn appears_once(numbers: [Int], at: Int) {
+  require are_distinct(numbers), 0 <= at < numbers.size
+
+  claim numbers.count_of(numbers[at]) == 1
+
+  prove not numbers[..at].has(numbers[at]) and not numbers[at + 1..].has(numbers[at])
+  prove numbers == numbers[..at] + [numbers[at]] + numbers[at + 1..]
+}
+
+pub proof fn sums_over_ranks(positions: [Int], term: fn(Int) -> Int) {
+  require is_reordering(positions)
+
+  claim positions.sum(term) == range_list(0, positions.size).sum(term)
+
+  is_permutation_of_ranks(positions)
+  permutation_sum(positions, range_list(0, positions.size), term)
 }
 
 // These are different sellers, and each has `most` items.

@@ -1,5 +1,7 @@
 // How much spacing the sellers' counts allow. Only the sellers with the most items matter.
 
+must only panic explicitly
+
 import ./counting { is_crowd }
 import ./queues { Queue, Queues }
 import ./rules { count_from, is_most_crowded, is_out_of_reach, is_spaced }
@@ -23,12 +25,18 @@ pub spec fn Crowding.describes(self, sellers: [Int]) -> Bool {
     }
 }
 
+pub spec fn Crowding.sums_up(self, queues: Queues) -> Bool {
+  @item_count == queues.links.size
+    and @tied == queues.sellers.count(queue => queue.size == @longest.size)
+    and every queue in queues.sellers { queue.size <= @longest.size }
+}
+
 // Returns none for an empty feed.
 pub fn Crowding.of(queues: Queues) -> Crowding? {
   proved require queues.is_threaded()
 
   claim if result is some(crowding) {
-    crowding.describes(queues.numbers)
+    crowding.describes(queues.numbers) and crowding.sums_up(queues)
   } else {
     queues.links.size == 0
   }
@@ -83,6 +91,21 @@ pub proof fn limits_of(crowding: Crowding, sellers: [Int], distance: Int) {
 
   prove (crowding.tied - 1) * (most - 1) >= 0
   prove crowding.tied < 2 or (crowding.tied - 2) * (most - 1) >= 0
+}
+
+pub proof fn single_items_are_spaced(crowding: Crowding, sellers: [Int], distance: Int) {
+  require crowding.describes(sellers)
+
+  claim crowding.longest.size >= 2 or is_spaced(sellers, distance)
+
+  prove every later in 0..sellers.size {
+    every rank in 0..later {
+      sellers[rank] != sellers[later] or crowding.longest.size >= 2
+    }
+  } by {
+    counting.counts_down(sellers, sellers[rank], 0, rank)
+    counting.counts_down(sellers, sellers[rank], rank + 1, later)
+  }
 }
 
 // The first `count` queues' numbers, but only for those that have `most` items.

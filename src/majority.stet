@@ -2,6 +2,8 @@
 // Every order meets the widest distance there, which is 1, so that alone would leave the worst
 // feeds as they are.
 
+must only panic explicitly
+
 import ./counting { counts_down }
 import ./queues { Queue, max_items, next_from }
 import ./rules { count_from, is_most_crowded, is_reordering, keeps_apart }

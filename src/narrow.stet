@@ -36,12 +36,26 @@ pub fn spread<T, K: Equal + Copy>(
   match take plan {
     :in_lanes(distance, runs, tail) => {
       (movement, crowded_position) = apply(edit items, distance, runs, tail, crowded.first)
-      Outcome { achieved: distance, crowded_position, crowded_count: crowded.size, movement }
+      Outcome {
+        achieved: distance,
+        crowded_position,
+        crowded_count: crowded.size,
+        movement,
+        sellers: proof_only([]),
+        positions: proof_only([]),
+      }
     }
     :alternating(positions) => {
       (movement, crowded_position) = (Movement.of(positions), positions[crowded.first])
       reorder.apply(edit items, positions)
-      Outcome { achieved: 1, crowded_position, crowded_count: crowded.size, movement }
+      Outcome {
+        achieved: 1,
+        crowded_position,
+        crowded_count: crowded.size,
+        movement,
+        sellers: proof_only([]),
+        positions: proof_only([]),
+      }
     }
   }
 }

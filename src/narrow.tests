@@ -9,7 +9,10 @@ fn expect_plain_answer(sellers: [Int], distance: SmallDistance) {
   plain = wide.spread(edit plain_order, distance, rank => sellers[rank])
   expect order == plain_order
   expect outcome.achieved == plain.achieved and outcome.movement == plain.movement
-  if plain.achieved < distance { expect outcome == plain }
+  if plain.achieved < distance {
+    expect outcome.crowded_position == plain.crowded_position
+    expect outcome.crowded_count == plain.crowded_count
+  }
 }
 
 test "every small feed gets the plain answer" {

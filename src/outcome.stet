@@ -1,4 +1,5 @@
 import ./reorder { Movement }
+import ./rules { is_most_crowded, is_reordering, is_spaced, is_unmoved, is_widest, keeps_apart }
 
 // What became of a feed. The crowded seller is only known if the wanted distance wasn't achieved.
 pub data Outcome {
@@ -6,4 +7,19 @@ pub data Outcome {
   movement: Movement = Movement {},
   crowded_position: Size = 0,
   crowded_count: Size = 0,
+  // For proofs: each rank's seller as a number, and where that item went.
+  sellers: ProofOnly<List<Int>>,
+  positions: ProofOnly<List<Int>>,
+}
+
+// What both ways of spreading a feed promise.
+pub spec fn Outcome.is_right(self, wanted: Int) -> Bool {
+  is_reordering(@positions)
+    and keeps_apart(@positions, @sellers, @achieved)
+    and @movement.measures(@positions, @positions.size)
+    and is_widest(@sellers, @achieved, wanted)
+    and (if is_spaced(@sellers, wanted) { is_unmoved(@positions) })
+    and (@achieved == wanted or any first in 0..@sellers.size {
+      is_most_crowded(@sellers, first, @crowded_count) and @positions[first] == @crowded_position
+    })
 }

@@ -84,3 +84,14 @@ pub spec fn keeps_apart(positions: [Int], sellers: [Int], distance: Int) -> Bool
     }
   }
 }
+
+pub spec fn is_unmoved(positions: [Int]) -> Bool {
+  every rank in 0..positions.size { positions[rank] == rank }
+}
+
+// The distance is the wanted one, or else the next one up is too wide.
+pub spec fn is_widest(sellers: [Int], distance: Int, wanted: Int) -> Bool {
+  1 <= distance <= wanted
+    and (distance == wanted
+      or (is_out_of_reach(sellers, distance + 1) and not is_spaced(sellers, wanted)))
+}

@@ -1,34 +1,65 @@
 // Spreads a feed to any distance, by counting and queuing every seller's items.
 
-import ./crowding { Crowding }
+must only panic explicitly
+
+import ./crowding as counts { Crowding }
 import ./majority
 import ./outcome { Outcome }
 import ./queues as seller_queues { Queues }
 import ./reorder { Movement }
+import ./rules { is_moved, numbers_stand_for }
 import ./schedule
 
 pub fn spread<T, K: Key + Copy>(edit items: [T], wanted: Int, seller_of: fn(T) -> K) -> Outcome {
   require items.size <= seller_queues.max_items, wanted >= 1
 
   claim is_permutation(items, old items)
+  claim is_moved(items, old items, result.positions) and result.is_right(wanted)
+  claim numbers_stand_for(result.sellers, (old items).map(seller_of))
+  claim never panics
+  claim terminates
 
   queues = Queues.of(items, seller_of)
-  crowding = Crowding.of(queues) else return Outcome { achieved: wanted }
+  var outcome = Outcome {
+    achieved: wanted,
+    sellers: proof_only(queues.numbers),
+    positions: proof_only(range_list(0, items.size)),
+  }
+
+  proof reorder.nothing_moves(outcome.positions, items.size)
+  crowding = Crowding.of(queues) else return outcome
+  proof counts.limits_of(crowding, queues.numbers, wanted)
   achieved = crowding.widest_distance(wanted)
+  proof counts.limits_of(crowding, queues.numbers, achieved + 1)
   has_majority = achieved == 1 and wanted > 1
 
-  var movement = Movement {}, crowded_position = crowding.longest.first
+  (outcome.achieved, outcome.crowded_count) = (achieved, crowding.longest.size)
+  outcome.crowded_position = crowding.longest.first
   if has_majority or not queues.are_spaced(achieved) {
     positions = if has_majority {
-      majority.positions(take queues.links, crowding.longest, proof_only(queues.numbers))
+      majority.positions(take queues.links, crowding.longest, outcome.sellers)
     } else {
+      proof counts.single_items_are_spaced(crowding, outcome.sellers, achieved)
+      proof room_means_rounds_fit(queues, crowding, achieved)
       schedule.positions(queues, achieved)
     }
 
-    movement = Movement.of(positions)
-    crowded_position = positions[crowded_position]
+    outcome.movement = Movement.of(positions)
+    outcome.crowded_position = positions[crowding.longest.first]
+    outcome.positions = proof_only(positions)
     reorder.apply(edit items, positions)
   }
 
-  Outcome { achieved, movement, crowded_position, crowded_count: crowding.longest.size }
+  outcome
+}
+
+proof fn room_means_rounds_fit(queues: Queues, crowding: Crowding, distance: Int) {
+  require crowding.sums_up(queues), crowding.has_room(distance), crowding.tied >= 1, distance >= 1
+
+  claim schedule.fits_in_rounds(queues, distance)
+
+  spec rounds = queues.links.size.ceil_div(distance)
+  prove rounds * distance >= queues.links.size > (rounds - 1) * distance
+  prove crowding.longest.size <= rounds
+  count_range(queues.sellers, queue => queue.size == rounds)
 }
