@@ -150,17 +150,20 @@ fn apply<T>(
 ) -> (Movement, Size) {
   claim is_permutation(items, old items)
 
-  var sweep = Sweep.new(items.size), fronts = [u32(0); max_lanes]
+  var sweep = Sweep.new(items.size, proof_only([])), fronts = [u32(0); max_lanes]
   for lane in 0..max_lanes { fronts[lane] = u32(lane) }
   var block = [u32(0); block_runs * row_size], rank = 0, watched_position = 0
   for some_runs in runs[..tail.first_run].chunks(block_runs) {
     count = feed_runs.list_positions(some_runs, distance, edit fronts, edit block)
     if block[..count].get(watched - rank) is some(position) { watched_position = position }
-    sweep.send(edit items, block[..count])
+    sweep.send(edit items, block[..count], proof_only(old items))
     rank += count
   }
 
   if tail.positions.get(watched - rank) is some(position) { watched_position = position }
-  for positions in tail.positions.chunks(block.size) { sweep.send(edit items, positions) }
+  for positions in tail.positions.chunks(block.size) {
+    sweep.send(edit items, positions, proof_only(old items))
+  }
+
   (sweep.movement, watched_position)
 }

@@ -1,7 +1,13 @@
 // Moves items to their new positions in one sweep down the feed, and measures how far they go. It's
 // given the positions a block at a time, and only keeps track of the stretch that's in motion.
 
-import ./reorder { Movement }
+must only panic explicitly
+
+part proofs/sweep
+
+import ./counting { every_position_is_filled, inverse, is_inverse, sums_over_ranks }
+import ./reorder { Movement, largest_drop, largest_rise }
+import ./rules { is_moved, is_reordering }
 import ./runs { max_items }
 
 pub type Sweep {
@@ -14,6 +20,29 @@ pub type Sweep {
   partners: List<i32> = [],
   slide_at: Size = slide_interval,
   pub readonly movement: Movement = Movement {},
+  // For proofs: the position of each rank in the whole feed, and the rank for each position.
+  pub readonly targets: ProofOnly<List<Int>>,
+  sources: ProofOnly<List<Int>>,
+}
+
+// The first `count` items of `ranked` have been sent, and the others can all be found.
+pub spec fn Sweep.has_sent<T: Exact>(self, count: Int, items: [T], ranked: [T]) -> Bool {
+  count == @top + @sent
+    and @is_sound()
+    and items.size == ranked.size == @targets.size
+    and (every at in 0..@top { identical(items[at], ranked[@sources[at]]) })
+    and (every at in @top + @partners.size..items.size { identical(items[at], ranked[at]) })
+    and are_found(items[@top..@top + @partners.size], ranked, @partners, @sources, @top, @sent)
+}
+
+pub proof fn ends_right<T: Exact>(sweep: Sweep, items: [T], ranked: [T]) {
+  require sweep.has_sent(items.size, items, ranked)
+
+  claim is_moved(items, ranked, sweep.targets)
+    and sweep.movement.measures(sweep.targets, items.size)
+
+  moves_are_measured(sweep.targets, items.size)
+  sums_over_ranks(sweep.targets, position => position)
 }
 
 const slide_interval = 2048
@@ -21,37 +50,98 @@ const slide_interval = 2048
 // How many items ahead the feed is fetched into the cache.
 const lookahead = 128
 
-pub fn Sweep.new(item_count: Size) -> Sweep {
-  var sweep = Sweep {}
+pub fn Sweep.new(item_count: Size, targets: ProofOnly<List<Int>>) -> Sweep {
+  proved require is_reordering(targets), targets.size <= max_items
+
+  claim result.targets == targets and result.is_new()
+
+  proof every_position_is_filled(targets)
+  var sweep = Sweep { targets, sources: proof_only(inverse(targets)) }
   sweep.partners.reserve(min(item_count, 2 * slide_interval))
   sweep
 }
 
+pub spec fn Sweep.is_new(self) -> Bool { @is_sound() and @top == 0 and @partners.size == 0 }
+
 // Sends the next items in ranked order to these positions. No position may be given twice.
-pub fn Sweep.send<T>(edit self, edit items: [T], positions: [u32]) {
+pub fn Sweep.send<T>(edit self, edit items: [T], positions: [u32], ranked: ProofOnly<List<T>>) {
+  spec first = (old self).sent_count()
+  proved require @has_sent(first, items, ranked), first + positions.size <= items.size
+  proved require every at in 0..positions.size { positions[at] == @targets[first + at] }
+
   claim is_permutation(items, old items)
+  claim @targets == old @targets and @has_sent(first + positions.size, items, ranked)
 
-  if @sent >= @slide_at { @slide() }
+  if @sent >= @slide_at {
+    @slide()
+    proof sliding_loses_nothing(old self, self, items, ranked)
+  }
 
+  spec (before, unsent) = (self, items)
   movement = measure(positions, @top + @sent)
+  proof moves_join(@targets, positions, first, positions.size)
+  proof moves_are_bounded(@targets, 0, first + positions.size)
+  proof moves_are_bounded(positions, first, positions.size)
   @movement.add(movement)
   count_up_to(
     edit @partners,
     min(@sent + positions.size + movement.furthest_down, items.size - @top),
   )
+  proof growing_loses_nothing(before, @partners, items, ranked)
   if movement.items_moved > 0 {
-    swap_each(edit items[@top..@top + @partners.size], edit @partners, positions, @top, @sent)
+    swap_each(
+      edit items[@top..@top + @partners.size],
+      edit @partners,
+      positions,
+      @top,
+      @sent,
+      @sources,
+      ranked,
+    )
+  } else {
+    proof staying_loses_nothing(
+      items[@top..@top + @partners.size],
+      ranked,
+      @partners,
+      @sources,
+      @top,
+      @sent,
+      positions.size,
+    )
   }
 
   @sent += positions.size
 }
 
-fn swap_each<T>(edit items: [T], edit partners: [i32], positions: [u32], top: Size, sent: Size) {
+pub spec fn Sweep.sent_count(self) -> Int { @top + @sent }
+
+fn swap_each<T>(
+  edit items: [T],
+  edit partners: [i32],
+  positions: [u32],
+  top: Size,
+  sent: Size,
+  sources: ProofOnly<List<Int>>,
+  ranked: ProofOnly<List<T>>,
+) {
   require sent + positions.size <= partners.size, partners.size == items.size
+  proved require are_paired(partners, sources, top, sent)
+    and are_found(items, ranked, partners, sources, top, sent)
+  proved require every at in 0..positions.size {
+    top <= positions[at] < top + items.size and sources[positions[at]] == top + sent + at
+  }
+
+  claim is_permutation(items, old items)
+  claim are_paired(partners, sources, top, sent + positions.size)
+  claim are_found(items, ranked, partners, sources, top, sent + positions.size)
 
   // The processor makes each read of `partners` wait for the writes before it, which often hit the
   // same place. So two items share one wait, and the second allows for what the first did.
   for pair in 0..positions.size / 2 {
+    invariant is_permutation(items, old items)
+    invariant are_paired(partners, sources, top, sent + 2 * pair)
+    invariant are_found(items, ranked, partners, sources, top, sent + 2 * pair)
+
     rank = sent + 2 * pair
     items.prefetch(rank + lookahead)
     (to, next_to) = (Int(positions[2 * pair]) - top, Int(positions[2 * pair + 1]) - top)
@@ -59,7 +149,13 @@ fn swap_each<T>(edit items: [T], edit partners: [i32], positions: [u32], top: Si
     (was_at, was_there) = (partners[rank + 1], partners[next_to])
     next_at = if pushed_out == rank + 1 { at } else { was_at }
     next_pushed_out = if next_to == at { pushed_out } else { was_there }
+    spec before = partners
+    proof one_swap(items, ranked, partners, sources, top, rank, to)
     pair_up(edit partners, at, pushed_out)
+    spec between = partners
+    prove between == paired_up(before, rank, to)
+    prove next_at == between[rank + 1] and next_pushed_out == between[next_to]
+    proof one_swap(swapped(items, at, to), ranked, between, sources, top, rank + 1, next_to)
     pair_up(edit partners, next_at, next_pushed_out)
     items.swap(at, to)
     items.swap(next_at, next_to)
@@ -69,6 +165,7 @@ fn swap_each<T>(edit items: [T], edit partners: [i32], positions: [u32], top: Si
     last = positions.size - 1
     to = Int(positions[last]) - top
     at = partners[sent + last]
+    proof one_swap(items, ranked, partners, sources, top, sent + last, to)
     pair_up(edit partners, at, partners[to])
     items.swap(at, to)
   }
@@ -81,11 +178,28 @@ inline fn pair_up(edit partners: [i32], position: i32, rank: i32) {
 
 // Moves `top` down to the first position that's still to be filled.
 simd fn Sweep.slide(edit self) {
+  proved require @is_sound()
+
+  claim @is_sound() and @has_slid_from(old self)
+
   var finished = i32(@sent)
-  for partner in @partners[@sent..] { finished = min(finished, partner) }
+  for at, partner in @partners[@sent..] {
+    invariant 0 <= finished <= @sent,
+      every seen in @sent..@sent + at { finished <= @partners[seen] }
+
+    finished = min(finished, partner)
+  }
 
   @partners.remove_range(0, finished)
-  for edit partner in @partners { partner -= finished }
+  for at, edit partner in @partners {
+    invariant every other in 0..@partners.size {
+      @partners[other]
+        == (old @partners)[finished + other] - (if other < at { finished } else { 0 })
+    }
+
+    partner -= finished
+  }
+
   @top += finished
   @sent -= finished
   @slide_at = @sent + max(slide_interval, @partners.size)
@@ -94,15 +208,23 @@ simd fn Sweep.slide(edit self) {
 simd fn count_up_to(edit numbers: List<i32>, size: Int) {
   require size <= max_items
 
+  claim has_counted(numbers, old numbers) and numbers.size == max(size, old numbers.size)
+
   for number in numbers.size..size { numbers.push(i32(number)) }
 }
 
 // This counts twice the moves down, and not the moves up, since a whole feed has as much of each.
 simd fn measure(positions: [u32], first_rank: Size) -> Movement {
   require first_rank + positions.size <= max_items
+  proved require every position in positions { position < max_items }
+
+  claim moves_of(positions, first_rank, positions.size).matches(result)
 
   var moved: u32 = 0, total: u64 = 0, up: u32 = 0, down: u32 = 0, rank = u32(first_rank)
-  for position in positions {
+  for at, position in positions {
+    invariant rank == first_rank + at, moved <= at, total <= at * max_items
+    invariant moves_of(positions, first_rank, at) == Moves { moved, total, up, down }
+
     lower = max(position, rank)
     moved += u32(Int(position != rank))
     total += u64(lower - rank)
