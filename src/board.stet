@@ -25,6 +25,22 @@ pub spec data Board {
   floor: Int,
 }
 
+// The board for a feed with no items.
+pub spec fn Board.new(distance: Int) -> Board {
+  lanes = range_list(0, distance)
+  Board {
+    sellers: [],
+    distance,
+    top: 0,
+    is_open: lanes.map(_ => true),
+    positions: [],
+    seen: 0,
+    fronts: lanes,
+    owners: lanes.map(_ => 0),
+    floor: 0,
+  }
+}
+
 pub spec fn lane_of(position: Int, distance: Int) -> Int {
   opaque
 
@@ -409,5 +425,114 @@ pub proof fn run_keeps_sound(board: Board, size: Int, count: Int, lane: Int) {
   if size > 0 {
     item_keeps_sound(board, lane)
     run_keeps_sound(board.with_item(lane), size - 1, min(count, size - 1), lane)
+  }
+}
+
+// Every item has a position, though it may be past the bottom of the feed.
+pub spec fn Board.is_complete(self) -> Bool { @is_sound() and @seen == @sellers.size }
+
+// Of the items from `start` to `end`, the last `count` are in this lane, and the rest were settled.
+pub spec fn Board.has_run(self, start: Int, end: Int, count: Int, lane: Int) -> Bool {
+  0 <= start <= end - count <= end <= @positions.size
+    and 0 <= lane < @distance
+    and every rank in start..end {
+      if rank < end - count {
+        0 <= @positions[rank] < @top
+      } else {
+        @positions[rank] >= @top and @lane(rank) == lane
+      }
+    }
+}
+
+// These are what the fronts were when the board had seen this many items.
+pub spec fn Board.had_fronts(self, fronts: [Int], seen: Int) -> Bool {
+  @has_shape()
+    and fronts.size >= @distance
+    and 0 <= seen <= @sellers.size
+    and (every lane in 0..@distance {
+      lane_of(fronts[lane], @distance) == lane and @top <= fronts[lane] <= @fronts[lane]
+    })
+    and every rank in 0..@sellers.size {
+      (@positions[rank] < fronts[@lane(rank)]) == (rank < seen or @positions[rank] < @top)
+    }
+}
+
+// So a run's positions can be worked out again from its size and its lane, going either way.
+pub proof fn run_moves_front(
+  board: Board,
+  before: [Int],
+  after: [Int],
+  start: Int,
+  end: Int,
+  count: Int,
+  lane: Int,
+) {
+  require board.is_complete(), board.has_run(start, end, count, lane)
+  require before.size >= board.distance,
+    after == before.with_item_at(lane, before[lane] + count * board.distance)
+  require board.had_fronts(before, start) or board.had_fronts(after, end)
+  decreases count
+
+  claim board.had_fronts(before, start) and board.had_fronts(after, end)
+  claim every rank in end - count..end {
+    board.positions[rank] == before[lane] + (rank - (end - count)) * board.distance
+  }
+
+  if count > 0 {
+    spec between = before.with_item_at(lane, after[lane] - board.distance)
+    if board.had_fronts(before, start) {
+      run_moves_front(board, before, between, start, end - 1, count - 1, lane)
+      item_moves_front(board, between, after, end - 1)
+    } else {
+      item_moves_front_back(board, between, after, end - 1)
+      run_moves_front(board, before, between, start, end - 1, count - 1, lane)
+    }
+  }
+}
+
+spec fn Board.passes_item(self, before: [Int], after: [Int], rank: Int) -> Bool {
+  @is_complete()
+    and 0 <= rank < @sellers.size
+    and @positions[rank] >= @top
+    and before.size >= @distance
+    and after == before.with_item_at(@lane(rank), before[@lane(rank)] + @distance)
+}
+
+proof fn item_moves_front(board: Board, before: [Int], after: [Int], rank: Int) {
+  require board.passes_item(before, after, rank), board.had_fronts(before, rank)
+
+  spec front = before[board.lane(rank)]
+  claim board.positions[rank] == front and board.had_fronts(after, rank + 1)
+
+  no_gap_at(board, front)
+  spec found = item_at(board.positions, front)
+  if found > rank { pair_is_sound(board, rank, found) }
+  prove board.positions[rank] == front
+  positions_differ(board, rank)
+  lanes_repeat(front, front + board.distance, board.distance)
+}
+
+proof fn item_moves_front_back(board: Board, before: [Int], after: [Int], rank: Int) {
+  require board.passes_item(before, after, rank), board.had_fronts(after, rank + 1)
+
+  spec front = before[board.lane(rank)]
+  claim board.positions[rank] == front and board.had_fronts(before, rank)
+
+  lanes_repeat(front, front + board.distance, board.distance)
+  prove board.positions[rank] <= front
+  no_gap_at(board, front)
+  spec found = item_at(board.positions, front)
+  if found < rank { pair_is_sound(board, found, rank) }
+  prove board.positions[rank] == front
+  positions_differ(board, rank)
+}
+
+pub proof fn positions_differ(board: Board, rank: Int) {
+  require board.is_sound(), 0 <= rank < board.sellers.size, board.positions[rank] >= 0
+
+  claim every other in 0..board.sellers.size {
+    other == rank or board.positions[other] != board.positions[rank]
+  } by {
+    pair_is_sound(board, min(rank, other), max(rank, other))
   }
 }

@@ -1,6 +1,7 @@
 // Spreads a feed to a small distance. It goes over the items twice: once to read their runs and
 // give those lanes, and once to move them.
 
+import ./board { Board }
 import ./lanes as picking { Lanes }
 import ./majority
 import ./outcome { Outcome }
@@ -154,7 +155,14 @@ fn apply<T>(
   for lane in 0..max_lanes { fronts[lane] = u32(lane) }
   var block = [u32(0); block_runs * row_size], rank = 0, watched_position = 0
   for some_runs in runs[..tail.first_run].chunks(block_runs) {
-    count = feed_runs.list_positions(some_runs, distance, edit fronts, edit block)
+    count = feed_runs.list_positions(
+      some_runs,
+      distance,
+      edit fronts,
+      edit block,
+      proof_only([]),
+      proof_only(Board.new(2)),
+    )
     if block[..count].get(watched - rank) is some(position) { watched_position = position }
     sweep.send(edit items, block[..count], proof_only(old items))
     rank += count

@@ -6,6 +6,7 @@
 // lanes pick again from there, until nobody misses a round. Each pass reserves at least one more
 // lane.
 
+import ./board { Board }
 import ./crowding { Crowding }
 import ./lanes { Lanes, lanes_where }
 import ./queues { Queue }
@@ -256,6 +257,8 @@ fn Repair.settle_before(edit self, end: Cursor<width>) {
       @distance,
       edit fronts,
       edit @positions[@cursor.rank - @first_rank..],
+      proof_only([]),
+      proof_only(Board.new(2)),
     )
   }
 

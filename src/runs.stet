@@ -1,6 +1,11 @@
 // A feed as a list of runs, which are stretches of neighboring items from one seller. A run is
 // scheduled in one step, and a long stretch is simply several runs.
 
+must only panic explicitly
+
+import ./board { Board, run_moves_front }
+import ./rules { numbers_stand_for }
+
 pub const max_lanes = 16
 pub const max_run_size = 7
 pub const row_size = max_run_size + 1
@@ -29,9 +34,130 @@ pub fn Run.put_in(edit self, lane: Lane) -> RunSize {
 }
 
 // The two lists are parallel, and in ranked order.
-pub data Runs<K> { sellers: List<K>, runs: List<Run> }
+pub data Runs<K> {
+  sellers: List<K>,
+  runs: List<Run>,
+  // For proofs: each item's seller, and the rank where each run starts and the last one ends.
+  ranked: ProofOnly<List<K>> = proof_only([]),
+  starts: ProofOnly<List<Int>> = proof_only([0]),
+}
+
+// How a feed, or the bottom part of one, is cut into runs. Each item's seller is a number.
+pub spec data Cut { sellers: List<Int>, starts: List<Int> }
+
+pub spec fn Cut.is_sound(self) -> Bool {
+  @sellers.size <= max_items and is_cut(@sellers, @starts, @sellers.size)
+}
+
+spec fn is_cut<K: Exact + Equal>(sellers: [K], starts: [Int], end: Int) -> Bool {
+  starts.size >= 1
+    and starts[starts.size - 1] == end
+    and end <= sellers.size
+    and (every later in 0..starts.size {
+      later <= starts[later] <= end and every run in 0..later { starts[run] < starts[later] }
+    })
+    and every run in 0..starts.size - 1 {
+      every rank in starts[run]..starts[run + 1] { sellers[rank] == sellers[starts[run]] }
+    }
+}
+
+pub spec fn Cut.seller(self, run: Int) -> Int {
+  if 0 <= run < @starts.size and 0 <= @starts[run] < @sellers.size {
+    @sellers[@starts[run]]
+  } else {
+    -1
+  }
+}
+
+// The run that has this item.
+pub spec fn Cut.run_of(self, rank: Int) -> Int {
+  opaque
+
+  claim if @is_sound() and @starts[0] <= rank < @sellers.size {
+    0 <= result < @starts.size - 1 and @starts[result] <= rank < @starts[result + 1]
+  }
+
+  (@starts.find_where(start => start > rank) else 0) - 1
+}
+
+// These are the runs' sellers, as the code has them.
+pub spec fn Cut.has_sellers<K: Exact + Equal>(self, sellers: [K]) -> Bool {
+  sellers.size == @starts.size - 1 and every a in 0..sellers.size {
+    every b in 0..sellers.size { (sellers[a] == sellers[b]) == (@seller(a) == @seller(b)) }
+  }
+}
+
+pub spec fn Cut.has_sizes(self, runs: [Run], longest: Int) -> Bool {
+  runs.size == @starts.size - 1 and every run in 0..runs.size {
+    1 <= runs[run].size() == @starts[run + 1] - @starts[run] and runs[run].size() <= longest
+  }
+}
+
+// From `first` on, each run has the size and the lane that the board gave it.
+pub spec fn are_on_board(runs: [Run], starts: [Int], first: Int, board: Board) -> Bool {
+  starts.size == runs.size + 1 and first >= 0 and every run in first..runs.size {
+    board.has_run(starts[run], starts[run + 1], runs[run].size(), runs[run].lane())
+  }
+}
+
+pub spec fn Runs.cut<K: Equal>(self) -> Cut { Cut { sellers: numbering(@ranked), starts: @starts } }
+
+// A seller's number is the rank of its first item, so reading more items doesn't change it.
+pub spec fn numbering<K: Exact + Equal>(sellers: [K]) -> [Int] {
+  opaque
+
+  claim result.size == sellers.size and every rank in 0..sellers.size {
+    0 <= result[rank] <= rank
+      and sellers[result[rank]] == sellers[rank]
+      and every above in 0..result[rank] { sellers[above] != sellers[rank] }
+  }
+
+  sellers.map(seller => sellers.find(seller) else 0)
+}
+
+pub spec fn Runs.is_sound<K: Equal>(self, longest: Int) -> Bool {
+  @ranked.size <= max_items
+    and spells(@sellers, @runs, @ranked, @starts, @runs.size, longest)
+    and @sellers.size == @runs.size
+    and @starts[@runs.size] == @ranked.size
+}
+
+// The first `count` runs are right.
+spec fn spells<K: Exact + Equal>(
+  sellers: [K],
+  runs: [Run],
+  ranked: [K],
+  starts: [Int],
+  count: Int,
+  longest: Int,
+) -> Bool {
+  0 <= count <= min(sellers.size, runs.size)
+    and starts.size == count + 1
+    and starts[0] == 0
+    and is_cut(ranked, starts, starts[count])
+    and every run in 0..count {
+      sellers[run] == ranked[starts[run]]
+        and 1 <= runs[run].size() == starts[run + 1] - starts[run]
+        and runs[run].size() <= longest
+    }
+}
+
+pub proof fn runs_are_cut<K: Equal>(feed: Runs<K>, longest: Int) {
+  require feed.is_sound(longest)
+
+  spec cut = feed.cut()
+  claim numbers_stand_for(cut.sellers, feed.ranked) and cut.starts[0] == 0
+  claim cut.is_sound() and cut.has_sellers(feed.sellers) and cut.has_sizes(feed.runs, longest)
+
+  prove numbers_stand_for(cut.sellers, feed.ranked)
+}
 
 pub fn Runs.with_room(item_count: Size) -> Runs<K> {
+  claim result.sellers.size == 0,
+    result.runs.size == 0,
+    result.ranked.size == 0,
+    result.starts == [0]
+
   var feed = Runs<K> { sellers: [], runs: [] }
   feed.sellers.reserve_exact(item_count)
   feed.runs.reserve_exact(item_count)
@@ -46,20 +172,42 @@ pub inline fn Runs.read<K: Equal + Copy, T: Any>(
   seller_of: fn(T) -> K,
 ) {
   require items.size > 0, longest > 0
+  proved require @is_sound(longest), @ranked.size + items.size <= max_items
   from items, seller_of
+
+  claim @is_sound(longest) and @ranked.size == old @ranked.size + items.size and @follows(old self)
+  claim @ranked == old @ranked + items.map(seller_of)
 
   var seller = seller_of(items[0])
   start = @runs.size
   @sellers.grow_by(items.size, seller)
   @runs.grow_by(items.size, Run(0))
+  spec var ranked = @ranked + [seller]
+  spec var starts = @starts
   edit sellers = @sellers[start..start + items.size]
   edit runs = @runs[start..start + items.size]
 
   // Where a run ends can't be predicted, so each item stores its run so far, and nothing branches.
   var last = 0, size = 1
   for rank in 1..items.size {
+    invariant 0 <= last < rank, 1 <= size <= longest, ranked.size == old @ranked.size + rank
+    invariant spells(
+      old @sellers + sellers,
+      old @runs + runs,
+      ranked,
+      starts,
+      start + last,
+      longest,
+    )
+    invariant starts[start + last] == ranked.size - size
+    invariant every at in ranked.size - size..ranked.size { ranked[at] == seller }
+    invariant (old @ranked).is_prefix_of(ranked), (old @starts).is_prefix_of(starts)
+    invariant every at in 0..rank { ranked[old @ranked.size + at] == seller_of(items[at]) }
+
     next = seller_of(items[rank])
     is_same = Int(next == seller)
+    spec starts = if size == longest or next != seller { starts + [ranked.size] } else { starts }
+    spec ranked = ranked + [next]
     sellers[last] = replace(edit seller, next)
     runs[last] = Run(size)
     if size == longest {
@@ -73,6 +221,17 @@ pub inline fn Runs.read<K: Equal + Copy, T: Any>(
   runs[last] = Run(size)
   @sellers.truncate(start + last + 1)
   @runs.truncate(start + last + 1)
+  @starts = proof_only(starts + [ranked.size])
+  @ranked = proof_only(ranked)
+}
+
+// It has all that `before` had, and at least one more run.
+pub spec fn Runs.follows<K: Equal>(self, before: Runs<K>) -> Bool {
+  before.runs.size < @runs.size
+    and before.sellers.is_prefix_of(@sellers)
+    and before.runs.is_prefix_of(@runs)
+    and before.ranked.is_prefix_of(@ranked)
+    and before.starts.is_prefix_of(@starts)
 }
 
 // Writes the positions of the runs' items, and returns how many there are. A lane's *front* is the
@@ -85,14 +244,49 @@ pub simd fn list_positions(
   distance: SmallDistance,
   edit fronts: [u32; max_lanes],
   edit positions: [u32],
+  starts: ProofOnly<List<Int>>,
+  board: ProofOnly<Board>,
 ) -> Size {
+  spec first = starts[0]
+  spec end = starts[runs.size]
+  proved require board.is_complete(),
+    board.distance == distance,
+    are_on_board(runs, starts, 0, board)
+  proved require board.had_fronts(fronts, first), end - first + row_size <= positions.size
+  proved require every run in 0..runs.size {
+    starts[run + 1] - starts[run] == runs[run].size() >= 1 and starts[run + 1] <= end
+  }
+
+  proved require end <= board.sellers.size,
+    every rank in first..end { board.positions[rank] < max_items }
+
+  claim result == end - first and board.had_fronts(fronts, end)
+  claim every at in 0..result { positions[at] == board.positions[first + at] }
+  claim every at in result + row_size..positions.size { positions[at] == (old positions)[at] }
+
   var count: Size = 0
-  for run in runs {
+  for index, run in runs {
+    invariant count == starts[index] - first, board.had_fronts(fronts, starts[index])
+    invariant every at in 0..count { positions[at] == board.positions[first + at] }
+    invariant every at in count + row_size..positions.size { positions[at] == (old positions)[at] }
+
     front = fronts[run.lane()]
+    spec before: [Int] = fronts
+    proof run_moves_front(
+      board,
+      before,
+      before.with_item_at(run.lane(), front + run.size() * distance),
+      starts[index],
+      starts[index + 1],
+      run.size(),
+      run.lane(),
+    )
+    prove front == board.positions[starts[index]]
     if front >= 1 << 31 { panic("a run starts inside the feed") }
     edit row = positions[count..count + row_size]
     for k in 0..row_size { row[k] = front + u32(k * distance) }
     fronts[run.lane()] = front + u32(run.size() * distance)
+    prove before.with_item_at(run.lane(), front + run.size() * distance) == fronts
     count += run.size()
   }
 

@@ -207,7 +207,8 @@ proof fn moves_are_bounded(positions: [Int], first: Int, count: Int) {
 proof fn moves_are_measured(positions: [Int], count: Int) {
   require 0 <= count <= positions.size
 
-  spec (moves, ranks) = (moves_of(positions, 0, count), range_list(0, count))
+  spec moves = moves_of(positions, 0, count)
+  spec ranks = range_list(0, count)
   claim moves.moved == ranks.count(rank => positions[rank] != rank)
   claim moves.up == largest_rise(positions, count) and moves.down == largest_drop(positions, count)
   claim 2 * moves.total
