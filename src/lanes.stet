@@ -6,6 +6,7 @@
 // needs a queue, so nothing is hashed or counted.
 
 import ./runs { Lane, Run, RunSize, SmallDistance, max_lanes, max_run_size }
+import ./waiting { Waiting }
 
 // The longest run whose end still fits in `openings`.
 pub fn longest_run(distance: SmallDistance) -> RunSize { min(63 / distance, max_run_size) }
@@ -34,7 +35,7 @@ pub fn Lanes.new<K: Copy, width>(distance: SmallDistance, take first_seller: K) 
     position: 0,
     openings: low_bits(distance),
     unseen: 0,
-    waiting: nobody_waiting,
+    waiting: Waiting.new(),
   }
 }
 
@@ -143,61 +144,4 @@ pub fn Lanes.finish(edit self, edit runs: [Run], edit fronts: [Int; width]) {
     runs[run] = Run(runs[run].size(), lane)
     fronts[lane] += runs[run].size() * @distance
   }
-}
-
-// The owners' queues, threaded through one array. Its first entries are the queues' heads.
-type Waiting {
-  links: List<Link>,
-  // The last link in each queue, which is its head if it's empty.
-  tails: [u32; max_lanes],
-  // A bit for each lane whose queue isn't empty.
-  lanes: u64 = 0,
-  // A list of the links that can be used again.
-  spare: u32 = no_link,
-}
-
-type Link { run: u32 = 0, next: u32 = no_link }
-
-// No link leads to a head.
-const no_link: u32 = 0
-
-// It has enough spare links that most small feeds never add one.
-const nobody_waiting = Waiting.with_links(64)
-
-fn Waiting.with_links(count: Size) -> Waiting {
-  var waiting = Waiting { links: List.filled(max_lanes, Link {}), tails: [0; max_lanes] }
-  for lane in 0..max_lanes { waiting.tails[lane] = u32(lane) }
-  while waiting.links.size < count { waiting.add_spare() }
-  waiting
-}
-
-fn Waiting.add_spare(edit self) {
-  @links.push(Link { next: @spare })
-  @spare = u32(@links.size - 1)
-}
-
-fn Waiting.has_any(self, lane: Lane) -> Bool { ((@lanes >> lane) & 1) == 1 }
-
-fn Waiting.first_lane(self) -> Lane? { Lane.of(@lanes.trailing_zeros()) }
-
-inline fn Waiting.push(edit self, lane: Lane, run: Size) {
-  if @spare == no_link { @add_spare() }
-
-  link = @spare
-  @spare = replace(edit @links[link], Link { run: u32(run) }).next
-  @links[@tails[lane]].next = link
-  @tails[lane] = link
-  @lanes |= u64(1) << lane
-}
-
-inline fn Waiting.pop(edit self, lane: Lane) -> Size {
-  link = @links[lane].next
-  Link { run, next } = @links[link]
-  @links[lane].next = next
-  @links[link].next = replace(edit @spare, link)
-
-  // Whether that emptied the queue can't be predicted, so this doesn't branch on it.
-  @tails[lane] = max(@tails[lane] * u32(Int(next != no_link)), u32(lane))
-  @lanes ^= u64(Int(next == no_link)) << lane
-  run
 }
