@@ -223,9 +223,14 @@ pub spec fn Board.allows(self, seller: Int, lane: Int) -> Bool {
   @has_shape()
     and 0 <= lane < @distance
     and (@is_owner(seller, lane)
-      or (@is_open[lane] and every other in 0..@distance {
-        not @is_owner(seller, other) and (not @is_open[other] or @fronts[lane] <= @fronts[other])
-      }))
+      or (@is_highest(lane) and every other in 0..@distance { not @is_owner(seller, other) }))
+}
+
+pub spec fn Board.is_highest(self, lane: Int) -> Bool {
+  @has_shape()
+    and 0 <= lane < @distance
+    and @is_open[lane]
+    and every other in 0..@distance { not @is_open[other] or @fronts[lane] <= @fronts[other] }
 }
 
 pub spec fn Board.is_owner(self, seller: Int, lane: Int) -> Bool {
@@ -386,46 +391,109 @@ proof fn spaced_item_stays(board: Board, lane: Int) {
   }
 }
 
-// Taking a run's items, of which the last `count` aren't settled.
+// Of the items from `start` to `end`, all but the last `count` are settled.
+pub spec fn Board.awaits_run(self, start: Int, end: Int, count: Int) -> Bool {
+  0 <= start <= end - count <= end <= @positions.size
+    and every rank in start..end { (@positions[rank] < 0) == (rank >= end - count) }
+}
+
+// It's `before` after a run of `size` items, of which the last `count` went in this lane.
+pub spec fn Board.follows(self, before: Board, size: Int, count: Int, lane: Int) -> Bool {
+  require before.has_shape(), 0 <= count <= size <= before.sellers.size - before.seen
+
+  end = before.seen + size
+  @is_sound()
+    and @spares_spaced()
+    and @has_same_setup(before)
+    and @seen == end
+    and (every other in 0..@distance {
+      if other == lane and count > 0 {
+        @fronts[lane] == before.fronts[lane] + count * @distance
+          and @owners[lane] == @sellers[before.seen]
+      } else {
+        @fronts[other] == before.fronts[other] and @owners[other] == before.owners[other]
+      }
+    })
+    and every rank in 0..@sellers.size {
+      if end - count <= rank < end {
+        @positions[rank] >= @top and @lane(rank) == lane
+      } else {
+        @positions[rank] == before.positions[rank]
+      }
+    }
+}
+
+// The same items are settled as on `before`, and in the same places.
+pub spec fn Board.continues(self, before: Board) -> Bool {
+  @has_same_setup(before)
+    and @positions.size == before.positions.size
+    and every rank in 0..@positions.size {
+      @positions[rank] == before.positions[rank]
+        or (@positions[rank] >= @top and before.positions[rank] < 0)
+    }
+}
+
 pub proof fn run_keeps_sound(board: Board, size: Int, count: Int, lane: Int) {
   spec end = board.seen + size
 
-  require board.is_sound(), board.spares_spaced(), 0 <= count <= size, end <= board.sellers.size
-  require every rank in board.seen..end {
-    board.sellers[rank] == board.sellers[board.seen]
-      and (board.positions[rank] < 0) == (rank >= end - count)
-  }
-
+  require board.is_sound(), board.spares_spaced(), board.awaits_run(board.seen, end, count)
+  require every rank in board.seen..end { board.sellers[rank] == board.sellers[board.seen] }
   require count == 0 or board.allows(board.sellers[board.seen], lane)
   decreases size
 
-  spec after = board.with_items(size, lane)
-  claim after.is_sound()
-    and after.spares_spaced()
-    and after.has_same_setup(board)
-    and after.seen == end
-  claim every other in 0..board.distance {
-    if other == lane and count > 0 {
-      after.fronts[lane] == board.fronts[lane] + count * board.distance
-        and after.owners[lane] == board.sellers[board.seen]
-    } else {
-      after.fronts[other] == board.fronts[other] and after.owners[other] == board.owners[other]
-    }
-  }
-
-  claim every rank in 0..board.sellers.size {
-    if end - count <= rank < end {
-      after.positions[rank] >= board.top and after.lane(rank) == lane
-    } else {
-      after.positions[rank] == board.positions[rank]
-    }
-  }
+  claim board.with_items(size, lane).follows(board, size, count, lane)
 
   unfold board.with_items(size, lane)
   if size > 0 {
     item_keeps_sound(board, lane)
     run_keeps_sound(board.with_item(lane), size - 1, min(count, size - 1), lane)
   }
+}
+
+// Nothing but the settled items has been placed, and this many of the next positions are open.
+pub spec fn Board.starts_with(self, open_count: Int) -> Bool {
+  @has_shape() and every lane in 0..@distance {
+    @top <= @fronts[lane] < @top + @distance
+      and @is_open[lane] == (@fronts[lane] < @top + open_count)
+  }
+}
+
+// The board for a longer feed.
+pub spec fn Board.with_sellers(self, sellers: [Int]) -> Board {
+  positions = range_list(0, sellers.size).map(rank => @positions.get(rank) else -1)
+  Board { ..self, sellers, positions }
+}
+
+pub proof fn new_is_sound(distance: Int) {
+  require 2 <= distance <= 16
+
+  claim Board.new(distance).is_sound() and Board.new(distance).spares_spaced()
+}
+
+pub proof fn more_items_keep_sound(board: Board, sellers: [Int]) {
+  require board.is_sound(),
+    board.spares_spaced(),
+    board.sellers.is_prefix_of(sellers),
+    sellers.size < 1 << 31
+
+  spec after = board.with_sellers(sellers)
+  claim after.is_sound() and after.spares_spaced()
+
+  prove every later in 0..sellers.size {
+    every rank in 0..later { after.is_pair_sound(rank, later) }
+  } by {
+    if later < board.sellers.size { pair_is_sound(board, rank, later) }
+  }
+
+  prove every position in 0..far {
+    position >= board.fronts[lane_of(position, board.distance)]
+      or item_at(after.positions, position) >= 0
+  } by {
+    no_gap_at(board, position)
+    prove after.positions[item_at(board.positions, position)] == position
+  }
+
+  if is_spaced(sellers, board.distance) { prove is_spaced(board.sellers, board.distance) }
 }
 
 // Every item has a position, though it may be past the bottom of the feed.

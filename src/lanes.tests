@@ -3,7 +3,7 @@ import ./runs { Runs }
 // Shows the lanes side by side, with a dot for a position that stays empty.
 fn laid_out(letters: Str, distance: SmallDistance, batch_size: Int) -> Text {
   var feed = Runs<u8>.with_room(letters.size)
-  var lanes = Lanes<u8, max_lanes>.new(distance, letters.bytes[0])
+  var lanes = Lanes<u8, max_lanes>.new(distance, letters.bytes[0], proof_only(feed.cut()))
   for batch in letters.bytes.chunks(batch_size) {
     feed.read(batch, longest_run(distance), letter => letter)
     lanes.advance(feed.sellers, edit feed.runs, () => {})

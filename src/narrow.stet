@@ -77,7 +77,7 @@ fn plan_for<T: Any, K: Equal + Copy, width>(
       :too_crowded(crowding) => {
         crowded = crowding.longest
         widest = SmallDistance.of(crowding.widest_distance(wanted)) else break
-        lanes = Lanes.new(widest, feed.sellers[0])
+        lanes = Lanes.new(widest, feed.sellers[0], proof_only(feed.cut()))
         lanes.advance(feed.sellers, edit feed.runs, () => {})
       }
     }
@@ -100,7 +100,7 @@ simd fn read_and_pick<T: Any, K: Equal + Copy, width>(
   longest = picking.longest_run(distance)
   var end = min(batch_size, items.size), first_run = 0
   feed.read(items[..end], longest, seller_of)
-  var lanes = Lanes<K, width>.new(distance, feed.sellers[0])
+  var lanes = Lanes<K, width>.new(distance, feed.sellers[0], proof_only(feed.cut()))
   loop {
     // Each run fetches its share of the next batch. These count 256ths of an item.
     var fetched = end << 8

@@ -200,7 +200,7 @@ fn Repair.pick_again<K: Equal + Copy, width>(
   }
 
   // When every seller is due, the one that's left can only keep to its lane anyway.
-  lanes.restart(position, @cursor.run, max(@distance - @reserved_count, 1))
+  lanes.restart(position, @cursor.run, max(@distance - @reserved_count, 1), lanes.pass)
   lanes.advance(@sellers, edit @pending, () => {})
   var bottom = Cursor { run: @runs.size, rank: @size, fronts: @cursor.fronts }
   lanes.finish(edit @pending, edit bottom.fronts)

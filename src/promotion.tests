@@ -4,7 +4,8 @@ import ./queues { Queues }
 import ./runs { Runs }
 
 fn outcome_for(sellers: [u8], distance: SmallDistance) -> Outcome {
-  var feed = Runs<u8>.with_room(sellers.size), lanes = Lanes<u8, 8>.new(distance, sellers[0])
+  var feed = Runs<u8>.with_room(sellers.size)
+  var lanes = Lanes<u8, 8>.new(distance, sellers[0], proof_only(feed.cut()))
   feed.read(sellers, picking.longest_run(distance), seller => seller)
   lanes.advance(feed.sellers, edit feed.runs, () => {})
   finish(lanes, edit feed, sellers.size)

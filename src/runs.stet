@@ -22,12 +22,19 @@ pub type RunSize = Int where 0 <= it <= max_run_size
 // A run's size, and its lane once it has one, in a byte.
 pub type Run { bits: u8 }
 
-pub fn Run.new(size: RunSize, lane: Lane = 0) -> Run { Run { bits: u8(lane * 8 + size) } }
+pub fn Run.new(size: RunSize, lane: Lane = 0) -> Run {
+  claim result.size() == size and result.lane() == lane
+
+  Run { bits: u8(lane * 8 + size) }
+}
+
 pub fn Run.size(self) -> RunSize { Int(@bits) % 8 }
 pub fn Run.lane(self) -> Lane { Int(@bits) / 8 % max_lanes }
 
 // Returns the run's size.
 pub fn Run.put_in(edit self, lane: Lane) -> RunSize {
+  claim result == (old self).size() == @size() and @lane() == lane
+
   size = @size()
   self = Run(size, lane)
   size
