@@ -20,9 +20,13 @@ pub spec fn Crowding.describes(self, sellers: [Int]) -> Bool {
     and is_most_crowded(sellers, @longest.first, @longest.size)
     and @tied >= 1
     and @longest.size >= 1
-    and any crowd: List<Int> {
-      crowd.size == @tied and is_crowd(sellers, crowd, @longest.size)
-    }
+    and any crowd: Crowd { crowd.has(sellers, @tied, @longest.size) }
+}
+
+pub spec data Crowd { members: List<Int> }
+
+pub spec fn Crowd.has(self, sellers: [Int], count: Int, most: Int) -> Bool {
+  @members.size == count and is_crowd(sellers, @members, most)
 }
 
 pub spec fn Crowding.sums_up(self, queues: Queues) -> Bool {
@@ -43,11 +47,8 @@ pub fn Crowding.of(queues: Queues) -> Crowding? {
 
   longest = try queues.sellers.min_by(queue => (-Int(queue.size), queue.first))
   tied = queues.sellers.count(queue => queue.size == longest.size)
-  prove is_crowd(
-    queues.numbers,
-    tied_numbers(queues.sellers, longest.size, queues.sellers.size),
-    longest.size,
-  )
+  spec crowd = Crowd { members: tied_numbers(queues.sellers, longest.size, queues.sellers.size) }
+  prove crowd.has(queues.numbers, tied, longest.size)
   Crowding { item_count: u32(queues.links.size), longest, tied: u32(tied) }
 }
 
@@ -78,15 +79,17 @@ pub proof fn limits_of(crowding: Crowding, sellers: [Int], distance: Int) {
   claim crowding.has_room(distance)
     or (is_out_of_reach(sellers, distance) and not is_spaced(sellers, distance))
 
-  prove every crowd: List<Int> {
-    if crowd.size == crowding.tied and is_crowd(sellers, crowd, most) {
+  prove every crowd: Crowd {
+    if crowd.has(sellers, crowding.tied, most) {
       crowding.tied * most <= sellers.size
         and (crowding.has_room(distance)
           or (is_out_of_reach(sellers, distance) and not is_spaced(sellers, distance)))
     }
   } by {
-    counting.crowd_fits(sellers, crowd, most)
-    if not crowding.has_room(distance) { counting.crowd_rules_out(sellers, crowd, most, distance) }
+    counting.crowd_fits(sellers, crowd.members, most)
+    if not crowding.has_room(distance) {
+      counting.crowd_rules_out(sellers, crowd.members, most, distance)
+    }
   }
 
   prove (crowding.tied - 1) * (most - 1) >= 0

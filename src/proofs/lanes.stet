@@ -245,7 +245,7 @@ proof fn start_is_open(board: Board, open_count: Int, openings: u64) {
   claim are_openings(openings, board.top, board.fronts, board.is_open)
 }
 
-proof fn lowest_bit(bits: u64) {
+pub proof fn lowest_bit(bits: u64) {
   require bits != 0
 
   spec lowest = bits.trailing_zeros()
@@ -499,4 +499,118 @@ proof fn all_are_placed(pass: Pass, runs: [Run], queues: [List<Int>]) {
 
   prove every run in pass.first_run..runs.size { pass.has_run(run, runs[run], queues) }
   prove every lane in 0..pass.board.distance { pass.has_queue(lane, queues[lane]) }
+}
+
+// The owners are the board's, and the runs from the first on say which items aren't settled.
+pub proof fn start_keeps_to_board<K: Equal, width>(
+  lanes: Lanes<K, width>,
+  sellers: [K],
+  runs: [Run],
+) {
+  spec pass = lanes.pass
+
+  require lanes.is_at_start(), pass.has_owners(lanes.owners, sellers), runs.size == sellers.size
+  require pass.starts.size == runs.size + 1,
+    every run in pass.first_run..runs.size {
+      pass.board.awaits_run(pass.starts[run], pass.starts[run + 1], runs[run].size())
+        and runs[run].size() * lanes.distance <= 63
+        and (runs[run].size() > 0 or runs[run].lane() < lanes.distance)
+    }
+
+  claim lanes.keep_to_board(sellers, runs)
+}
+
+// New lanes can take any feed that starts with their owner's item.
+pub proof fn new_keeps_to_board<K: Equal, width>(
+  lanes: Lanes<K, width>,
+  sellers: [K],
+  runs: [Run],
+  longest: Int,
+) {
+  spec cut = lanes.pass.cut()
+
+  require lanes.is_at_start(), lanes.pass.is_first(cut), sellers.size > 0
+  require cut.has_sellers(sellers), cut.has_sizes(runs, longest), longest * lanes.distance <= 63
+  require every owner in lanes.owners { owner == sellers[0] }
+
+  claim lanes.keep_to_board(sellers, runs)
+
+  prove every run in 0..runs.size {
+    runs[run].size() * lanes.distance <= longest * lanes.distance
+  }
+
+  start_keeps_to_board(lanes, sellers, runs)
+}
+
+// Reading more of the feed changes nothing that the lanes have done.
+pub proof fn extension_keeps_to_board<K: Equal, width>(
+  before: Lanes<K, width>,
+  sellers_before: [K],
+  runs_before: [Run],
+  lanes: Lanes<K, width>,
+  sellers: [K],
+  runs: [Run],
+  cut: Cut,
+  longest: Int,
+) {
+  require before.keep_to_board(sellers_before, runs_before), before.has_seen(runs_before.size)
+  require before.pass.is_first(before.pass.cut()), lanes.is_extended(before, cut)
+  require sellers_before.is_prefix_of(sellers), runs_before.is_prefix_of(runs)
+  require before.pass.board.sellers.is_prefix_of(cut.sellers),
+    before.pass.starts.is_prefix_of(cut.starts)
+  require cut.is_sound(),
+    cut.has_sellers(sellers),
+    cut.has_sizes(runs, longest),
+    longest * lanes.distance <= 63
+
+  claim lanes.keep_to_board(sellers, runs) and lanes.pass.is_first(cut)
+
+  spec (pass, queues) = (lanes.pass, lanes.waiting.queues)
+  boards.more_items_keep_sound(before.pass.board, cut.sellers)
+  unfold before.pass.has_runs(runs_before, queues)
+  unfold before.pass.has_owners(before.owners, sellers_before)
+  prove pass.is_sound(runs_before.size)
+  prove every run in 0..runs.size { pass.has_run(run, runs[run], queues) } by {
+    if run < runs_before.size {
+      prove before.pass.has_run(run, runs_before[run], queues)
+    } else {
+      prove runs[run].size() * lanes.distance <= longest * lanes.distance
+    }
+  }
+
+  prove every lane in 0..lanes.distance { pass.has_queue(lane, queues[lane]) } by {
+    prove before.pass.has_queue(lane, queues[lane])
+  }
+
+  prove pass.has_owners(lanes.owners, sellers)
+}
+
+// `owned` has a bit for each lane whose owner is this run's seller, and the first is the real one.
+pub proof fn first_owner_is_right<K: Exact + Equal>(
+  pass: Pass,
+  owners: [K],
+  sellers: [K],
+  run: Int,
+  owned: u64,
+  lane: Int,
+) {
+  require pass.board.is_sound(),
+    pass.has_owners(owners, sellers),
+    0 <= run < sellers.size,
+    pass.board.is_used(lane)
+  require every k in 0..64 {
+    has_bit(owned, k) == (k < owners.size and owners[k] == sellers[run])
+  }
+
+  claim has_bit(owned, lane) == pass.board.is_owner(pass.cut().seller(run), lane)
+  claim if has_bit(owned, lane) { owned.trailing_zeros() == lane }
+
+  unfold pass.has_owners(owners, sellers)
+  if has_bit(owned, lane) {
+    spec first = owned.trailing_zeros()
+    lowest_bit(owned)
+    prove first <= lane and owners[first] == sellers[run]
+    if not pass.board.is_used(first) { prove has_bit(owned, 0) }
+    boards.owners_differ(pass.board, pass.cut().seller(run), first, lane)
+  }
 }
