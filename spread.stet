@@ -3,10 +3,19 @@
 
 pub module
 
+must only panic explicitly
+
+part src/proofs/spread
+
+import ./src/counting
 import ./src/narrow
 import ./src/outcome { Outcome }
 import ./src/queues
 import ./src/reorder
+import ./src/rules {
+  count_from, count_of_seller, is_first_of_most, is_most_crowded, is_moved, is_out_of_reach,
+  is_reordering, is_spaced, keeps_order, numbers_stand_for, spaces,
+}
 import ./src/wide
 
 // Positions are stored in 32 bits, which halves the memory that a call needs for each item.
@@ -44,7 +53,44 @@ pub fn by_seller<T, K: Key + Copy>(
 ) -> Report {
   require items.size <= max_items
 
+  spec ranked = (old items).map(seller_of)
+
+  // No item is lost or repeated.
   claim is_permutation(items, old items)
+
+  // Each seller's items keep their order, and the report says how far the items really moved.
+  claim any positions: List<Int> {
+    is_reordering(positions)
+      and is_moved(items, old items, positions)
+      and keeps_order(positions, ranked)
+      and result.movement.measures(positions, items.size)
+  }
+
+  // The feed has the spacing that's reported, and falls short only if every order would.
+  claim match result.spacing {
+    :met => is_spaced(items.map(seller_of), min_distance)
+    :short(shortfall) => shortfall.wanted == min_distance
+      and shortfall.achieved < min_distance
+      and is_spaced(items.map(seller_of), shortfall.achieved)
+      and is_out_of_reach(ranked, shortfall.achieved + 1)
+  }
+
+  claim if result.spacing is :short(shortfall) {
+    is_first_of_most(
+      items.map(seller_of),
+      ranked,
+      shortfall.crowded_position,
+      shortfall.crowded_count,
+    )
+  }
+
+  // A feed that already meets the spacing is unchanged.
+  claim if is_spaced(ranked, min_distance) {
+    identical(items, old items) and result == Report { spacing: :met, movement: Movement {} }
+  }
+
+  claim never panics
+  claim terminates
 
   outcome = if narrow.can_spread(items.size, min_distance) {
     narrow.spread(edit items, min_distance, seller_of)
@@ -52,6 +98,7 @@ pub fn by_seller<T, K: Key + Copy>(
     wide.spread(edit items, min_distance, seller_of)
   }
 
+  proof keeps_promises(outcome, min_distance, ranked, items.map(seller_of))
   Outcome { achieved, movement, crowded_position, crowded_count, .. } = outcome
   if achieved == min_distance { return Report { spacing: :met, movement } }
 

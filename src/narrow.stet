@@ -1,15 +1,23 @@
 // Spreads a feed to a small distance. It goes over the items twice: once to read their runs and
 // give those lanes, and once to move them.
 
+must only panic explicitly
+
 import ./board { Board }
+import ./crowding as counts
 import ./lanes as picking { Lanes }
 import ./majority
 import ./outcome { Outcome }
 import ./promotion { Tail }
-import ./queues { Queue, end_of_queue }
+import ./queues { Queue, end_of_queue, next_from }
 import ./reorder { Movement }
-import ./runs as feed_runs { Run, Runs, SmallDistance, max_items, max_lanes, row_size }
-import ./sweep { Sweep }
+import ./rules {
+  is_most_crowded, is_moved, is_reordering, is_widest, keeps_apart, numbers_stand_for,
+}
+import ./runs as feed_runs {
+  Cut, Run, Runs, SmallDistance, are_on_board, max_items, max_lanes, max_run_size, row_size,
+}
+import ./sweep as sweeping { Sweep }
 
 pub fn can_spread(item_count: Size, distance: Int) -> Bool {
   1 <= item_count <= max_items and 2 <= distance <= max_lanes
@@ -27,68 +35,131 @@ pub fn spread<T, K: Equal + Copy>(
   require can_spread(items.size, wanted)
 
   claim is_permutation(items, old items)
+  claim is_moved(items, old items, result.positions) and result.is_right(wanted)
+  claim numbers_stand_for(result.sellers, (old items).map(seller_of))
 
-  (plan, crowded) = if wanted <= 8 {
+  Plan { order, crowded, cut, board } = if wanted <= 8 {
     plan_for<T, K, 8>(items, wanted, seller_of)
   } else {
     plan_for<T, K, max_lanes>(items, wanted, seller_of)
   }
 
-  match take plan {
+  match take order {
     :in_lanes(distance, runs, tail) => {
-      (movement, crowded_position) = apply(edit items, distance, runs, tail, crowded.first)
+      (movement, crowded_position) =
+        apply(edit items, distance, runs, tail, crowded.first, cut, board)
       Outcome {
         achieved: distance,
         crowded_position,
         crowded_count: crowded.size,
         movement,
-        sellers: proof_only([]),
-        positions: proof_only([]),
+        sellers: proof_only(cut.sellers),
+        positions: proof_only(tail.below(board, cut.starts)),
       }
     }
     :alternating(positions) => {
-      (movement, crowded_position) = (Movement.of(positions), positions[crowded.first])
-      reorder.apply(edit items, positions)
-      Outcome {
+      outcome = Outcome {
         achieved: 1,
-        crowded_position,
+        crowded_position: positions[crowded.first],
         crowded_count: crowded.size,
-        movement,
-        sellers: proof_only([]),
-        positions: proof_only([]),
+        movement: Movement.of(positions),
+        sellers: proof_only(cut.sellers),
+        positions: proof_only(positions),
       }
+
+      reorder.apply(edit items, positions)
+      outcome
     }
   }
 }
 
-type Plan = in_lanes(SmallDistance, List<Run>, Tail) | alternating(List<u32>)
+type Plan { order: Order, crowded: Queue, cut: ProofOnly<Cut>, board: ProofOnly<Board> }
+type Order = in_lanes(SmallDistance, List<Run>, Tail) | alternating(List<u32>)
+
+spec fn Plan.is_right(self, size: Int, wanted: Int) -> Bool {
+  sellers = @cut.sellers
+  names_crowded = is_most_crowded(sellers, @crowded.first, @crowded.size)
+  sellers.size == size and (every number in sellers { 0 <= number < size }) and match @order {
+    :in_lanes(distance, runs, tail) => is_laid_out(distance, runs, tail, @cut, @board)
+      and is_widest(sellers, distance, wanted)
+      and (distance == wanted or names_crowded)
+    :alternating(positions) => is_reordering(positions)
+      and keeps_apart(positions, sellers, 1)
+      and is_widest(sellers, 1, wanted)
+      and names_crowded
+  }
+}
+
+// The runs have the board's lanes, and the tail finishes the feed.
+spec fn is_laid_out(distance: Int, runs: [Run], tail: Tail, cut: Cut, board: Board) -> Bool {
+  board.is_complete()
+    and board.top == 0
+    and board.distance == distance
+    and board.sellers == cut.sellers
+    and cut.is_sound()
+    and cut.starts[0] == 0
+    and cut.has_sizes(runs, max_run_size)
+    and are_on_board(runs, cut.starts, 0, board)
+    and tail.completes(board, cut.starts)
+}
 
 fn plan_for<T: Any, K: Equal + Copy, width>(
   items: [T],
   wanted: SmallDistance,
   seller_of: fn(T) -> K,
-) -> (Plan, Queue) {
+) -> Plan {
+  proved require 1 <= items.size <= max_items, wanted <= width <= max_lanes
+
+  claim result.is_right(items.size, wanted)
+  claim numbers_stand_for(result.cut.sellers, items.map(seller_of))
+
   var (feed, lanes) = read_and_pick<T, K, width>(items, wanted, seller_of)
   var crowded = Queue { first: 0, size: 0 }
+  cut: ProofOnly<Cut> = proof_only(feed.cut())
+  spec longest = picking.longest_run(wanted)
+  proof feed_runs.runs_are_cut(feed, longest)
   loop {
+    invariant cut.has_sellers(feed.sellers) and cut.has_sizes(feed.runs, longest)
+    invariant have_picked(lanes, feed, cut) and is_widest(cut.sellers, lanes.distance, wanted)
+    invariant lanes.distance == wanted or is_most_crowded(cut.sellers, crowded.first, crowded.size)
+    decreases lanes.distance
+
     distance = lanes.distance
+    board: ProofOnly<Board> = proof_only(lanes.pass.board)
+    prove longest <= 63 / distance by { cases distance }
     match promotion.finish(lanes, edit feed, items.size) {
-      :fits(tail) => return (:in_lanes(distance, take feed.runs, tail), crowded)
+      :fits(tail) => return Plan {
+        order: :in_lanes(distance, take feed.runs, tail),
+        crowded,
+        cut,
+        board,
+      }
       :too_crowded(crowding) => {
         crowded = crowding.longest
-        widest = SmallDistance.of(crowding.widest_distance(wanted)) else break
-        lanes = Lanes.new(widest, feed.sellers[0], proof_only(feed.cut()))
+        proof counts.limits_of(crowding, cut.sellers, distance)
+        widest = crowding.widest_distance(wanted)
+        proof if widest >= distance { prove (widest - distance) * (crowded.size - 1) >= 0 }
+        proof counts.limits_of(crowding, cut.sellers, widest + 1)
+        if widest == 1 {
+          links = links_from(feed, crowded.first, items.size, cut)
+          positions = majority.positions(links, crowded, proof_only(cut.sellers))
+          return Plan { order: :alternating(positions), crowded, cut, board }
+        }
+
+        lanes = Lanes.new(widest, feed.sellers[0], cut)
+        prove longest * widest <= longest * wanted
+        proof picking.new_keeps_to_board(lanes, feed.sellers, feed.runs, longest)
         lanes.advance(feed.sellers, edit feed.runs, () => {})
       }
     }
   }
+}
 
-  (
-    :alternating(
-      majority.positions(links_from(feed, crowded.first, items.size), crowded, proof_only([]))
-    ),
-    crowded,
-  )
+// The lanes have been down all of the feed that has been read.
+spec fn have_picked<K: Equal, width>(lanes: Lanes<K, width>, feed: Runs<K>, cut: Cut) -> Bool {
+  lanes.keep_to_board(feed.sellers, feed.runs)
+    and lanes.has_seen(feed.runs.size)
+    and lanes.pass.is_first(cut)
 }
 
 simd fn read_and_pick<T: Any, K: Equal + Copy, width>(
@@ -96,40 +167,102 @@ simd fn read_and_pick<T: Any, K: Equal + Copy, width>(
   distance: SmallDistance,
   seller_of: fn(T) -> K,
 ) -> (Runs<K>, Lanes<K, width>) {
+  proved require 1 <= items.size <= max_items, distance <= width <= max_lanes
+
+  claim result.0.is_sound(picking.longest_run(distance))
+    and result.0.seen.sellers.size == items.size
+  claim have_picked(result.1, result.0, result.0.cut()) and result.1.distance == distance
+  claim result.0.seen.sellers == items.map(seller_of)
+
   var feed = Runs<K>.with_room(items.size)
   longest = picking.longest_run(distance)
   var end = min(batch_size, items.size), first_run = 0
   feed.read(items[..end], longest, seller_of)
+  proof feed_runs.runs_are_cut(feed, longest)
   var lanes = Lanes<K, width>.new(distance, feed.sellers[0], proof_only(feed.cut()))
+  proof picking.new_keeps_to_board(lanes, feed.sellers, feed.runs, longest)
   loop {
-    // Each run fetches its share of the next batch. These count 256ths of an item.
+    invariant feed.is_sound(longest),
+      feed.seen.sellers.size == end <= items.size,
+      0 <= first_run < feed.runs.size
+    invariant lanes.keep_to_board(feed.sellers, feed.runs),
+      lanes.pass.is_first(feed.cut()),
+      lanes.distance == distance
+    invariant feed.seen.sellers == items[..end].map(seller_of)
+    decreases items.size - end
+
+    // Each run fetches its share of the next batch. These count 256ths of an item. They're only a
+    // hint to the cache, so the sum needs no guard.
     var fetched = end << 8
     share = (batch_size << 8) / (feed.runs.size - first_run)
     lanes.advance(feed.sellers, edit feed.runs, () => {
       items.prefetch(fetched >> 8)
-      fetched += share
+      fetched = fetched +% share
     })
 
+    prove feed.is_sound(longest)
     if end == items.size { return (feed, lanes) }
     first_run = feed.runs.size
     start = replace(edit end, min(end + batch_size, items.size))
+    spec (before, picked) = (feed, lanes)
     feed.read(items[start..end], longest, seller_of)
+    lanes.extend(proof_only(feed.cut()))
+    proof feed_runs.runs_are_cut(feed, longest)
+    proof feed_runs.numbers_are_kept(before.seen.sellers, feed.seen.sellers)
+    proof picking.extension_keeps_to_board(
+      picked,
+      before.sellers,
+      before.runs,
+      lanes,
+      feed.sellers,
+      feed.runs,
+      feed.cut(),
+      longest,
+    )
   }
 }
 
 // Threads the queue of the seller whose first item has this rank.
-fn links_from<K: Equal>(feed: Runs<K>, first_rank: Size, size: Size) -> List<u32> {
-  var first_run = 0, rank = 0
-  while rank < first_rank {
-    rank += feed.runs[first_run].size()
+fn links_from<K: Equal>(
+  feed: Runs<K>,
+  first_rank: Size,
+  size: Size,
+  cut: ProofOnly<Cut>,
+) -> List<u32> {
+  spec seller = cut.sellers[first_rank]
+  proved require cut.is_sound(), cut.starts[0] == 0, first_rank < size == cut.sellers.size
+  proved require cut.has_sellers(feed.sellers), cut.has_sizes(feed.runs, max_run_size)
+
+  claim majority.is_threaded(result, cut.sellers, seller)
+
+  var first_run = 0, end = feed.runs[0].size()
+  while end <= first_rank {
+    invariant 0 <= first_run < feed.runs.size,
+      cut.starts[first_run] <= first_rank,
+      end == cut.starts[first_run + 1]
+
     first_run += 1
+    end += feed.runs[first_run].size()
   }
 
-  var links = List.filled(size, end_of_queue), next = end_of_queue
-  rank = size
+  var links = List.filled(size, end_of_queue), next = end_of_queue, rank = size
   for index, run in reverse feed.runs {
+    invariant rank == cut.starts[index],
+      links.size == size,
+      next == next_from(cut.sellers, seller, rank)
+    invariant every below in rank..size {
+      links[below] == next_from(cut.sellers, seller, below + 1)
+    }
+
     is_in_queue = feed.sellers[index] == feed.sellers[first_run]
-    for _ in 0..run.size() {
+    for done in 0..run.size() {
+      invariant rank == cut.starts[index + 1] - done,
+        links.size == size,
+        next == next_from(cut.sellers, seller, rank)
+      invariant every below in rank..size {
+        links[below] == next_from(cut.sellers, seller, below + 1)
+      }
+
       rank -= 1
       links[rank] = next
       next = if is_in_queue { u32(rank) } else { next }
@@ -148,30 +281,89 @@ fn apply<T>(
   runs: [Run],
   tail: Tail,
   watched: Size,
+  cut: ProofOnly<Cut>,
+  board: ProofOnly<Board>,
 ) -> (Movement, Size) {
-  claim is_permutation(items, old items)
+  spec targets = tail.below(board, cut.starts)
+  proved require is_laid_out(distance, runs, tail, cut, board), items.size == cut.sellers.size
 
-  var sweep = Sweep.new(items.size, proof_only([])), fronts = [u32(0); max_lanes]
+  claim is_permutation(items, old items)
+  claim is_moved(items, old items, targets) and result.0.measures(targets, items.size)
+  claim watched >= items.size or result.1 == targets[watched]
+
+  ranked: ProofOnly<List<T>> = proof_only(items)
+  var sweep = Sweep.new(items.size, proof_only(targets)), fronts = [u32(0); max_lanes]
   for lane in 0..max_lanes { fronts[lane] = u32(lane) }
-  var block = [u32(0); block_runs * row_size], rank = 0, watched_position = 0
-  for some_runs in runs[..tail.first_run].chunks(block_runs) {
+  var block = [u32(0); block_runs * row_size], rank = 0, watched_position = 0, first_run = 0
+  while first_run < tail.first_run {
+    invariant 0 <= first_run <= tail.first_run,
+      rank == cut.starts[first_run],
+      board.had_fronts(fronts, rank)
+    invariant is_permutation(items, old items),
+      sweep.targets == targets,
+      sweep.has_sent(rank, items, ranked)
+    invariant watched_position >= 0, watched >= rank or watched_position == targets[watched]
+
+    end_run = min(first_run + block_runs, tail.first_run)
+    proof block_is_laid_out(distance, runs, tail, cut, board, first_run, end_run)
+    starts: ProofOnly<List<Int>> = proof_only(cut.starts[first_run..end_run + 1])
     count = feed_runs.list_positions(
-      some_runs,
+      runs[first_run..end_run],
       distance,
       edit fronts,
       edit block,
-      proof_only([]),
-      proof_only(Board.new(2)),
+      starts,
+      board,
     )
     if block[..count].get(watched - rank) is some(position) { watched_position = position }
-    sweep.send(edit items, block[..count], proof_only(old items))
-    rank += count
+    sweep.send(edit items, block[..count], ranked)
+    (rank, first_run) = (rank + count, end_run)
   }
 
   if tail.positions.get(watched - rank) is some(position) { watched_position = position }
-  for positions in tail.positions.chunks(block.size) {
-    sweep.send(edit items, positions, proof_only(old items))
+  var sent = 0
+  while sent < tail.positions.size {
+    invariant 0 <= sent <= tail.positions.size
+    invariant is_permutation(items, old items),
+      sweep.targets == targets,
+      sweep.has_sent(rank + sent, items, ranked)
+
+    end = min(sent + block.size, tail.positions.size)
+    sweep.send(edit items, tail.positions[sent..end], ranked)
+    sent = end
   }
 
+  proof sweeping.ends_right(sweep, items, ranked)
   (sweep.movement, watched_position)
+}
+
+proof fn block_is_laid_out(
+  distance: Int,
+  runs: [Run],
+  tail: Tail,
+  cut: Cut,
+  board: Board,
+  first_run: Int,
+  end_run: Int,
+) {
+  require is_laid_out(distance, runs, tail, cut, board), 0 <= first_run <= end_run <= tail.first_run
+  decreases end_run
+
+  spec starts = cut.starts[first_run..end_run + 1]
+  spec block = runs[first_run..end_run]
+  claim starts[block.size] - starts[0] <= block.size * max_run_size
+  claim are_on_board(block, starts, 0, board)
+  claim every run in 0..block.size {
+    starts[run + 1] - starts[run] == block[run].size() >= 1
+      and starts[run + 1] <= starts[block.size]
+  }
+
+  claim every rank in starts[0]..starts[block.size] {
+    board.positions[rank] == tail.below(board, cut.starts)[rank] < cut.sellers.size
+  }
+
+  prove every run in 0..block.size { block[run] == runs[first_run + run] }
+  if first_run < end_run {
+    block_is_laid_out(distance, runs, tail, cut, board, first_run, end_run - 1)
+  }
 }

@@ -27,14 +27,13 @@ pub data Tail { first_run: Size, positions: List<u32> }
 
 // Every item's position: the board's above the tail, and then the tail's own.
 pub spec fn Tail.below(self, board: Board, starts: [Int]) -> [Int] {
-  require @first_run < starts.size, 0 <= starts[@first_run] <= board.positions.size
-
-  board.positions[..starts[@first_run]] + @positions
+  above = (starts.get(@first_run) else 0).clamp(0, board.positions.size)
+  board.positions[..above] + @positions
 }
 
 // Those positions keep the rules.
 pub spec fn Tail.completes(self, board: Board, starts: [Int]) -> Bool {
-  @first_run < starts.size
+  0 <= @first_run < starts.size
     and 0 <= starts[@first_run] <= board.positions.size
     and is_reordering(@below(board, starts))
     and keeps_apart(@below(board, starts), board.sellers, board.distance)
@@ -56,7 +55,7 @@ pub fn finish<K: Equal + Copy, width>(
   proved require cut.has_sellers(feed.sellers), cut.has_sizes(feed.runs, 63 / lanes.distance)
 
   claim have_same_sizes(feed.runs, old feed.runs, 0) and feed.sellers == old feed.sellers
-  claim feed.ranked == old feed.ranked and feed.starts == old feed.starts
+  claim feed.seen.sellers == old feed.seen.sellers and feed.starts == old feed.starts
   claim match result {
     :fits(tail) =>
       are_on_board(feed.runs, cut.starts, 0, board) and tail.completes(board, cut.starts)

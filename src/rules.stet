@@ -76,6 +76,14 @@ pub spec fn is_most_crowded(sellers: [Int], first: Int, most: Int) -> Bool {
     }
 }
 
+pub spec fn keeps_order<K: Exact + Equal>(positions: [Int], sellers: [K]) -> Bool {
+  positions.size == sellers.size and every later in 0..sellers.size {
+    every earlier in 0..later {
+      if sellers[earlier] == sellers[later] { positions[earlier] < positions[later] }
+    }
+  }
+}
+
 // Each seller's items keep their ranked order, and are at least `distance` apart.
 pub spec fn keeps_apart(positions: [Int], sellers: [Int], distance: Int) -> Bool {
   positions.size == sellers.size and every later in 0..sellers.size {
@@ -94,4 +102,27 @@ pub spec fn is_widest(sellers: [Int], distance: Int, wanted: Int) -> Bool {
   1 <= distance <= wanted
     and (distance == wanted
       or (is_out_of_reach(sellers, distance + 1) and not is_spaced(sellers, wanted)))
+}
+
+// The item at `position` is its seller's first, and that seller has the most items, which is
+// `most`. Any other that has as many came after it in the ranking.
+pub spec fn is_first_of_most<K: Exact + Equal>(
+  sellers: [K],
+  ranked: [K],
+  position: Int,
+  most: Int,
+) -> Bool {
+  if not (0 <= position < sellers.size) { return false }
+
+  crowded = sellers[position]
+  (every above in 0..position { sellers[above] != crowded })
+    and count_of_seller(ranked, crowded) == most
+    and every rank in 0..ranked.size {
+      count = count_of_seller(ranked, ranked[rank])
+      count < most or (count == most and any above in 0..rank + 1 { ranked[above] == crowded })
+    }
+}
+
+pub spec fn count_of_seller<K: Exact + Equal>(sellers: [K], seller: K) -> Int {
+  sellers.count(each => each == seller)
 }

@@ -45,9 +45,11 @@ pub data Runs<K> {
   sellers: List<K>,
   runs: List<Run>,
   // For proofs: each item's seller, and the rank where each run starts and the last one ends.
-  ranked: ProofOnly<List<K>> = proof_only([]),
+  seen: ProofOnly<Seen<K>> = proof_only(Seen<K> { sellers: [] }),
   starts: ProofOnly<List<Int>> = proof_only([0]),
 }
+
+pub spec data Seen<K: Exact> { sellers: List<K> }
 
 // How a feed, or the bottom part of one, is cut into runs. Each item's seller is a number.
 pub spec data Cut { sellers: List<Int>, starts: List<Int> }
@@ -107,7 +109,9 @@ pub spec fn are_on_board(runs: [Run], starts: [Int], first: Int, board: Board) -
   }
 }
 
-pub spec fn Runs.cut<K: Equal>(self) -> Cut { Cut { sellers: numbering(@ranked), starts: @starts } }
+pub spec fn Runs.cut<K: Equal>(self) -> Cut {
+  Cut { sellers: numbering(@seen.sellers), starts: @starts }
+}
 
 // A seller's number is the rank of its first item, so reading more items doesn't change it.
 pub spec fn numbering<K: Exact + Equal>(sellers: [K]) -> [Int] {
@@ -122,11 +126,19 @@ pub spec fn numbering<K: Exact + Equal>(sellers: [K]) -> [Int] {
   sellers.map(seller => sellers.find(seller) else 0)
 }
 
+pub proof fn numbers_are_kept<K: Exact + Equal>(before: [K], sellers: [K]) {
+  require before.is_prefix_of(sellers)
+
+  claim numbering(before).is_prefix_of(numbering(sellers))
+
+  prove every rank in 0..before.size { numbering(before)[rank] == numbering(sellers)[rank] }
+}
+
 pub spec fn Runs.is_sound<K: Equal>(self, longest: Int) -> Bool {
-  @ranked.size <= max_items
-    and spells(@sellers, @runs, @ranked, @starts, @runs.size, longest)
+  @seen.sellers.size <= max_items
+    and spells(@sellers, @runs, @seen.sellers, @starts, @runs.size, longest)
     and @sellers.size == @runs.size
-    and @starts[@runs.size] == @ranked.size
+    and @starts[@runs.size] == @seen.sellers.size
 }
 
 // The first `count` runs are right.
@@ -153,16 +165,16 @@ pub proof fn runs_are_cut<K: Equal>(feed: Runs<K>, longest: Int) {
   require feed.is_sound(longest)
 
   spec cut = feed.cut()
-  claim numbers_stand_for(cut.sellers, feed.ranked) and cut.starts[0] == 0
+  claim numbers_stand_for(cut.sellers, feed.seen.sellers) and cut.starts[0] == 0
   claim cut.is_sound() and cut.has_sellers(feed.sellers) and cut.has_sizes(feed.runs, longest)
 
-  prove numbers_stand_for(cut.sellers, feed.ranked)
+  prove numbers_stand_for(cut.sellers, feed.seen.sellers)
 }
 
 pub fn Runs.with_room(item_count: Size) -> Runs<K> {
   claim result.sellers.size == 0,
     result.runs.size == 0,
-    result.ranked.size == 0,
+    result.seen.sellers.size == 0,
     result.starts == [0]
 
   var feed = Runs<K> { sellers: [], runs: [] }
@@ -179,17 +191,19 @@ pub inline fn Runs.read<K: Equal + Copy, T: Any>(
   seller_of: fn(T) -> K,
 ) {
   require items.size > 0, longest > 0
-  proved require @is_sound(longest), @ranked.size + items.size <= max_items
+  proved require @is_sound(longest), @seen.sellers.size + items.size <= max_items
   from items, seller_of
 
-  claim @is_sound(longest) and @ranked.size == old @ranked.size + items.size and @follows(old self)
-  claim @ranked == old @ranked + items.map(seller_of)
+  claim @is_sound(longest)
+    and @seen.sellers.size == old @seen.sellers.size + items.size
+    and @follows(old self)
+  claim @seen.sellers == old @seen.sellers + items.map(seller_of)
 
   var seller = seller_of(items[0])
   start = @runs.size
   @sellers.grow_by(items.size, seller)
   @runs.grow_by(items.size, Run(0))
-  spec var ranked = @ranked + [seller]
+  spec var ranked = @seen.sellers + [seller]
   spec var starts = @starts
   edit sellers = @sellers[start..start + items.size]
   edit runs = @runs[start..start + items.size]
@@ -197,7 +211,7 @@ pub inline fn Runs.read<K: Equal + Copy, T: Any>(
   // Where a run ends can't be predicted, so each item stores its run so far, and nothing branches.
   var last = 0, size = 1
   for rank in 1..items.size {
-    invariant 0 <= last < rank, 1 <= size <= longest, ranked.size == old @ranked.size + rank
+    invariant 0 <= last < rank, 1 <= size <= longest, ranked.size == old @seen.sellers.size + rank
     invariant spells(
       old @sellers + sellers,
       old @runs + runs,
@@ -208,8 +222,8 @@ pub inline fn Runs.read<K: Equal + Copy, T: Any>(
     )
     invariant starts[start + last] == ranked.size - size
     invariant every at in ranked.size - size..ranked.size { ranked[at] == seller }
-    invariant (old @ranked).is_prefix_of(ranked), (old @starts).is_prefix_of(starts)
-    invariant every at in 0..rank { ranked[old @ranked.size + at] == seller_of(items[at]) }
+    invariant (old @seen.sellers).is_prefix_of(ranked), (old @starts).is_prefix_of(starts)
+    invariant every at in 0..rank { ranked[old @seen.sellers.size + at] == seller_of(items[at]) }
 
     next = seller_of(items[rank])
     is_same = Int(next == seller)
@@ -229,7 +243,7 @@ pub inline fn Runs.read<K: Equal + Copy, T: Any>(
   @sellers.truncate(start + last + 1)
   @runs.truncate(start + last + 1)
   @starts = proof_only(starts + [ranked.size])
-  @ranked = proof_only(ranked)
+  @seen = proof_only(Seen { sellers: ranked })
 }
 
 // It has all that `before` had, and at least one more run.
@@ -237,7 +251,7 @@ pub spec fn Runs.follows<K: Equal>(self, before: Runs<K>) -> Bool {
   before.runs.size < @runs.size
     and before.sellers.is_prefix_of(@sellers)
     and before.runs.is_prefix_of(@runs)
-    and before.ranked.is_prefix_of(@ranked)
+    and before.seen.sellers.is_prefix_of(@seen.sellers)
     and before.starts.is_prefix_of(@starts)
 }
 

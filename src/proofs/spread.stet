@@ -1,0 +1,87 @@
+// Restates an Outcome, whose sellers are numbers, in terms of the caller's own sellers.
+
+part of spread
+
+// `ranked` has the sellers before the items moved, and `sellers` has them afterward.
+proof fn keeps_promises<K: Exact + Equal>(
+  outcome: Outcome,
+  wanted: Int,
+  ranked: [K],
+  sellers: [K],
+) {
+  spec positions = outcome.positions
+  spec numbers = outcome.sellers
+
+  require outcome.is_right(wanted),
+    numbers_stand_for(numbers, ranked),
+    is_moved(sellers, ranked, positions)
+
+  claim keeps_order(positions, ranked) and is_spaced(sellers, outcome.achieved)
+  claim is_spaced(ranked, wanted) == is_spaced(numbers, wanted)
+  claim if is_spaced(ranked, wanted) { outcome.movement == Movement {} }
+  claim outcome.achieved == wanted or is_out_of_reach(ranked, outcome.achieved + 1)
+  claim outcome.achieved == wanted
+    or is_first_of_most(sellers, ranked, outcome.crowded_position, outcome.crowded_count)
+
+  spec ranks = counting.inverse(positions)
+  counting.every_position_is_filled(positions)
+  prove every at in 0..sellers.size { sellers[at] == ranked[ranks[at]] }
+  prove is_spaced(sellers, outcome.achieved)
+  prove is_spaced(ranked, wanted) == is_spaced(numbers, wanted)
+  if is_spaced(ranked, wanted) { reorder.nothing_moves(positions, positions.size) }
+  if outcome.achieved == wanted { return }
+
+  spec wider = outcome.achieved + 1
+  unfold is_out_of_reach(numbers, wider)
+  prove every other: List<u32> { not (is_reordering(other) and spaces(other, ranked, wider)) } by {
+    prove spaces(other, numbers, wider)
+  }
+
+  prove every first in 0..numbers.size {
+    if is_most_crowded(numbers, first, outcome.crowded_count) {
+      is_first_of_most(sellers, ranked, positions[first], outcome.crowded_count)
+    }
+  } by {
+    first_is_named(numbers, ranked, sellers, positions, first, outcome.crowded_count)
+  }
+}
+
+proof fn first_is_named<K: Exact + Equal>(
+  numbers: [Int],
+  ranked: [K],
+  sellers: [K],
+  positions: [Int],
+  first: Int,
+  most: Int,
+) {
+  require numbers_stand_for(numbers, ranked),
+    is_moved(sellers, ranked, positions),
+    is_reordering(positions)
+  require keeps_order(positions, ranked), is_most_crowded(numbers, first, most)
+
+  claim is_first_of_most(sellers, ranked, positions[first], most)
+
+  spec ranks = counting.inverse(positions)
+  counting.every_position_is_filled(positions)
+  prove every rank in 0..ranked.size {
+    count_of_seller(ranked, ranked[rank]) == count_from(numbers, numbers[rank], 0)
+  } by {
+    counts_agree(numbers, ranked, rank, 0)
+  }
+
+  prove every at in 0..positions[first] { sellers[at] != ranked[first] } by {
+    prove sellers[at] == ranked[ranks[at]]
+  }
+}
+
+proof fn counts_agree<K: Exact + Equal>(numbers: [Int], ranked: [K], rank: Int, start: Int) {
+  require numbers_stand_for(numbers, ranked), 0 <= rank < ranked.size, 0 <= start <= ranked.size
+  decreases ranked.size - start
+
+  claim count_of_seller(ranked[start..], ranked[rank]) == count_from(numbers, numbers[rank], start)
+
+  if start < ranked.size {
+    counts_agree(numbers, ranked, rank, start + 1)
+    prove ranked[start..] == [ranked[start]] + ranked[start + 1..]
+  }
+}
