@@ -3,8 +3,6 @@
 
 pub module
 
-must only panic explicitly
-
 part src/proofs/spread
 
 import ./src/counting

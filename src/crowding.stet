@@ -1,7 +1,5 @@
 // How much spacing the sellers' counts allow. Only the sellers with the most items matter.
 
-must only panic explicitly
-
 import ./counting { is_crowd }
 import ./queues { Queue, Queues }
 import ./rules { count_from, is_most_crowded, is_out_of_reach, is_spaced }
@@ -36,7 +34,7 @@ pub spec fn Crowding.sums_up(self, queues: Queues) -> Bool {
 }
 
 // Returns none for an empty feed.
-pub fn Crowding.of(queues: Queues) -> Crowding? {
+internal fn Crowding.of(queues: Queues) -> Crowding? {
   proved require queues.is_threaded()
 
   claim if result is some(crowding) {

@@ -5,8 +5,6 @@
 // compared with those few owners, and joins its seller's queue if it has to wait. No other seller
 // needs a queue, so nothing is hashed or counted.
 
-must only panic explicitly
-
 part proofs/lanes
 
 import ./board as boards { Board, lane_is_remainder, lane_of, slot_in }
@@ -37,7 +35,7 @@ pub type Lanes<K, width> {
 }
 
 // The feed has the given cut, so far. Its first run has to be `first_seller`'s.
-pub fn Lanes.new<K: Copy, width>(
+internal fn Lanes.new<K: Copy, width>(
   distance: SmallDistance,
   take first_seller: K,
   cut: ProofOnly<Cut>,
@@ -66,7 +64,13 @@ pub fn Lanes.new<K: Copy, width>(
 
 // Goes on from another position and run. Only the lanes of the next `open_count` positions take
 // new sellers, and the others are kept for their owners.
-pub fn Lanes.restart(edit self, position: Size, run: Size, open_count: Int, pass: ProofOnly<Pass>) {
+internal fn Lanes.restart(
+  edit self,
+  position: Size,
+  run: Size,
+  open_count: Int,
+  pass: ProofOnly<Pass>,
+) {
   require 1 <= open_count <= @distance
   proved require @is_idle(),
     pass.starts_at(position, run, open_count),
@@ -86,7 +90,7 @@ pub inline fn Lanes.extend(edit self, cut: ProofOnly<Cut>) {
   @pass = proof_only(@pass.extended(cut))
 }
 
-pub fn Lanes.set_owner(edit self, lane: Lane, take seller: K) {
+internal fn Lanes.set_owner(edit self, lane: Lane, take seller: K) {
   proved require lane < width
 
   claim identical(@owners[..], (old @owners)[..].with_item_at(lane, old seller))
@@ -141,7 +145,7 @@ const step_table = StepTable { from_2: List.filled_by(max_lanes - 1, index => St
 
 // Gives runs their lanes, until a position needs a run that hasn't been read yet. It skips the
 // empty ones, and calls `on_run` as it first comes to each.
-pub simd fn Lanes.advance<K: Equal + Copy, width>(
+internal simd fn Lanes.advance<K: Equal + Copy, width>(
   edit self,
   sellers: [K],
   edit runs: [Run],
@@ -242,7 +246,7 @@ pub simd fn Lanes.advance<K: Equal + Copy, width>(
 
 // Once every run has been seen, this leaves each queue in its owner's lane, even past the bottom of
 // the feed. It moves each lane's front from where it started to where it ends.
-pub fn Lanes.finish(edit self, edit runs: [Run], edit fronts: [Int; width]) {
+internal fn Lanes.finish(edit self, edit runs: [Run], edit fronts: [Int; width]) {
   spec board = (old @pass).board
   proved require @is_sound(runs) and @has_seen(runs.size)
   proved require every lane in 0..@distance {

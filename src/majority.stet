@@ -2,15 +2,13 @@
 // Every order meets the widest distance there, which is 1, so that alone would leave the worst
 // feeds as they are.
 
-must only panic explicitly
-
 import ./counting { counts_down }
 import ./queues { Queue, max_items, next_from }
 import ./rules { count_from, is_most_crowded, is_reordering, keeps_apart }
 
 // Returns the new position of each rank. The crowded seller's items alternate with the others from
 // the top of the feed, and its surplus goes to the bottom.
-pub fn positions(
+internal fn positions(
   take links: List<u32>,
   crowded: Queue,
   sellers: ProofOnly<List<Int>>,

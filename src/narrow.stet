@@ -1,8 +1,6 @@
 // Spreads a feed to a small distance. It goes over the items twice: once to read their runs and
 // give those lanes, and once to move them.
 
-must only panic explicitly
-
 import ./board { Board }
 import ./crowding as counts
 import ./lanes as picking { Lanes }

@@ -6,8 +6,6 @@
 // lanes pick again from there, until nobody misses a round. Each pass reserves at least one more
 // lane.
 
-must only panic explicitly
-
 part proofs/missed_round, proofs/repair
 
 import ./board as boards { Board, item_at, lane_is_remainder, lane_of, run_moves_front, slot_in }
@@ -43,7 +41,7 @@ pub spec fn Tail.completes(self, board: Board, starts: [Int]) -> Bool {
 pub type Outcome = fits(Tail) | too_crowded(Crowding)
 
 // Finishes the lanes, which have seen all the runs of a feed of `size` items.
-pub fn finish<K: Equal + Copy, width>(
+internal fn finish<K: Equal + Copy, width>(
   take lanes: Lanes<K, width>,
   edit feed: Runs<K>,
   size: Size,

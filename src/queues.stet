@@ -1,8 +1,6 @@
 // Each seller's items as a queue in ranked order, with all the queues threaded through one array.
 // An item is known by its rank, which is its position in the feed before any reordering.
 
-must only panic explicitly
-
 import ./rules { count_from, is_spaced, numbers_stand_for }
 
 // Ranks are stored in 32 bits, and the largest such number marks the end of a queue.

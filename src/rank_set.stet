@@ -1,8 +1,6 @@
 // A set of ranks that finds its best one quickly. It does a heap's job with a tree of bits that
 // branches 64 ways, so a call's cost doesn't grow with the number of sellers.
 
-must only panic explicitly
-
 pub type RankSet {
   // One bit for each rank.
   words: List<u64>,
@@ -33,7 +31,7 @@ pub spec fn RankSet.holds(self, rank: Int) -> Bool {
 }
 
 // An empty set for the ranks below size.
-pub fn RankSet.new(size: Size) -> RankSet {
+internal fn RankSet.new(size: Size) -> RankSet {
   proved require size < 1 << 32
 
   claim result.room() >= size, every rank: u32 { not result.holds(rank) }
@@ -56,7 +54,7 @@ pub fn RankSet.new(size: Size) -> RankSet {
   }
 }
 
-pub fn RankSet.has(self, rank: u32) -> Bool {
+internal fn RankSet.has(self, rank: u32) -> Bool {
   proved require rank < @room()
 
   claim result == @holds(rank)
@@ -64,7 +62,7 @@ pub fn RankSet.has(self, rank: u32) -> Bool {
   (@words[rank / 64] & bit(rank)) != 0
 }
 
-pub inline fn RankSet.add(edit self, rank: u32) {
+internal inline fn RankSet.add(edit self, rank: u32) {
   proved require rank < @room()
 
   claim @room() == (old self).room()
@@ -76,7 +74,7 @@ pub inline fn RankSet.add(edit self, rank: u32) {
   @front = min(@front, index)
 }
 
-pub fn RankSet.remove(edit self, rank: u32) {
+internal fn RankSet.remove(edit self, rank: u32) {
   proved require rank < @room()
 
   claim @room() == (old self).room()

@@ -1,7 +1,5 @@
 // Moves items to their new positions in place, and measures how far that takes them.
 
-must only panic explicitly
-
 import ./counting { sums_over_ranks }
 import ./rules { is_moved, is_reordering, is_unmoved }
 
@@ -36,7 +34,7 @@ pub spec fn largest_drop(positions: [Int], count: Int) -> Int {
   max(largest_drop(positions, count - 1), positions[count - 1] - (count - 1))
 }
 
-pub fn Movement.of(positions: [u32]) -> Movement {
+internal fn Movement.of(positions: [u32]) -> Movement {
   proved require is_reordering(positions), positions.size < 1 << 32
 
   claim result.measures(positions, positions.size)
@@ -56,7 +54,7 @@ pub fn Movement.of(positions: [u32]) -> Movement {
   movement
 }
 
-pub fn Movement.add(edit self, more: Movement) {
+internal fn Movement.add(edit self, more: Movement) {
   proved require 0 <= @items_moved + more.items_moved <= Int.max_value()
   proved require 0 <= @total_distance + more.total_distance <= Int.max_value()
 
@@ -74,7 +72,7 @@ const chain_count = 64
 // Each swap sends an item to its final position, and brings back one that has to be sent on in
 // turn. Following one such chain would wait for a cache miss at every step, so many chains take
 // turns, and their misses overlap.
-pub fn apply<T>(edit items: [T], take positions: List<u32>) {
+internal fn apply<T>(edit items: [T], take positions: List<u32>) {
   require positions.size == items.size
 
   proved require is_reordering(positions)

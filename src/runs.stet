@@ -1,8 +1,6 @@
 // A feed as a list of runs, which are stretches of neighboring items from one seller. A run is
 // scheduled in one step, and a long stretch is simply several runs.
 
-must only panic explicitly
-
 import ./board { Board, run_moves_front }
 import ./rules { numbers_stand_for }
 
@@ -184,7 +182,7 @@ pub fn Runs.with_room(item_count: Size) -> Runs<K> {
 }
 
 // Adds the runs of the feed's next items, none of them longer than `longest`.
-pub inline fn Runs.read<K: Equal + Copy, T: Any>(
+internal inline fn Runs.read<K: Equal + Copy, T: Any>(
   edit self,
   items: [T],
   longest: RunSize,
@@ -260,7 +258,7 @@ pub spec fn Runs.follows<K: Equal>(self, before: Runs<K>) -> Bool {
 //
 // Each run writes a whole row, whatever its size, and the next overwrites what it didn't need. So
 // `positions` needs a row to spare.
-pub simd fn list_positions(
+internal simd fn list_positions(
   runs: [Run],
   distance: SmallDistance,
   edit fronts: [u32; max_lanes],

@@ -6,8 +6,6 @@
 // until the round has only as many slots left as due sellers, and from then on only those may.
 // That's the last moment to promote them, so no item is ever passed over needlessly.
 
-must only panic explicitly
-
 part proofs/schedule
 
 import ./queues { Queues, end_of_queue, max_items, next_from }
@@ -49,7 +47,7 @@ type Schedule {
 }
 
 // Returns the new position of each rank.
-pub fn positions(take queues: Queues, distance: Int) -> List<u32> {
+internal fn positions(take queues: Queues, distance: Int) -> List<u32> {
   require 1 <= distance <= queues.links.size
   proved require queues.is_threaded() and fits_in_rounds(queues, distance)
 

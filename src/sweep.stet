@@ -1,8 +1,6 @@
 // Moves items to their new positions in one sweep down the feed, and measures how far they go. It's
 // given the positions a block at a time, and only keeps track of the stretch that's in motion.
 
-must only panic explicitly
-
 part proofs/sweep
 
 import ./counting { every_position_is_filled, inverse, is_inverse, sums_over_ranks }
@@ -50,7 +48,7 @@ const slide_interval = 2048
 // How many items ahead the feed is fetched into the cache.
 const lookahead = 128
 
-pub fn Sweep.new(item_count: Size, targets: ProofOnly<List<Int>>) -> Sweep {
+internal fn Sweep.new(item_count: Size, targets: ProofOnly<List<Int>>) -> Sweep {
   proved require is_reordering(targets), targets.size <= max_items
 
   claim result.targets == targets and result.is_new()
@@ -64,7 +62,12 @@ pub fn Sweep.new(item_count: Size, targets: ProofOnly<List<Int>>) -> Sweep {
 pub spec fn Sweep.is_new(self) -> Bool { @is_sound() and @top == 0 and @partners.size == 0 }
 
 // Sends the next items in ranked order to these positions. No position may be given twice.
-pub fn Sweep.send<T>(edit self, edit items: [T], positions: [u32], ranked: ProofOnly<List<T>>) {
+internal fn Sweep.send<T>(
+  edit self,
+  edit items: [T],
+  positions: [u32],
+  ranked: ProofOnly<List<T>>,
+) {
   spec first = (old self).sent_count()
   proved require @has_sent(first, items, ranked), first + positions.size <= items.size
   proved require every at in 0..positions.size { positions[at] == @targets[first + at] }

@@ -1,7 +1,5 @@
 // The queues of the lanes' owners, threaded through one array. Its first entries are their heads.
 
-must only panic explicitly
-
 import ./runs { Lane, max_items, max_lanes }
 
 pub type Waiting {
@@ -92,7 +90,7 @@ pub fn Waiting.first_lane(self) -> Lane? {
   Lane.of(@lanes.trailing_zeros())
 }
 
-pub inline fn Waiting.push(edit self, lane: Lane, run: Size) {
+internal inline fn Waiting.push(edit self, lane: Lane, run: Size) {
   proved require @count() <= run < max_items
 
   claim @queues == (old @queues).with_item_at(lane, (old @queues)[lane] + [run])
@@ -108,7 +106,7 @@ pub inline fn Waiting.push(edit self, lane: Lane, run: Size) {
   @chains = proof_only(@chains.with_spare_used(lane))
 }
 
-pub inline fn Waiting.pop(edit self, lane: Lane) -> Size {
+internal inline fn Waiting.pop(edit self, lane: Lane) -> Size {
   proved require @queues[lane].size > 0
 
   claim result == (old @queues)[lane][0]

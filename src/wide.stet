@@ -1,7 +1,5 @@
 // Spreads a feed to any distance, by counting and queuing every seller's items.
 
-must only panic explicitly
-
 import ./crowding as counts { Crowding }
 import ./majority
 import ./outcome { Outcome }
