@@ -1,7 +1,9 @@
 // Counting arguments, above all why the sellers' counts limit the distance. It's all proof, and
 // none of it runs.
 
-import ./rules { are_distinct, count_from, is_out_of_reach, is_reordering, is_spaced, spaces }
+import ./rules {
+  are_distinct, count_from, is_out_of_reach, is_reordering, is_spaced, left_from, spaces,
+}
 
 pub proof fn counts_down(sellers: [Int], seller: Int, rank: Int, later: Int) {
   require 0 <= rank <= later
@@ -10,6 +12,40 @@ pub proof fn counts_down(sellers: [Int], seller: Int, rank: Int, later: Int) {
   claim 0 <= count_from(sellers, seller, rank) - count_from(sellers, seller, later) <= later - rank
 
   if rank < later { counts_down(sellers, seller, rank + 1, later) }
+}
+
+pub proof fn counts_skip(sellers: [Int], seller: Int, rank: Int, later: Int) {
+  require 0 <= rank <= later <= sellers.size,
+    every between in rank..later { sellers[between] != seller }
+  decreases later - rank
+
+  claim count_from(sellers, seller, rank) == count_from(sellers, seller, later)
+
+  if rank < later { counts_skip(sellers, seller, rank + 1, later) }
+}
+
+pub proof fn fewer_are_left(sellers: [Int], rank: Int, later: Int) {
+  require 0 <= rank < later < sellers.size, sellers[rank] == sellers[later]
+
+  claim left_from(sellers, rank) > left_from(sellers, later) >= 1
+
+  counts_down(sellers, sellers[rank], rank + 1, later)
+}
+
+// The seller's next item after this one, or the feed's size.
+pub spec fn next_after(sellers: [Int], rank: Int) -> Int {
+  opaque
+
+  require 0 <= rank < sellers.size
+
+  claim rank < result <= sellers.size
+    and (result == sellers.size or sellers[result] == sellers[rank])
+  claim every between in rank + 1..result { sellers[between] != sellers[rank] }
+  claim left_from(sellers, rank) == left_from(sellers, result) + 1
+
+  next = rank + 1 + (sellers[rank + 1..].find(sellers[rank]) else sellers.size - rank - 1)
+  proof counts_skip(sellers, sellers[rank], rank + 1, next)
+  next
 }
 
 // The rank of the item that goes to each position.

@@ -2,13 +2,8 @@
 // runs.
 
 import ./board as boards { Board, item_at, lane_of, no_gap_at, pair_is_sound, slot_in }
-import ./counting { counts_down }
-import ./rules { count_from }
-
-// How many items a seller has, from this one of them on.
-pub spec fn left_from(sellers: [Int], rank: Int) -> Int {
-  if 0 <= rank < sellers.size { count_from(sellers, sellers[rank], rank) } else { 0 }
-}
+import ./counting { fewer_are_left, next_after }
+import ./rules { count_from, left_from }
 
 // Where the seller's lane would end if its items followed this one as closely as they may.
 pub spec fn ending(board: Board, rank: Int) -> Int {
@@ -69,40 +64,6 @@ pub spec fn is_orderly(board: Board) -> Bool {
     and every lane in 0..board.distance {
       board.is_open[lane] or 0 <= board.fronts[lane] - board.sellers.size < board.distance
     }
-}
-
-pub proof fn counts_skip(sellers: [Int], seller: Int, rank: Int, later: Int) {
-  require 0 <= rank <= later <= sellers.size,
-    every between in rank..later { sellers[between] != seller }
-  decreases later - rank
-
-  claim count_from(sellers, seller, rank) == count_from(sellers, seller, later)
-
-  if rank < later { counts_skip(sellers, seller, rank + 1, later) }
-}
-
-pub proof fn fewer_are_left(sellers: [Int], rank: Int, later: Int) {
-  require 0 <= rank < later < sellers.size, sellers[rank] == sellers[later]
-
-  claim left_from(sellers, rank) > left_from(sellers, later) >= 1
-
-  counts_down(sellers, sellers[rank], rank + 1, later)
-}
-
-// The seller's next item after this one, or the feed's size.
-spec fn next_after(sellers: [Int], rank: Int) -> Int {
-  opaque
-
-  require 0 <= rank < sellers.size
-
-  claim rank < result <= sellers.size
-    and (result == sellers.size or sellers[result] == sellers[rank])
-  claim every between in rank + 1..result { sellers[between] != sellers[rank] }
-  claim left_from(sellers, rank) == left_from(sellers, result) + 1
-
-  next = rank + 1 + (sellers[rank + 1..].find(sellers[rank]) else sellers.size - rank - 1)
-  proof counts_skip(sellers, sellers[rank], rank + 1, next)
-  next
 }
 
 // So if an item is late, its seller's later ones are too.

@@ -9,14 +9,16 @@
 part proofs/missed_round, proofs/repair
 
 import ./board as boards { Board, item_at, lane_is_remainder, lane_of, run_moves_front, slot_in }
-import ./counting { counts_down }
+import ./counting { counts_down, counts_skip, fewer_are_left }
 import ./crowding { Crowd, Crowding }
 import ./lanes as picking { Lanes, Pass, have_same_sizes, lanes_where }
 import ./lateness {
-  is_late, is_late_by, is_late_lane, is_on_course, is_orderly, leaves_room, left_from, tracks,
+  is_late, is_late_by, is_late_lane, is_on_course, is_orderly, leaves_room, tracks,
 }
 import ./queues { Queue }
-import ./rules { count_from, is_most_crowded, is_reordering, is_spaced, is_unmoved, keeps_apart }
+import ./rules {
+  count_from, is_most_crowded, is_reordering, is_spaced, is_unmoved, keeps_apart, left_from,
+}
 import ./runs as feed_runs { Cut, Run, Runs, SmallDistance, are_on_board, max_lanes, row_size }
 import ./settling { Round, is_settled, may_settle, taken_from, takes_from }
 

@@ -19,6 +19,11 @@ pub spec fn count_from(sellers: [Int], seller: Int, rank: Int) -> Int {
   Int(sellers[rank] == seller) + count_from(sellers, seller, rank + 1)
 }
 
+// How many items a seller has, from this one of them on.
+pub spec fn left_from(sellers: [Int], rank: Int) -> Int {
+  if 0 <= rank < sellers.size { count_from(sellers, sellers[rank], rank) } else { 0 }
+}
+
 // No two items from one seller are closer than `distance`.
 pub spec fn is_spaced<K: Exact + Equal>(sellers: [K], distance: Int) -> Bool {
   every later in 0..sellers.size {
@@ -125,4 +130,29 @@ pub spec fn is_first_of_most<K: Exact + Equal>(
 
 pub spec fn count_of_seller<K: Exact + Equal>(sellers: [K], seller: K) -> Int {
   sellers.count(each => each == seller)
+}
+
+// No position could have had a better item. That is, no other order that keeps the rules is the
+// same down to some position, and has a better item there.
+pub spec fn is_best<K: Exact + Equal>(positions: [Int], sellers: [K], distance: Int) -> Bool {
+  opaque
+
+  every other: List<u32> {
+    if is_reordering(other) and keeps_order(other, sellers) and spaces(other, sellers, distance) {
+      not beats(other, positions)
+    }
+  }
+}
+
+pub spec fn beats(other: [Int], positions: [Int]) -> Bool {
+  other.size == positions.size and any rank in 0..positions.size {
+    any better in 0..rank {
+      other[better] == positions[rank] and agree_above(other, positions, positions[rank])
+    }
+  }
+}
+
+pub spec fn agree_above(a: [Int], b: [Int], end: Int) -> Bool {
+  a.size == b.size
+    and every rank in 0..a.size { a[rank] == b[rank] or min(a[rank], b[rank]) >= end }
 }

@@ -8,9 +8,11 @@
 
 part proofs/schedule
 
+import ./counting { counts_skip }
+import ./passing { deadline, is_fair, passes_fairly }
 import ./queues { Queues, end_of_queue, max_items, next_from }
 import ./rank_set { RankSet }
-import ./rules { count_from, is_reordering, keeps_apart }
+import ./rules { count_from, is_reordering, keeps_apart, left_from }
 
 const nobody: u32 = 0xffff_ffff
 
@@ -52,8 +54,7 @@ internal fn positions(take queues: Queues, distance: Int) -> List<u32> {
   proved require queues.is_threaded() and fits_in_rounds(queues, distance)
 
   claim is_reordering(result) and keeps_apart(result, old queues.numbers, distance)
-  claim never panics
-  claim terminates
+  claim is_fair(result, old queues.numbers, distance, result.size)
 
   size = queues.links.size
   var schedule = Schedule.new(queues, size.ceil_div(distance), proof_only(distance))
@@ -61,6 +62,7 @@ internal fn positions(take queues: Queues, distance: Int) -> List<u32> {
   // Who took each slot of the round before. A seller has rested when its slot comes around again.
   var resting = List.filled(distance, nobody)
   var position = 0
+  proof nothing_is_passed_yet(schedule)
   while schedule.rounds_left > 0 {
     spec rounds = schedule.rounds_left
 
@@ -71,10 +73,13 @@ internal fn positions(take queues: Queues, distance: Int) -> List<u32> {
     invariant schedule.is_between_rounds() and schedule.rests_are(resting, -1)
     invariant rounds == 0
       or due_in(schedule.sellers, rounds) <= size - position - (rounds - 1) * distance
+    invariant schedule.has_been_fair(position)
     decreases schedule.rounds_left
 
     spec round = schedule.rounds_left
+    spec unchecked = schedule
     schedule.find_due_sellers()
+    proof same_places_stay_fair(unchecked, schedule, position, schedule.promised_end())
     slots = size - position - (schedule.rounds_left - 1) * distance
     for slots_after in reverse 0..slots {
       invariant schedule.numbers == old queues.numbers, schedule.distance == distance
@@ -83,6 +88,7 @@ internal fn positions(take queues: Queues, distance: Int) -> List<u32> {
         size - position == (round - 1) * distance + slots_after
       invariant schedule.is_in_round() and schedule.rests_are(resting, slots_after - 1)
       invariant schedule.due_count <= slots_after
+        and schedule.has_been_fair(schedule.promised_end())
 
       schedule.fill_slot(edit resting, u32(position), slots_after)
       position += 1
@@ -91,10 +97,13 @@ internal fn positions(take queues: Queues, distance: Int) -> List<u32> {
     proof count_range(schedule.sellers, seller => seller.left == round)
     prove every rank: u32 { not schedule.due_offers.holds(rank) }
     proof next_round_fits(schedule.sellers, round, distance)
+    spec finished = schedule
     schedule.rounds_left -= 1
+    proof same_places_stay_fair(finished, schedule, position, position)
   }
 
   prove every rank in 0..size { schedule.is_placed(rank) }
+  prove schedule.places() == schedule.entries
   take schedule.entries
 }
 
@@ -102,7 +111,9 @@ inline fn Schedule.fill_slot(edit self, edit resting: [u32], position: u32, slot
   proved require @is_sound(), @is_in_round(), @rests_are(resting, slot), position == @filled
   proved require 0 <= slot < resting.size == @distance, @due_count <= slot + 1
   proved require @numbers.size - position == (@rounds_left - 1) * @distance + slot + 1
+  proved require @has_been_fair(@promised_end())
 
+  claim @has_been_fair(@promised_end())
   claim @is_sound(), @is_in_round(), @rests_are(resting, slot - 1), @due_count <= slot
   claim @numbers == old @numbers, @distance == old @distance, @rounds_left == old @rounds_left
   claim @filled == position + 1
@@ -116,6 +127,8 @@ inline fn Schedule.fill_slot(edit self, edit resting: [u32], position: u32, slot
   proof someone_has_rested(self, others, slot)
   resting[slot] = @place_best(position, slot)
   proof placing_starts_rest(offered, self, others, resting, slot)
+  proof same_places_stay_fair(old self, offered, offered.promised_end(), offered.promised_end())
+  proof placing_is_fair(offered, self, others, slot, resting[slot])
 }
 
 // No seller has more items than there are rounds, and those that are due at once fit the top one.
@@ -273,6 +286,7 @@ inline fn Schedule.place_best(edit self, position: u32, slots_after: Int) -> u32
   proved require @has_offer(slots_after)
 
   claim @is_sound(), @is_in_round(), @due_count <= slots_after, @has_only_placed(old self, result)
+  claim @has_placed_best(old self, result, slots_after)
 
   best = if @due_count > slots_after { @due_offers.best() } else { @offers.best() }
   rank = best else panic("some seller has rested, since the counts allow the distance")

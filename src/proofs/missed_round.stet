@@ -458,11 +458,7 @@ proof fn search_ends_right(
     spec lane = lateness.last_lane(board, rank)
     first_is_late(board, cut, deadlines, firsts, round_start, run, lane)
     if rank != firsts[lane].rank {
-      lateness.fewer_are_left(
-        board.sellers,
-        min(rank, firsts[lane].rank),
-        max(rank, firsts[lane].rank),
-      )
+      fewer_are_left(board.sellers, min(rank, firsts[lane].rank), max(rank, firsts[lane].rank))
     }
 
     prove listed.has(lane)
@@ -530,7 +526,7 @@ proof fn best_is_most_crowded(ranks: [Int], sellers: [Int], most: Int, best: Int
     left_from(sellers, rank) <= total and total + Int(rank < best) <= most
   } by {
     spec first = sellers.find(sellers[rank]) else 0
-    lateness.counts_skip(sellers, sellers[rank], 0, first)
+    counts_skip(sellers, sellers[rank], 0, first)
     counts_down(sellers, sellers[rank], 0, rank)
     prove left_from(sellers, first) < most or ranks.has(first)
   }
@@ -538,7 +534,7 @@ proof fn best_is_most_crowded(ranks: [Int], sellers: [Int], most: Int, best: Int
   prove every later in 0..ranks.size {
     every at in 0..later { sellers[ranks[at]] != sellers[ranks[later]] }
   } by {
-    lateness.fewer_are_left(sellers, min(ranks[at], ranks[later]), max(ranks[at], ranks[later]))
+    fewer_are_left(sellers, min(ranks[at], ranks[later]), max(ranks[at], ranks[later]))
   }
 
   pigeonhole_in_range(ranks, rank => rank, 0, sellers.size)

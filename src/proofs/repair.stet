@@ -378,7 +378,7 @@ proof fn some_due_seller_has_rested(
   prove every later in 0..due.size {
     every at in 0..later { cut.seller(due[at].run) != cut.seller(due[later].run) }
   } by {
-    lateness.fewer_are_left(
+    fewer_are_left(
       cut.sellers,
       min(due[at].rank, due[later].rank),
       max(due[at].rank, due[later].rank),
@@ -503,7 +503,7 @@ proof fn run_is_counted<K: Equal, width>(
     prove repair.places[start] < 0
     counts_all(cut.sellers, cut.sellers[rank], start, cut.starts[run + 1])
   } else {
-    lateness.counts_skip(cut.sellers, cut.sellers[rank], start, cut.starts[run + 1])
+    counts_skip(cut.sellers, cut.sellers[rank], start, cut.starts[run + 1])
   }
 }
 

@@ -180,6 +180,10 @@ spec fn Schedule.has_only_offered(self, before: Schedule, number: Int) -> Bool {
     and @due_count == before.due_count
     and @sellers[number].left == before.sellers[number].left
     and (@sellers[number].left == 0 or @offers.holds(@sellers[number].offered))
+    and (every rank in 0..@numbers.size {
+      @is_placed(rank) == before.is_placed(rank)
+        and (not @is_placed(rank) or @entries[rank] == before.entries[rank])
+    })
     and (if before.offers_only_due() { @offers_only_due() })
     and (if before.is_in_round() { @is_in_round() })
 }
@@ -373,6 +377,188 @@ proof fn someone_has_rested(schedule: Schedule, resting: [u32], slot: Int) {
       listed_count(sellers, 1, resting[..slot] + resting[slot + 1..])
       items_are_bounded(sellers, rounds)
       prove sellers.count(seller => seller.left >= 1) * (rounds - 1) <= resting.size * (rounds - 1)
+    }
+  }
+}
+
+// Each placed item's position, and -1 for the others.
+spec fn Schedule.places(self) -> [Int] {
+  opaque
+
+  claim result.size == @entries.size and every rank in 0..result.size {
+    result[rank] == if @is_placed(rank) { @entries[rank] } else { -1 }
+  }
+
+  range_list(0, @entries.size)
+    .map(rank => if @is_placed(rank) { Int(@entries.get(rank) else 0) } else { -1 })
+}
+
+spec fn Schedule.has_been_fair(self, end: Int) -> Bool {
+  is_fair(@places(), @numbers, @distance, end)
+}
+
+// Once the due sellers need all of a round's slots, they get them.
+spec fn Schedule.promised_end(self) -> Int {
+  round_end = @numbers.size - (@rounds_left - 1) * @distance
+  if @filled + @due_count == round_end { round_end } else { @filled }
+}
+
+spec fn Schedule.has_placed_best(self, before: Schedule, number: Int, slots_after: Int) -> Bool {
+  require 0 <= number < @sellers.size == before.sellers.size
+
+  (best, is_due) = (@sellers[number].offered, before.sellers[number].left == @rounds_left)
+  is_tight = before.due_count > slots_after
+  best == before.sellers[number].offered
+    and @sellers[number].next == before.sellers[number].next
+    and @due_count == before.due_count - Int(is_due)
+    and (is_due or not is_tight)
+    and (every rank in 0..@entries.size {
+      rank == best
+        or (rank < before.entries.size
+          and @entries[rank] == before.entries[rank]
+          and @offers.holds(rank) == before.offers.holds(rank))
+    })
+    and every rank: u32 {
+      rank >= best
+        or not (if is_tight { before.due_offers.holds(rank) } else { before.offers.holds(rank) })
+    }
+}
+
+proof fn nothing_is_passed_yet(schedule: Schedule) {
+  require schedule.is_sound(), schedule.filled == 0
+
+  claim schedule.has_been_fair(0)
+
+  prove every place in schedule.places() { place < 0 }
+
+  unfold is_fair(schedule.places(), schedule.numbers, schedule.distance, 0)
+}
+
+proof fn same_places_stay_fair(before: Schedule, after: Schedule, end: Int, new_end: Int) {
+  require before.has_been_fair(end),
+    end <= new_end,
+    before.numbers == after.numbers,
+    before.distance == after.distance
+  require before.entries.size == after.entries.size,
+    every rank in 0..after.entries.size {
+      after.is_placed(rank) == before.is_placed(rank)
+        and (not after.is_placed(rank) or after.entries[rank] == before.entries[rank])
+    }
+
+  claim after.has_been_fair(new_end)
+
+  prove after.places() == before.places()
+
+  unfold is_fair(before.places(), before.numbers, before.distance, end)
+  unfold is_fair(before.places(), before.numbers, before.distance, new_end)
+}
+
+proof fn offer_has_all_left(schedule: Schedule, rank: Int) {
+  require schedule.is_sound(), 0 <= rank < schedule.numbers.size, schedule.offers.holds(rank)
+
+  spec number = schedule.numbers[rank]
+  claim schedule.sellers[number].offered == rank
+    and schedule.sellers[number].left == left_from(schedule.numbers, rank)
+
+  prove schedule.is_entry_right(rank) and schedule.is_seller_right(number)
+  spec next = min(schedule.sellers[number].next, schedule.numbers.size)
+  prove every between in rank + 1..next { schedule.numbers[between] != number } by {
+    prove schedule.is_entry_right(between)
+  }
+
+  counts_skip(schedule.numbers, number, rank + 1, next)
+}
+
+// An item that isn't placed is offered, unless it has to wait for its seller.
+proof fn waiting_item_is_blocked(schedule: Schedule, resting: [u32], slot: Int, rank: Int) {
+  require schedule.is_sound(),
+    schedule.rests_are(resting, slot),
+    0 <= slot < resting.size == schedule.distance
+  require resting[slot] == nobody,
+    0 <= rank < schedule.numbers.size,
+    not schedule.is_placed(rank),
+    not schedule.offers.holds(rank)
+
+  claim passing.is_blocked(
+    schedule.places(),
+    schedule.numbers,
+    schedule.distance,
+    rank,
+    schedule.filled,
+  )
+
+  spec number = schedule.numbers[rank]
+  prove schedule.is_entry_right(rank) and schedule.is_seller_right(number)
+  spec seller = schedule.sellers[number]
+  prove schedule.is_entry_right(seller.offered)
+  counting.counts_down(schedule.numbers, number, seller.next, rank)
+  prove seller.left >= 1 and seller.offered < rank
+  prove schedule.places()[seller.offered] < 0
+    or schedule.places()[seller.offered] > schedule.filled - schedule.distance
+}
+
+proof fn placing_is_fair(
+  before: Schedule,
+  after: Schedule,
+  resting: [u32],
+  slot: Int,
+  number: Int,
+) {
+  spec sellers = before.numbers
+  spec distance = before.distance
+
+  require before.is_sound(),
+    before.is_in_round(),
+    before.rests_are(resting, slot),
+    before.due_count <= slot + 1
+  require 0 <= slot < resting.size == distance,
+    resting[slot] == nobody,
+    before.has_been_fair(before.promised_end())
+  require sellers.size - before.filled == (before.rounds_left - 1) * distance + slot + 1
+  require after.has_only_placed(before, number), after.has_placed_best(before, number, slot)
+
+  claim after.has_been_fair(after.promised_end())
+
+  spec (best, places) = (after.sellers[number].offered, after.places())
+  prove before.is_seller_right(number)
+  offer_has_all_left(before, best)
+  prove places == before.places().with_item_at(best, before.filled)
+  prove every rank in 0..sellers.size { before.places()[rank] < before.filled } by {
+    prove before.is_entry_right(rank)
+  }
+
+  prove passing.adds_to(
+    places,
+    before.places(),
+    sellers,
+    distance,
+    before.filled,
+    before.promised_end(),
+  )
+  prove every rank in 0..sellers.size {
+    every better in 0..rank {
+      passes_fairly(places, sellers, distance, after.promised_end(), better, rank)
+    }
+  } by {
+    if rank != best {
+      passing.stays_fair(
+        before.places(),
+        places,
+        sellers,
+        distance,
+        before.filled,
+        before.promised_end(),
+        after.promised_end(),
+        better,
+        rank,
+      )
+    } else if before.offers.holds(better) {
+      offer_has_all_left(before, better)
+      prove before.is_entry_right(better) and before.is_watched(sellers[better])
+      prove before.due_count > slot and left_from(sellers, better) < before.rounds_left
+      prove passing.is_pressed(places, sellers, distance, rank)
+    } else {
+      waiting_item_is_blocked(before, resting, slot, better)
     }
   }
 }
