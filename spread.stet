@@ -8,11 +8,13 @@ part src/proofs/spread
 import ./src/counting
 import ./src/narrow
 import ./src/outcome { Outcome }
+import ./src/passing
 import ./src/queues
 import ./src/reorder
 import ./src/rules {
-  count_from, count_of_seller, is_first_of_most, is_most_crowded, is_moved, is_out_of_reach,
-  is_reordering, is_spaced, keeps_order, numbers_stand_for, spaces,
+  alternates, beats, count_from, count_of_seller, is_best, is_first_of_most, is_most_crowded,
+  is_moved, is_out_of_reach, is_reordering, is_spaced, keeps_apart, keeps_order, numbers_stand_for,
+  spaces,
 }
 import ./src/wide
 
@@ -56,11 +58,13 @@ pub fn by_seller<T, K: Key + Copy>(
   // No item is lost or repeated.
   claim is_permutation(items, old items)
 
-  // Each seller's items keep their order, and the report says how far the items really moved.
+  // Each seller's items keep their order, no item is passed over needlessly, and the report says
+  // how far the items really moved.
   claim any positions: List<Int> {
     is_reordering(positions)
       and is_moved(items, old items, positions)
       and keeps_order(positions, ranked)
+      and is_chosen(positions, ranked, items.map(seller_of), min_distance, result.spacing)
       and result.movement.measures(positions, items.size)
   }
 
@@ -102,4 +106,20 @@ pub fn by_seller<T, K: Key + Copy>(
 
   shortfall = Shortfall { wanted: min_distance, achieved, crowded_position, crowded_count }
   Report { spacing: :short(shortfall), movement }
+}
+
+// Which order a feed gets. `ranked` has its sellers before the items moved, and `sellers`
+// afterward.
+spec fn is_chosen<K: Exact + Equal>(
+  positions: [Int],
+  ranked: [K],
+  sellers: [K],
+  wanted: Int,
+  spacing: Spacing,
+) -> Bool {
+  :short(shortfall) = spacing else return is_best(positions, ranked, wanted)
+  if shortfall.achieved > 1 { return is_best(positions, ranked, shortfall.achieved) }
+
+  shortfall.crowded_position < sellers.size
+    and alternates(positions, ranked, sellers[shortfall.crowded_position], shortfall.crowded_count)
 }

@@ -147,6 +147,7 @@ pub spec fn Board.is_sound(self) -> Bool {
     and @are_items_sound()
     and @are_pairs_sound()
     and @has_no_gaps()
+    and @waits_fairly()
 }
 
 pub spec fn Board.are_lanes_sound(self) -> Bool {
@@ -193,6 +194,30 @@ pub spec fn Board.has_no_gaps(self) -> Bool {
 
   @has_shape() and every position in 0..far {
     position >= @fronts[lane_of(position, @distance)] or item_at(@positions, position) >= 0
+  }
+}
+
+// The item comes just one round after another of its seller's.
+pub spec fn Board.is_chained(self, rank: Int) -> Bool {
+  0 <= rank < @positions.size == @sellers.size
+    and @positions[rank] >= @distance
+    and every above in 0..@sellers.size {
+      if @positions[above] == @positions[rank] - @distance { @sellers[above] == @sellers[rank] }
+    }
+}
+
+// Only such an item can be below a worse one in an open lane.
+pub spec fn Board.waits_fairly(self) -> Bool {
+  opaque
+
+  @has_shape() and every rank in 0..@sellers.size { @is_chained(rank) or @is_unpassed(rank) }
+}
+
+pub spec fn Board.is_unpassed(self, rank: Int) -> Bool {
+  require @has_shape(), 0 <= rank < @sellers.size
+
+  @positions[rank] < @limit(@lane(rank)) and every worse in rank + 1..@sellers.size {
+    not (@top <= @positions[worse] < @positions[rank] and @is_open[@lane(worse)])
   }
 }
 
@@ -322,6 +347,12 @@ proof fn item_keeps_sound(board: Board, lane: Int) {
     }
 
     item_leaves_no_gap(board, lane)
+    prove every rank in 0..board.sellers.size {
+      after.is_chained(rank) or after.is_unpassed(rank)
+    } by {
+      item_waits_fairly(board, lane, rank)
+    }
+
     if board.top == 0 and is_spaced(board.sellers, board.distance) {
       spaced_item_stays(board, lane)
     }
@@ -349,6 +380,21 @@ proof fn item_keeps_pair(board: Board, lane: Int, rank: Int, later: Int) {
   pair_is_sound(board, rank, later)
   if later == board.seen and board.is_owner(board.sellers[rank], lane) {
     owner_keeps_to_lane(board, lane, rank)
+  }
+}
+
+proof fn item_waits_fairly(board: Board, lane: Int, rank: Int) {
+  require board.places_in(lane), 0 <= rank < board.sellers.size
+
+  spec after = board.with_item(lane)
+  claim after.is_chained(rank) or after.is_unpassed(rank)
+
+  unfold board.waits_fairly()
+  prove board.is_chained(rank) or board.is_unpassed(rank)
+  lanes_repeat(board.fronts[lane], board.fronts[lane] + board.distance, board.distance)
+  if rank == board.seen and board.is_owner(board.sellers[rank], lane) {
+    last_is_held(board, lane)
+    positions_differ(board, item_at(board.positions, board.fronts[lane] - board.distance))
   }
 }
 
@@ -491,6 +537,11 @@ pub proof fn more_items_keep_sound(board: Board, sellers: [Int]) {
   } by {
     no_gap_at(board, position)
     prove after.positions[item_at(board.positions, position)] == position
+  }
+
+  unfold board.waits_fairly()
+  prove every rank in 0..sellers.size { after.is_chained(rank) or after.is_unpassed(rank) } by {
+    prove rank >= board.sellers.size or board.is_chained(rank) or board.is_unpassed(rank)
   }
 
   if is_spaced(sellers, board.distance) { prove is_spaced(board.sellers, board.distance) }

@@ -4,7 +4,7 @@
 
 import ./counting { counts_down }
 import ./queues { Queue, max_items, next_from }
-import ./rules { count_from, is_most_crowded, is_reordering, keeps_apart }
+import ./rules { alternates, count_from, is_most_crowded, is_reordering, keeps_apart }
 
 // Returns the new position of each rank. The crowded seller's items alternate with the others from
 // the top of the feed, and its surplus goes to the bottom.
@@ -19,6 +19,7 @@ internal fn positions(
   proved require is_threaded(links, sellers, sellers[crowded.first])
 
   claim is_reordering(result) and keeps_apart(result, sellers, 1)
+  claim alternates(result, sellers, sellers[crowded.first], crowded.size)
 
   spec (seller, size) = (sellers[crowded.first], sellers.size)
   other_count = links.size - crowded.size
@@ -42,14 +43,20 @@ internal fn positions(
   prove every later in 0..size {
     every rank in 0..later {
       links[rank] != links[later]
-        and (sellers[rank] != sellers[later] or links[rank] < links[later])
+        and ((sellers[rank] == seller) != (sellers[later] == seller) or links[rank] < links[later])
     }
   } by {
     counts_down(sellers, seller, 0, rank)
     counts_down(sellers, seller, rank + 1, later)
   }
 
-  prove every rank in 0..size { links[rank] < size } by { counts_down(sellers, seller, 0, rank) }
+  prove every rank in 0..size {
+    links[rank] < size
+      and (sellers[rank] != seller) == (links[rank] % 2 == 1 and links[rank] < 2 * other_count)
+  } by {
+    counts_down(sellers, seller, 0, rank)
+  }
+
   links
 }
 

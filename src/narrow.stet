@@ -10,7 +10,7 @@ import ./promotion { Tail }
 import ./queues { Queue, end_of_queue, next_from }
 import ./reorder { Movement }
 import ./rules {
-  is_most_crowded, is_moved, is_reordering, is_widest, keeps_apart, numbers_stand_for,
+  alternates, is_most_crowded, is_moved, is_reordering, is_widest, keeps_apart, numbers_stand_for,
 }
 import ./runs as feed_runs {
   Cut, Run, Runs, SmallDistance, are_on_board, max_items, max_lanes, max_run_size, row_size,
@@ -85,6 +85,7 @@ spec fn Plan.is_right(self, size: Int, wanted: Int) -> Bool {
       and keeps_apart(positions, sellers, 1)
       and is_widest(sellers, 1, wanted)
       and names_crowded
+      and alternates(positions, sellers, sellers[@crowded.first], @crowded.size)
   }
 }
 

@@ -1,5 +1,8 @@
+import ./passing { is_fair }
 import ./reorder { Movement }
-import ./rules { is_most_crowded, is_reordering, is_spaced, is_unmoved, is_widest, keeps_apart }
+import ./rules {
+  alternates, is_most_crowded, is_reordering, is_spaced, is_unmoved, is_widest, keeps_apart,
+}
 
 // What became of a feed. The crowded seller is only known if the wanted distance wasn't achieved.
 pub data Outcome {
@@ -19,7 +22,10 @@ pub spec fn Outcome.is_right(self, wanted: Int) -> Bool {
     and @movement.measures(@positions, @positions.size)
     and is_widest(@sellers, @achieved, wanted)
     and (if is_spaced(@sellers, wanted) { is_unmoved(@positions) })
+    and (@achieved == 1 < wanted or is_fair(@positions, @sellers, @achieved, @sellers.size))
     and (@achieved == wanted or any first in 0..@sellers.size {
-      is_most_crowded(@sellers, first, @crowded_count) and @positions[first] == @crowded_position
+      is_most_crowded(@sellers, first, @crowded_count)
+        and @positions[first] == @crowded_position
+        and (@achieved > 1 or alternates(@positions, @sellers, @sellers[first], @crowded_count))
     })
 }

@@ -11,10 +11,12 @@ part proofs/missed_round, proofs/repair
 import ./board as boards { Board, item_at, lane_is_remainder, lane_of, run_moves_front, slot_in }
 import ./counting { counts_down, counts_skip, fewer_are_left }
 import ./crowding { Crowd, Crowding }
+import ./fairness { are_due_in_order, starts_fairly }
 import ./lanes as picking { Lanes, Pass, have_same_sizes, lanes_where }
 import ./lateness {
   is_late, is_late_by, is_late_lane, is_on_course, is_orderly, leaves_room, tracks,
 }
+import ./passing { is_fair }
 import ./queues { Queue }
 import ./rules {
   count_from, is_most_crowded, is_reordering, is_spaced, is_unmoved, keeps_apart, left_from,
@@ -37,6 +39,7 @@ pub spec fn Tail.completes(self, board: Board, starts: [Int]) -> Bool {
     and 0 <= starts[@first_run] <= board.positions.size
     and is_reordering(@below(board, starts))
     and keeps_apart(@below(board, starts), board.sellers, board.distance)
+    and is_fair(@below(board, starts), board.sellers, board.distance, board.sellers.size)
     and if is_spaced(board.sellers, board.distance) { is_unmoved(@below(board, starts)) }
 }
 
@@ -341,11 +344,13 @@ fn Repair.promote<K: Equal, width>(edit self, edit due: List<Item>, rounds_left:
       round.is_mended(@places, cut, position)
     invariant @reserved_count == round.reserved, due.size == end - position
     invariant are_in_runs(due, @cut), are_waiting(round, @places, due, cut)
+    invariant are_due_in_order(round, @places, cut), is_ranked(due)
 
     proof some_due_seller_has_rested(round, @cut, @places, @last_runs, due, cut, position)
     best = due.find_where(item => not @is_resting(item.run, position, end))
     proof if best is some(at) {
       due_item_may_settle(round, @cut, @places, @last_runs, due, cut, position, at)
+      better_items_are_resting(round, @cut, @places, @last_runs, due, cut, position, at)
     }
 
     @settle(due.remove(best else panic("some due seller has rested")), position)
@@ -357,13 +362,16 @@ fn Repair.promote<K: Equal, width>(edit self, edit due: List<Item>, rounds_left:
       @has_same_tail(old self),
       round.is_mended(@places, cut, position)
     invariant @reserved_count == round_end - cut, are_waiting(round, @places, due, cut)
+    invariant are_due_in_order(round, @places, cut)
 
     proof pick_is_listed(round, @cut, picks, position)
     proof settling.pick_may_settle(round, @places, cut, position)
+    proof reserved_pick_keeps_order(round, @places, cut, position)
     @settle(picks[position % @distance] else panic("a reserved lane is full"), position)
   }
 
   proof settling.mended_round_leaves_room(round, @places, cut)
+  proof fairness.mended_round_is_fair(round, @places, cut)
   true
 }
 
@@ -414,6 +422,7 @@ fn Repair.pick_again<K: Equal + Copy, width>(
   )
   proof search_finds_round(@round, @cut, bottom, due)
   @settle_before(bottom)
+  prove rounds_left > 0 or @places == board.positions
   rounds_left
 }
 

@@ -156,3 +156,19 @@ pub spec fn agree_above(a: [Int], b: [Int], end: Int) -> Bool {
   a.size == b.size
     and every rank in 0..a.size { a[rank] == b[rank] or min(a[rank], b[rank]) >= end }
 }
+
+// The crowded seller's items take the top position and every second one after it, and all that are
+// left at the bottom. The other items are in ranked order between them.
+pub spec fn alternates<K: Exact + Equal>(
+  positions: [Int],
+  sellers: [K],
+  crowded: K,
+  most: Int,
+) -> Bool {
+  positions.size == sellers.size and every rank in 0..sellers.size {
+    is_between = positions[rank] % 2 == 1 and positions[rank] < 2 * (sellers.size - most)
+    is_between == (sellers[rank] != crowded) and every above in 0..rank {
+      sellers[above] == crowded or not is_between or positions[above] < positions[rank]
+    }
+  }
+}

@@ -179,7 +179,7 @@ pub proof fn round_is_inside(round: Round) {
   }
 }
 
-proof fn slot_is_open(round: Round, position: Int) {
+pub proof fn slot_is_open(round: Round, position: Int) {
   require round.is_missed(), round.start() <= position < round.end()
 
   spec board = round.board

@@ -82,6 +82,7 @@ spec fn Repair.is_settled_above<K: Equal, width>(self, end: Int) -> Bool {
 
 spec fn Repair.can_go_on<K: Equal, width>(self, end: Int, rounds: Int) -> Bool {
   @is_settled_above(end)
+    and is_fair(@places, @cut.sellers, @distance, end)
     and rounds >= 0
     and leaves_room(@places, @cut.sellers, @distance, end, rounds, @reserved_count)
 }
@@ -105,6 +106,7 @@ spec fn Repair.has_drafted<K: Equal, width>(self, due: [Item], rounds: Int) -> B
     return @is_consistent()
       and is_reordering(@places)
       and keeps_apart(@places, @cut.sellers, @distance)
+      and is_fair(@places, @cut.sellers, @distance, @size)
   }
 
   @follows_board()
@@ -116,6 +118,7 @@ spec fn Repair.has_drafted<K: Equal, width>(self, due: [Item], rounds: Int) -> B
 spec fn is_found(round: Round, cut: Cut, due: [Item], seen: Int) -> Bool {
   board = round.board
   round.is_missed()
+    and starts_fairly(board)
     and due.size >= 1
     and round.has_due(ranks_of(due), round.open_end())
     and are_in_runs(due, cut)
@@ -129,12 +132,15 @@ proof fn search_finds_round<width>(round: Round, cut: Cut, cursor: Cursor<width>
   spec board = round.board
 
   require is_on_course(board, round.rounds_at_top, round.reserved),
-    cursor.has_found(board, cut, due, round.rounds)
+    cursor.has_found(board, cut, due, round.rounds),
+    starts_fairly(board)
 
   claim round.rounds >= 0
     and every rank in 0..cursor.rank { board.positions[rank] < board.sellers.size }
   claim if round.rounds == 0 {
-    is_reordering(board.positions) and keeps_apart(board.positions, board.sellers, board.distance)
+    is_reordering(board.positions)
+      and keeps_apart(board.positions, board.sellers, board.distance)
+      and is_fair(board.positions, board.sellers, board.distance, board.sellers.size)
   } else {
     is_found(round, cut, due, cursor.rank)
       and (board.top == 0 or round.rounds <= round.rounds_at_top)
@@ -142,6 +148,7 @@ proof fn search_finds_round<width>(round: Round, cut: Cut, cursor: Cursor<width>
 
   if round.rounds == 0 {
     settling.board_that_fits(board)
+    fairness.board_that_fits_is_fair(board, round.rounds_at_top, round.reserved)
   } else {
     missing_are_due(round, cut, due, cursor.run)
     settling.round_is_inside(round)
@@ -192,6 +199,7 @@ proof fn repair_starts_right<K: Equal, width>(
   }
 
   first_pass_is_on_course(board)
+  fairness.first_pass_starts_fairly(board)
   search_finds_round(round, cut, cursor, found)
   tail_is_cut(cut, sellers, runs, 63 / board.distance, first_run)
   prove repair.has_shape()
@@ -326,6 +334,7 @@ proof fn sorting_keeps_due(
     first_slot <= round.open_end()
 
   claim are_in_runs(due, cut) and are_waiting(round, places, due, first_slot)
+  claim are_due_in_order(round, places, first_slot)
 
   settling.round_is_inside(round)
   prove every at in 0..unsorted.size { ranks_of(unsorted)[at] == unsorted[at].rank }
@@ -448,6 +457,77 @@ proof fn due_item_may_settle(
   prove every other in 0..due.size {
     other == at or due.without(at)[if other < at { other } else { other - 1 }] == due[other]
   }
+}
+
+spec fn is_ranked(due: [Item]) -> Bool {
+  every later in 0..due.size {
+    every at in 0..later { due[at].rank <= due[later].rank }
+  }
+}
+
+proof fn better_items_are_resting(
+  round: Round,
+  cut: Cut,
+  places: [Int],
+  last_runs: [Size?],
+  due: [Item],
+  first_slot: Int,
+  position: Int,
+  at: Int,
+) {
+  spec board = round.board
+  spec distance = board.distance
+
+  require round.is_missed(),
+    round.is_mended(places, first_slot, position),
+    are_waiting(round, places, due, first_slot)
+  require round.start() <= first_slot <= position < round.open_end(),
+    0 <= at < due.size,
+    are_in_runs(due, cut)
+  require cut.is_sound(),
+    cut.sellers == board.sellers,
+    remembers(last_runs, cut, places, distance, position)
+  require is_settled(places, cut.sellers, distance, position),
+    are_due_in_order(round, places, first_slot),
+    is_ranked(due)
+  require every item in due[..at] {
+    took_later_slot(cut, last_runs, distance, cut.seller(item.run), position, round.open_end())
+  }
+
+  claim are_due_in_order(round, places.with_item_at(due[at].rank, position), first_slot)
+    and is_ranked(due.without(at))
+
+  settling.round_is_inside(round)
+  unfold remembers(last_runs, cut, places, distance, position)
+  unfold is_settled(places, cut.sellers, distance, position)
+  prove every other in 0..at { fairness.is_resting(round, due[other].rank, position) } by {
+    spec rank = due[other].rank
+    prove due[..at][other] == due[other] and cut.seller(due[other].run) == cut.sellers[rank]
+    prove every later in position + 1..round.open_end() {
+      seller_in_slot(cut, last_runs, distance, later) != cut.sellers[rank]
+        or fairness.is_resting(round, rank, position)
+    } by {
+      prove later >= distance
+      boards.lanes_repeat(later - distance, later, distance)
+      spec above = item_at(places, later - distance)
+      prove above >= 0 and cut.sellers[above] == cut.sellers[rank] and above < rank
+      prove board.positions[above] == later - distance
+    }
+  }
+
+  unfold are_due_in_order(round, places, first_slot)
+}
+
+proof fn reserved_pick_keeps_order(round: Round, places: [Int], cut: Int, position: Int) {
+  spec rank = item_at(round.board.positions, position)
+
+  require are_due_in_order(round, places, cut),
+    round.open_end() <= position < round.end(),
+    0 <= rank < places.size
+
+  claim are_due_in_order(round, places.with_item_at(rank, position), cut)
+
+  unfold are_due_in_order(round, places, cut)
 }
 
 // The item is in this run, and neither it nor any of its seller's later ones is settled.
@@ -928,7 +1008,7 @@ proof fn pass_is_drafted<K: Equal, width>(
   require have_same_sizes(after.pending, before.pending, before.cursor.run)
   require are_on_board(after.pending, before.cut.starts, before.cursor.run, board)
 
-  claim is_on_course(board, rounds, before.reserved_count)
+  claim is_on_course(board, rounds, before.reserved_count) and starts_fairly(board)
   claim is_searchable(board, after.cut, after.runs, after.pending, after.cursor.run)
   claim after.is_consistent() and after.cursor.is_on(board, after.cut) and board.top == top
   claim takes_from(after.places, board, after.cursor.rank, boards.far)
@@ -938,6 +1018,7 @@ proof fn pass_is_drafted<K: Equal, width>(
     before.places[rank] == if board.positions[rank] < top { board.positions[rank] } else { -1 }
   }
 
+  prove taken_from(board, 0) == before.places
   prove is_on_course(board, rounds, before.reserved_count)
   lateness.on_course_is_orderly(board, rounds, before.reserved_count)
 }

@@ -22,6 +22,15 @@ proof fn keeps_promises<K: Exact + Equal>(
   claim outcome.achieved == wanted or is_out_of_reach(ranked, outcome.achieved + 1)
   claim outcome.achieved == wanted
     or is_first_of_most(sellers, ranked, outcome.crowded_position, outcome.crowded_count)
+  claim if outcome.achieved == 1 < wanted {
+    alternates(positions, ranked, sellers[outcome.crowded_position], outcome.crowded_count)
+  } else {
+    is_best(positions, ranked, outcome.achieved)
+  }
+
+  if not (outcome.achieved == 1 < wanted) {
+    best_by_numbers(positions, numbers, ranked, outcome.achieved)
+  }
 
   spec ranks = counting.inverse(positions)
   counting.every_position_is_filled(positions)
@@ -43,6 +52,30 @@ proof fn keeps_promises<K: Exact + Equal>(
     }
   } by {
     first_is_named(numbers, ranked, sellers, positions, first, outcome.crowded_count)
+  }
+}
+
+proof fn best_by_numbers<K: Exact + Equal>(
+  positions: [Int],
+  numbers: [Int],
+  ranked: [K],
+  distance: Int,
+) {
+  require numbers_stand_for(numbers, ranked),
+    is_reordering(positions),
+    keeps_apart(positions, numbers, distance)
+  require passing.is_fair(positions, numbers, distance, numbers.size), distance >= 1
+
+  claim is_best(positions, ranked, distance)
+
+  passing.fair_is_best(positions, numbers, distance)
+  unfold is_best(positions, numbers, distance)
+  prove every other: List<u32> {
+    if is_reordering(other) and keeps_order(other, ranked) and spaces(other, ranked, distance) {
+      not beats(other, positions)
+    }
+  } by {
+    prove keeps_order(other, numbers) and spaces(other, numbers, distance)
   }
 }
 
