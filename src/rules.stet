@@ -172,3 +172,24 @@ pub spec fn alternates<K: Exact + Equal>(
     }
   }
 }
+
+// A slip in one of these words could let a claim pass on any feed, so each is shown a wrong answer.
+pub proof fn wrong_answers_are_refused() {
+  spec aab = [0, 0, 1]
+  claim not is_reordering([0, 0, 1]) and not is_reordering([0, 1, 3])
+  claim not is_moved([7, 8], [7, 8], [1, 0])
+  claim not keeps_order([2, 0, 1], aab)
+  claim not is_spaced([0, 1, 0], 3) and is_spaced([0, 1, 0], 2)
+  claim not is_out_of_reach(aab, 2)
+  claim not is_best([0, 2, 1], [0, 1, 2], 2)
+  claim not alternates([0, 1, 2, 3], [0, 0, 0, 1], 0, 3)
+    and not alternates([0, 2, 4, 5, 3, 1], [0, 0, 0, 0, 1, 2], 0, 4)
+  claim not is_first_of_most([0, 1, 0], aab, 2, 2) and not is_first_of_most([0, 1, 0], aab, 1, 1)
+  claim not is_first_of_most([0, 1, 0, 1], [0, 0, 1, 1], 1, 2)
+
+  spec apart: List<u32> = [0, 2, 1]
+  prove is_reordering(apart) and spaces(apart, aab, 2)
+  spec ranked: List<u32> = [0, 1, 2]
+  prove is_reordering(ranked) and keeps_order(ranked, [0, 1, 2]) and spaces(ranked, [0, 1, 2], 2)
+  prove agree_above(ranked, [0, 2, 1], 1) and beats(ranked, [0, 2, 1])
+}
