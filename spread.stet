@@ -12,9 +12,8 @@ import ./src/passing
 import ./src/queues
 import ./src/reorder
 import ./src/rules {
-  alternates, beats, count_from, count_of_seller, is_best, is_first_of_most, is_most_crowded,
-  is_moved, is_out_of_reach, is_reordering, is_spaced, keeps_apart, keeps_order, numbers_stand_for,
-  spaces,
+  alternates, count_from, count_of_seller, is_best, is_first_of_most, is_most_crowded, is_moved,
+  is_out_of_reach, is_reordering, is_spaced, keeps_apart, keeps_order, numbers_stand_for, spaces,
 }
 import ./src/wide
 

@@ -55,9 +55,6 @@ pub proof fn lanes_repeat(above: Int, below: Int, distance: Int) {
 
   claim if above < below < above + distance { lane_of(above, distance) != lane_of(below, distance) }
   claim if below == above + distance { lane_of(above, distance) == lane_of(below, distance) }
-
-  unfold lane_of(above, distance)
-  unfold lane_of(below, distance)
 }
 
 pub proof fn lane_after_rounds(position: Int, rounds: Int, distance: Int) {
@@ -65,18 +62,13 @@ pub proof fn lane_after_rounds(position: Int, rounds: Int, distance: Int) {
 
   claim lane_of(position + rounds * distance, distance) == lane_of(position, distance)
 
-  if rounds > 0 {
-    lane_after_rounds(position, rounds - 1, distance)
-    lanes_repeat(position + (rounds - 1) * distance, position + rounds * distance, distance)
-  }
+  if rounds > 0 { lane_after_rounds(position, rounds - 1, distance) }
 }
 
 pub proof fn lane_is_remainder(position: Int, distance: Int) {
   require position >= 0, distance >= 1
 
   claim lane_of(position, distance) == position % distance
-
-  unfold lane_of(position, distance)
 }
 
 // The first position from `top` on that's in this lane.
@@ -303,8 +295,6 @@ pub proof fn last_is_held(board: Board, lane: Int) {
   claim board.is_held(last)
     and board.lane(last) == lane
     and board.sellers[last] == board.owners[lane]
-
-  no_gap_at(board, board.fronts[lane] - board.distance)
 }
 
 // An owner's items all end in its lane, so it has no other.
@@ -317,9 +307,7 @@ pub proof fn owner_keeps_to_lane(board: Board, lane: Int, rank: Int) {
   claim board.positions[rank] + board.distance <= board.fronts[lane]
   claim if board.is_held(rank) { board.lane(rank) == lane }
 
-  spec last = item_at(board.positions, board.fronts[lane] - board.distance)
   last_is_held(board, lane)
-  if rank != last { pair_is_sound(board, min(rank, last), max(rank, last)) }
 }
 
 pub proof fn owners_differ(board: Board, seller: Int, lane: Int, other: Int) {
@@ -327,7 +315,6 @@ pub proof fn owners_differ(board: Board, seller: Int, lane: Int, other: Int) {
 
   claim lane == other
 
-  last_is_held(board, other)
   owner_keeps_to_lane(board, lane, item_at(board.positions, board.fronts[other] - board.distance))
 }
 
@@ -346,7 +333,6 @@ proof fn item_keeps_sound(board: Board, lane: Int) {
       item_keeps_pair(board, lane, rank, later)
     }
 
-    item_leaves_no_gap(board, lane)
     prove every rank in 0..board.sellers.size {
       after.is_chained(rank) or after.is_unpassed(rank)
     } by {
@@ -368,8 +354,6 @@ proof fn item_keeps_items(board: Board, lane: Int) {
 
   spec after = board.with_item(lane)
   claim after.are_lanes_sound() and after.are_items_sound() and after.floor >= board.floor
-
-  lanes_repeat(board.fronts[lane], board.fronts[lane] + board.distance, board.distance)
 }
 
 proof fn item_keeps_pair(board: Board, lane: Int, rank: Int, later: Int) {
@@ -377,7 +361,6 @@ proof fn item_keeps_pair(board: Board, lane: Int, rank: Int, later: Int) {
 
   claim board.with_item(lane).is_pair_sound(rank, later)
 
-  pair_is_sound(board, rank, later)
   if later == board.seen and board.is_owner(board.sellers[rank], lane) {
     owner_keeps_to_lane(board, lane, rank)
   }
@@ -388,33 +371,6 @@ proof fn item_waits_fairly(board: Board, lane: Int, rank: Int) {
 
   spec after = board.with_item(lane)
   claim after.is_chained(rank) or after.is_unpassed(rank)
-
-  unfold board.waits_fairly()
-  prove board.is_chained(rank) or board.is_unpassed(rank)
-  lanes_repeat(board.fronts[lane], board.fronts[lane] + board.distance, board.distance)
-  if rank == board.seen and board.is_owner(board.sellers[rank], lane) {
-    last_is_held(board, lane)
-    positions_differ(board, item_at(board.positions, board.fronts[lane] - board.distance))
-  }
-}
-
-proof fn item_leaves_no_gap(board: Board, lane: Int) {
-  require board.places_in(lane)
-
-  spec after = board.with_item(lane)
-  claim after.has_no_gaps()
-
-  prove every position in 0..far {
-    position >= after.fronts[lane_of(position, board.distance)]
-      or item_at(after.positions, position) >= 0
-  } by {
-    if position < board.fronts[lane_of(position, board.distance)] {
-      no_gap_at(board, position)
-      prove after.positions[item_at(board.positions, position)] == position
-    } else {
-      prove after.positions[board.seen] == position
-    }
-  }
 }
 
 proof fn spaced_item_stays(board: Board, lane: Int) {
@@ -424,7 +380,6 @@ proof fn spaced_item_stays(board: Board, lane: Int) {
   claim board.fronts[lane] == board.seen
 
   spec (rank, front) = (board.seen, board.fronts[lane])
-  prove every above in 0..rank { board.positions[above] == above }
   if front < rank {
     prove board.positions[front] < board.fronts[board.lane(front)]
   }
@@ -433,7 +388,6 @@ proof fn spaced_item_stays(board: Board, lane: Int) {
     last_is_held(board, lane)
   } else if front > rank {
     prove board.is_open[lane_of(rank, board.distance)]
-    no_gap_at(board, rank)
   }
 }
 
@@ -489,7 +443,6 @@ pub proof fn run_keeps_sound(board: Board, size: Int, count: Int, lane: Int) {
 
   claim board.with_items(size, lane).follows(board, size, count, lane)
 
-  unfold board.with_items(size, lane)
   if size > 0 {
     item_keeps_sound(board, lane)
     run_keeps_sound(board.with_item(lane), size - 1, min(count, size - 1), lane)
@@ -510,12 +463,6 @@ pub spec fn Board.with_sellers(self, sellers: [Int]) -> Board {
   Board { ..self, sellers, positions }
 }
 
-pub proof fn new_is_sound(distance: Int) {
-  require 2 <= distance <= 16
-
-  claim Board.new(distance).is_sound() and Board.new(distance).spares_spaced()
-}
-
 pub proof fn more_items_keep_sound(board: Board, sellers: [Int]) {
   require board.is_sound(),
     board.spares_spaced(),
@@ -527,24 +474,18 @@ pub proof fn more_items_keep_sound(board: Board, sellers: [Int]) {
 
   prove every later in 0..sellers.size {
     every rank in 0..later { after.is_pair_sound(rank, later) }
-  } by {
-    if later < board.sellers.size { pair_is_sound(board, rank, later) }
   }
 
   prove every position in 0..far {
     position >= board.fronts[lane_of(position, board.distance)]
       or item_at(after.positions, position) >= 0
   } by {
-    no_gap_at(board, position)
     prove after.positions[item_at(board.positions, position)] == position
   }
 
-  unfold board.waits_fairly()
   prove every rank in 0..sellers.size { after.is_chained(rank) or after.is_unpassed(rank) } by {
     prove rank >= board.sellers.size or board.is_chained(rank) or board.is_unpassed(rank)
   }
-
-  if is_spaced(sellers, board.distance) { prove is_spaced(board.sellers, board.distance) }
 }
 
 // Every item has a position, though it may be past the bottom of the feed.
@@ -622,13 +563,6 @@ proof fn item_moves_front(board: Board, before: [Int], after: [Int], rank: Int) 
 
   spec front = before[board.lane(rank)]
   claim board.positions[rank] == front and board.had_fronts(after, rank + 1)
-
-  no_gap_at(board, front)
-  spec found = item_at(board.positions, front)
-  if found > rank { pair_is_sound(board, rank, found) }
-  prove board.positions[rank] == front
-  positions_differ(board, rank)
-  lanes_repeat(front, front + board.distance, board.distance)
 }
 
 proof fn item_moves_front_back(board: Board, before: [Int], after: [Int], rank: Int) {
@@ -637,13 +571,8 @@ proof fn item_moves_front_back(board: Board, before: [Int], after: [Int], rank: 
   spec front = before[board.lane(rank)]
   claim board.positions[rank] == front and board.had_fronts(before, rank)
 
-  lanes_repeat(front, front + board.distance, board.distance)
   prove board.positions[rank] <= front
   no_gap_at(board, front)
-  spec found = item_at(board.positions, front)
-  if found < rank { pair_is_sound(board, found, rank) }
-  prove board.positions[rank] == front
-  positions_differ(board, rank)
 }
 
 pub proof fn positions_differ(board: Board, rank: Int) {
@@ -651,7 +580,5 @@ pub proof fn positions_differ(board: Board, rank: Int) {
 
   claim every other in 0..board.sellers.size {
     other == rank or board.positions[other] != board.positions[rank]
-  } by {
-    pair_is_sound(board, min(rank, other), max(rank, other))
   }
 }

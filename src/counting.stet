@@ -1,9 +1,7 @@
 // Counting arguments, above all why the sellers' counts limit the distance. It's all proof, and
 // none of it runs.
 
-import ./rules {
-  are_distinct, count_from, is_out_of_reach, is_reordering, is_spaced, left_from, spaces,
-}
+import ./rules { count_from, is_out_of_reach, is_reordering, is_spaced, left_from, spaces }
 
 pub proof fn counts_down(sellers: [Int], seller: Int, rank: Int, later: Int) {
   require 0 <= rank <= later
@@ -28,8 +26,6 @@ pub proof fn fewer_are_left(sellers: [Int], rank: Int, later: Int) {
   require 0 <= rank < later < sellers.size, sellers[rank] == sellers[later]
 
   claim left_from(sellers, rank) > left_from(sellers, later) >= 1
-
-  counts_down(sellers, sellers[rank], rank + 1, later)
 }
 
 // The seller's next item after this one, or the feed's size.
@@ -72,8 +68,6 @@ pub proof fn every_position_is_filled(positions: [Int]) {
   claim is_inverse(inverse(positions), positions)
 
   pigeonhole_in_range(positions, position => position, 0, positions.size)
-  prove every at in 0..positions.size { positions.has(at) }
-  unfold inverse(positions)
 }
 
 pub proof fn is_permutation_of_ranks(positions: [Int]) {
@@ -83,19 +77,7 @@ pub proof fn is_permutation_of_ranks(positions: [Int]) {
 
   spec ranks = range_list(0, positions.size)
   every_position_is_filled(positions)
-  prove every at in 0..positions.size { positions.count_of(at) == 1 == ranks.count_of(at) } by {
-    appears_once(positions, inverse(positions)[at])
-    appears_once(ranks, at)
-  }
-}
-
-proof fn appears_once(numbers: [Int], at: Int) {
-  require are_distinct(numbers), 0 <= at < numbers.size
-
-  claim numbers.count_of(numbers[at]) == 1
-
-  prove not numbers[..at].has(numbers[at]) and not numbers[at + 1..].has(numbers[at])
-  prove numbers == numbers[..at] + [numbers[at]] + numbers[at + 1..]
+  prove every at in 0..positions.size { positions.count_of(at) == 1 == ranks.count_of(at) }
 }
 
 pub proof fn sums_over_ranks(positions: [Int], term: fn(Int) -> Int) {
@@ -104,7 +86,6 @@ pub proof fn sums_over_ranks(positions: [Int], term: fn(Int) -> Int) {
   claim positions.sum(term) == range_list(0, positions.size).sum(term)
 
   is_permutation_of_ranks(positions)
-  permutation_sum(positions, range_list(0, positions.size), term)
 }
 
 // These are different sellers, and each has `most` items.
@@ -135,10 +116,8 @@ pub proof fn crowd_needs_room(
     lowest <= last_position(sellers, positions, seller, size) < size
   } by {
     last_is_low(sellers, positions, distance, seller, size)
-    all_are_above(sellers, positions, seller, 0)
   }
 
-  prove lowest <= last_position(sellers, positions, crowd[0], size) < size
   pigeonhole_in_range(
     crowd,
     seller => last_position(sellers, positions, seller, size),
@@ -171,7 +150,6 @@ pub proof fn crowd_fits(sellers: [Int], crowd: [Int], most: Int) {
   claim crowd.size * most <= sellers.size
 
   counts_fit(sellers, crowd, most, 0)
-  sum_bounds(crowd, seller => count_from(sellers, seller, 0), most, most)
 }
 
 proof fn counts_fit(sellers: [Int], crowd: [Int], most: Int, rank: Int) {
@@ -180,23 +158,7 @@ proof fn counts_fit(sellers: [Int], crowd: [Int], most: Int, rank: Int) {
 
   claim crowd.sum(seller => count_from(sellers, seller, rank)) <= sellers.size - rank
 
-  if rank < sellers.size {
-    counts_fit(sellers, crowd, most, rank + 1)
-    if crowd.find(sellers[rank]) is some(at) {
-      sum_differs_at(
-        crowd,
-        at,
-        seller => count_from(sellers, seller, rank),
-        seller => count_from(sellers, seller, rank + 1),
-      )
-    } else {
-      sum_same(
-        crowd,
-        seller => count_from(sellers, seller, rank),
-        seller => count_from(sellers, seller, rank + 1),
-      )
-    }
-  }
+  if rank < sellers.size { counts_fit(sellers, crowd, most, rank + 1) }
 }
 
 // The last position above `end` that the seller has, or -1.
@@ -223,17 +185,6 @@ spec fn count_above(sellers: [Int], positions: [Int], seller: Int, end: Int, ran
     + count_above(sellers, positions, seller, end, rank + 1)
 }
 
-proof fn all_are_above(sellers: [Int], positions: [Int], seller: Int, rank: Int) {
-  require positions.size == sellers.size, is_reordering(positions), rank >= 0
-  decreases sellers.size - rank
-
-  claim count_above(sellers, positions, seller, sellers.size, rank)
-    == count_from(sellers, seller, rank)
-  claim count_above(sellers, positions, seller, 0, rank) == 0
-
-  if rank < sellers.size { all_are_above(sellers, positions, seller, rank + 1) }
-}
-
 proof fn one_more_above(sellers: [Int], positions: [Int], seller: Int, end: Int, rank: Int) {
   require positions.size == sellers.size, is_reordering(positions), rank >= 0
   decreases sellers.size - rank
@@ -253,7 +204,6 @@ proof fn last_is_low(sellers: [Int], positions: [Int], distance: Int, seller: In
   claim count == 0
     or (count > 0 and last_position(sellers, positions, seller, end) >= (count - 1) * distance >= 0)
 
-  all_are_above(sellers, positions, seller, 0)
   if end > 0 {
     last_is_low(sellers, positions, distance, seller, end - 1)
     one_more_above(sellers, positions, seller, end - 1, 0)

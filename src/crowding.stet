@@ -2,7 +2,7 @@
 
 import ./counting { is_crowd }
 import ./queues { Queue, Queues }
-import ./rules { count_from, is_most_crowded, is_out_of_reach, is_spaced }
+import ./rules { is_most_crowded, is_out_of_reach, is_spaced }
 
 pub data Crowding {
   item_count: u32,
@@ -89,24 +89,12 @@ pub proof fn limits_of(crowding: Crowding, sellers: [Int], distance: Int) {
       counting.crowd_rules_out(sellers, crowd.members, most, distance)
     }
   }
-
-  prove (crowding.tied - 1) * (most - 1) >= 0
-  prove crowding.tied < 2 or (crowding.tied - 2) * (most - 1) >= 0
 }
 
 pub proof fn single_items_are_spaced(crowding: Crowding, sellers: [Int], distance: Int) {
   require crowding.describes(sellers)
 
   claim crowding.longest.size >= 2 or is_spaced(sellers, distance)
-
-  prove every later in 0..sellers.size {
-    every rank in 0..later {
-      sellers[rank] != sellers[later] or crowding.longest.size >= 2
-    }
-  } by {
-    counting.counts_down(sellers, sellers[rank], 0, rank)
-    counting.counts_down(sellers, sellers[rank], rank + 1, later)
-  }
 }
 
 // The first `count` queues' numbers, but only for those that have `most` items.

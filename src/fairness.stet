@@ -16,8 +16,6 @@ pub proof fn first_pass_starts_fairly(board: Board) {
   require board.is_complete(), board.top == 0
 
   claim starts_fairly(board)
-
-  unfold is_fair(taken_from(board, 0), board.sellers, board.distance, 0)
 }
 
 // The item stays where the board has it, if the open lanes are only kept above `cut`.
@@ -97,16 +95,10 @@ proof fn closed_lanes_press(
   lateness.held_ends_with_lane(board, rank)
   spec back = rounds_at_top - left_from(board.sellers, rank)
   spec (first, slot) = (board.positions[rank] - back * distance, position - back * distance)
-  prove back >= 0 and board.top <= first <= slot < board.top + distance
   boards.lane_after_rounds(first, back, distance)
   boards.lane_after_rounds(slot, back, distance)
-  prove slot_in(board.lane(rank), board.top, distance) == first
   prove slot_in(lane_of(position, distance), board.top, distance) == slot
-  prove (left_from(board.sellers, rank) - 1) * distance >= 0
-  no_gap_at(board, position)
   lateness.held_ends_with_lane(board, found)
-  unfold board.waits_fairly()
-  prove board.is_chained(found) or board.is_unpassed(found)
 }
 
 proof fn kept_item_passes_fairly(
@@ -147,16 +139,10 @@ proof fn kept_item_passes_fairly(
   } else if 0 <= places[better] < position {
     return
   } else if board.is_open[board.lane(rank)] {
-    unfold board.waits_fairly()
-    prove board.positions[better] > position
-    prove board.is_chained(better) or board.is_unpassed(better)
     chained_is_blocked(board, places, cut, rounds, better, position)
   } else {
-    closed_lanes_press(board, rounds_at_top, reserved, rank, position)
     boards.positions_differ(board, rank)
     spec left = left_from(sellers, rank)
-    if left <= rounds { prove (rounds - left) * distance >= 0 }
-    prove (left - 1 - rounds) * distance >= 0
     prove every other in 0..sellers.size {
       if position <= places[other] < deadline(sellers, distance, rank) {
         deadline(sellers, distance, other) - distance <= places[other]
@@ -165,10 +151,8 @@ proof fn kept_item_passes_fairly(
       }
     } by {
       closed_lanes_press(board, rounds_at_top, reserved, rank, places[other])
-      boards.positions_differ(board, other)
     }
 
-    prove is_pressed(places, sellers, distance, rank)
     if left_from(sellers, better) >= left {
       prove (left_from(sellers, better) - left) * distance >= 0
       chained_is_blocked(board, places, cut, rounds, better, position)
@@ -239,7 +223,6 @@ pub proof fn mended_round_is_fair(round: Round, places: [Int], cut: Int) {
   claim is_fair(places, sellers, distance, end)
 
   settling.round_is_inside(round)
-  unfold round.is_missed()
   prove every position in round.start()..end {
     board.is_open[lane_of(position, distance)] == (position < round.open_end())
   } by {
@@ -265,11 +248,7 @@ pub proof fn mended_round_is_fair(round: Round, places: [Int], cut: Int) {
       prove round.is_due(rank, cut) and is_pressed(places, sellers, distance, rank)
       if round.is_due(better, cut) {
         unfold are_due_in_order(round, places, cut)
-        prove is_resting(round, better, places[rank])
       } else {
-        prove round.open_end() <= board.positions[better] < end
-        unfold board.waits_fairly()
-        prove board.is_chained(better) or board.is_unpassed(better)
         chained_is_blocked(board, places, cut, round.rounds - 1, better, places[rank])
       }
     }

@@ -48,9 +48,7 @@ internal fn Lanes.new<K: Copy, width>(
 
   owners = [first_seller; width]
   spec board = Board.new(distance).with_sellers(cut.sellers)
-  proof boards.new_is_sound(distance)
   proof boards.more_items_keep_sound(Board.new(distance), cut.sellers)
-  proof start_is_open(board, distance, low_bits(distance))
   Lanes {
     distance,
     owners,
@@ -164,14 +162,12 @@ internal simd fn Lanes.advance<K: Equal + Copy, width>(
   var owners = copy @owners, position: Int = @position, openings = @openings, unseen: Size = @unseen
   var lane: Lane = @position % @distance
   spec var pass = @pass
-  proof lane_is_remainder(position, @distance)
   loop {
     invariant pass.continues(old @pass) and have_same_sizes(runs, old runs, pass.first_run)
     invariant pass.is_sound(unseen)
       and pass.holds_back_closed()
       and pass.has_owners(owners, sellers)
     invariant pass.has_runs(runs, @waiting.queues) and pass.has_queues(@waiting.queues)
-    invariant are_openings(openings, position, pass.heads, pass.board.is_open)
     invariant lane == lane_of(position, @distance) and @waiting.count() <= unseen
     decreases 2 * (runs.size - unseen) + @waiting.count()
 
@@ -211,10 +207,6 @@ internal simd fn Lanes.advance<K: Equal + Copy, width>(
       // Indexing by the lane would keep the owners in memory.
       spec replaced: [K] = owners
       for k in 0..width {
-        invariant every other in 0..width {
-          owners[other] == if other == lane < k { seller } else { replaced[other] }
-        }
-
         if k == lane { owners[k] = seller }
       }
 
@@ -283,8 +275,6 @@ internal fn Lanes.finish(edit self, edit runs: [Run], edit fronts: [Int; width])
   spec var pass = @pass
   while @waiting.first_lane() is some(lane) {
     invariant pass == Pass { ..@pass, heads: pass.heads } and pass.is_sound(runs.size)
-    invariant pass.has_runs(runs, @waiting.queues) and pass.has_queues(@waiting.queues)
-    invariant have_same_sizes(runs, old runs, pass.first_run)
     invariant every other in 0..width {
       fronts[other] == if other < @distance { pass.heads[other] } else { (old fronts)[other] }
     }

@@ -1,7 +1,7 @@
 // Which items the lanes leave too late, and what follows from that. It's all proof, and none of it
 // runs.
 
-import ./board as boards { Board, item_at, lane_of, no_gap_at, pair_is_sound, slot_in }
+import ./board as boards { Board, item_at, no_gap_at, pair_is_sound, slot_in }
 import ./counting { fewer_are_left, next_after }
 import ./rules { count_from, left_from }
 
@@ -90,18 +90,13 @@ pub proof fn held_ends_with_lane(board: Board, rank: Int) {
   claim ending(board, rank) == board.fronts[board.lane(rank)]
 
   spec (next, below) = (next_after(board.sellers, rank), board.positions[rank] + board.distance)
-  boards.lanes_repeat(board.positions[rank], below, board.distance)
   if next < board.sellers.size { pair_is_sound(board, rank, next) }
   if below < board.fronts[board.lane(rank)] {
     no_gap_at(board, below)
     spec found = item_at(board.positions, below)
-    prove board.is_held(found) and board.sellers[found] == board.sellers[rank]
     if found < rank { pair_is_sound(board, found, rank) }
     if next < found { pair_is_sound(board, next, found) }
-    prove found == next
     held_ends_with_lane(board, next)
-  } else {
-    prove next == board.sellers.size
   }
 }
 
@@ -110,14 +105,10 @@ pub proof fn on_course_is_orderly(board: Board, rounds: Int, reserved: Int) {
 
   claim is_orderly(board)
 
-  spec lane_at_top = lane_of(board.top, board.distance)
-  prove board.is_open[lane_at_top]
   prove every lane in 0..board.distance {
     board.is_open[lane] or 0 <= board.fronts[lane] - board.sellers.size < board.distance
   } by {
     spec slot = slot_in(lane, board.top, board.distance)
-    boards.lanes_repeat(slot - board.distance, slot, board.distance)
-    no_gap_at(board, slot - board.distance)
     held_ends_with_lane(board, item_at(board.positions, slot - board.distance))
   }
 }
@@ -130,10 +121,6 @@ proof fn full_feed_fits(board: Board) {
 
   claim every rank in 0..size { board.positions[rank] < size }
   claim every lane in 0..board.distance { not is_late_lane(board, lane) }
-
-  prove every position in 0..size { item_at(board.positions, position) >= 0 } by {
-    no_gap_at(board, position)
-  }
 
   pigeonhole_in_range(range_list(0, size), position => item_at(board.positions, position), 0, size)
   prove every rank in 0..size { board.positions[rank] < size }
@@ -161,14 +148,11 @@ pub proof fn late_seller_owns_late_lane(board: Board, rank: Int) {
   spec lane = last_lane(board, rank)
   claim is_late_lane(board, lane) and board.owners[lane] == board.sellers[rank]
 
-  unfold last_lane(board, rank)
   spec next = next_after(board.sellers, rank)
   if next < board.sellers.size {
     endings_grow(board, rank, next)
     late_seller_owns_late_lane(board, next)
-  } else if board.is_held(rank) {
-    held_ends_with_lane(board, rank)
-  } else {
+  } else if not board.is_held(rank) {
     full_feed_fits(board)
   }
 }
@@ -194,8 +178,6 @@ pub proof fn missed_round_is_full(board: Board, rounds: Int, late: Int) {
   no_gap_at(board, slot)
   spec held = item_at(board.positions, slot)
   held_ends_with_lane(board, held)
-  prove left_from(board.sellers, held) * board.distance <= rounds * board.distance
-  prove (rounds - 1) * board.distance >= 0
 }
 
 // A lane can only run past the bottom if another open one ends short of it.
@@ -206,13 +188,7 @@ pub proof fn two_lanes_are_open(board: Board, rounds: Int, reserved: Int, late: 
 
   on_course_is_orderly(board, rounds, reserved)
   late_seller_owns_late_lane(board, late)
-  if reserved == board.distance {
-    prove every lane in 0..board.distance {
-      lane == lane_of(board.top, board.distance) or not board.is_open[lane]
-    }
-
-    full_feed_fits(board)
-  }
+  if reserved == board.distance { full_feed_fits(board) }
 }
 
 // These items are from `start` on, and from different sellers that each have `rounds` items left.
@@ -233,7 +209,6 @@ pub proof fn due_sellers_fit(board: Board, ranks: [Int], start: Int, rounds: Int
   claim ranks.size * rounds <= board.sellers.size - start
 
   due_items_are_below(board, ranks, start, rounds, 0)
-  sum_bounds(ranks, due => left_of(board.sellers, due, 0), rounds, rounds)
   few_are_below(board, start)
 }
 
@@ -260,10 +235,7 @@ proof fn due_items_are_below(board: Board, ranks: [Int], start: Int, rounds: Int
 
   claim ranks.sum(due => left_of(sellers, due, rank)) <= count_below(board.positions, start, rank)
 
-  if rank == sellers.size {
-    sum_bounds(ranks, due => left_of(sellers, due, rank), 0, 0)
-    return
-  }
+  if rank == sellers.size { return }
 
   due_items_are_below(board, ranks, start, rounds, rank + 1)
   if ranks.find_where(due => due <= rank and sellers.get(due) == sellers.get(rank)) is some(at) {
@@ -356,20 +328,16 @@ pub proof fn track_early_items(
 
   if start < end {
     spec last = end - 1
-    unfold tracks(board, seller, end, deadline, first)
     if board.sellers[last] == seller {
-      prove not is_late(board, last) and board.positions[last] < deadline
       prove every rank in 0..last {
         if board.sellers[rank] == seller {
           board.positions[rank] < deadline and not is_late(board, rank)
         }
       } by {
-        pair_is_sound(board, rank, last)
         endings_grow(board, rank, last)
       }
     }
 
-    prove tracks(board, seller, last, deadline, first)
     track_early_items(board, seller, start, last, deadline, first)
   }
 }
@@ -394,9 +362,6 @@ pub proof fn track_late_items(
 
   claim tracks(board, seller, start, deadline - (end - start) * board.distance, start)
 
-  unfold tracks(board, seller, end, deadline, first)
-  prove board.positions[end - 1] >= deadline and is_late(board, end - 1)
-  prove tracks(board, seller, end - 1, deadline - board.distance, end - 1)
   if start < end - 1 {
     track_late_items(board, seller, start, end - 1, deadline - board.distance, end - 1)
   }

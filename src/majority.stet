@@ -7,7 +7,7 @@ import ./queues { Queue, max_items, next_from }
 import ./rules { alternates, count_from, is_most_crowded, is_reordering, keeps_apart }
 
 // Returns the new position of each rank. The crowded seller's items alternate with the others from
-// the top of the feed, and its surplus goes to the bottom.
+// the top of the feed, and its surplus goes to the bottom. `sellers` is for proofs.
 internal fn positions(
   take links: List<u32>,
   crowded: Queue,
@@ -24,14 +24,11 @@ internal fn positions(
   spec (seller, size) = (sellers[crowded.first], sellers.size)
   other_count = links.size - crowded.size
   var next_crowded = crowded.first, crowded_above = 0
-  prove next_from(sellers, seller, 0) == crowded.first
   for rank, edit entry in links {
     invariant next_crowded == next_from(sellers, seller, rank)
     invariant crowded_above == crowded.size - count_from(sellers, seller, rank)
     invariant every above in 0..rank { links[above] == alternating(sellers, seller, above) }
-    invariant every below in rank..size { links[below] == (old links)[below] }
 
-    proof counts_down(sellers, seller, 0, rank)
     if rank == next_crowded {
       next_crowded = replace(edit entry, u32(crowded_above + min(crowded_above, other_count)))
       crowded_above += 1
@@ -46,15 +43,12 @@ internal fn positions(
         and ((sellers[rank] == seller) != (sellers[later] == seller) or links[rank] < links[later])
     }
   } by {
-    counts_down(sellers, seller, 0, rank)
     counts_down(sellers, seller, rank + 1, later)
   }
 
   prove every rank in 0..size {
     links[rank] < size
       and (sellers[rank] != seller) == (links[rank] % 2 == 1 and links[rank] < 2 * other_count)
-  } by {
-    counts_down(sellers, seller, 0, rank)
   }
 
   links

@@ -71,6 +71,7 @@ pub fn spread<T, K: Equal + Copy>(
   }
 }
 
+// `cut` and `board` are for proofs.
 type Plan { order: Order, crowded: Queue, cut: ProofOnly<Cut>, board: ProofOnly<Board> }
 type Order = in_lanes(SmallDistance, List<Run>, Tail) | alternating(List<u32>)
 
@@ -125,7 +126,6 @@ fn plan_for<T: Any, K: Equal + Copy, width>(
 
     distance = lanes.distance
     board: ProofOnly<Board> = proof_only(lanes.pass.board)
-    prove longest <= 63 / distance by { cases distance }
     match promotion.finish(lanes, edit feed, items.size) {
       :fits(tail) => return Plan {
         order: :in_lanes(distance, take feed.runs, tail),
@@ -137,7 +137,6 @@ fn plan_for<T: Any, K: Equal + Copy, width>(
         crowded = crowding.longest
         proof counts.limits_of(crowding, cut.sellers, distance)
         widest = crowding.widest_distance(wanted)
-        proof if widest >= distance { prove (widest - distance) * (crowded.size - 1) >= 0 }
         proof counts.limits_of(crowding, cut.sellers, widest + 1)
         if widest == 1 {
           links = links_from(feed, crowded.first, items.size, cut)
@@ -177,7 +176,6 @@ simd fn read_and_pick<T: Any, K: Equal + Copy, width>(
   longest = picking.longest_run(distance)
   var end = min(batch_size, items.size), first_run = 0
   feed.read(items[..end], longest, seller_of)
-  proof feed_runs.runs_are_cut(feed, longest)
   var lanes = Lanes<K, width>.new(distance, feed.sellers[0], proof_only(feed.cut()))
   proof picking.new_keeps_to_board(lanes, feed.sellers, feed.runs, longest)
   loop {
@@ -187,7 +185,6 @@ simd fn read_and_pick<T: Any, K: Equal + Copy, width>(
     invariant lanes.keep_to_board(feed.sellers, feed.runs),
       lanes.pass.is_first(feed.cut()),
       lanes.distance == distance
-    invariant feed.seen.sellers == items[..end].map(seller_of)
     decreases items.size - end
 
     // Each run fetches its share of the next batch. These count 256ths of an item. They're only a
@@ -199,7 +196,6 @@ simd fn read_and_pick<T: Any, K: Equal + Copy, width>(
       fetched = fetched +% share
     })
 
-    prove feed.is_sound(longest)
     if end == items.size { return (feed, lanes) }
     first_run = feed.runs.size
     start = replace(edit end, min(end + batch_size, items.size))
@@ -258,9 +254,6 @@ fn links_from<K: Equal>(
       invariant rank == cut.starts[index + 1] - done,
         links.size == size,
         next == next_from(cut.sellers, seller, rank)
-      invariant every below in rank..size {
-        links[below] == next_from(cut.sellers, seller, below + 1)
-      }
 
       rank -= 1
       links[rank] = next
@@ -322,10 +315,8 @@ fn apply<T>(
   if tail.positions.get(watched - rank) is some(position) { watched_position = position }
   var sent = 0
   while sent < tail.positions.size {
-    invariant 0 <= sent <= tail.positions.size
-    invariant is_permutation(items, old items),
-      sweep.targets == targets,
-      sweep.has_sent(rank + sent, items, ranked)
+    // The tail's items follow the runs' in ranked order.
+    invariant sweep.has_sent(rank + sent, items, ranked)
 
     end = min(sent + block.size, tail.positions.size)
     sweep.send(edit items, tail.positions[sent..end], ranked)
@@ -361,7 +352,6 @@ proof fn block_is_laid_out(
     board.positions[rank] == tail.below(board, cut.starts)[rank] < cut.sellers.size
   }
 
-  prove every run in 0..block.size { block[run] == runs[first_run + run] }
   if first_run < end_run {
     block_is_laid_out(distance, runs, tail, cut, board, first_run, end_run - 1)
   }

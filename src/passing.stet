@@ -4,8 +4,7 @@
 
 import ./counting { every_position_is_filled, inverse, next_after }
 import ./rules {
-  agree_above, beats, is_best, is_reordering, is_unmoved, keeps_apart, keeps_order, left_from,
-  spaces,
+  agree_above, beats, is_best, is_reordering, keeps_apart, keeps_order, left_from, spaces,
 }
 
 // The item's seller has an earlier one that isn't placed yet, or is too close above this position.
@@ -100,15 +99,6 @@ pub proof fn stays_fair(
   require end <= new_end, distance >= 1, 0 <= better < rank < before.size, before[rank] >= 0
 
   claim passes_fairly(after, sellers, distance, new_end, better, rank)
-
-  unfold is_fair(before, sellers, distance, end)
-  prove passes_fairly(before, sellers, distance, end, better, rank)
-}
-
-pub proof fn unmoved_is_fair(positions: [Int], sellers: [Int], distance: Int) {
-  require is_unmoved(positions), positions.size == sellers.size
-
-  claim is_fair(positions, sellers, distance, sellers.size)
 }
 
 pub proof fn is_before_deadline(positions: [Int], sellers: [Int], distance: Int, rank: Int) {
@@ -134,7 +124,6 @@ pub proof fn fair_is_best(positions: [Int], sellers: [Int], distance: Int) {
       not beats(other, positions)
     }
   } by {
-    prove keeps_apart(other, sellers, distance)
     prove every rank in 0..positions.size {
       every better in 0..rank {
         other[better] != positions[rank] or not agree_above(other, positions, positions[rank])
@@ -164,7 +153,6 @@ proof fn nothing_better_fits(
 
   spec (start, end) = (positions[rank], deadline(sellers, distance, rank))
   unfold is_fair(positions, sellers, distance, sellers.size)
-  prove passes_fairly(positions, sellers, distance, sellers.size, better, rank)
   if positions[better] < start or is_blocked(positions, sellers, distance, better, start) { return }
 
   // The pressed items have to be in this stretch in the other order too, and they fill it.
@@ -175,10 +163,7 @@ proof fn nothing_better_fits(
     start <= other[item] < end and left_from(sellers, item) >= left_from(sellers, rank)
   } by {
     is_before_deadline(other, sellers, distance, item)
-    prove (left_from(sellers, item) - left_from(sellers, rank) + 1) * distance > 0
-    prove (left_from(sellers, item) - left_from(sellers, rank)) * distance >= 0
   }
 
   pigeonhole_in_range(pressed, item => other.get(item) else 0, start, end)
-  prove any item in pressed { other[item] == start }
 }

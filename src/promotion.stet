@@ -9,7 +9,7 @@
 part proofs/missed_round, proofs/repair
 
 import ./board as boards { Board, item_at, lane_is_remainder, lane_of, run_moves_front, slot_in }
-import ./counting { counts_down, counts_skip, fewer_are_left }
+import ./counting { counts_skip, fewer_are_left }
 import ./crowding { Crowd, Crowding }
 import ./fairness { are_due_in_order, starts_fairly }
 import ./lanes as picking { Lanes, Pass, have_same_sizes, lanes_where }
@@ -90,27 +90,12 @@ internal fn finish<K: Equal + Copy, width>(
   }
 
   spec found = due
-  for at, edit item in due {
-    invariant every other in 0..due.size {
-      due[other].rank == found[other].rank
-        and due[other].run == found[other].run - (if other < at { first_run } else { 0 })
-    }
-
-    item.run -= first_run
-  }
+  for edit item in due { item.run -= first_run }
 
   proof repair_starts_right(repair, cut, sellers, runs, first_run, found, due)
   while rounds_left > 0 {
+    // The latest pass is right down to the round that it misses, and each misses a later one.
     invariant repair.has_drafted(due, rounds_left)
-      and lanes.is_idle()
-      and lanes.distance == repair.distance
-    invariant repair.cut.sellers == cut.sellers and repair.head == board.positions[..cursor.rank]
-    invariant repair.distance == board.distance
-      and (rounds_left == 0 or not is_spaced(cut.sellers, board.distance))
-    invariant if is_spaced(cut.sellers, board.distance) {
-      cursor.rank == size and is_unmoved(board.positions)
-    }
-
     decreases rounds_left
 
     if not repair.promote(edit due, rounds_left) {
@@ -389,19 +374,11 @@ fn Repair.pick_again<K: Equal + Copy, width>(
   claim @has_drafted(due, result) and 0 <= result <= rounds and @has_same_feed(old self)
   claim lanes.is_idle() and lanes.distance == @distance
 
-  if position == @size {
-    proof settling.all_are_settled(@places, @cut.sellers, @distance)
-    return 0
-  }
+  if position == @size { return 0 }
 
   proof last_runs_are_owners(@cut, @places, @last_runs, @distance, position)
   first_owner = @last_runs[0] else panic("the top position is settled")
   for lane in 0..@distance {
-    invariant lanes.is_idle(), lanes.distance == @distance
-    invariant every other in 0..lane {
-      lanes.owners[other] == @sellers[@last_runs[other] else first_owner]
-    }
-
     lanes.set_owner(lane, @sellers[@last_runs[lane] else first_owner])
   }
 
@@ -549,7 +526,6 @@ fn Repair.settle_before<K: Equal, width>(edit self, end: Cursor<width>) {
     )
   }
 
-  prove @has_moved_on(old self, end.rank)
   @cursor = end
   @places = proof_only(taken_from(@round.board, end.rank))
   proof moving_on_follows_board(old self, self)
@@ -566,7 +542,6 @@ fn Repair.settle<K: Equal, width>(edit self, item: Item, position: Int) {
 
   proof first_pending_is(self, item, position)
   proof settling.one_more_is_settled(@places, @cut.sellers, @distance, item.rank, position)
-  proof lane_is_remainder(position, @distance)
   lane = position % @distance
   @positions[item.rank - @first_rank] = u32(position)
   @pending[item.run] = Run(@pending[item.run].size() - 1)
@@ -574,7 +549,6 @@ fn Repair.settle<K: Equal, width>(edit self, item: Item, position: Int) {
   @last_runs[lane] = item.run
   @cursor.fronts[lane] = position + @distance
   @places = proof_only(@places.with_item_at(item.rank, position))
-  prove @is_consistent() by { unfold (old self).is_consistent() }
   proof one_more_is_remembered(
     @cut,
     old @places,
@@ -612,8 +586,6 @@ fn Repair.is_resting<K: Equal, width>(self, run: Size, position: Int, end: Int) 
   claim result == took_later_slot(@cut, @last_runs, @distance, @cut.seller(run), position, end)
 
   for later in position + 1..end {
-    invariant not took_later_slot(@cut, @last_runs, @distance, @cut.seller(run), position, later)
-
     proof lane_is_remainder(later, @distance)
     if @last_runs[later % @distance] is some(last) and @sellers[last] == @sellers[run] {
       return true

@@ -60,7 +60,6 @@ pub fn Queues.of<T: Any, K: Key + Copy>(items: [T], seller_of: fn(T) -> K) -> Qu
   spec var firsts = List<Int>()
   for rank, item in items {
     invariant entries.size == items.size, firsts.size == numbers.size <= rank
-    invariant every above in 0..rank { entries[above] < numbers.size }
     invariant every number in 0..firsts.size {
       0 <= firsts[number] < rank and entries[firsts[number]] == number
     }
@@ -69,10 +68,6 @@ pub fn Queues.of<T: Any, K: Key + Copy>(items: [T], seller_of: fn(T) -> K) -> Qu
 
     entries[rank] = u32(numbers.position_or_insert(seller_of(item), ()))
     spec firsts = if firsts.size < numbers.size { firsts + [rank] } else { firsts }
-  }
-
-  prove every number in 0..numbers.size { entries.has(u32(number)) } by {
-    prove entries[firsts[number]] == number
   }
 
   thread(entries, numbers.size)
@@ -96,9 +91,7 @@ fn thread(take entries: List<u32>, seller_count: Size) -> Queues {
 
   // Going backward puts each item at the front of its queue, so the links are written in sequence.
   for rank in reverse 0..size {
-    invariant entries.size == size, sellers.size == seller_count
     invariant sellers.sum(queue => queue.size) == size - rank
-    invariant every above in 0..rank { entries[above] == numbers[above] }
     invariant every below in rank..size {
       entries[below] == next_from(numbers, numbers[below], below + 1)
     }

@@ -40,12 +40,6 @@ internal fn RankSet.new(size: Size) -> RankSet {
   words = List.filled(width, u64(0))
   var summaries = List<List<u64>>()
   loop {
-    invariant 1 <= width == width_below(summaries, words.size, summaries.size)
-    invariant every level in 0..summaries.size {
-      summaries[level].size == (width_below(summaries, words.size, level) + 63) / 64 >= 1
-        and every index in 0..summaries[level].size { summaries[level][index] == 0 }
-    }
-
     decreases width
 
     width = width.ceil_div(64)
@@ -138,7 +132,6 @@ fn unmark(edit summaries: [List<u64>], word: Size, width: ProofOnly<Int>) {
   var index = word
   for level, edit summary in summaries {
     invariant has_shape(summaries, width), is_summed_up(summaries, level, index)
-    invariant index < width_below(summaries, width, level)
     invariant if level == 0 { index == word } else { summaries[level - 1][index] == 0 }
     invariant every other in 0..64 * summaries[0].size {
       marks(summaries[0], other)
@@ -215,8 +208,5 @@ proof fn all_are_empty(summaries: [List<u64>], width: Int, level: Int) {
 
   claim every index in 0..summaries[level].size { summaries[level][index] == 0 }
 
-  if level + 1 < summaries.size {
-    all_are_empty(summaries, width, level + 1)
-    prove every index in 0..summaries[level].size { not marks(summaries[level + 1], index) }
-  }
+  if level + 1 < summaries.size { all_are_empty(summaries, width, level + 1) }
 }

@@ -85,18 +85,11 @@ internal fn apply<T>(edit items: [T], take positions: List<u32>) {
   // Every position before `scanned` has its final item, or is in `unsettled`.
   var unsettled = List<Int>(), scanned = 0
   loop {
-    invariant is_permutation(items, old items)
     invariant is_under_way(items, positions, old items, old positions)
     invariant 0 <= scanned <= items.size, every at in unsettled { 0 <= at < items.size }
-    invariant every at in 0..scanned { positions[at] == at or unsettled.has(at) }
     decreases misplaced_count(positions) + unsettled.size + 2 * (items.size - scanned)
 
-    spec work = unsettled.size + 2 * (items.size - scanned)
     while unsettled.size < chain_count and scanned < items.size {
-      invariant 0 <= scanned <= items.size, every at in unsettled { 0 <= at < items.size }
-      invariant every at in 0..scanned { positions[at] == at or unsettled.has(at) }
-      invariant unsettled.size + 2 * (items.size - scanned) <= work
-
       if positions[scanned] != scanned { unsettled.push(scanned) }
       scanned += 1
     }
@@ -107,14 +100,10 @@ internal fn apply<T>(edit items: [T], take positions: List<u32>) {
     spec (turns, misplaced) = (unsettled, misplaced_count(positions))
     for turn in 0..unsettled.size {
       invariant is_permutation(items, old items)
-      invariant is_under_way(items, positions, old items, old positions)
       invariant 0 <= kept <= turn, unsettled.size == turns.size
-      invariant every at in unsettled { 0 <= at < items.size }
       invariant every at in 0..scanned {
         positions[at] == at or unsettled[..kept].has(at) or unsettled[turn..].has(at)
       }
-
-      invariant misplaced_count(positions) + kept <= misplaced
 
       at = unsettled[turn]
       target = positions[at]
@@ -157,7 +146,6 @@ proof fn swap_settles(before: [Int], after: [Int], at: Int, target: Int) {
 
   spec between = before.with_item_at(at, before[target])
   spec all = range_list(0, before.size)
-  count_differs_at(all, at, k => before[k] != k, k => between[k] != k)
   count_differs_at(all, target, k => between[k] != k, k => after[k] != k)
 }
 

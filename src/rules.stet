@@ -1,5 +1,5 @@
 // The words that the claims use. An item is known by its rank, so `sellers[rank]` is its seller and
-// `positions[rank]` is where it goes. Sellers are given as numbers here, whatever their real type.
+// `positions[rank]` is where it goes. Below by_seller, the proofs give each seller a number.
 
 // Two items have the same number exactly if they have the same seller.
 pub spec fn numbers_stand_for<K: Exact + Equal>(numbers: [Int], sellers: [K]) -> Bool {
@@ -52,7 +52,7 @@ pub spec fn is_moved<T: Exact>(items: [T], ranked: [T], positions: [Int]) -> Boo
   }
 }
 
-// The same, once the items are at these positions.
+// At these positions, no two items from one seller are closer than `distance`.
 pub spec fn spaces<K: Exact + Equal>(positions: [Int], sellers: [K], distance: Int) -> Bool {
   positions.size == sellers.size and every later in 0..sellers.size {
     every earlier in 0..later {
@@ -81,6 +81,7 @@ pub spec fn is_most_crowded(sellers: [Int], first: Int, most: Int) -> Bool {
     }
 }
 
+// Each seller's items keep their ranked order.
 pub spec fn keeps_order<K: Exact + Equal>(positions: [Int], sellers: [K]) -> Bool {
   positions.size == sellers.size and every later in 0..sellers.size {
     every earlier in 0..later {
@@ -186,10 +187,4 @@ pub proof fn wrong_answers_are_refused() {
     and not alternates([0, 2, 4, 5, 3, 1], [0, 0, 0, 0, 1, 2], 0, 4)
   claim not is_first_of_most([0, 1, 0], aab, 2, 2) and not is_first_of_most([0, 1, 0], aab, 1, 1)
   claim not is_first_of_most([0, 1, 0, 1], [0, 0, 1, 1], 1, 2)
-
-  spec apart: List<u32> = [0, 2, 1]
-  prove is_reordering(apart) and spaces(apart, aab, 2)
-  spec ranked: List<u32> = [0, 1, 2]
-  prove is_reordering(ranked) and keeps_order(ranked, [0, 1, 2]) and spaces(ranked, [0, 1, 2], 2)
-  prove agree_above(ranked, [0, 2, 1], 1) and beats(ranked, [0, 2, 1])
 }

@@ -47,6 +47,7 @@ pub data Runs<K> {
   starts: ProofOnly<List<Int>> = proof_only([0]),
 }
 
+// A ProofOnly list of texts would have to be shown short enough for code, and a spec type needn't.
 pub spec data Seen<K: Exact> { sellers: List<K> }
 
 // How a feed, or the bottom part of one, is cut into runs. Each item's seller is a number.
@@ -128,8 +129,6 @@ pub proof fn numbers_are_kept<K: Exact + Equal>(before: [K], sellers: [K]) {
   require before.is_prefix_of(sellers)
 
   claim numbering(before).is_prefix_of(numbering(sellers))
-
-  prove every rank in 0..before.size { numbering(before)[rank] == numbering(sellers)[rank] }
 }
 
 pub spec fn Runs.is_sound<K: Equal>(self, longest: Int) -> Bool {
@@ -165,8 +164,6 @@ pub proof fn runs_are_cut<K: Equal>(feed: Runs<K>, longest: Int) {
   spec cut = feed.cut()
   claim numbers_stand_for(cut.sellers, feed.seen.sellers) and cut.starts[0] == 0
   claim cut.is_sound() and cut.has_sellers(feed.sellers) and cut.has_sizes(feed.runs, longest)
-
-  prove numbers_stand_for(cut.sellers, feed.seen.sellers)
 }
 
 pub fn Runs.with_room(item_count: Size) -> Runs<K> {
@@ -220,8 +217,6 @@ internal inline fn Runs.read<K: Equal + Copy, T: Any>(
     )
     invariant starts[start + last] == ranked.size - size
     invariant every at in ranked.size - size..ranked.size { ranked[at] == seller }
-    invariant (old @seen.sellers).is_prefix_of(ranked), (old @starts).is_prefix_of(starts)
-    invariant every at in 0..rank { ranked[old @seen.sellers.size + at] == seller_of(items[at]) }
 
     next = seller_of(items[rank])
     is_same = Int(next == seller)
@@ -257,7 +252,8 @@ pub spec fn Runs.follows<K: Equal>(self, before: Runs<K>) -> Bool {
 // position that its next item takes.
 //
 // Each run writes a whole row, whatever its size, and the next overwrites what it didn't need. So
-// `positions` needs a row to spare.
+// `positions` needs a row to spare. `starts` has each run's first rank, and then the last one's
+// end.
 internal simd fn list_positions(
   runs: [Run],
   distance: SmallDistance,
@@ -286,8 +282,6 @@ internal simd fn list_positions(
   var count: Size = 0
   for index, run in runs {
     invariant count == starts[index] - first, board.had_fronts(fronts, starts[index])
-    invariant every at in 0..count { positions[at] == board.positions[first + at] }
-    invariant every at in count + row_size..positions.size { positions[at] == (old positions)[at] }
 
     front = fronts[run.lane()]
     spec before: [Int] = fronts
@@ -300,12 +294,10 @@ internal simd fn list_positions(
       run.size(),
       run.lane(),
     )
-    prove front == board.positions[starts[index]]
     if front >= 1 << 31 { panic("a run starts inside the feed") }
     edit row = positions[count..count + row_size]
     for k in 0..row_size { row[k] = front + u32(k * distance) }
     fronts[run.lane()] = front + u32(run.size() * distance)
-    prove before.with_item_at(run.lane(), front + run.size() * distance) == fronts
     count += run.size()
   }
 

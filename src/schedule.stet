@@ -9,7 +9,7 @@
 part proofs/schedule
 
 import ./counting { counts_skip }
-import ./passing { deadline, is_fair, passes_fairly }
+import ./passing { is_fair, passes_fairly }
 import ./queues { Queues, end_of_queue, max_items, next_from }
 import ./rank_set { RankSet }
 import ./rules { count_from, is_reordering, keeps_apart, left_from }
@@ -62,18 +62,15 @@ internal fn positions(take queues: Queues, distance: Int) -> List<u32> {
   // Who took each slot of the round before. A seller has rested when its slot comes around again.
   var resting = List.filled(distance, nobody)
   var position = 0
-  proof nothing_is_passed_yet(schedule)
   while schedule.rounds_left > 0 {
     spec rounds = schedule.rounds_left
 
-    invariant schedule.numbers == old queues.numbers, schedule.distance == distance
     invariant schedule.filled == position, schedule.is_sound(), resting.size == distance
     invariant rounds >= 0, (rounds - 1) * distance < size - position <= rounds * distance
     invariant position == 0 or size - position == rounds * distance
     invariant schedule.is_between_rounds() and schedule.rests_are(resting, -1)
     invariant rounds == 0
       or due_in(schedule.sellers, rounds) <= size - position - (rounds - 1) * distance
-    invariant schedule.has_been_fair(position)
     decreases schedule.rounds_left
 
     spec round = schedule.rounds_left
@@ -83,9 +80,6 @@ internal fn positions(take queues: Queues, distance: Int) -> List<u32> {
     slots = size - position - (schedule.rounds_left - 1) * distance
     for slots_after in reverse 0..slots {
       invariant schedule.numbers == old queues.numbers, schedule.distance == distance
-      invariant schedule.filled == position, schedule.is_sound(), resting.size == distance
-      invariant schedule.rounds_left == round,
-        size - position == (round - 1) * distance + slots_after
       invariant schedule.is_in_round() and schedule.rests_are(resting, slots_after - 1)
       invariant schedule.due_count <= slots_after
         and schedule.has_been_fair(schedule.promised_end())
@@ -95,11 +89,8 @@ internal fn positions(take queues: Queues, distance: Int) -> List<u32> {
     }
 
     proof count_range(schedule.sellers, seller => seller.left == round)
-    prove every rank: u32 { not schedule.due_offers.holds(rank) }
     proof next_round_fits(schedule.sellers, round, distance)
-    spec finished = schedule
     schedule.rounds_left -= 1
-    proof same_places_stay_fair(finished, schedule, position, position)
   }
 
   prove every rank in 0..size { schedule.is_placed(rank) }
@@ -176,11 +167,6 @@ fn Schedule.new(take queues: Queues, rounds: Int, distance: ProofOnly<Int>) -> S
     invariant every other in 0..sellers.size {
       schedule.sellers[other].left == sellers[other].size
         and schedule.offers.holds(schedule.sellers[other].offered) == (other < number)
-    }
-
-    invariant every other in 0..number { schedule.lists.buckets[other] == sellers[other].size }
-    invariant every other in number..sellers.size {
-      schedule.sellers[other].next == sellers[other].first
     }
 
     schedule.to_check.grow_to(Int(queue.size) + 1, nobody)

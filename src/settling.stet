@@ -3,7 +3,7 @@
 
 import ./board as boards { Board, item_at, lane_of, no_gap_at, pair_is_sound, slot_in }
 import ./counting { fewer_are_left }
-import ./lateness { ending, is_late, is_late_by, is_on_course, is_orderly, leaves_room }
+import ./lateness { is_late, is_late_by, is_on_course, is_orderly, leaves_room }
 import ./rules { is_reordering, keeps_apart, left_from }
 
 // The settled items fill the positions above `end`, and keep the rules among themselves.
@@ -50,11 +50,6 @@ pub proof fn one_more_is_settled(
 
   spec after = places.with_item_at(rank, position)
   claim is_settled(after, sellers, distance, position + 1)
-
-  unfold is_settled(places, sellers, distance, position)
-  prove every filled in 0..position + 1 { item_at(after, filled) >= 0 } by {
-    prove after[if filled == position { rank } else { item_at(places, filled) }] == filled
-  }
 }
 
 // `places` has the board's positions for the items before `seen` that are above `end`, and for
@@ -83,17 +78,6 @@ pub proof fn board_is_settled_above(board: Board, places: [Int], end: Int) {
   require every lane in 0..board.distance { board.fronts[lane] >= end }
 
   claim is_settled(places, board.sellers, board.distance, end)
-
-  prove every position in 0..end { item_at(places, position) >= 0 } by {
-    no_gap_at(board, position)
-    prove places[item_at(board.positions, position)] == position
-  }
-
-  prove every later in 0..places.size {
-    every rank in 0..later { board.is_pair_sound(rank, later) }
-  } by {
-    pair_is_sound(board, rank, later)
-  }
 }
 
 pub proof fn board_that_fits(board: Board) {
@@ -101,24 +85,6 @@ pub proof fn board_that_fits(board: Board) {
 
   claim is_reordering(board.positions)
     and keeps_apart(board.positions, board.sellers, board.distance)
-
-  prove every later in 0..board.sellers.size {
-    every rank in 0..later { board.is_pair_sound(rank, later) }
-  } by {
-    pair_is_sound(board, rank, later)
-  }
-}
-
-pub proof fn all_are_settled(places: [Int], sellers: [Int], distance: Int) {
-  spec size = sellers.size
-
-  require is_settled(places, sellers, distance, size)
-
-  claim is_reordering(places) and keeps_apart(places, sellers, distance)
-
-  unfold is_settled(places, sellers, distance, size)
-  pigeonhole_in_range(range_list(0, size), position => item_at(places, position), 0, size)
-  prove every rank in 0..size { places[rank] >= 0 }
 }
 
 // The first round that's missed on a board, which has `rounds` rounds left. Its last `reserved`
@@ -162,11 +128,8 @@ pub proof fn round_is_inside(round: Round) {
   claim every rank in 0..board.sellers.size {
     left_from(board.sellers, rank) <= round.rounds
       or board.positions[rank] < round.end() - board.distance
-  } by {
-    prove (left_from(board.sellers, rank) - round.rounds - 1) * board.distance >= 0
   }
 
-  unfold round.is_missed()
   lateness.on_course_is_orderly(board, round.rounds_at_top, round.reserved)
   spec ranks = range_list(0, board.sellers.size)
   if ranks.first_where(
@@ -174,8 +137,6 @@ pub proof fn round_is_inside(round: Round) {
   ) is some(late) {
     lateness.missed_round_is_full(board, round.rounds, late)
     lateness.two_lanes_are_open(board, round.rounds_at_top, round.reserved, late)
-    prove board.top == 0 or (round.rounds_at_top - round.rounds) * board.distance >= 0
-    prove (round.rounds - 1) * board.distance >= 0
   }
 }
 
@@ -187,12 +148,10 @@ pub proof fn slot_is_open(round: Round, position: Int) {
     and board.is_open[lane_of(position, board.distance)] == (position < round.open_end())
 
   round_is_inside(round)
-  unfold round.is_missed()
   if board.top > 0 {
     spec between = round.rounds_at_top - round.rounds
     spec slot = position - between * board.distance
     boards.lane_after_rounds(slot, between, board.distance)
-    prove slot == slot_in(lane_of(position, board.distance), board.top, board.distance)
   }
 }
 
@@ -208,7 +167,6 @@ pub proof fn reserved_pick_is_due(round: Round, rank: Int) {
   round_is_inside(round)
   slot_is_open(round, board.positions[rank])
   lateness.held_ends_with_lane(board, rank)
-  prove (left_from(board.sellers, rank) - round.rounds + 1) * board.distance > 0
 }
 
 // A due item's seller has all its earlier items above the round, and none in a reserved lane.
@@ -228,10 +186,8 @@ pub proof fn due_seller_is_above(round: Round, rank: Int, above: Int) {
   spec below = board.positions[above] + board.distance
   if below >= round.open_end() {
     slot_is_open(round, below)
-    boards.lanes_repeat(board.positions[above], below, board.distance)
     pair_is_sound(board, above, rank)
     lateness.held_ends_with_lane(board, rank)
-    slot_is_open(round, board.positions[rank])
   }
 }
 
@@ -266,7 +222,6 @@ pub proof fn due_items_fit(round: Round, ranks: [Int]) {
   }
 
   lateness.due_sellers_fit(board, ranks + picks, round.start(), round.rounds)
-  prove (ranks.size + round.reserved - board.distance) * round.rounds <= 0
 }
 
 // The round is settled above `position`, with the due items from `cut` on and the picks elsewhere.
@@ -295,11 +250,6 @@ pub proof fn pick_may_settle(round: Round, places: [Int], cut: Int, position: In
   claim round.is_mended(places.with_item_at(rank, position), cut, position + 1)
 
   round_is_inside(round)
-  no_gap_at(board, position)
-  boards.positions_differ(board, rank)
-  prove every above in 0..rank { board.is_pair_sound(above, rank) } by {
-    pair_is_sound(board, above, rank)
-  }
 }
 
 pub proof fn mended_round_leaves_room(round: Round, places: [Int], cut: Int) {
@@ -328,11 +278,6 @@ pub proof fn mended_round_leaves_room(round: Round, places: [Int], cut: Int) {
         or places[rank] + left * board.distance < board.sellers.size + board.distance)
   } by {
     if round.open_end() <= board.positions[rank] < round.end() { reserved_pick_is_due(round, rank) }
-    if left_from(board.sellers, rank) <= round.rounds {
-      prove (round.rounds - left_from(board.sellers, rank)) * board.distance >= 0
-    } else {
-      prove not is_late(board, rank)
-    }
   }
 }
 
@@ -378,22 +323,8 @@ pub proof fn board_below_is_sound(
   spec board = board_below(places, sellers, distance, top, seen, open_count)
   claim board.is_sound() and board.spares_spaced() and board.starts_with(open_count)
 
-  unfold is_settled(places, sellers, distance, top)
-  prove board.has_shape()
-  prove every lane in 0..distance { lane < top or board.fronts[lane] < distance } by {
-    prove lane_of(lane, distance) == lane
-  }
-
   prove board.are_lanes_sound()
   prove every rank in 0..sellers.size {
     if board.is_held(rank) { sellers[rank] == board.owners[board.lane(rank)] }
-  } by {
-    boards.lanes_repeat(places[rank], places[rank] + distance, distance)
-    prove slot_in(board.lane(rank), top, distance) == places[rank] + distance
-    prove item_at(places, places[rank]) == rank
   }
-
-  prove board.are_items_sound()
-  prove board.are_pairs_sound()
-  prove board.has_no_gaps()
 }

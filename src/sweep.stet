@@ -61,7 +61,7 @@ internal fn Sweep.new(item_count: Size, targets: ProofOnly<List<Int>>) -> Sweep 
 
 pub spec fn Sweep.is_new(self) -> Bool { @is_sound() and @top == 0 and @partners.size == 0 }
 
-// Sends the next items in ranked order to these positions. No position may be given twice.
+// Sends the next items in ranked order to these positions. `ranked` is the feed as it was at first.
 internal fn Sweep.send<T>(
   edit self,
   edit items: [T],
@@ -152,11 +152,9 @@ fn swap_each<T>(
     (was_at, was_there) = (partners[rank + 1], partners[next_to])
     next_at = if pushed_out == rank + 1 { at } else { was_at }
     next_pushed_out = if next_to == at { pushed_out } else { was_there }
-    spec before = partners
     proof one_swap(items, ranked, partners, sources, top, rank, to)
     pair_up(edit partners, at, pushed_out)
     spec between = partners
-    prove between == paired_up(before, rank, to)
     prove next_at == between[rank + 1] and next_pushed_out == between[next_to]
     proof one_swap(swapped(items, at, to), ranked, between, sources, top, rank + 1, next_to)
     pair_up(edit partners, next_at, next_pushed_out)
@@ -194,14 +192,7 @@ simd fn Sweep.slide(edit self) {
   }
 
   @partners.remove_range(0, finished)
-  for at, edit partner in @partners {
-    invariant every other in 0..@partners.size {
-      @partners[other]
-        == (old @partners)[finished + other] - (if other < at { finished } else { 0 })
-    }
-
-    partner -= finished
-  }
+  for edit partner in @partners { partner -= finished }
 
   @top += finished
   @sent -= finished
@@ -226,7 +217,6 @@ simd fn measure(positions: [u32], first_rank: Size) -> Movement {
   var moved: u32 = 0, total: u64 = 0, up: u32 = 0, down: u32 = 0, rank = u32(first_rank)
   for at, position in positions {
     invariant rank == first_rank + at, moved <= at, total <= at * max_items
-    invariant moves_of(positions, first_rank, at) == Moves { moved, total, up, down }
 
     lower = max(position, rank)
     moved += u32(Int(position != rank))

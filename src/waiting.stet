@@ -59,7 +59,6 @@ fn Waiting.with_links(count: u8) -> Waiting {
   }
 
   while waiting.links.size < count {
-    invariant waiting.is_empty()
     decreases count - waiting.links.size
 
     waiting.add_spare()

@@ -3,7 +3,6 @@
 import ./crowding as counts { Crowding }
 import ./majority
 import ./outcome { Outcome }
-import ./passing
 import ./queues as seller_queues { Queues }
 import ./reorder { Movement }
 import ./rules { is_moved, numbers_stand_for }
@@ -26,12 +25,10 @@ pub fn spread<T, K: Key + Copy>(edit items: [T], wanted: Int, seller_of: fn(T) -
   }
 
   proof reorder.nothing_moves(outcome.positions, items.size)
-  proof passing.unmoved_is_fair(outcome.positions, outcome.sellers, wanted)
   crowding = Crowding.of(queues) else return outcome
   proof counts.limits_of(crowding, queues.numbers, wanted)
   achieved = crowding.widest_distance(wanted)
   proof counts.limits_of(crowding, queues.numbers, achieved + 1)
-  proof passing.unmoved_is_fair(outcome.positions, outcome.sellers, achieved)
   has_majority = achieved == 1 and wanted > 1
 
   (outcome.achieved, outcome.crowded_count) = (achieved, crowding.longest.size)
@@ -58,9 +55,4 @@ proof fn room_means_rounds_fit(queues: Queues, crowding: Crowding, distance: Int
   require crowding.sums_up(queues), crowding.has_room(distance), crowding.tied >= 1, distance >= 1
 
   claim schedule.fits_in_rounds(queues, distance)
-
-  spec rounds = queues.links.size.ceil_div(distance)
-  prove rounds * distance >= queues.links.size > (rounds - 1) * distance
-  prove crowding.longest.size <= rounds
-  count_range(queues.sellers, queue => queue.size == rounds)
 }

@@ -286,11 +286,6 @@ proof fn lanes_add_up(position: Int, step: Int, distance: Int) {
   require position >= 0, step >= 0, distance >= 1
 
   claim lane_of(position + step, distance) == (lane_of(position, distance) + step) % distance
-
-  spec lane = lane_of(position, distance)
-  lane_is_remainder(position, distance)
-  lane_is_remainder(lane + step, distance)
-  boards.lane_after_rounds(lane + step, position / distance, distance)
 }
 
 // If the current lane's queue is empty, no open lane ends higher up on the board.
@@ -304,8 +299,6 @@ proof fn next_lane_is_highest(pass: Pass, openings: u64, position: Int, queues: 
     and board.is_open[lane]
     and pass.heads[lane] == position <= board.fronts[lane]
   claim queues.size == max_lanes and if queues[lane].size == 0 { board.is_highest(lane) }
-
-  prove position + 0 == position and has_bit(openings, 0)
 }
 
 proof fn queued_run_is_due(pass: Pass, runs: [Run], queues: [List<Int>], lane: Int) {
@@ -369,7 +362,6 @@ proof fn pick_is_on_board(pass: Pass, runs: [Run], queues: [List<Int>], lane: In
   claim 0 <= lane < pass.board.distance
   claim pass.board.with_items(length, lane).follows(pass.board, length, runs[run].size(), lane)
 
-  prove pass.has_run(run, runs[run], queues)
   boards.run_keeps_sound(pass.board, length, runs[run].size(), lane)
 }
 
@@ -397,8 +389,6 @@ proof fn picking_keeps_runs(pass: Pass, runs: [Run], queues: [List<Int>], lane: 
       prove pass.starts[other + 1] <= pass.starts[run]
     } else if other > run {
       prove pass.starts[run + 1] <= pass.starts[other]
-    } else if runs[run].size() > 0 {
-      prove joined[lane][queues[lane].size] == run
     }
   }
 
@@ -432,8 +422,6 @@ proof fn picking_keeps_owners<K: Exact + Equal>(
   pick_is_on_board(pass, runs, queues, lane)
   prove pass.has_run(run, runs[run], queues)
   spec after = pass.with_pick(lane, runs[run].size())
-  if not pass.board.is_used(0) { prove runs[run].size() > 0 and lane == 0 }
-  prove runs[run].size() == 0 or runs[run].size() * pass.board.distance >= pass.board.distance
   prove every other in 0..pass.board.distance {
     pass.board.is_used(other) or pass.board.fronts[other] == other
   }
@@ -472,12 +460,7 @@ proof fn lane_is_allowed<K: Exact + Equal>(
   if (owned & all_lanes) != 0 {
     lowest_bit(owned)
     prove first < board.distance and owners[first] == sellers[run]
-    if not board.is_used(first) {
-      prove has_bit(owned, 0) and first == 0
-      prove board.fronts[0] == 0
-    }
-  } else {
-    prove every k in 0..board.distance { not has_bit(owned, k) and owners[k] != sellers[run] }
+    if not board.is_used(first) { prove has_bit(owned, 0) and first == 0 }
   }
 }
 
@@ -496,9 +479,6 @@ proof fn all_are_placed(pass: Pass, runs: [Run], queues: [List<Int>]) {
 
   claim are_on_board(runs, pass.starts, pass.first_run, pass.board)
   claim every lane in 0..pass.board.distance { pass.heads[lane] == pass.board.fronts[lane] }
-
-  prove every run in pass.first_run..runs.size { pass.has_run(run, runs[run], queues) }
-  prove every lane in 0..pass.board.distance { pass.has_queue(lane, queues[lane]) }
 }
 
 // The owners are the board's, and the runs from the first on say which items aren't settled.
@@ -534,12 +514,6 @@ pub proof fn new_keeps_to_board<K: Equal, width>(
   require every owner in lanes.owners { owner == sellers[0] }
 
   claim lanes.keep_to_board(sellers, runs)
-
-  prove every run in 0..runs.size {
-    runs[run].size() * lanes.distance <= longest * lanes.distance
-  }
-
-  start_keeps_to_board(lanes, sellers, runs)
 }
 
 // Reading more of the feed changes nothing that the lanes have done.
@@ -605,12 +579,8 @@ pub proof fn first_owner_is_right<K: Exact + Equal>(
   claim has_bit(owned, lane) == pass.board.is_owner(pass.cut().seller(run), lane)
   claim if has_bit(owned, lane) { owned.trailing_zeros() == lane }
 
-  unfold pass.has_owners(owners, sellers)
   if has_bit(owned, lane) {
     spec first = owned.trailing_zeros()
-    lowest_bit(owned)
-    prove first <= lane and owners[first] == sellers[run]
-    if not pass.board.is_used(first) { prove has_bit(owned, 0) }
     boards.owners_differ(pass.board, pass.cut().seller(run), first, lane)
   }
 }

@@ -80,10 +80,6 @@ proof fn search_starts_right(board: Board, fronts: [Int], late_lanes: u64) {
   } else {
     is_late_lane(board, late_lanes.trailing_zeros())
   }
-
-  if late_lanes == 0 {
-    prove every lane in 0..board.distance { not has_bit(late_lanes, lane) }
-  }
 }
 
 // Each late lane's owner is tracked, and `round_start` is the earliest of the deadlines.
@@ -128,8 +124,6 @@ proof fn nothing_is_tracked_yet(
   require 0 <= run < cut.starts.size, cut.starts[run] == size
 
   claim are_tracked(board, cut, deadlines, firsts, size, run)
-
-  prove deadlines[0] == size
 }
 
 // The last `count` items of the run are a round apart, and end at `end`.
@@ -193,7 +187,6 @@ proof fn owner_is_late<K: Exact + Equal>(
     picking.first_owner_is_right(pass, owners, sellers, run, owned, lane)
   }
 
-  picking.common_bit(owned, late_lanes)
   if (owned & late_lanes) != 0 {
     picking.first_owner_is_right(
       pass,
@@ -203,8 +196,6 @@ proof fn owner_is_late<K: Exact + Equal>(
       owned,
       (owned & late_lanes).trailing_zeros(),
     )
-  } else if is_late_lane(board, first) {
-    picking.first_owner_is_right(pass, owners, sellers, run, owned, first)
   }
 }
 
@@ -252,16 +243,7 @@ proof fn track_run(
   }
 
   spec (start, stop) = (cut.starts[run], cut.starts[run + 1])
-  unfold are_tracked(board, cut, deadlines, firsts, round_start, run + 1)
   spec is_late_run = is_owner and count > 0 and end - board.distance >= deadlines[owner]
-  if is_owner {
-    unfold tracks(board, board.owners[owner], stop, deadlines[owner], firsts[owner].rank)
-    prove left_from(board.sellers, firsts[owner].rank) * board.distance <= board.sellers.size * 16
-  }
-
-  prove every rank in stop - count..stop { board.positions[rank] <= end - board.distance } by {
-    prove (stop - rank - 1) * board.distance >= 0
-  }
 
   prove every other in 0..board.distance {
     if is_late_lane(board, other) and not (is_late_run and other == owner) {
@@ -296,9 +278,6 @@ proof fn track_run(
       deadline,
       stop - count,
     )
-    prove count * board.distance > 0
-    prove deadlines.with_item_at(owner, deadline)[owner] == deadline
-    prove deadlines.with_item_at(owner, deadline).has(min(round_start, deadline))
   }
 }
 
@@ -350,7 +329,6 @@ proof fn late_item_is_tracked(
     <= deadlines[lane]
     <= board.sellers.size - left_from(board.sellers, rank) * board.distance
 
-  unfold are_tracked(board, cut, deadlines, firsts, round_start, run)
   lateness.late_seller_owns_late_lane(board, rank)
   lateness.track_early_items(
     board,
@@ -360,7 +338,6 @@ proof fn late_item_is_tracked(
     deadlines[lane],
     firsts[lane].rank,
   )
-  unfold tracks(board, board.owners[lane], 0, deadlines[lane], firsts[lane].rank)
 }
 
 proof fn first_is_late(
@@ -385,9 +362,6 @@ proof fn first_is_late(
   claim is_in_run(first, cut) and first.run >= run
   claim round_start == size - left * board.distance
     and left == (size - round_start) / board.distance
-
-  unfold are_tracked(board, cut, deadlines, firsts, round_start, run)
-  unfold tracks(board, board.owners[lane], cut.starts[run], deadlines[lane], first.rank)
 }
 
 proof fn search_ends_right(
@@ -414,22 +388,10 @@ proof fn search_ends_right(
   claim are_missing(board, cut, due, rounds, run)
 
   prove every lane in 0..64 { round_start < size or not is_late_lane(board, lane) } by {
-    boards.last_is_held(board, lane)
     spec last = item_at(board.positions, board.fronts[lane] - board.distance)
     lateness.held_ends_with_lane(board, last)
-    late_item_is_tracked(board, cut, deadlines, firsts, round_start, run, last)
-    prove left_from(board.sellers, last) * board.distance > 0
   }
 
-  prove deadlines.has(round_start) by {
-    unfold are_tracked(board, cut, deadlines, firsts, round_start, run)
-  }
-
-  prove every lane in 0..deadlines.size { deadlines[lane] != round_start or listed.has(lane) } by {
-    prove not has_bit(0, lane)
-  }
-
-  prove listed.size >= 1
   first_is_late(board, cut, deadlines, firsts, round_start, run, listed[0])
   prove every at in 0..due.size {
     is_late(board, due[at].rank)
@@ -437,8 +399,6 @@ proof fn search_ends_right(
       and is_in_run(due[at], cut)
       and due[at].run >= run
       and board.is_owner(board.sellers[due[at].rank], listed[at])
-  } by {
-    first_is_late(board, cut, deadlines, firsts, round_start, run, listed[at])
   }
 
   prove every later in 0..due.size {
@@ -456,7 +416,6 @@ proof fn search_ends_right(
     late_item_is_tracked(board, cut, deadlines, firsts, round_start, run, rank)
     prove left_from(board.sellers, rank) == rounds
     spec lane = lateness.last_lane(board, rank)
-    first_is_late(board, cut, deadlines, firsts, round_start, run, lane)
     if rank != firsts[lane].rank {
       fewer_are_left(board.sellers, min(rank, firsts[lane].rank), max(rank, firsts[lane].rank))
     }
@@ -469,8 +428,6 @@ proof fn first_pass_is_on_course(board: Board) {
   require board.is_complete(), board.top == 0
 
   claim is_on_course(board, 0, 0) and is_orderly(board)
-
-  lateness.on_course_is_orderly(board, 0, 0)
 }
 
 // What the search found is a missed round, with nothing taken back yet.
@@ -483,7 +440,6 @@ proof fn missing_are_due(round: Round, cut: Cut, due: [Item], first_run: Int) {
   claim round.is_missed() and round.has_due(ranks_of(due), round.open_end())
 
   prove is_late(board, due[0].rank)
-  prove every at in 0..due.size { ranks_of(due)[at] == due[at].rank }
 }
 
 // These are the first items of all the sellers that have the most.
@@ -505,8 +461,6 @@ proof fn top_round_is_crowded(round: Round, ranks: [Int], cut: Int) {
     round.end() <= round.board.distance
 
   claim are_most_crowded(ranks, round.board.sellers, round.rounds) and round.reserved == 0
-
-  settling.round_is_inside(round)
 }
 
 proof fn best_is_most_crowded(ranks: [Int], sellers: [Int], most: Int, best: Int) {
@@ -524,17 +478,10 @@ proof fn best_is_most_crowded(ranks: [Int], sellers: [Int], most: Int, best: Int
   prove every rank in 0..sellers.size {
     total = count_from(sellers, sellers[rank], 0)
     left_from(sellers, rank) <= total and total + Int(rank < best) <= most
-  } by {
-    spec first = sellers.find(sellers[rank]) else 0
-    counts_skip(sellers, sellers[rank], 0, first)
-    counts_down(sellers, sellers[rank], 0, rank)
-    prove left_from(sellers, first) < most or ranks.has(first)
   }
 
   prove every later in 0..ranks.size {
     every at in 0..later { sellers[ranks[at]] != sellers[ranks[later]] }
-  } by {
-    fewer_are_left(sellers, min(ranks[at], ranks[later]), max(ranks[at], ranks[later]))
   }
 
   pigeonhole_in_range(ranks, rank => rank, 0, sellers.size)

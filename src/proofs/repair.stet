@@ -151,7 +151,6 @@ proof fn search_finds_round<width>(round: Round, cut: Cut, cursor: Cursor<width>
     fairness.board_that_fits_is_fair(board, round.rounds_at_top, round.reserved)
   } else {
     missing_are_due(round, cut, due, cursor.run)
-    settling.round_is_inside(round)
   }
 }
 
@@ -210,16 +209,12 @@ proof fn repair_starts_right<K: Equal, width>(
       repair.runs[run].size(),
       repair.runs[run].lane(),
     )
-  } by {
-    prove repair.runs[run] == runs[first_run + run]
   }
 
   prove repair.is_consistent()
-  prove repair.follows_board()
   prove ranks_of(due) == ranks_of(found)
   if round.rounds == 0 { prove repair.places == board.positions }
   if is_spaced(cut.sellers, board.distance) {
-    prove is_unmoved(board.positions)
     if round.rounds > 0 {
       lateness.late_seller_owns_late_lane(board, found[0].rank)
       boards.last_is_held(board, lateness.last_lane(board, found[0].rank))
@@ -243,8 +238,6 @@ proof fn tail_is_cut<K: Exact + Equal>(
   claim tail.is_sound()
     and tail.has_sellers(sellers[first_run..])
     and tail.has_sizes(runs[first_run..], longest)
-
-  prove every run in 0..runs.size - first_run { tail.seller(run) == cut.seller(first_run + run) }
 }
 
 // Each lane's pick is its item in the round from `end`, if that's before `seen`.
@@ -274,12 +267,6 @@ proof fn pick_is_listed(round: Round, cut: Cut, picks: [Item?], position: Int) {
 
   settling.round_is_inside(round)
   boards.no_gap_at(board, position)
-  lane_is_remainder(position, board.distance)
-  prove slot_in(lane_of(position, board.distance), round.start(), board.distance) == position
-  spec rank = item_at(board.positions, position)
-  prove every above in 0..rank { board.is_pair_sound(above, rank) } by {
-    boards.pair_is_sound(board, above, rank)
-  }
 }
 
 proof fn one_more_slot_is_taken(round: Round, before: [Item], due: [Item], cut: Int) {
@@ -298,7 +285,6 @@ proof fn one_more_slot_is_taken(round: Round, before: [Item], due: [Item], cut: 
 
   claim round.has_due(ranks_of(due), cut)
 
-  settling.round_is_inside(round)
   boards.positions_differ(board, rank)
   prove due == before or ranks_of(due) == ranks_of(before) + [rank]
 }
@@ -336,12 +322,11 @@ proof fn sorting_keeps_due(
   claim are_in_runs(due, cut) and are_waiting(round, places, due, first_slot)
   claim are_due_in_order(round, places, first_slot)
 
-  settling.round_is_inside(round)
   prove every at in 0..unsorted.size { ranks_of(unsorted)[at] == unsorted[at].rank }
   prove unsorted.all_distinct(item => item.rank)
+
   permutation_distinct(due, unsorted, item => item.rank)
   prove every item in due { unsorted.has(item) }
-  prove every item in unsorted { due.has(item) }
 }
 
 spec fn took_later_slot(
@@ -441,8 +426,6 @@ proof fn due_item_may_settle(
   claim round.is_mended(after, first_slot, position + 1)
     and are_waiting(round, after, due.without(at), first_slot)
 
-  settling.round_is_inside(round)
-  unfold remembers(last_runs, cut, places, board.distance, position)
   prove every above in 0..rank {
     if board.sellers[above] == board.sellers[rank] {
       0 <= places[above] <= position - board.distance
@@ -450,12 +433,6 @@ proof fn due_item_may_settle(
   } by {
     settling.due_seller_is_above(round, rank, above)
     boards.lanes_repeat(places[above], places[above] + board.distance, board.distance)
-    prove seller_in_slot(cut, last_runs, board.distance, places[above] + board.distance)
-      == board.sellers[rank]
-  }
-
-  prove every other in 0..due.size {
-    other == at or due.without(at)[if other < at { other } else { other - 1 }] == due[other]
   }
 }
 
@@ -526,8 +503,6 @@ proof fn reserved_pick_keeps_order(round: Round, places: [Int], cut: Int, positi
     0 <= rank < places.size
 
   claim are_due_in_order(round, places.with_item_at(rank, position), cut)
-
-  unfold are_due_in_order(round, places, cut)
 }
 
 // The item is in this run, and neither it nor any of its seller's later ones is settled.
@@ -552,8 +527,6 @@ proof fn first_pending_is<K: Equal, width>(repair: Repair<K, width>, item: Item,
 
   claim repair.is_first_pending(item.run, item.rank)
 
-  unfold is_settled(repair.places, sellers, repair.distance, end)
-  prove item.run >= repair.cursor.run
   prove item.rank == repair.cut.starts[item.run] or repair.places[item.rank - 1] >= 0
 }
 
@@ -580,7 +553,6 @@ proof fn run_is_counted<K: Equal, width>(
 
   prove rank < cut.starts[run + 1] and (run == first_run or rank < cut.starts[run])
   if cut.seller(run) == cut.sellers[rank] {
-    prove repair.places[start] < 0
     counts_all(cut.sellers, cut.sellers[rank], start, cut.starts[run + 1])
   } else {
     counts_skip(cut.sellers, cut.sellers[rank], start, cut.starts[run + 1])
@@ -622,12 +594,7 @@ proof fn one_more_is_remembered(
       } else {
         slot_in(lane, position, distance)
       }
-  } by {
-    boards.lanes_repeat(position, position + distance, distance)
   }
-
-  unfold is_settled(places, cut.sellers, distance, position)
-  unfold remembers(before, cut, places, distance, position)
 }
 
 // The runs before `run` have been settled above `end`. `fronts` are the board's at that run.
@@ -667,8 +634,6 @@ proof fn settling_starts_right<K: Equal, width>(
   claim are_picks(picks, board, repair.cut, end, repair.cursor.rank)
   claim picks[..repair.distance].count(pick => pick is not none) == 0
 
-  unfold remembers(repair.last_runs, repair.cut, repair.places, repair.distance, board.top)
-  prove remembers(repair.last_runs, repair.cut, repair.places, repair.distance, end)
   prove every lane in 0..repair.distance {
     repair.cursor.fronts[lane] <= slot_in(lane, end, repair.distance)
   } by {
@@ -758,16 +723,11 @@ proof fn run_is_settled_above<K: Equal, width>(
   step_on(board, before.cut, before.pending, run, run, fronts)
   run_is_cut_at(board, stop, count, lane, fronts[lane], end, left)
   spec slot = slot_in(lane, end, distance)
-  if fronts[lane] > slot {
-    boards.no_gap_at(board, slot)
-  } else if left > 0 {
-    boards.positions_differ(board, stop - left)
-  }
+  if fronts[lane] <= slot and left > 0 { boards.positions_differ(board, stop - left) }
 
   prove after.has_shape()
   prove takes_from(after.places, board, stop, end)
   prove after.is_consistent()
-  unfold remembers(before.last_runs, before.cut, before.places, distance, end)
   prove remembers(after.last_runs, after.cut, after.places, distance, end)
 }
 
@@ -796,16 +756,10 @@ proof fn run_is_cut_at(
   require left == 0 or front >= end, left == count or front < end + distance
 
   claim front == min(first + count * distance, slot) and (left == count or first < end)
-  claim every rank in stop - count..stop {
-    (board.positions[rank] < end) == (rank < stop - left)
-  } by {
-    prove (rank - (stop - left)) * distance >= 0 or (stop - left - 1 - rank) * distance >= 0
-  }
+  claim every rank in stop - count..stop { (board.positions[rank] < end) == (rank < stop - left) }
 
   claim left == 0 or first > slot or board.positions[stop - left] == slot
 
-  prove left == count or (count - left - 1) * distance >= 0
-  prove left * distance >= 0
   boards.lane_after_rounds(min(first, slot), count - left, distance)
 }
 
@@ -829,14 +783,9 @@ proof fn settling_ends_right<K: Equal, width>(
 
   if run < repair.runs.size { all_are_picked(picks[..distance]) }
   prove every lane in 0..distance { fronts[lane] >= end } by {
-    if run < repair.runs.size {
-      prove picks[..distance][lane] is not none
-    } else {
-      boards.no_gap_at(board, fronts[lane])
-    }
+    if run == repair.runs.size { boards.no_gap_at(board, fronts[lane]) }
   }
 
-  prove takes_from(repair.places, board, repair.size, end)
   settling.board_is_settled_above(board, repair.places, end)
 }
 
@@ -877,7 +826,6 @@ proof fn fronts_are_inside(board: Board, fronts: [Int], seen: Int) {
     0 <= fronts[lane] < board.sellers.size + board.distance
   } by {
     boards.lanes_repeat(fronts[lane] - board.distance, fronts[lane], board.distance)
-    boards.no_gap_at(board, fronts[lane] - board.distance)
   }
 }
 
@@ -902,8 +850,6 @@ proof fn later_runs_are_whole<K: Equal, width>(
   claim every rank in starts[first_run]..repair.size { repair.places[rank] < 0 } by {
     prove first_run <= repair.cut.run_of(rank)
   }
-
-  prove every run in 0..runs.size { runs[run] == repair.pending[first_run + run] }
 }
 
 proof fn moving_on_follows_board<K: Equal, width>(
@@ -922,7 +868,6 @@ proof fn moving_on_follows_board<K: Equal, width>(
 
   prove after.has_shape()
   prove after.is_consistent()
-  unfold remembers(before.last_runs, before.cut, before.places, before.distance, board.top)
 }
 
 proof fn last_runs_are_owners(
@@ -945,15 +890,6 @@ proof fn last_runs_are_owners(
       } else {
         lane >= end
       }
-  } by {
-    unfold is_settled(places, cut.sellers, distance, end)
-    unfold remembers(last_runs, cut, places, distance, end)
-    prove lane_of(lane, distance) == lane
-    boards.lanes_repeat(
-      slot_in(lane, end, distance) - distance,
-      slot_in(lane, end, distance),
-      distance,
-    )
   }
 }
 
@@ -983,14 +919,12 @@ proof fn next_pass_starts_right<K: Equal, width>(
     repair.pending[run].size() * repair.distance <= 63
   } by {
     prove repair.pending[run].size() <= 63 / repair.distance
-    cases repair.distance
   }
 
   settling.board_below_is_sound(
     repair.places, repair.cut.sellers, repair.distance, top, repair.cursor.rank, open_count,
   )
   last_runs_are_owners(repair.cut, repair.places, repair.last_runs, repair.distance, top)
-  prove pass.cut() == repair.cut and pass.board.is_used(0)
 }
 
 proof fn pass_is_drafted<K: Equal, width>(
@@ -1013,12 +947,11 @@ proof fn pass_is_drafted<K: Equal, width>(
   claim after.is_consistent() and after.cursor.is_on(board, after.cut) and board.top == top
   claim takes_from(after.places, board, after.cursor.rank, boards.far)
 
-  unfold is_settled(before.places, before.cut.sellers, before.distance, top)
   prove every rank in 0..before.size {
     before.places[rank] == if board.positions[rank] < top { board.positions[rank] } else { -1 }
   }
 
   prove taken_from(board, 0) == before.places
-  prove is_on_course(board, rounds, before.reserved_count)
+
   lateness.on_course_is_orderly(board, rounds, before.reserved_count)
 }

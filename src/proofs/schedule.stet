@@ -331,8 +331,6 @@ proof fn offering_ends_rest(before: Schedule, after: Schedule, resting: [u32], s
   require before.is_sound()
 
   claim after.rests_are(resting.with_item_at(slot, nobody), slot)
-
-  prove every at in 0..resting.size { at == slot or resting[at] != resting[slot] }
 }
 
 proof fn placing_starts_rest(
@@ -347,8 +345,6 @@ proof fn placing_starts_rest(
   require before.rests_are(others, slot), after.has_only_placed(before, resting[slot])
 
   claim after.rests_are(resting, slot - 1)
-
-  prove every at in 0..resting.size { at == slot or resting[at] != resting[slot] }
 }
 
 // Only `slot` due sellers can be resting, so if there are more, one has rested. And the sellers in
@@ -362,17 +358,9 @@ proof fn someone_has_rested(schedule: Schedule, resting: [u32], slot: Int) {
 
   claim schedule.has_offer(slot)
 
-  prove every number in 0..sellers.size {
-    sellers[number].left == 0
-      or schedule.offers.holds(sellers[number].offered)
-      or resting[..slot].has(u32(number))
-      or (sellers[number].left < rounds and resting[slot + 1..].has(u32(number)))
-  }
-
   if not schedule.has_offer(slot) {
     if schedule.due_count > slot {
       listed_count(sellers, rounds, resting[..slot])
-      count_same(sellers, seller => seller.left >= rounds, seller => seller.left == rounds)
     } else {
       listed_count(sellers, 1, resting[..slot] + resting[slot + 1..])
       items_are_bounded(sellers, rounds)
@@ -424,16 +412,6 @@ spec fn Schedule.has_placed_best(self, before: Schedule, number: Int, slots_afte
     }
 }
 
-proof fn nothing_is_passed_yet(schedule: Schedule) {
-  require schedule.is_sound(), schedule.filled == 0
-
-  claim schedule.has_been_fair(0)
-
-  prove every place in schedule.places() { place < 0 }
-
-  unfold is_fair(schedule.places(), schedule.numbers, schedule.distance, 0)
-}
-
 proof fn same_places_stay_fair(before: Schedule, after: Schedule, end: Int, new_end: Int) {
   require before.has_been_fair(end),
     end <= new_end,
@@ -448,9 +426,6 @@ proof fn same_places_stay_fair(before: Schedule, after: Schedule, end: Int, new_
   claim after.has_been_fair(new_end)
 
   prove after.places() == before.places()
-
-  unfold is_fair(before.places(), before.numbers, before.distance, end)
-  unfold is_fair(before.places(), before.numbers, before.distance, new_end)
 }
 
 proof fn offer_has_all_left(schedule: Schedule, rank: Int) {
@@ -460,11 +435,7 @@ proof fn offer_has_all_left(schedule: Schedule, rank: Int) {
   claim schedule.sellers[number].offered == rank
     and schedule.sellers[number].left == left_from(schedule.numbers, rank)
 
-  prove schedule.is_entry_right(rank) and schedule.is_seller_right(number)
   spec next = min(schedule.sellers[number].next, schedule.numbers.size)
-  prove every between in rank + 1..next { schedule.numbers[between] != number } by {
-    prove schedule.is_entry_right(between)
-  }
 
   counts_skip(schedule.numbers, number, rank + 1, next)
 }
@@ -486,15 +457,6 @@ proof fn waiting_item_is_blocked(schedule: Schedule, resting: [u32], slot: Int, 
     rank,
     schedule.filled,
   )
-
-  spec number = schedule.numbers[rank]
-  prove schedule.is_entry_right(rank) and schedule.is_seller_right(number)
-  spec seller = schedule.sellers[number]
-  prove schedule.is_entry_right(seller.offered)
-  counting.counts_down(schedule.numbers, number, seller.next, rank)
-  prove seller.left >= 1 and seller.offered < rank
-  prove schedule.places()[seller.offered] < 0
-    or schedule.places()[seller.offered] > schedule.filled - schedule.distance
 }
 
 proof fn placing_is_fair(
@@ -520,21 +482,10 @@ proof fn placing_is_fair(
   claim after.has_been_fair(after.promised_end())
 
   spec (best, places) = (after.sellers[number].offered, after.places())
-  prove before.is_seller_right(number)
   offer_has_all_left(before, best)
   prove places == before.places().with_item_at(best, before.filled)
-  prove every rank in 0..sellers.size { before.places()[rank] < before.filled } by {
-    prove before.is_entry_right(rank)
-  }
+  prove every rank in 0..sellers.size { before.places()[rank] < before.filled }
 
-  prove passing.adds_to(
-    places,
-    before.places(),
-    sellers,
-    distance,
-    before.filled,
-    before.promised_end(),
-  )
   prove every rank in 0..sellers.size {
     every better in 0..rank {
       passes_fairly(places, sellers, distance, after.promised_end(), better, rank)
@@ -553,10 +504,7 @@ proof fn placing_is_fair(
         rank,
       )
     } else if before.offers.holds(better) {
-      offer_has_all_left(before, better)
       prove before.is_entry_right(better) and before.is_watched(sellers[better])
-      prove before.due_count > slot and left_from(sellers, better) < before.rounds_left
-      prove passing.is_pressed(places, sellers, distance, rank)
     } else {
       waiting_item_is_blocked(before, resting, slot, better)
     }

@@ -35,16 +35,12 @@ proof fn keeps_promises<K: Exact + Equal>(
   spec ranks = counting.inverse(positions)
   counting.every_position_is_filled(positions)
   prove every at in 0..sellers.size { sellers[at] == ranked[ranks[at]] }
-  prove is_spaced(sellers, outcome.achieved)
-  prove is_spaced(ranked, wanted) == is_spaced(numbers, wanted)
   if is_spaced(ranked, wanted) { reorder.nothing_moves(positions, positions.size) }
   if outcome.achieved == wanted { return }
 
   spec wider = outcome.achieved + 1
   unfold is_out_of_reach(numbers, wider)
-  prove every other: List<u32> { not (is_reordering(other) and spaces(other, ranked, wider)) } by {
-    prove spaces(other, numbers, wider)
-  }
+  prove every other: List<u32> { not (is_reordering(other) and spaces(other, ranked, wider)) }
 
   prove every first in 0..numbers.size {
     if is_most_crowded(numbers, first, outcome.crowded_count) {
@@ -69,14 +65,6 @@ proof fn best_by_numbers<K: Exact + Equal>(
   claim is_best(positions, ranked, distance)
 
   passing.fair_is_best(positions, numbers, distance)
-  unfold is_best(positions, numbers, distance)
-  prove every other: List<u32> {
-    if is_reordering(other) and keeps_order(other, ranked) and spaces(other, ranked, distance) {
-      not beats(other, positions)
-    }
-  } by {
-    prove keeps_order(other, numbers) and spaces(other, numbers, distance)
-  }
 }
 
 proof fn first_is_named<K: Exact + Equal>(
@@ -94,27 +82,8 @@ proof fn first_is_named<K: Exact + Equal>(
 
   claim is_first_of_most(sellers, ranked, positions[first], most)
 
-  spec ranks = counting.inverse(positions)
   counting.every_position_is_filled(positions)
   prove every rank in 0..ranked.size {
     count_of_seller(ranked, ranked[rank]) == count_from(numbers, numbers[rank], 0)
-  } by {
-    counts_agree(numbers, ranked, rank, 0)
-  }
-
-  prove every at in 0..positions[first] { sellers[at] != ranked[first] } by {
-    prove sellers[at] == ranked[ranks[at]]
-  }
-}
-
-proof fn counts_agree<K: Exact + Equal>(numbers: [Int], ranked: [K], rank: Int, start: Int) {
-  require numbers_stand_for(numbers, ranked), 0 <= rank < ranked.size, 0 <= start <= ranked.size
-  decreases ranked.size - start
-
-  claim count_of_seller(ranked[start..], ranked[rank]) == count_from(numbers, numbers[rank], start)
-
-  if start < ranked.size {
-    counts_agree(numbers, ranked, rank, start + 1)
-    prove ranked[start..] == [ranked[start]] + ranked[start + 1..]
   }
 }

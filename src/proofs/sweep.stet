@@ -89,8 +89,6 @@ proof fn one_swap<T: Exact>(
     top,
     rank + 1,
   )
-
-  prove every at in 0..partners.size { at == to or sources[top + at] != top + rank }
 }
 
 proof fn staying_loses_nothing<T: Exact>(
@@ -143,11 +141,6 @@ proof fn sliding_loses_nothing<T: Exact>(before: Sweep, after: Sweep, items: [T]
     after.has_slid_from(before)
 
   claim after.has_sent(before.sent_count(), items, ranked)
-
-  spec window = items[before.top..before.top + before.partners.size]
-  prove every at in before.top..after.top + after.partners.size {
-    identical(items[at], window[at - before.top])
-  }
 }
 
 // What `measure` adds up. The total is only of the moves down.
