@@ -13,8 +13,10 @@
 4. A feed that already meets the spacing is unchanged.
 5. No item is passed over unless the spacing requires it, apart from the alternating order above.
 6. The report says how far the items really moved.
+7. A call with a valid distance and size finishes, and doesn't panic.
 
 ## Other rules
 - Distance is the difference between two positions, so neighbors are at distance 1.
 - `seller_of` is called once for each item, in ranked order, before anything moves.
 - An item may hold anything, such as an open file. A parallel loop over the items would stop such callers from compiling.
+- A program that adds the package doesn't have to prove its claims. A `must` line here, or a `proved require` on a `pub` function, would make it.

@@ -36,7 +36,7 @@ If no order meets the spacing, the feed gets the widest distance that the seller
 |-|-|
 | `spacing` | `:met`, or `:short(shortfall)` |
 | `shortfall.wanted`, `.achieved` | The distance that was asked for, and the one that the feed now has |
-| `shortfall.crowded_position`, `.crowded_count` | Where the most crowded seller's first item is now, and how many items it has |
+| `shortfall.crowded_position`, `.crowded_count` | Where the most crowded seller's first item is now, and how many items it has. Of several, it's the one whose first item ranked best |
 | `movement.items_moved`, `.total_distance` | How many items changed position, and by how many positions in all |
 | `movement.furthest_up`, `.furthest_down` | The largest promotion and the largest demotion |
 
@@ -63,10 +63,25 @@ To repeat them, run `stet build bench/main.stet -o tmp/bench && tmp/bench large 
 **At any other distance,** or with about 2^31 items or more, every seller is counted in a Map and has a queue. That needs 4 to 6 bytes for each item, and some tens of bytes for each seller. The top of src/schedule.stet explains it.
 
 ## What's proved
-- The feed ends up with exactly the items that it had, so none is lost or repeated. That's proved for the item types that this project's own programs use.
-- The distance chosen is the widest, up to the wanted one, for which `(most - 1) * distance + tied <= items`. There `most` is the largest seller's count, and `tied` is how many sellers have it. Finding those counts, and that this is exactly when an order exists, are only tested.
+These are the claims on `by_seller`, in the words of src/rules.stet. They hold for every feed of up to 2^32 - 1 items, at every distance, on both paths.
+
+- No item is lost or repeated, and each seller's items keep their order.
+- If the report says `:met`, the feed has the spacing. Otherwise it has the distance `achieved`, and no order at all has a wider one. So the spacing is met whenever it can be.
+- Each position gets the best item that it can have. No other order that keeps that distance and each seller's order is the same down to some position, and has a better item there. If even 2 is impossible, the order is the alternating one instead.
+- A feed that already meets the spacing is unchanged, and its report says so.
+- Each field of the report is what the table above says.
+- A call finishes, and doesn't panic.
+
+**Where the proofs stop.** They're made for the types that this project's programs use: sellers that are an Int, a u64 or borrowed text, and a `seller_of` that reads a field. Other types run the same code. The claims say nothing of a `seller_of` that changes something, or of running out of memory.
+
+`stet add` says that the package has 7 calls of `panic`, 154 unproved guards and 7 loops that may not end. It counts those without using the claims, and the last claim above rules them all out. They stay in the build as run-time checks. To rule them out for your own types, write `claim never panics` and `claim terminates` on your function that calls `by_seller`. Proving those takes a few minutes. A program with no such claim has nothing to prove.
+
+**Reading the proofs.** Both paths prove `Outcome.is_right`, in src/outcome.stet. Start the wide one at src/proofs/schedule.stet. The narrow one is tied to the model in src/board.stet, and src/lateness.stet, src/settling.stet and src/fairness.stet explain its promotions. `stet doc FILE --code` prints a file without its proofs.
 
 ## What's only tested
-The spacing, each seller's order, that a spaced feed is unchanged, that the best item is picked, and the report. The order is compared with a brute-force search on every feed of up to 7 items, and with a plain version on random feeds of up to a few hundred. The code for distances of up to 16 is also compared with the code for any distance, on feeds of up to 10,000. test/scale.stet checks feeds of 3 million.
+- That `seller_of` is called once for each item, in ranked order.
+- That a program can be released with other types, such as items that hold a file, without proving anything (test/importer.sh).
 
-That a call finishes without a panic is also only tested. The distance's range, the feed's size and the unproved indexes are checked at run time.
+The tests also check the order without using the claims' words. It's compared with a brute-force search on every feed of up to 7 items, and with a plain version on random feeds of up to a few hundred. The two paths are compared on feeds of up to 10,000. test/scale.stet checks every pick and the whole report on feeds of 3 million.
+
+Time and memory are only measured by hand. That the distance is at least 1 and the feed isn't too long are checked at run time, with a panic.
