@@ -1,7 +1,16 @@
+import ./crowding { Crowding }
 import ./model
 
 fn positions_for(feed: [u8], distance: Int) -> List<u32> {
+  require counts_allow(feed, distance)
+
   positions(Queues.of(feed, seller => seller), distance)
+}
+
+// The schedule's real caller is proved to meet this.
+fn counts_allow(feed: [u8], distance: Int) -> Bool {
+  crowding = Crowding.of(Queues.of(feed, seller => seller)) else return false
+  crowding.widest_distance(distance) == distance
 }
 
 test "an item waits only until its seller has rested" {
