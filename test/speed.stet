@@ -40,7 +40,25 @@ fn bulk_at_bottom() -> List<Int> {
   List.filled_by(size, rank => if rank < size / 10 { -1 - rank } else { rng.below(15) })
 }
 
+// A few large sellers have about as many items as the distance allows. Those are mixed in one part
+// of the feed, or of each of its waves, and every other item has a seller of its own.
+fn drawn_feed(edit rng: random.Rng, distance: spread.Distance) -> List<Int> {
+  large_sellers = distance - rng.below(1 + rng.below(distance))
+  wave = if rng.chance(0.6) { size } else { size / (2 + rng.below(20)) }
+  percent_full = if rng.chance(0.7) { 90 + rng.below(15) } else { 1 + rng.below(300) }
+  bulk = min(wave * large_sellers * percent_full / (100 * distance), wave)
+  bulk_start = if rng.chance(0.6) { wave - bulk } else { rng.below(wave - bulk + 1) }
+  List.filled_by(size, rank => {
+    if 0 <= rank % wave - bulk_start < bulk { rng.below(large_sellers) } else { -1 - rank }
+  })
+}
+
 fn main() {
   limit = time_to_sort() * sorts_allowed
   check_time(bulk_at_bottom(), 16, limit)
+
+  var rng = random.new(1)
+  for distance in [2, 3, 5, 8, 9, 12, 14, 15, 16, 17, 100, 10_000] {
+    for _ in 0..4 { check_time(drawn_feed(edit rng, distance), distance, limit) }
+  }
 }
