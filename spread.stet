@@ -94,7 +94,7 @@ pub fn by_seller<T, K: Key + Copy>(
   claim terminates
 
   outcome = if narrow.can_spread(items.size, min_distance) {
-    narrow.spread(edit items, min_distance, seller_of)
+    narrow.spread(edit items, min_distance, narrow.promotion_budget(items.size), seller_of)
   } else {
     wide.spread(edit items, min_distance, seller_of)
   }

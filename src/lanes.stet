@@ -79,6 +79,9 @@ internal fn Lanes.restart(
 
   proof start_is_open(pass.board, open_count, low_bits(open_count))
   (@position, @unseen, @openings, @pass) = (position, run, low_bits(open_count), pass)
+
+  // The last pass left the spare links in no order, so each one could miss the cache.
+  @waiting = Waiting.new()
 }
 
 // Only for proofs, which have to be told that the feed has grown.

@@ -1,5 +1,6 @@
 // Spreads a feed to a small distance. It goes over the items twice: once to read their runs and
-// give those lanes, and once to move them.
+// give those lanes, and once to move them. If the promotions would take too long, wide.stet
+// finishes the job, with the sellers that were read here.
 
 import ./board { Board }
 import ./crowding as counts
@@ -7,7 +8,7 @@ import ./lanes as picking { Lanes }
 import ./majority
 import ./outcome { Outcome }
 import ./promotion { Tail }
-import ./queues { Queue, end_of_queue, next_from }
+import ./queues as seller_queues { Queue, Queues, end_of_queue, next_from }
 import ./reorder { Movement }
 import ./rules {
   alternates, is_most_crowded, is_moved, is_reordering, is_widest, keeps_apart, numbers_stand_for,
@@ -16,6 +17,7 @@ import ./runs as feed_runs {
   Cut, Run, Runs, SmallDistance, are_on_board, max_items, max_lanes, max_run_size, row_size,
 }
 import ./sweep as sweeping { Sweep }
+import ./wide
 
 pub fn can_spread(item_count: Size, distance: Int) -> Bool {
   1 <= item_count <= max_items and 2 <= distance <= max_lanes
@@ -25,9 +27,14 @@ pub fn can_spread(item_count: Size, distance: Int) -> Bool {
 // placed.
 const batch_size = 256
 
-pub fn spread<T, K: Equal + Copy>(
+// How many runs the promotions may go over again. One pass down the feed is about as slow as
+// queuing every seller, or quicker. A small feed gets more passes, since it stays in the cache.
+pub fn promotion_budget(item_count: Size) -> Size { max(item_count, 4096) }
+
+pub fn spread<T, K: Key + Copy>(
   edit items: [T],
   wanted: SmallDistance,
+  budget: Size,
   seller_of: fn(T) -> K,
 ) -> Outcome {
   require can_spread(items.size, wanted)
@@ -37,9 +44,9 @@ pub fn spread<T, K: Equal + Copy>(
   claim numbers_stand_for(result.sellers, (old items).map(seller_of))
 
   Plan { order, crowded, cut, board } = if wanted <= 8 {
-    plan_for<T, K, 8>(items, wanted, seller_of)
+    plan_for<T, K, 8>(items, wanted, budget, seller_of)
   } else {
-    plan_for<T, K, max_lanes>(items, wanted, seller_of)
+    plan_for<T, K, max_lanes>(items, wanted, budget, seller_of)
   }
 
   match take order {
@@ -68,12 +75,13 @@ pub fn spread<T, K: Equal + Copy>(
       reorder.apply(edit items, positions)
       outcome
     }
+    :undecided(queues) => wide.spread_queued(edit items, wanted, queues)
   }
 }
 
 // `cut` and `board` are for proofs.
 type Plan { order: Order, crowded: Queue, cut: ProofOnly<Cut>, board: ProofOnly<Board> }
-type Order = in_lanes(SmallDistance, List<Run>, Tail) | alternating(List<u32>)
+type Order = in_lanes(SmallDistance, List<Run>, Tail) | alternating(List<u32>) | undecided(Queues)
 
 spec fn Plan.is_right(self, size: Int, wanted: Int) -> Bool {
   sellers = @cut.sellers
@@ -87,6 +95,7 @@ spec fn Plan.is_right(self, size: Int, wanted: Int) -> Bool {
       and is_widest(sellers, 1, wanted)
       and names_crowded
       and alternates(positions, sellers, sellers[@crowded.first], @crowded.size)
+    :undecided(queues) => queues.are_complete(size) and numbers_stand_for(queues.numbers, sellers)
   }
 }
 
@@ -103,9 +112,10 @@ spec fn is_laid_out(distance: Int, runs: [Run], tail: Tail, cut: Cut, board: Boa
     and tail.completes(board, cut.starts)
 }
 
-fn plan_for<T: Any, K: Equal + Copy, width>(
+fn plan_for<T: Any, K: Key + Copy, width>(
   items: [T],
   wanted: SmallDistance,
+  budget: Size,
   seller_of: fn(T) -> K,
 ) -> Plan {
   proved require 1 <= items.size <= max_items, wanted <= width <= max_lanes
@@ -126,12 +136,16 @@ fn plan_for<T: Any, K: Equal + Copy, width>(
 
     distance = lanes.distance
     board: ProofOnly<Board> = proof_only(lanes.pass.board)
-    match promotion.finish(lanes, edit feed, items.size) {
+    match promotion.finish(lanes, edit feed, items.size, budget) {
       :fits(tail) => return Plan {
         order: :in_lanes(distance, take feed.runs, tail),
         crowded,
         cut,
         board,
+      }
+      :over_budget => {
+        queues = Queues.of(feed.item_sellers(), seller => seller)
+        return Plan { order: :undecided(queues), crowded, cut, board }
       }
       :too_crowded(crowding) => {
         crowded = crowding.longest

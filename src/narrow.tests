@@ -4,14 +4,24 @@ import ./wide
 
 // wide.spread is the plain version, which gave every feed its order before this module was written.
 fn expect_plain_answer(sellers: [Int], distance: SmallDistance) {
-  var order = List.filled_by(sellers.size, rank => rank), plain_order = copy order
-  outcome = spread(edit order, distance, rank => sellers[rank])
+  ranks = List.filled_by(sellers.size, rank => rank)
+  var plain_order = copy ranks
   plain = wide.spread(edit plain_order, distance, rank => sellers[rank])
-  expect order == plain_order
-  expect outcome.achieved == plain.achieved and outcome.movement == plain.movement
-  if plain.achieved < distance {
-    expect outcome.crowded_position == plain.crowded_position
-    expect outcome.crowded_count == plain.crowded_count
+
+  // These budgets allow the promotions no pass, at least one, and all that they could need.
+  for passes in [0, 1, max_lanes] {
+    var order = copy ranks, asked = List<Int>()
+    outcome = spread(edit order, distance, passes * sellers.size, rank => {
+      asked.push(rank)
+      sellers[rank]
+    })
+
+    expect order == plain_order and asked == ranks
+    expect outcome.achieved == plain.achieved and outcome.movement == plain.movement
+    if plain.achieved < distance {
+      expect outcome.crowded_position == plain.crowded_position
+      expect outcome.crowded_count == plain.crowded_count
+    }
   }
 }
 

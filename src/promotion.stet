@@ -4,7 +4,8 @@
 // that a due seller misses, which is usually near the bottom. There that seller takes the last
 // slot, and since it's due in every later round too, that lane is *reserved* for it. The other
 // lanes pick again from there, until nobody misses a round. Each pass reserves at least one more
-// lane.
+// lane, but goes all the way to the bottom. So the passes have a budget, and a feed that needs more
+// is left to schedule.stet.
 
 part proofs/missed_round, proofs/repair
 
@@ -43,13 +44,15 @@ pub spec fn Tail.completes(self, board: Board, starts: [Int]) -> Bool {
     and if is_spaced(board.sellers, board.distance) { is_unmoved(@below(board, starts)) }
 }
 
-pub type Outcome = fits(Tail) | too_crowded(Crowding)
+pub type Outcome = fits(Tail) | too_crowded(Crowding) | over_budget
 
-// Finishes the lanes, which have seen all the runs of a feed of `size` items.
+// Finishes the lanes, which have seen all the runs of a feed of `size` items. The passes may go
+// over `budget` runs in all.
 internal fn finish<K: Equal + Copy, width>(
   take lanes: Lanes<K, width>,
   edit feed: Runs<K>,
   size: Size,
+  budget: Size,
 ) -> Outcome {
   spec board = (old lanes).pass.board
   spec cut = (old lanes).pass.cut()
@@ -63,6 +66,7 @@ internal fn finish<K: Equal + Copy, width>(
     :fits(tail) =>
       are_on_board(feed.runs, cut.starts, 0, board) and tail.completes(board, cut.starts)
     :too_crowded(counts) => counts.describes(cut.sellers) and not counts.has_room(board.distance)
+    :over_budget => true
   }
 
   var ends = [0; width]
@@ -93,6 +97,7 @@ internal fn finish<K: Equal + Copy, width>(
   for edit item in due { item.run -= first_run }
 
   proof repair_starts_right(repair, cut, sellers, runs, first_run, found, due)
+  var budget_left: Size = budget
   while rounds_left > 0 {
     // The latest pass is right down to the round that it misses, and each misses a later one.
     invariant repair.has_drafted(due, rounds_left)
@@ -102,6 +107,8 @@ internal fn finish<K: Equal + Copy, width>(
       return :too_crowded(crowding(due, rounds_left, size, repair.cut))
     }
 
+    runs_left = repair.runs.size - repair.cursor.run
+    budget_left = Size.of(budget_left - runs_left) else return :over_budget
     rounds_left = repair.pick_again(edit lanes, size - (rounds_left - 1) * lanes.distance, edit due)
   }
 

@@ -3,12 +3,12 @@ import ./model
 import ./queues { Queues }
 import ./runs { Runs }
 
-fn outcome_for(sellers: [u8], distance: SmallDistance) -> Outcome {
+fn outcome_for(sellers: [u8], distance: SmallDistance, budget: Size = 1000) -> Outcome {
   var feed = Runs<u8>.with_room(sellers.size)
   var lanes = Lanes<u8, 8>.new(distance, sellers[0], proof_only(feed.cut()))
   feed.read(sellers, picking.longest_run(distance), seller => seller)
   lanes.advance(feed.sellers, edit feed.runs, () => {})
-  finish(lanes, edit feed, sellers.size)
+  finish(lanes, edit feed, sellers.size, budget)
 }
 
 test "a crowded seller is promoted at the last moment" {
@@ -18,6 +18,14 @@ test "a crowded seller is promoted at the last moment" {
 test "the feed above the missed round isn't looked at again" {
   expect outcome_for("bcdefghijkaa", 2)
     == :fits(Tail { first_run: 6, positions: [6, 7, 8, 10, 9, 11] })
+}
+
+test "the passes share one budget, which a feed with no promotions doesn't need" {
+  expect outcome_for("aabcde", 3, 0) is :fits(_)
+
+  // a is promoted first, and then b.
+  expect outcome_for("cdefghijbbbaaaa", 4, 19) is :over_budget
+  expect outcome_for("cdefghijbbbaaaa", 4, 20) is :fits(_)
 }
 
 test "every small feed gets the best order that a search can find, or else its counts" {

@@ -35,6 +35,10 @@ pub spec fn Queues.is_threaded(self) -> Bool {
     }
 }
 
+pub spec fn Queues.are_complete(self, item_count: Int) -> Bool {
+  @is_threaded() and @links.size == item_count and @knows_closest()
+}
+
 // The seller's first item from this rank on.
 pub spec fn next_from(sellers: [Int], seller: Int, rank: Int) -> Int {
   require rank >= 0, sellers.size <= max_items
@@ -51,9 +55,8 @@ pub spec fn next_from(sellers: [Int], seller: Int, rank: Int) -> Int {
 pub fn Queues.of<T: Any, K: Key + Copy>(items: [T], seller_of: fn(T) -> K) -> Queues {
   require items.size <= max_items
 
-  claim result.is_threaded() and result.links.size == items.size
+  claim result.are_complete(items.size)
   claim numbers_stand_for(result.numbers, items.map(seller_of))
-  claim result.knows_closest()
 
   // Numbering the sellers is a pass of its own so that one lookup needn't wait for the last.
   var numbers = Map<K, ()>(), entries = List.filled(items.size, u32(0))

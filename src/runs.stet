@@ -248,6 +248,22 @@ pub spec fn Runs.follows<K: Equal>(self, before: Runs<K>) -> Bool {
     and before.starts.is_prefix_of(@starts)
 }
 
+// Each item's seller, in ranked order.
+internal fn Runs.item_sellers<K: Equal + Copy>(take self) -> List<K> {
+  proved require @is_sound(max_run_size)
+
+  claim result == (old self).seen.sellers
+
+  var sellers = List<K>()
+  for index, run in @runs {
+    invariant sellers == @seen.sellers[..@starts[index]]
+
+    sellers.grow_by(run.size(), @sellers[index])
+  }
+
+  sellers
+}
+
 // Writes the positions of the runs' items, and returns how many there are. A lane's *front* is the
 // position that its next item takes.
 //

@@ -17,7 +17,16 @@ pub fn spread<T, K: Key + Copy>(edit items: [T], wanted: Int, seller_of: fn(T) -
   claim never panics
   claim terminates
 
-  queues = Queues.of(items, seller_of)
+  spread_queued(edit items, wanted, Queues.of(items, seller_of))
+}
+
+internal fn spread_queued<T>(edit items: [T], wanted: Int, take queues: Queues) -> Outcome {
+  proved require queues.are_complete(items.size), wanted >= 1
+
+  claim is_permutation(items, old items)
+  claim is_moved(items, old items, result.positions) and result.is_right(wanted)
+  claim result.sellers == (old queues).numbers
+
   var outcome = Outcome {
     achieved: wanted,
     sellers: proof_only(queues.numbers),

@@ -24,6 +24,7 @@ table Shape           | distance: Int {
   short_wide          | 40
   promoted_wide       | 20
   majority_wide       | 40
+  many_promoted       | 16
 }
 
 // `above` is the seller of the item that ranks just above this one.
@@ -43,6 +44,7 @@ fn Shape.seller_at(self, rank: Int, size: Int, above: Int, edit rng: random.Rng)
     :majority => if rng.chance(0.7) { -1 } else { rng.below(10_000) }
     :short_narrow | :short_wide => if rank < 100 { rank } else { max(rng.below(1000), 150) }
     :promoted_wide => if size - rank <= size / 10 { -1 - rank % 2 } else { rng.below(10_000) }
+    :many_promoted => if rank < size / 10 { -1 - rank } else { rng.below(15) }
     :majority_wide => if rank > 100 and rng.chance(0.7) { -1 } else { rng.below(10_000) }
   }
 }
