@@ -53,6 +53,28 @@ test "items needn't be copyable, and a seller can be borrowed text" {
   expect feed.map(listing => listing.id) == [0, 2, 1]
 }
 
+type Shop = house | brand(Int) | person(Text)
+
+fn shop_numbered(number: Int) -> Shop {
+  if number == 0 { :house } else if number % 2 == 0 { :brand(number) } else { :person("{number}") }
+}
+
+test "the order doesn't depend on the sellers' type" {
+  // At a distance of 16, this feed's promotions go over their budget.
+  var rng = random.new(1)
+  sellers = List.filled_by(2000, rank => if rank < 600 { 15 + rank } else { rng.below(15) })
+  distance = each(2, 8, 16, 17, 40)
+  expect_same_answer(sellers, distance, shop_numbered)
+  expect_same_answer(sellers, distance, number => u32.of(number - 1))
+  expect_same_answer(sellers, distance, number => ("{number / 3}", number % 3))
+}
+
+fn expect_same_answer<K: Key + Copy>(sellers: [Int], distance: Distance, named: fn(Int) -> K) {
+  var order = List.filled_by(sellers.size, rank => rank)
+  report = by_seller(edit order, distance, rank => named(sellers[rank]))
+  expect (order, report) == spread_ranks(sellers, distance)
+}
+
 test "part of a list can be spread by itself" {
   var sellers = [1, 1, 1, 1, 2, 2, 2]
   _ = by_seller(edit sellers[2..6], 2, seller => seller)
