@@ -483,9 +483,7 @@ pub proof fn more_items_keep_sound(board: Board, sellers: [Int]) {
     prove after.positions[item_at(board.positions, position)] == position
   }
 
-  prove every rank in 0..sellers.size { after.is_chained(rank) or after.is_unpassed(rank) } by {
-    prove rank >= board.sellers.size or board.is_chained(rank) or board.is_unpassed(rank)
-  }
+  prove every rank in 0..sellers.size { after.is_chained(rank) or after.is_unpassed(rank) }
 }
 
 // Every item has a position, though it may be past the bottom of the feed.
@@ -571,7 +569,6 @@ proof fn item_moves_front_back(board: Board, before: [Int], after: [Int], rank: 
   spec front = before[board.lane(rank)]
   claim board.positions[rank] == front and board.had_fronts(before, rank)
 
-  prove board.positions[rank] <= front
   no_gap_at(board, front)
 }
 

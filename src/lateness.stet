@@ -93,6 +93,8 @@ pub proof fn held_ends_with_lane(board: Board, rank: Int) {
   if next < board.sellers.size { pair_is_sound(board, rank, next) }
   if below < board.fronts[board.lane(rank)] {
     no_gap_at(board, below)
+
+    // The item there can only be the seller's next one.
     spec found = item_at(board.positions, below)
     if found < rank { pair_is_sound(board, found, rank) }
     if next < found { pair_is_sound(board, next, found) }
@@ -123,7 +125,6 @@ proof fn full_feed_fits(board: Board) {
   claim every lane in 0..board.distance { not is_late_lane(board, lane) }
 
   pigeonhole_in_range(range_list(0, size), position => item_at(board.positions, position), 0, size)
-  prove every rank in 0..size { board.positions[rank] < size }
   prove every lane in 0..board.distance { not is_late_lane(board, lane) } by {
     boards.last_is_held(board, lane)
   }

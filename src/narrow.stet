@@ -159,7 +159,6 @@ fn plan_for<T: Any, K: Key + Copy, width>(
         }
 
         lanes = Lanes.new(widest, feed.sellers[0], cut)
-        prove longest * widest <= longest * wanted
         proof picking.new_keeps_to_board(lanes, feed.sellers, feed.runs, longest)
         lanes.advance(feed.sellers, edit feed.runs, () => {})
       }

@@ -95,6 +95,8 @@ fn thread(take entries: List<u32>, seller_count: Size) -> Queues {
   // Going backward puts each item at the front of its queue, so the links are written in sequence.
   for rank in reverse 0..size {
     invariant sellers.sum(queue => queue.size) == size - rank
+
+    // Each entry that's done links to its seller's next item.
     invariant every below in rank..size {
       entries[below] == next_from(numbers, numbers[below], below + 1)
     }

@@ -99,7 +99,6 @@ internal fn apply<T>(edit items: [T], take positions: List<u32>) {
     var kept = 0
     spec (turns, misplaced) = (unsettled, misplaced_count(positions))
     for turn in 0..unsettled.size {
-      invariant is_permutation(items, old items)
       invariant 0 <= kept <= turn, unsettled.size == turns.size
       invariant every at in 0..scanned {
         positions[at] == at or unsettled[..kept].has(at) or unsettled[turn..].has(at)

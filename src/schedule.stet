@@ -110,6 +110,8 @@ inline fn Schedule.fill_slot(edit self, edit resting: [u32], position: u32, slot
   claim @filled == position + 1
 
   if resting[slot] != nobody { @offer_next(resting[slot]) }
+
+  // The slot's last seller is no longer resting.
   prove @rests_are(resting.with_item_at(slot, nobody), slot) by {
     if resting[slot] != nobody { offering_ends_rest(old self, self, resting, slot) }
   }
@@ -118,7 +120,6 @@ inline fn Schedule.fill_slot(edit self, edit resting: [u32], position: u32, slot
   proof someone_has_rested(self, others, slot)
   resting[slot] = @place_best(position, slot)
   proof placing_starts_rest(offered, self, others, resting, slot)
-  proof same_places_stay_fair(old self, offered, offered.promised_end(), offered.promised_end())
   proof placing_is_fair(offered, self, others, slot, resting[slot])
 }
 

@@ -270,7 +270,6 @@ pub proof fn mended_round_leaves_room(round: Round, places: [Int], cut: Int) {
     round.end() - cut,
   )
 
-  round_is_inside(round)
   prove every rank in 0..places.size {
     left = left_from(board.sellers, rank)
     (places[rank] < cut or left == round.rounds)

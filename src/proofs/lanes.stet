@@ -385,11 +385,6 @@ proof fn picking_keeps_runs(pass: Pass, runs: [Run], queues: [List<Int>], lane: 
   prove after.board.continues(pass.board)
   prove every other in pass.first_run..runs.size { after.has_run(other, runs[other], joined) } by {
     prove pass.has_run(other, runs[other], queues)
-    if other < run {
-      prove pass.starts[other + 1] <= pass.starts[run]
-    } else if other > run {
-      prove pass.starts[run + 1] <= pass.starts[other]
-    }
   }
 
   prove every other in 0..pass.board.distance { after.has_queue(other, joined[other]) } by {
@@ -456,7 +451,6 @@ proof fn lane_is_allowed<K: Exact + Equal>(
     board.allows(pass.cut().seller(run), first) and owners[first] == sellers[run]
   }
 
-  common_bit(owned, all_lanes)
   if (owned & all_lanes) != 0 {
     lowest_bit(owned)
     prove first < board.distance and owners[first] == sellers[run]

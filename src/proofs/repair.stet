@@ -285,7 +285,6 @@ proof fn one_more_slot_is_taken(round: Round, before: [Item], due: [Item], cut: 
 
   claim round.has_due(ranks_of(due), cut)
 
-  boards.positions_differ(board, rank)
   prove due == before or ranks_of(due) == ranks_of(before) + [rank]
 }
 
@@ -321,12 +320,6 @@ proof fn sorting_keeps_due(
 
   claim are_in_runs(due, cut) and are_waiting(round, places, due, first_slot)
   claim are_due_in_order(round, places, first_slot)
-
-  prove every at in 0..unsorted.size { ranks_of(unsorted)[at] == unsorted[at].rank }
-  prove unsorted.all_distinct(item => item.rank)
-
-  permutation_distinct(due, unsorted, item => item.rank)
-  prove every item in due { unsorted.has(item) }
 }
 
 spec fn took_later_slot(
