@@ -57,13 +57,14 @@ To repeat them, run `stet build bench/main.stet -o tmp/bench && tmp/bench large 
 | 10 sellers, or a crowded seller at either end | 0.15 to 0.3 s |
 | Sorted by seller, or mostly from one seller | 0.3 to 0.4 s |
 | A million sellers, kept 357,142 apart | 1.3 s |
+| 15 sellers that fill nine tenths of the feed, and are all promoted | 1.4 s |
 
-**At a distance of 2 to 16,** only the sellers that are resting have queues, so no seller is hashed and the number of sellers hardly matters. A call keeps a seller and a byte for each run. It also needs 4 bytes for each position that the furthest move spans, and about 5 for each item below the first promotion. Sellers are compared often, so a number is faster than text, and borrowed text is faster than a copy. The tops of src/lanes.stet and src/promotion.stet explain the method.
+**At a distance of 2 to 16,** only the sellers that are resting have queues, so no seller is hashed and the number of sellers hardly matters. A call keeps a seller and a byte for each run. It also needs 4 bytes for each position that the furthest move spans, about 5 for each item below the first promotion, and 8 for each run that's queued. With fewer sellers than the distance, most runs can be queued at once. Sellers are compared often, so a number is faster than text, and borrowed text is faster than a copy. The tops of src/lanes.stet and src/promotion.stet explain the method.
 
-**At any other distance,** or with about 2^31 items or more, every seller is counted in a Map and has a queue. That needs 4 to 6 bytes for each item, and some tens of bytes for each seller. The top of src/schedule.stet explains it.
+**At any other distance,** or with about 2^31 items or more, every seller is counted in a Map and has a queue. That needs 4 to 6 bytes for each item, and some tens of bytes for each seller. The top of src/schedule.stet explains it. A feed at a small distance is finished this way too, if its promotions would take more than one pass over it.
 
 ## What's proved
-These are the claims on `by_seller`, in the words of src/rules.stet. They hold for every feed of up to 2^32 - 1 items, at every distance, on both paths.
+These are the claims on `by_seller`, in the words of src/rules.stet. They hold on both paths, for every feed of up to 2^32 - 1 items and at every distance. proved.stet shows that all such calls are accepted.
 
 - No item is lost or repeated, and each seller's items keep their order.
 - If the report says `:met`, the feed has the spacing. Otherwise it has the distance `achieved`, and no order at all has a wider one. So the spacing is met whenever it can be.
@@ -72,16 +73,18 @@ These are the claims on `by_seller`, in the words of src/rules.stet. They hold f
 - Each field of the report is what the table above says.
 - A call finishes, and doesn't panic.
 
-**Where the proofs stop.** They're made for the types that this project's programs use: sellers that are an Int, a u64 or borrowed text, and a `seller_of` that reads a field. Other types run the same code. The claims say nothing of a `seller_of` that changes something, or of running out of memory.
+**Where the proofs stop.** They're made for the types that this project's programs use: sellers that are an Int, a u64 or text (owned or borrowed), and a `seller_of` that reads a field. Other types run the same code. The claims say nothing of a `seller_of` that changes something, or of running out of memory.
 
-`stet add` says that the package has 7 calls of `panic`, 154 unproved guards and 7 loops that may not end. It counts those without using the claims, and the last claim above rules them all out. They stay in the build as run-time checks. To rule them out for your own types, write `claim never panics` and `claim terminates` on your function that calls `by_seller`. Proving those takes a few minutes. A program with no such claim has nothing to prove.
+`stet add` says that the package has 7 calls of `panic`, 156 unproved guards and 7 loops that may not end. It counts those without using the claims, and the last claim above rules them all out. They stay in the build as run-time checks. To rule them out for your own types, write `claim never panics` and `claim terminates` on your function that calls `by_seller`. Proving those takes a few minutes. A program with no such claim has nothing to prove. But `must not panic` doesn't use the claims either, so a release refuses a call under that line. `must only panic explicitly` allows it.
 
 **Reading the proofs.** Both paths prove `Outcome.is_right`, in src/outcome.stet. Start the wide one at src/proofs/schedule.stet. The narrow one is tied to the model in src/board.stet, and src/lateness.stet, src/settling.stet and src/fairness.stet explain its promotions. `stet doc FILE --code` prints a file without its proofs.
 
 ## What's only tested
 - That `seller_of` is called once for each item, in ranked order.
+- That sellers of other types, such as variants and tuples, get the same order and report.
+- That a call takes at most ten times as long as a sort, on 49 feeds of 3 million items (test/speed.stet).
 - That a program can be released with other types, such as items that hold a file, without proving anything (test/importer.sh).
 
 The tests also check the order without using the claims' words. It's compared with a brute-force search on every feed of up to 7 items, and with a plain version on random feeds of up to a few hundred. The two paths are compared on feeds of up to 10,000. test/scale.stet checks every pick and the whole report on feeds of 3 million.
 
-Time and memory are only measured by hand. That the distance is at least 1 and the feed isn't too long are checked at run time, with a panic.
+The times and memory above are only measured by hand. That the distance is at least 1 and the feed isn't too long are checked at run time, with a panic.
