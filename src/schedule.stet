@@ -1,10 +1,14 @@
 // Decides each item's position, by filling the feed from the top with the best item allowed.
 //
-// The feed is cut into rounds of `distance` slots, counted from the bottom, so only the top round
-// can be short. A seller fits at most one item in a round, so one that has as many items left as
-// there are rounds is *due*: it has to appear in this round. Any rested seller may take a slot
-// until the round has only as many slots left as due sellers, and from then on only those may.
-// That's the last moment to promote them, so no item is ever passed over needlessly.
+// The spacing has to last down to a *goal*, which may be the whole feed. That stretch is cut into
+// rounds of `distance` slots, counted from its bottom, so only the top round can be short. A seller
+// fits at most one item in a round, so one that has an item for every round that's left is *due*:
+// it can appear in this round at no cost to the later ones. Those can only spare so many items, so
+// a round needs some of the due sellers, and all of them if the goal is the whole feed. Any rested
+// seller may take a slot until the round has only that many slots left, and from then on only due
+// ones may. That's the last moment to promote them, so no item is ever passed over needlessly.
+//
+// Past the goal nobody is promoted, and the distance narrows whenever no seller has rested.
 
 part proofs/schedule
 
@@ -13,6 +17,7 @@ import ./passing { is_fair, passes_fairly }
 import ./queues { Queues, end_of_queue, max_items, next_from }
 import ./rank_set { RankSet }
 import ./rules { count_from, is_reordering, keeps_apart, left_from }
+import ./supply
 
 const nobody: u32 = 0xffff_ffff
 
@@ -35,8 +40,9 @@ type Schedule {
   offers: RankSet,
   // Those of the offers that come from due sellers.
   due_offers: RankSet,
-  // How many due sellers have yet to appear in this round, including any that are resting.
-  due_count: Int = 0,
+  // How many more due sellers have to appear in this round. It's negative if there are items to
+  // spare even without them.
+  due_count: Int,
   // This includes the current round.
   rounds_left: Int,
   // For each number of rounds left, a list of the sellers that could first be due then.
@@ -48,16 +54,26 @@ type Schedule {
   lists: ProofOnly<Lists>,
 }
 
-// Returns the new position of each rank.
-internal fn positions(take queues: Queues, distance: Int) -> List<u32> {
+pub data Placement {
+  // The new position of each rank.
+  positions: List<u32>,
+  // How many positions at the top keep the distance, and the distance that all of them keep.
+  spaced_top: Size,
+  achieved: Int,
+}
+
+internal fn place(take queues: Queues, distance: Int, goal: Size) -> Placement {
   require 1 <= distance <= queues.links.size
   proved require queues.is_threaded() and fits_in_rounds(queues, distance)
 
-  claim is_reordering(result) and keeps_apart(result, old queues.numbers, distance)
-  claim is_fair(result, old queues.numbers, distance, result.size)
+  claim is_reordering(result.positions)
+  claim keeps_apart(result.positions, old queues.numbers, result.achieved)
+  claim if goal == result.positions.size {
+    result.achieved == distance and is_fair(result.positions, old queues.numbers, distance, goal)
+  }
 
   size = queues.links.size
-  var schedule = Schedule.new(queues, size.ceil_div(distance), proof_only(distance))
+  var schedule = Schedule.new(queues, goal, goal.ceil_div(distance), proof_only(distance))
 
   // Who took each slot of the round before. A seller has rested when its slot comes around again.
   var resting = List.filled(distance, nobody)
@@ -77,7 +93,7 @@ internal fn positions(take queues: Queues, distance: Int) -> List<u32> {
     spec unchecked = schedule
     schedule.find_due_sellers()
     proof same_places_stay_fair(unchecked, schedule, position, schedule.promised_end())
-    slots = size - position - (schedule.rounds_left - 1) * distance
+    slots = goal - position - (schedule.rounds_left - 1) * distance
     for slots_after in reverse 0..slots {
       invariant schedule.numbers == old queues.numbers, schedule.distance == distance
       invariant schedule.is_in_round() and schedule.rests_are(resting, slots_after - 1)
@@ -93,9 +109,31 @@ internal fn positions(take queues: Queues, distance: Int) -> List<u32> {
     schedule.rounds_left -= 1
   }
 
+  resting.reverse()
+  (spaced_top, achieved) = schedule.fill_past_goal(Deque.of(resting), goal)
   prove every rank in 0..size { schedule.is_placed(rank) }
   prove schedule.places() == schedule.entries
-  take schedule.entries
+  Placement { positions: take schedule.entries, spaced_top, achieved }
+}
+
+// `resting` has the sellers of the latest positions, from the top down, so its size is the distance
+// that's being kept. Returns the spaced top's length, and what's left of that distance.
+fn Schedule.fill_past_goal(edit self, take resting: Deque<u32>, goal: Size) -> (Size, Int) {
+  var spaced_top: Size = @entries.size, position: Size = goal
+  while position < @entries.size {
+    rested = resting.pop_front() else panic("a seller with items left offers one or is resting")
+    if rested != nobody { @offer_next(rested) }
+
+    if @offers.best() is some(rank) {
+      resting.push_back(@place_offer(rank, u32(position)))
+      position += 1
+    } else {
+      // The next seller's rest is cut short, so from here on the sellers take turns.
+      spaced_top = min(spaced_top, position)
+    }
+  }
+
+  (spaced_top, resting.size)
 }
 
 inline fn Schedule.fill_slot(edit self, edit resting: [u32], position: u32, slot: Int) {
@@ -133,7 +171,12 @@ pub spec fn fits_in_rounds(queues: Queues, distance: Int) -> Bool {
       <= queues.links.size - (rounds - 1) * distance
 }
 
-fn Schedule.new(take queues: Queues, rounds: Int, distance: ProofOnly<Int>) -> Schedule {
+fn Schedule.new(
+  take queues: Queues,
+  goal: Size,
+  rounds: Int,
+  distance: ProofOnly<Int>,
+) -> Schedule {
   proved require queues.is_threaded(),
     rounds >= 1,
     every queue in queues.sellers { queue.size <= rounds }
@@ -152,6 +195,7 @@ fn Schedule.new(take queues: Queues, rounds: Int, distance: ProofOnly<Int>) -> S
     }),
     offers: RankSet.new(size),
     due_offers: RankSet.new(size),
+    due_count: goal - supply.for_rounds(sellers, rounds),
     rounds_left: rounds,
     numbers,
     distance,
@@ -170,8 +214,9 @@ fn Schedule.new(take queues: Queues, rounds: Int, distance: ProofOnly<Int>) -> S
         and schedule.offers.holds(schedule.sellers[other].offered) == (other < number)
     }
 
-    schedule.to_check.grow_to(Int(queue.size) + 1, nobody)
-    schedule.check_later(u32(number), queue.size)
+    first_due = min(Int(queue.size), rounds)
+    schedule.to_check.grow_to(first_due + 1, nobody)
+    schedule.check_later(u32(number), first_due)
     schedule.offer_next(u32(number))
   }
 
@@ -209,7 +254,7 @@ fn Schedule.find_due_sellers(edit self) {
     spec buckets = @lists.buckets
     proof all_are_found(old @sellers, buckets, @rounds_left)
     seller = @sellers[number]
-    if seller.left == @rounds_left {
+    if seller.left >= @rounds_left {
       @due_count += 1
       if @offers.has(seller.offered) { @due_offers.add(seller.offered) }
     }
@@ -264,7 +309,7 @@ inline fn Schedule.offer_next(edit self, number: u32) {
   seller.offered = rank
   seller.next = replace(edit @entries[rank], number)
   @offers.add(rank)
-  if seller.left == @rounds_left { @due_offers.add(rank) }
+  if seller.left >= @rounds_left { @due_offers.add(rank) }
 }
 
 // Gives the position to the best item allowed, and returns its seller's number.
@@ -277,16 +322,21 @@ inline fn Schedule.place_best(edit self, position: u32, slots_after: Int) -> u32
 
   best = if @due_count > slots_after { @due_offers.best() } else { @offers.best() }
   rank = best else panic("some seller has rested, since the counts allow the distance")
+  if @sellers[@entries[rank]].left >= @rounds_left {
+    @due_offers.remove(rank)
+    @due_count -= 1
+  }
+
+  @place_offer(rank, position)
+}
+
+// Returns the number of the item's seller.
+inline fn Schedule.place_offer(edit self, rank: u32, position: u32) -> u32 {
   number = replace(edit @entries[rank], position)
   @offers.remove(rank)
   @filled = proof_only(position + 1)
 
   edit seller = @sellers[number]
-  if seller.left == @rounds_left {
-    @due_offers.remove(rank)
-    @due_count -= 1
-  }
-
   seller.left -= 1
   @entries.prefetch(seller.next)  // This can be far down the feed, so it's fetched during the rest.
   number

@@ -1,10 +1,11 @@
 import ./crowding { Crowding }
 import ./model
+import ./top_model
 
 fn positions_for(feed: [u8], distance: Int) -> List<u32> {
   require counts_allow(feed, distance)
 
-  positions(Queues.of(feed, seller => seller), distance)
+  place(Queues.of(feed, seller => seller), distance, feed.size).positions
 }
 
 // The schedule's real caller is proved to meet this.
@@ -26,6 +27,25 @@ test "every small feed gets the best order that a search can find" {
     for distance in 1..=feed.size {
       order = model.best_order(feed, distance) else break
       expect positions_for(feed, distance) == model.positions_in(order)
+    }
+  }
+}
+
+test "past the goal, the spacing lasts while it can, and then the sellers take turns" {
+  expect place(Queues.of("abyyyzzz".bytes, seller => seller), 4, 0)
+    == Placement { positions: [0, 1, 2, 4, 6, 3, 5, 7], spaced_top: 4, achieved: 2 }
+}
+
+test "every small feed that can't meet the distance gets the best order for each goal" {
+  for feed in model.all_feeds(each(1..=7)) {
+    for distance in 1..=feed.size {
+      longest = top_model.longest_top(feed, distance, [])
+      if longest == feed.size { continue }
+
+      for goal in 0..=longest {
+        placement = place(Queues.of(feed, seller => seller), distance, goal)
+        expect placement.positions == model.positions_in(top_model.best_order(feed, distance, goal))
+      }
     }
   }
 }

@@ -48,7 +48,7 @@ internal fn spread_queued<T>(edit items: [T], wanted: Int, take queues: Queues) 
     } else {
       proof counts.single_items_are_spaced(crowding, outcome.sellers, achieved)
       proof room_means_rounds_fit(queues, crowding, achieved)
-      schedule.positions(queues, achieved)
+      schedule.place(queues, achieved, items.size).positions
     }
 
     outcome.movement = Movement.of(positions)
