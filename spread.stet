@@ -7,7 +7,7 @@ part src/proofs/spread
 
 import ./src/counting
 import ./src/narrow
-import ./src/outcome { Outcome }
+import ./src/outcome { Fallback, Outcome }
 import ./src/passing
 import ./src/queues
 import ./src/reorder
@@ -24,14 +24,26 @@ pub const max_items: Int = queues.max_items
 // a distance of 3 leaves two other items in between.
 pub type Distance = Int where it >= 1
 
+// How many positions at the top of a feed matter most. It may exceed the feed's length.
+pub type Depth = Int where it >= 0
+
 pub data Report { spacing: Spacing, movement: Movement }
 pub type Spacing = met | short(Shortfall)
 pub type Movement = reorder.Movement
 
+pub data TopReport {
+  spacing: Spacing,
+  movement: Movement,
+  // The length of the feed's longest opening stretch that meets the wanted distance. It may be more
+  // or less than the depth.
+  spaced_top: Size,
+}
+
 // No order could meet the wanted distance.
 pub data Shortfall {
   wanted: Distance,
-  // The least distance that's now between two items from one seller. No order has a wider one.
+  // The least distance that's now between two items from one seller. After by_seller, no order has
+  // a wider one.
   achieved: Distance,
   // The seller with the most items is the cause. This is where its first item is now.
   crowded_position: Size,
@@ -93,18 +105,49 @@ pub fn by_seller<T, K: Key + Copy>(
   claim never panics
   claim terminates
 
-  outcome = if narrow.can_spread(items.size, min_distance) {
-    narrow.spread(edit items, min_distance, narrow.promotion_budget(items.size), seller_of)
-  } else {
-    wide.spread(edit items, min_distance, seller_of)
-  }
-
+  outcome = spread_items(edit items, min_distance, :widest, seller_of)
   proof keeps_promises(outcome, min_distance, ranked, items.map(seller_of))
-  Outcome { achieved, movement, crowded_position, crowded_count, .. } = outcome
-  if achieved == min_distance { return Report { spacing: :met, movement } }
+  Report { spacing: spacing_of(outcome, min_distance), movement: outcome.movement }
+}
 
-  shortfall = Shortfall { wanted: min_distance, achieved, crowded_position, crowded_count }
-  Report { spacing: :short(shortfall), movement }
+// Gives the same order as by_seller if the whole feed can meet min_distance. If it can't, the full
+// distance is kept through the first `depth` positions, or as far down as any order keeps it, and
+// each of those gets the best item that leaves that possible. Below them nobody is promoted, and
+// the spacing lasts until every remaining seller is too close. From there on they take turns.
+//
+// seller_of is called once for each item, before anything moves.
+pub fn top_by_seller<T, K: Key + Copy>(
+  edit items: [T],
+  min_distance: Distance,
+  depth: Depth,
+  seller_of: fn(T) -> K,
+) -> TopReport {
+  require items.size <= max_items
+
+  outcome = spread_items(edit items, min_distance, :top(min(depth, items.size)), seller_of)
+  spacing = spacing_of(outcome, min_distance)
+  spaced_top = if spacing is :met { items.size } else { outcome.spaced_top }
+  TopReport { spacing, movement: outcome.movement, spaced_top }
+}
+
+fn spread_items<T, K: Key + Copy>(
+  edit items: [T],
+  wanted: Distance,
+  fallback: Fallback,
+  seller_of: fn(T) -> K,
+) -> Outcome {
+  if narrow.can_spread(items.size, wanted) {
+    narrow.spread(edit items, wanted, fallback, narrow.promotion_budget(items.size), seller_of)
+  } else {
+    wide.spread(edit items, wanted, fallback, seller_of)
+  }
+}
+
+fn spacing_of(outcome: Outcome, wanted: Distance) -> Spacing {
+  Outcome { achieved, crowded_position, crowded_count, .. } = outcome
+  if achieved == wanted { return :met }
+
+  :short(Shortfall { wanted, achieved, crowded_position, crowded_count })
 }
 
 // Which order a feed gets. `ranked` has its sellers before the items moved, and `sellers`

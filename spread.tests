@@ -195,3 +195,47 @@ test "each item is asked for its seller once, in ranked order" {
 
   expect asked == order.sorted()
 }
+
+fn top_letters(feed: Str, distance: Int, depth: Int) -> (Text, TopReport) {
+  var letters = copy feed.bytes
+  report = top_by_seller(edit letters, distance, depth, letter => letter)
+  (letters.utf8_lossy(), report)
+}
+
+fn top_report(spacing: Spacing, spaced_top: Size, moves: (Int, Int, Int, Int)) -> TopReport {
+  (items_moved, total_distance, furthest_up, furthest_down) = moves
+  movement = Movement { items_moved, total_distance, furthest_up, furthest_down }
+  TopReport { spacing, movement, spaced_top }
+}
+
+fn short(wanted: Distance, achieved: Distance, position: Size, count: Size) -> Spacing {
+  :short(Shortfall { wanted, achieved, crowded_position: position, crowded_count: count })
+}
+
+test "a feed that can meet the distance does, whatever the depth" {
+  expect top_letters("abcdzzz", 3, 1) == ("zabzcdz", top_report(:met, 7, (6, 12, 4, 2)))
+  expect top_letters("", 3, 5) == ("", top_report(:met, 0, (0, 0, 0, 0)))
+}
+
+test "a crowded seller is promoted only as far as the depth needs" {
+  expect top_letters("abcdzzzz", 3, each(0, 5))
+    == ("abcdzzzz", top_report(short(3, 1, 4, 4), 5, (0, 0, 0, 0)))
+  expect top_letters("abcdzzzz", 3, 6)
+    == ("abzcdzzz", top_report(short(3, 1, 2, 4), 6, (3, 4, 2, 1)))
+  expect top_letters("abcdzzzz", 3, each(7, 100, Int.max_value()))
+    == ("zabzcdzz", top_report(short(3, 1, 0, 4), 7, (6, 12, 4, 2)))
+}
+
+test "the spacing goes on past the depth while some item is allowed" {
+  expect top_letters("aabbccddeeffzzzzzzzzzz", 4, 8)
+    == ("abcdabcdefzefzzzzzzzzz", top_report(short(4, 1, 10, 10), 11, (10, 18, 3, 3)))
+}
+
+test "once no item is allowed, the remaining sellers take turns" {
+  expect top_letters("abyyyzzz", 4, 0)
+    == ("abyzyzyz", top_report(short(4, 2, 2, 3), 4, (4, 6, 2, 2)))
+  expect top_letters("abyyyzzz", 4, 6)
+    == ("yzabyzyz", top_report(short(4, 2, 0, 3), 6, (7, 14, 4, 2)))
+  expect top_letters("aaaabbbcc", 20, 5)
+    == ("abcabcaba", top_report(short(20, 2, 0, 4), 3, (8, 24, 5, 5)))
+}

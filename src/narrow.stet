@@ -1,12 +1,12 @@
 // Spreads a feed to a small distance. It goes over the items twice: once to read their runs and
-// give those lanes, and once to move them. If the promotions would take too long, wide.stet
-// finishes the job, with the sellers that were read here.
+// give those lanes, and once to move them. If the promotions would take too long, or only the top
+// is to be spaced, wide.stet finishes the job, with the sellers that were read here.
 
 import ./board { Board }
 import ./crowding as counts
 import ./lanes as picking { Lanes }
 import ./majority
-import ./outcome { Outcome }
+import ./outcome { Fallback, Outcome }
 import ./promotion { Tail }
 import ./queues as seller_queues { Queue, Queues, end_of_queue, next_from }
 import ./reorder { Movement }
@@ -34,6 +34,7 @@ pub fn promotion_budget(item_count: Size) -> Size { max(item_count, 4096) }
 pub fn spread<T, K: Key + Copy>(
   edit items: [T],
   wanted: SmallDistance,
+  fallback: Fallback,
   budget: Size,
   seller_of: fn(T) -> K,
 ) -> Outcome {
@@ -44,9 +45,9 @@ pub fn spread<T, K: Key + Copy>(
   claim numbers_stand_for(result.sellers, (old items).map(seller_of))
 
   Plan { order, crowded, cut, board } = if wanted <= 8 {
-    plan_for<T, K, 8>(items, wanted, budget, seller_of)
+    plan_for<T, K, 8>(items, wanted, fallback, budget, seller_of)
   } else {
-    plan_for<T, K, max_lanes>(items, wanted, budget, seller_of)
+    plan_for<T, K, max_lanes>(items, wanted, fallback, budget, seller_of)
   }
 
   match take order {
@@ -75,7 +76,7 @@ pub fn spread<T, K: Key + Copy>(
       reorder.apply(edit items, positions)
       outcome
     }
-    :undecided(queues) => wide.spread_queued(edit items, wanted, queues)
+    :undecided(queues) => wide.spread_queued(edit items, wanted, fallback, queues)
   }
 }
 
@@ -115,6 +116,7 @@ spec fn is_laid_out(distance: Int, runs: [Run], tail: Tail, cut: Cut, board: Boa
 fn plan_for<T: Any, K: Key + Copy, width>(
   items: [T],
   wanted: SmallDistance,
+  fallback: Fallback,
   budget: Size,
   seller_of: fn(T) -> K,
 ) -> Plan {
@@ -143,11 +145,7 @@ fn plan_for<T: Any, K: Key + Copy, width>(
         cut,
         board,
       }
-      :over_budget => {
-        queues = Queues.of(feed.item_sellers(), seller => seller)
-        return Plan { order: :undecided(queues), crowded, cut, board }
-      }
-      :too_crowded(crowding) => {
+      :too_crowded(crowding) if fallback is :widest => {
         crowded = crowding.longest
         proof counts.limits_of(crowding, cut.sellers, distance)
         widest = crowding.widest_distance(wanted)
@@ -161,6 +159,10 @@ fn plan_for<T: Any, K: Key + Copy, width>(
         lanes = Lanes.new(widest, feed.sellers[0], cut)
         proof picking.new_keeps_to_board(lanes, feed.sellers, feed.runs, longest)
         lanes.advance(feed.sellers, edit feed.runs, () => {})
+      }
+      :too_crowded(_) | :over_budget => {
+        queues = Queues.of(feed.item_sellers(), seller => seller)
+        return Plan { order: :undecided(queues), crowded, cut, board }
       }
     }
   }

@@ -6,12 +6,12 @@ import ./wide
 fn expect_plain_answer(sellers: [Int], distance: SmallDistance) {
   ranks = List.filled_by(sellers.size, rank => rank)
   var plain_order = copy ranks
-  plain = wide.spread(edit plain_order, distance, rank => sellers[rank])
+  plain = wide.spread(edit plain_order, distance, :widest, rank => sellers[rank])
 
   // These budgets allow the promotions no pass, at least one, and all that they could need.
   for passes in [0, 1, max_lanes] {
     var order = copy ranks, asked = List<Int>()
-    outcome = spread(edit order, distance, passes * sellers.size, rank => {
+    outcome = spread(edit order, distance, :widest, passes * sellers.size, rank => {
       asked.push(rank)
       sellers[rank]
     })

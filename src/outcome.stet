@@ -4,12 +4,18 @@ import ./rules {
   alternates, is_most_crowded, is_reordering, is_spaced, is_unmoved, is_widest, keeps_apart,
 }
 
+// What a feed gets if no order meets the wanted distance: the widest distance throughout, or the
+// wanted one down to a depth.
+pub type Fallback = widest | top(Size)
+
 // What became of a feed. The crowded seller is only known if the wanted distance wasn't achieved.
 pub data Outcome {
   achieved: Int,
   movement: Movement = Movement {},
   crowded_position: Size = 0,
   crowded_count: Size = 0,
+  // This is only known if the feed fell back to spacing its top.
+  spaced_top: Size = 0,
   // For proofs: each rank's seller as a number, and where that item went.
   sellers: ProofOnly<List<Int>>,
   positions: ProofOnly<List<Int>>,

@@ -2,13 +2,19 @@
 
 import ./crowding as counts { Crowding }
 import ./majority
-import ./outcome { Outcome }
-import ./queues as seller_queues { Queues }
+import ./outcome { Fallback, Outcome }
+import ./queues as seller_queues { Queue, Queues }
 import ./reorder { Movement }
 import ./rules { is_moved, numbers_stand_for }
-import ./schedule
+import ./schedule { Placement }
+import ./supply
 
-pub fn spread<T, K: Key + Copy>(edit items: [T], wanted: Int, seller_of: fn(T) -> K) -> Outcome {
+pub fn spread<T, K: Key + Copy>(
+  edit items: [T],
+  wanted: Int,
+  fallback: Fallback,
+  seller_of: fn(T) -> K,
+) -> Outcome {
   require items.size <= seller_queues.max_items, wanted >= 1
 
   claim is_permutation(items, old items)
@@ -17,10 +23,15 @@ pub fn spread<T, K: Key + Copy>(edit items: [T], wanted: Int, seller_of: fn(T) -
   claim never panics
   claim terminates
 
-  spread_queued(edit items, wanted, Queues.of(items, seller_of))
+  spread_queued(edit items, wanted, fallback, Queues.of(items, seller_of))
 }
 
-internal fn spread_queued<T>(edit items: [T], wanted: Int, take queues: Queues) -> Outcome {
+internal fn spread_queued<T>(
+  edit items: [T],
+  wanted: Int,
+  fallback: Fallback,
+  take queues: Queues,
+) -> Outcome {
   proved require queues.are_complete(items.size), wanted >= 1
 
   claim is_permutation(items, old items)
@@ -37,6 +48,10 @@ internal fn spread_queued<T>(edit items: [T], wanted: Int, take queues: Queues) 
   crowding = Crowding.of(queues) else return outcome
   proof counts.limits_of(crowding, queues.numbers, wanted)
   achieved = crowding.widest_distance(wanted)
+  if achieved < wanted and fallback is :top(depth) {
+    return spread_top(edit items, wanted, depth, queues, crowding.longest)
+  }
+
   proof counts.limits_of(crowding, queues.numbers, achieved + 1)
   has_majority = achieved == 1 and wanted > 1
 
@@ -57,6 +72,31 @@ internal fn spread_queued<T>(edit items: [T], wanted: Int, take queues: Queues) 
     reorder.apply(edit items, positions)
   }
 
+  outcome
+}
+
+fn spread_top<T>(
+  edit items: [T],
+  wanted: Int,
+  depth: Size,
+  take queues: Queues,
+  crowded: Queue,
+) -> Outcome {
+  // No two items can be the feed's length apart, so any wider distance asks the same of them.
+  distance = min(wanted, items.size)
+  goal = supply.longest_top(queues.sellers, distance, depth)
+  Placement { positions, spaced_top, achieved } = schedule.place(queues, distance, goal)
+  outcome = Outcome {
+    achieved,
+    movement: Movement.of(positions),
+    crowded_position: positions[crowded.first],
+    crowded_count: crowded.size,
+    spaced_top,
+    sellers: proof_only(old queues.numbers),
+    positions: proof_only(positions),
+  }
+
+  reorder.apply(edit items, positions)
   outcome
 }
 
