@@ -1,5 +1,6 @@
 import random
 import ./src/model
+import ./src/top_model
 
 // Each letter is an item, and is also its seller.
 fn spread_letters(feed: Str, distance: Distance) -> Text {
@@ -73,6 +74,10 @@ fn expect_same_answer<K: Key + Copy>(sellers: [Int], distance: Distance, named: 
   var order = List.filled_by(sellers.size, rank => rank)
   report = by_seller(edit order, distance, rank => named(sellers[rank]))
   expect (order, report) == spread_ranks(sellers, distance)
+
+  order.sort()
+  top = top_by_seller(edit order, distance, 800, rank => named(sellers[rank]))
+  expect (order, top) == top_ranks(sellers, distance, 800)
 }
 
 test "part of a list can be spread by itself" {
@@ -150,6 +155,13 @@ fn Report.distance_kept(self, wanted: Int) -> Int {
 // The rules of NOTES.md that can be checked without a search.
 fn expect_rules(sellers: [Int], distance: Distance) {
   (order, report) = spread_ranks(sellers, distance)
+  expect_true_report(sellers, distance, order, report)
+
+  // Spreading it again changes nothing.
+  expect spread_ranks(order.map(rank => sellers[rank]), distance).0 == order.sorted()
+}
+
+fn expect_true_report(sellers: [Int], distance: Distance, order: [Int], report: Report) {
   ranks = List.filled_by(sellers.size, rank => rank)
   expect order.sorted() == ranks
 
@@ -180,9 +192,6 @@ fn expect_rules(sellers: [Int], distance: Distance) {
     furthest_up: -(drops.min() else 0),
     furthest_down: drops.max() else 0,
   }
-
-  // Spreading it again changes nothing.
-  expect spread_ranks(order.map(rank => sellers[rank]), distance).0 == ranks
 }
 
 test "each item is asked for its seller once, in ranked order" {
@@ -238,4 +247,78 @@ test "once no item is allowed, the remaining sellers take turns" {
     == ("yzabyzyz", top_report(short(4, 2, 0, 3), 6, (7, 14, 4, 2)))
   expect top_letters("aaaabbbcc", 20, 5)
     == ("abcabcaba", top_report(short(20, 2, 0, 4), 3, (8, 24, 5, 5)))
+}
+
+fn top_ranks(sellers: [Int], distance: Distance, depth: Depth) -> (List<Int>, TopReport) {
+  var order = List.filled_by(sellers.size, rank => rank)
+  report = top_by_seller(edit order, distance, depth, rank => sellers[rank])
+  (order, report)
+}
+
+// Checks what doesn't need a search, and returns the order.
+fn checked_top_order(sellers: [Int], distance: Distance, depth: Depth) -> List<Int> {
+  (order, top) = top_ranks(sellers, distance, depth)
+  report = Report { spacing: top.spacing, movement: top.movement }
+  expect_true_report(sellers, distance, order, report)
+
+  feed = order.map(rank => sellers[rank])
+  too_close = List.filled_by(feed.size, at => feed[..at].last_items(distance - 1).has(feed[at]))
+  expect top.spaced_top == (too_close.find(true) else feed.size)
+
+  whole = spread_ranks(sellers, distance)
+  if whole.1.spacing is :met { expect (order, report) == whole }
+  order
+}
+
+test "every small feed gets the best spaced top, at every distance and depth" {
+  set_time_limit(120s)
+  (size, distance) = (each(0..=7), each(1..=8))
+  for feed in model.all_feeds(size) {
+    for depth in 0..=size + 1 {
+      expect checked_top_order(feed.map(Int), distance, depth)
+        == top_model.best_order(feed, distance, depth)
+    }
+  }
+}
+
+test "longer feeds get the plain version's spaced top" (seed: u32) {
+  set_time_limit(120s)
+  var rng = random.new(seed), feed = List<u8>()
+
+  // The large sellers start out at the bottom, and are too few to fill a round.
+  distance = 2 + rng.below(20)
+  for _ in 0..rng.below(40) { feed.push(u8(distance + rng.below(30))) }
+  large_sellers = 1 + rng.below(distance - 1)
+  for _ in 0..rng.below(80) { feed.push(u8(rng.below(1 + rng.below(large_sellers)))) }
+  for _ in 0..rng.below(1 + feed.size / 4) { feed.swap(rng.below(feed.size), rng.below(feed.size)) }
+
+  for depth in [rng.below(1 + feed.size), feed.size] {
+    expect checked_top_order(feed.map(Int), distance, depth)
+      == top_model.plain_order(feed, distance, depth)
+  }
+}
+
+test "a distance and a depth may both be any size" {
+  feed = each("", "a", "aa", "abc", "aabbc").bytes
+  (distance, depth) = (Int.max_value(), each(0, Int.max_value()))
+  expect checked_top_order(feed.map(Int), distance, depth)
+    == top_model.best_order(feed, distance, depth)
+}
+
+test "a bulk seller at the bottom doesn't disturb the top" {
+  var rng = random.new(1)
+  (others, bulk_seller) = (each(8200, 4000), -1)
+  sellers = List.filled_by(10_000, rank => if rank < others { rng.below(20) } else { bulk_seller })
+  expect checked_top_order(sellers, 6, 100)[..100] == spread_ranks(sellers[..others], 6).0[..100]
+}
+
+test "spacing the top also asks each item for its seller once, in ranked order" {
+  letters = each("abcabc", "bcdefghaaa", "aaaaab").repeat(each(1, 100))
+  var order = List.filled_by(letters.size, rank => rank), asked = List<Int>()
+  _ = top_by_seller(edit order, each(1, 3, 8, 40), each(0, 50), rank => {
+    asked.push(rank)
+    letters.bytes[rank]
+  })
+
+  expect asked == order.sorted()
 }

@@ -27,6 +27,14 @@ fn main() {
   })
 
   Console.print("{feed.map(listing => listing.id)} {calls} {report.movement.items_moved}")
+
+  depth = Env.args()[0].to_int() else panic("the argument is a depth")
+  top = spread.top_by_seller(edit feed, 4, depth, listing => {
+    calls += 1
+    listing.seller
+  })
+
+  Console.print("{feed.map(listing => listing.id)} {calls} {top.spaced_top}")
 }
 END
 
@@ -36,4 +44,13 @@ if grep '^Proved' release.log; then
   exit 1
 fi
 
-test "$(out/main)" = "[0, 2, 1, 3, 4] 5 2"
+test "$(out/main 0)" = "[0, 2, 1, 3, 4] 5 2
+[0, 2, 4, 1, 3] 10 3"
+
+# A negative depth is refused with a panic, which only a built program can show.
+if out/main -1 > /dev/null 2> refusal.log; then
+  echo "a negative depth was accepted"
+  exit 1
+fi
+
+grep "doesn't meet its type's" refusal.log
