@@ -25,6 +25,7 @@ table Shape           | distance: Int {
   promoted_wide       | 20
   majority_wide       | 40
   many_promoted       | 16
+  many_take_turns     | 200_000
 }
 
 // `above` is the seller of the item that ranks just above this one.
@@ -45,6 +46,7 @@ fn Shape.seller_at(self, rank: Int, size: Int, above: Int, edit rng: random.Rng)
     :short_narrow | :short_wide => if rank < 100 { rank } else { max(rng.below(1000), 150) }
     :promoted_wide => if size - rank <= size / 10 { -1 - rank % 2 } else { rng.below(10_000) }
     :many_promoted => if rank < size / 10 { -1 - rank } else { rng.below(15) }
+    :many_take_turns => if rank < size / 2 { rng.below(100_000) } else { -1 }
     :majority_wide => if rank > 100 and rng.chance(0.7) { -1 } else { rng.below(10_000) }
   }
 }
@@ -59,6 +61,8 @@ type Problem =
   | wrong_movement
   | passed_over
   | not_alternating
+  | wrong_top
+  | top_too_short
 
 fn check(ranked: [Item], feed: [Item], wanted: Int, report: spread.Report) {
   distance = distance_kept(report, wanted)
@@ -66,11 +70,35 @@ fn check(ranked: [Item], feed: [Item], wanted: Int, report: spread.Report) {
   if movement_in(feed) != report.movement { fail Problem.wrong_movement }
 
   if report.spacing is :short(shortfall) {
-    check_shortfall(ranked, feed, wanted, shortfall)
+    counts = counts_in(ranked)
+    check_shortfall(ranked, feed, counts, wanted, shortfall)
+    most = shortfall.crowded_count
+    tied = counts.count((_, count) => count == most)
+    if (most - 1) * (distance + 1) + tied <= feed.size { fail Problem.not_widest }
     if distance == 1 { return check_alternating(feed, shortfall.crowded_count) }
   }
 
   check_picks(ranked, feed, distance)
+}
+
+// For a feed that can't meet the wanted distance.
+fn check_top(ranked: [Item], feed: [Item], wanted: Int, depth: Int, report: spread.TopReport) {
+  :short(shortfall) = report.spacing else fail Problem.wrong_spacing
+  if closest_pair(ranked, feed, wanted) != shortfall.achieved { fail Problem.wrong_spacing }
+  if movement_in(feed) != report.movement { fail Problem.wrong_movement }
+  counts = counts_in(ranked)
+  check_shortfall(ranked, feed, counts, wanted, shortfall)
+
+  top = feed[..report.spaced_top]
+  is_exact = closest_pair(ranked, top, wanted) == wanted
+    and top.last_items(wanted - 1).any(item => item.seller == feed[top.size].seller)
+  if not is_exact { fail Problem.wrong_top }
+
+  // A longer top couldn't hold more than this many items from any seller.
+  most = top.size / wanted + 1
+  if top.size < depth and counts.values().sum(count => min(count, most)) > top.size {
+    fail Problem.top_too_short
+  }
 }
 
 // The least distance between two items from one seller, up to the wanted one.
@@ -98,13 +126,20 @@ fn movement_in(feed: [Item]) -> spread.Movement {
   }
 }
 
-fn check_shortfall(ranked: [Item], feed: [Item], wanted: Int, shortfall: spread.Shortfall) {
+fn counts_in(items: [Item]) -> Map<Int, Int> {
   var counts = Map<Int, Int>()
-  for item in ranked { counts.increment(item.seller) }
-  most = counts.values().max() else fail Problem.wrong_shortfall
-  tied = counts.count((_, count) => count == most)
-  if (most - 1) * (shortfall.achieved + 1) + tied <= feed.size { fail Problem.not_widest }
+  for item in items { counts.increment(item.seller) }
+  counts
+}
 
+fn check_shortfall(
+  ranked: [Item],
+  feed: [Item],
+  counts: Map<Int, Int>,
+  wanted: Int,
+  shortfall: spread.Shortfall,
+) {
+  most = counts.values().max() else fail Problem.wrong_shortfall
   first = ranked.find_where(item => counts[item.seller] == most)
   is_right = shortfall.wanted == wanted
     and shortfall.crowded_count == most
@@ -174,6 +209,17 @@ fn distance_kept(report: spread.Report, wanted: Int) -> Int {
   if report.spacing is :short(shortfall) { shortfall.achieved } else { wanted }
 }
 
+fn spread_top(ranked: [Item], distance: spread.Distance, depth: spread.Depth) {
+  var feed = copy ranked
+  start = Clock.monotonic()
+  report = spread.top_by_seller(edit feed, distance, depth, item => item.seller)
+  time = "{(Clock.monotonic() - start).ms()} ms"
+
+  label = "  depth {depth.with_commas()}".pad_end(20)
+  Console.print("{label}{time.pad_start(9)}  spaced top {report.spaced_top.with_commas()}")
+  check_top(ranked, feed, distance, depth, report)
+}
+
 fn main() {
   size = match Env.args() {
     [] => 3_000_000
@@ -197,5 +243,8 @@ fn main() {
     moved = report.movement.items_moved.with_commas()
     Console.print("{shape.name.pad_end(20)}{time.pad_start(9)}  {kept}, {moved} moved")
     check(ranked, feed, shape.distance, report)
+    if report.spacing is :short(_) {
+      for depth in [100, size] { spread_top(ranked, shape.distance, depth) }
+    }
   }
 }

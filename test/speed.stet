@@ -17,16 +17,25 @@ fn time_to_sort() -> Duration {
   Clock.monotonic() - start
 }
 
-fn time_to_spread(take sellers: List<Int>, distance: spread.Distance) -> Duration {
-  start = Clock.monotonic()
-  _ = spread.by_seller(edit sellers, distance, seller => seller)
-  Clock.monotonic() - start
+fn check_times(sellers: [Int], distance: spread.Distance, limit: Duration) {
+  check_time(sellers, distance, limit, (edit feed) => {
+    _ = spread.by_seller(edit feed, distance, seller => seller)
+  })
+
+  for depth in [100, size] {
+    check_time(sellers, distance, limit, (edit feed) => {
+      _ = spread.top_by_seller(edit feed, distance, depth, seller => seller)
+    })
+  }
 }
 
 // Other work on the machine can only add time, so the best of three tries counts.
-fn check_time(sellers: [Int], distance: spread.Distance, limit: Duration) {
+fn check_time(sellers: [Int], distance: Int, limit: Duration, call: fn(edit List<Int>)) {
   for _ in 0..3 {
-    time = time_to_spread(copy sellers, distance)
+    var feed = copy sellers
+    start = Clock.monotonic()
+    call(edit feed)
+    time = Clock.monotonic() - start
     Console.print("distance {distance}: {time.ms()} ms, of {limit.ms()} allowed")
     if time <= limit { return }
   }
@@ -39,6 +48,9 @@ fn bulk_at_bottom() -> List<Int> {
   var rng = random.new(1)
   List.filled_by(size, rank => if rank < size / 10 { -1 - rank } else { rng.below(15) })
 }
+
+// At a huge distance all these sellers take turns, until only one is left.
+fn one_outlasts_many() -> List<Int> { List.filled_by(size, rank => min(rank / 3, size / 6)) }
 
 // A few large sellers have about as many items as the distance allows. Those are mixed in one part
 // of the feed, or of each of its waves, and every other item has a seller of its own.
@@ -55,10 +67,11 @@ fn drawn_feed(edit rng: random.Rng, distance: spread.Distance) -> List<Int> {
 
 fn main() {
   limit = time_to_sort() * sorts_allowed
-  check_time(bulk_at_bottom(), 16, limit)
+  check_times(bulk_at_bottom(), 16, limit)
+  check_times(one_outlasts_many(), size / 3, limit)
 
   var rng = random.new(1)
   for distance in [2, 3, 5, 8, 9, 12, 14, 15, 16, 17, 100, 10_000] {
-    for _ in 0..4 { check_time(drawn_feed(edit rng, distance), distance, limit) }
+    for _ in 0..4 { check_times(drawn_feed(edit rng, distance), distance, limit) }
   }
 }
