@@ -35,6 +35,8 @@ pub spec fn Queues.is_threaded(self) -> Bool {
     }
 }
 
+pub spec fn Queues.counts(self) -> [Int] { @sellers.map(queue => Int(queue.size)) }
+
 pub spec fn Queues.are_complete(self, item_count: Int) -> Bool {
   @is_threaded() and @links.size == item_count and @knows_closest()
 }

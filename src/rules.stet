@@ -174,6 +174,33 @@ pub spec fn alternates<K: Exact + Equal>(
   }
 }
 
+// Above position `end`, no two items from one seller are closer than `distance`.
+pub spec fn spaces_top<K: Exact + Equal>(
+  positions: [Int],
+  sellers: [K],
+  distance: Int,
+  end: Int,
+) -> Bool {
+  positions.size == sellers.size and every later in 0..sellers.size {
+    every earlier in 0..later {
+      if sellers[earlier] == sellers[later]
+          and positions[earlier] < end
+          and positions[later] < end {
+        (positions[later] - positions[earlier]).abs() >= distance
+      }
+    }
+  }
+}
+
+// No order at all is spaced down to `end`, even one that changes the order of a seller's items.
+pub spec fn is_top_out_of_reach<K: Exact + Equal>(sellers: [K], distance: Int, end: Int) -> Bool {
+  opaque
+
+  every positions: List<u32> {
+    not (is_reordering(positions) and spaces_top(positions, sellers, distance, end))
+  }
+}
+
 // A slip in one of these words could let a claim pass on any feed, so each is shown a wrong answer.
 pub proof fn wrong_answers_are_refused() {
   spec aab = [0, 0, 1]

@@ -186,6 +186,7 @@ fn Schedule.new(
   claim every seller in result.sellers { result.offers.holds(seller.offered) }
   claim due_in(result.sellers, rounds) == (old queues.sellers).count(queue => queue.size == rounds)
 
+  due_count = goal - supply.for_rounds(queues, rounds)
   Queues { links, sellers, numbers, .. } = take queues
   size = links.size
   var schedule = Schedule {
@@ -195,7 +196,7 @@ fn Schedule.new(
     }),
     offers: RankSet.new(size),
     due_offers: RankSet.new(size),
-    due_count: goal - supply.for_rounds(sellers, rounds),
+    due_count,
     rounds_left: rounds,
     numbers,
     distance,

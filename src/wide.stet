@@ -84,7 +84,7 @@ fn spread_top<T>(
 ) -> Outcome {
   // No two items can be the feed's length apart, so any wider distance asks the same of them.
   distance = min(wanted, items.size)
-  goal = supply.longest_top(queues.sellers, distance, depth)
+  goal = supply.longest_top(queues, distance, depth)
   Placement { positions, spaced_top, achieved } = schedule.place(queues, distance, goal)
   outcome = Outcome {
     achieved,
