@@ -8,7 +8,6 @@ part src/proofs/spread
 import ./src/counting
 import ./src/narrow
 import ./src/outcome { Fallback, Outcome }
-import ./src/passing
 import ./src/queues
 import ./src/reorder
 import ./src/rules {

@@ -7,6 +7,7 @@ import ./crowding as counts
 import ./lanes as picking { Lanes }
 import ./majority
 import ./outcome { Fallback, Outcome }
+import ./passing
 import ./promotion { Tail }
 import ./queues as seller_queues { Queue, Queues, end_of_queue, next_from }
 import ./reorder { Movement }
@@ -54,6 +55,7 @@ pub fn spread<T, K: Key + Copy>(
     :in_lanes(distance, runs, tail) => {
       (movement, crowded_position) =
         apply(edit items, distance, runs, tail, crowded.first, cut, board)
+      proof passing.fair_is_best(tail.below(board, cut.starts), cut.sellers, distance)
       Outcome {
         achieved: distance,
         crowded_position,

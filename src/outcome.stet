@@ -1,7 +1,7 @@
-import ./passing { is_fair }
 import ./reorder { Movement }
 import ./rules {
-  alternates, is_most_crowded, is_reordering, is_spaced, is_unmoved, is_widest, keeps_apart,
+  alternates, is_best, is_most_crowded, is_reordering, is_spaced, is_unmoved, is_widest,
+  keeps_apart,
 }
 
 // What a feed gets if no order meets the wanted distance: the widest distance throughout, or the
@@ -28,7 +28,7 @@ pub spec fn Outcome.is_right(self, wanted: Int) -> Bool {
     and @movement.measures(@positions, @positions.size)
     and is_widest(@sellers, @achieved, wanted)
     and (if is_spaced(@sellers, wanted) { is_unmoved(@positions) })
-    and (@achieved == 1 < wanted or is_fair(@positions, @sellers, @achieved, @sellers.size))
+    and (@achieved == 1 < wanted or is_best(@positions, @sellers, @achieved))
     and (@achieved == wanted or any first in 0..@sellers.size {
       is_most_crowded(@sellers, first, @crowded_count)
         and @positions[first] == @crowded_position

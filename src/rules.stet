@@ -201,6 +201,86 @@ pub spec fn is_top_out_of_reach<K: Exact + Equal>(sellers: [K], distance: Int, e
   }
 }
 
+// No position could have had a better item, without ending the spaced top there or above the goal.
+pub spec fn is_best_top<K: Exact + Equal>(
+  positions: [Int],
+  sellers: [K],
+  distance: Int,
+  goal: Int,
+) -> Bool {
+  opaque
+
+  every rank in 0..positions.size {
+    every better in 0..rank {
+      is_ruled_out(positions, sellers, distance, goal, better, positions[rank])
+    }
+  }
+}
+
+// No order that's the same above this position can have this item there, keep each seller's order,
+// and be spaced through both the position and the goal.
+pub spec fn is_ruled_out<K: Exact + Equal>(
+  positions: [Int],
+  sellers: [K],
+  distance: Int,
+  goal: Int,
+  rank: Int,
+  position: Int,
+) -> Bool {
+  opaque
+
+  0 <= rank < positions.size and every other: List<u32> {
+    not (is_reordering(other)
+      and agree_above(other, positions, position)
+      and other[rank] == position
+      and keeps_order(other, sellers)
+      and spaces_top(other, sellers, distance, max(goal, position + 1)))
+  }
+}
+
+// No item is allowed at this position, since every seller with items left has one too close above.
+pub spec fn is_dead_end<K: Exact + Equal>(
+  positions: [Int],
+  sellers: [K],
+  distance: Int,
+  position: Int,
+) -> Bool {
+  positions.size == sellers.size and every rank in 0..sellers.size {
+    positions[rank] < position or any above in 0..rank {
+      sellers[above] == sellers[rank] and position - distance < positions[above] < position
+    }
+  }
+}
+
+// From `start` on, each position goes to the remaining seller whose previous item is furthest up.
+pub spec fn takes_turns<K: Exact + Equal>(positions: [Int], sellers: [K], start: Int) -> Bool {
+  positions.size == sellers.size and every rank in 0..sellers.size {
+    every other in 0..sellers.size {
+      if start <= positions[rank] < positions[other] {
+        has_waited_longer(positions, sellers, rank, other)
+      }
+    }
+  }
+}
+
+// When this item is placed, its seller hasn't appeared since the other item's seller did.
+pub spec fn has_waited_longer<K: Exact + Equal>(
+  positions: [Int],
+  sellers: [K],
+  rank: Int,
+  other: Int,
+) -> Bool {
+  opaque
+
+  require 0 <= rank < sellers.size, 0 <= other < sellers.size == positions.size
+
+  any last in 0..sellers.size {
+    sellers[last] == sellers[other] and positions[last] < positions[rank] and every own in 0..rank {
+      if sellers[own] == sellers[rank] { positions[own] <= positions[last] }
+    }
+  }
+}
+
 // A slip in one of these words could let a claim pass on any feed, so each is shown a wrong answer.
 pub proof fn wrong_answers_are_refused() {
   spec aab = [0, 0, 1]

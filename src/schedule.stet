@@ -10,13 +10,17 @@
 //
 // Past the goal nobody is promoted, and the distance narrows whenever no seller has rested.
 
-part proofs/schedule
+part proofs/placing, proofs/schedule
 
+import ./choosing
 import ./counting { counts_skip }
-import ./passing { is_fair, passes_fairly }
 import ./queues { Queues, end_of_queue, max_items, next_from }
 import ./rank_set { RankSet }
-import ./rules { count_from, is_reordering, keeps_apart, left_from }
+import ./rules {
+  agree_above, count_from, has_waited_longer, is_best_top, is_dead_end, is_reordering, is_ruled_out,
+  keeps_apart, spaces_top, takes_turns,
+}
+import ./stretch { Stretch }
 import ./supply
 
 const nobody: u32 = 0xffff_ffff
@@ -29,6 +33,8 @@ type Seller {
   left: u32,
   // The following seller in its list in `to_check`.
   next_to_check: u32,
+  // For proofs: how many rounds were left when it last appeared.
+  last_round: ProofOnly<Int>,
 }
 
 type Schedule {
@@ -50,6 +56,7 @@ type Schedule {
   // For proofs: each rank's seller, the first empty position, and who is where in those lists.
   numbers: ProofOnly<List<u32>>,
   distance: ProofOnly<Int>,
+  goal: ProofOnly<Size>,
   filled: ProofOnly<Int> = proof_only(0),
   lists: ProofOnly<Lists>,
 }
@@ -62,18 +69,30 @@ pub data Placement {
   achieved: Int,
 }
 
+pub spec fn Placement.is_right(self, sellers: [Int], distance: Int, goal: Int) -> Bool {
+  is_reordering(@positions)
+    and keeps_apart(@positions, sellers, @achieved)
+    and goal <= @spaced_top <= sellers.size
+    and spaces_top(@positions, sellers, distance, @spaced_top)
+    and is_best_top(@positions, sellers, distance, goal)
+    and if @spaced_top == sellers.size {
+      @achieved == distance
+    } else {
+      1 <= @achieved < distance
+        and not keeps_apart(@positions, sellers, @achieved + 1)
+        and is_dead_end(@positions, sellers, distance, @spaced_top)
+        and takes_turns(@positions, sellers, @spaced_top)
+    }
+}
+
 internal fn place(take queues: Queues, distance: Int, goal: Size) -> Placement {
-  require 1 <= distance <= queues.links.size
-  proved require queues.is_threaded() and fits_in_rounds(queues, distance)
+  require 1 <= distance <= queues.links.size, goal <= queues.links.size
+  proved require queues.is_threaded() and supply.can_fill(queues.counts(), distance, goal)
 
-  claim is_reordering(result.positions)
-  claim keeps_apart(result.positions, old queues.numbers, result.achieved)
-  claim if goal == result.positions.size {
-    result.achieved == distance and is_fair(result.positions, old queues.numbers, distance, goal)
-  }
+  claim result.is_right(old queues.numbers, distance, goal)
 
-  size = queues.links.size
   var schedule = Schedule.new(queues, goal, goal.ceil_div(distance), proof_only(distance))
+  proof choosing.starts_best(schedule.places(), schedule.numbers, distance, goal)
 
   // Who took each slot of the round before. A seller has rested when its slot comes around again.
   var resting = List.filled(distance, nobody)
@@ -81,71 +100,59 @@ internal fn place(take queues: Queues, distance: Int, goal: Size) -> Placement {
   while schedule.rounds_left > 0 {
     spec rounds = schedule.rounds_left
 
+    invariant schedule.numbers == old queues.numbers,
+      schedule.distance == distance,
+      schedule.goal == goal
     invariant schedule.filled == position, schedule.is_sound(), resting.size == distance
-    invariant rounds >= 0, (rounds - 1) * distance < size - position <= rounds * distance
-    invariant position == 0 or size - position == rounds * distance
+    invariant rounds >= 0, (rounds - 1) * distance < goal - position <= rounds * distance
+    invariant position == 0 or goal - position == rounds * distance
     invariant schedule.is_between_rounds() and schedule.rests_are(resting, -1)
-    invariant rounds == 0
-      or due_in(schedule.sellers, rounds) <= size - position - (rounds - 1) * distance
+    invariant rounds == 0 or supply.of(schedule.counts(), rounds - 1) >= (rounds - 1) * distance
+    invariant schedule.has_been_best(distance)
     decreases schedule.rounds_left
 
-    spec round = schedule.rounds_left
     spec unchecked = schedule
     schedule.find_due_sellers()
-    proof same_places_stay_fair(unchecked, schedule, position, schedule.promised_end())
+    proof places_are_kept(unchecked, schedule)
     slots = goal - position - (schedule.rounds_left - 1) * distance
     for slots_after in reverse 0..slots {
-      invariant schedule.numbers == old queues.numbers, schedule.distance == distance
+      invariant schedule.numbers == old queues.numbers,
+        schedule.distance == distance,
+        schedule.goal == goal
+      invariant schedule.filled == position, schedule.is_sound(), resting.size == distance
+      invariant schedule.rounds_left == unchecked.rounds_left
+      invariant goal - position == (schedule.rounds_left - 1) * distance + slots_after
       invariant schedule.is_in_round() and schedule.rests_are(resting, slots_after - 1)
-      invariant schedule.due_count <= slots_after
-        and schedule.has_been_fair(schedule.promised_end())
+      invariant schedule.due_count <= slots_after and schedule.has_been_best(distance)
 
       schedule.fill_slot(edit resting, u32(position), slots_after)
       position += 1
     }
 
-    proof count_range(schedule.sellers, seller => seller.left == round)
-    proof next_round_fits(schedule.sellers, round, distance)
+    proof supply.fewer_rounds_are_full(schedule.counts(), schedule.rounds_left - 1, distance)
+    spec ended = schedule
     schedule.rounds_left -= 1
+    proof places_are_kept(ended, schedule)
   }
 
   resting.reverse()
   (spaced_top, achieved) = schedule.fill_past_goal(Deque.of(resting), goal)
-  prove every rank in 0..size { schedule.is_placed(rank) }
+  prove every seller in schedule.sellers { seller.left == 0 }
+  prove every rank in 0..schedule.entries.size { schedule.is_placed(rank) }
   prove schedule.places() == schedule.entries
   Placement { positions: take schedule.entries, spaced_top, achieved }
-}
-
-// `resting` has the sellers of the latest positions, from the top down, so its size is the distance
-// that's being kept. Returns the spaced top's length, and what's left of that distance.
-fn Schedule.fill_past_goal(edit self, take resting: Deque<u32>, goal: Size) -> (Size, Int) {
-  var spaced_top: Size = @entries.size, position: Size = goal
-  while position < @entries.size {
-    rested = resting.pop_front() else panic("a seller with items left offers one or is resting")
-    if rested != nobody { @offer_next(rested) }
-
-    if @offers.best() is some(rank) {
-      resting.push_back(@place_offer(rank, u32(position)))
-      position += 1
-    } else {
-      // The next seller's rest is cut short, so from here on the sellers take turns.
-      spaced_top = min(spaced_top, position)
-    }
-  }
-
-  (spaced_top, resting.size)
 }
 
 inline fn Schedule.fill_slot(edit self, edit resting: [u32], position: u32, slot: Int) {
   proved require @is_sound(), @is_in_round(), @rests_are(resting, slot), position == @filled
   proved require 0 <= slot < resting.size == @distance, @due_count <= slot + 1
-  proved require @numbers.size - position == (@rounds_left - 1) * @distance + slot + 1
-  proved require @has_been_fair(@promised_end())
+  proved require @goal - position == (@rounds_left - 1) * @distance + slot + 1
+  proved require @has_been_best(@distance), @goal <= @numbers.size
 
-  claim @has_been_fair(@promised_end())
+  claim @has_been_best(@distance)
   claim @is_sound(), @is_in_round(), @rests_are(resting, slot - 1), @due_count <= slot
   claim @numbers == old @numbers, @distance == old @distance, @rounds_left == old @rounds_left
-  claim @filled == position + 1
+  claim @filled == position + 1, @goal == old @goal
 
   if resting[slot] != nobody { @offer_next(resting[slot]) }
 
@@ -154,45 +161,85 @@ inline fn Schedule.fill_slot(edit self, edit resting: [u32], position: u32, slot
     if resting[slot] != nobody { offering_ends_rest(old self, self, resting, slot) }
   }
 
+  proof places_are_kept(old self, self)
   spec (offered, others) = (self, resting.with_item_at(slot, nobody))
   proof someone_has_rested(self, others, slot)
   resting[slot] = @place_best(position, slot)
   proof placing_starts_rest(offered, self, others, resting, slot)
-  proof placing_is_fair(offered, self, others, slot, resting[slot])
+  proof slot_gets_best(offered, self, slot, resting[slot])
 }
 
-// No seller has more items than there are rounds, and those that are due at once fit the top one.
-pub spec fn fits_in_rounds(queues: Queues, distance: Int) -> Bool {
-  require distance >= 1
+// `resting` has the sellers of the latest positions, from the top down, so its size is the distance
+// that's being kept. Returns the spaced top's length, and what's left of that distance.
+fn Schedule.fill_past_goal(edit self, take resting: Deque<u32>, goal: Size) -> (Size, Int) {
+  spec wanted = old @distance
 
-  rounds = queues.links.size.ceil_div(distance)
-  (every queue in queues.sellers { queue.size <= rounds })
-    and queues.sellers.count(queue => queue.size == rounds)
-      <= queues.links.size - (rounds - 1) * distance
+  proved require @is_sound(), @rests_in_order(resting.items()), resting.size == @distance >= 1
+  proved require @has_been_best(@distance), goal == @goal == @filled
+
+  claim @is_sound(), @is_past_goal(wanted, result.0), result.1 == @distance
+  claim @numbers == old @numbers, @goal == goal, @filled == @numbers.size
+
+  var spaced_top: Size = @entries.size, position: Size = goal
+  while position < @entries.size {
+    invariant @numbers == old @numbers, @goal == goal, @filled == position
+    invariant @is_sound(), @rests_in_order(resting.items()), resting.size == @distance
+    invariant @is_past_goal(wanted, spaced_top), @distance == wanted or @offers_only_from(nobody)
+    decreases @entries.size - position + resting.size
+
+    spec (before, all_resting) = (self, resting.items())
+    rested = resting.pop_front() else panic("a seller with items left offers one or is resting")
+    spec previous = if rested == nobody { -1 } else { Int(@sellers[rested].offered) }
+    if rested != nobody { @offer_next(rested) }
+    proof first_rest_ends(before, self, all_resting)
+
+    best = @offers.best()
+    proof places_are_kept(before, self)
+    spec offered = self
+    if best is some(rank) {
+      number = @place_offer(rank, u32(position))
+      proof placing_is_right(offered, self, number, previous, wanted, spaced_top)
+      proof last_rest_starts(offered, self, resting.items(), number)
+      resting.push_back(number)
+      position += 1
+    } else {
+      // The next seller's rest is cut short, so from here on the sellers take turns.
+      @distance = proof_only(resting.size)
+      proof narrowing_is_right(offered, self, resting.items(), wanted, spaced_top)
+      spaced_top = min(spaced_top, position)
+    }
+  }
+
+  (spaced_top, resting.size)
 }
 
 fn Schedule.new(
   take queues: Queues,
   goal: Size,
-  rounds: Int,
+  rounds: Size,
   distance: ProofOnly<Int>,
 ) -> Schedule {
-  proved require queues.is_threaded(),
-    rounds >= 1,
-    every queue in queues.sellers { queue.size <= rounds }
+  proved require queues.is_threaded(), goal <= supply.of(queues.counts(), rounds)
 
   claim result.numbers == old queues.numbers, result.distance == distance, result.filled == 0
   claim result.rounds_left == rounds, result.is_sound(), result.is_between_rounds()
   claim every seller in result.sellers { result.offers.holds(seller.offered) }
-  claim due_in(result.sellers, rounds) == (old queues.sellers).count(queue => queue.size == rounds)
+  claim result.goal == goal, result.counts() == (old queues).counts()
 
   due_count = goal - supply.for_rounds(queues, rounds)
   Queues { links, sellers, numbers, .. } = take queues
   size = links.size
+  last_round: ProofOnly<Int> = proof_only(rounds + 1)
   var schedule = Schedule {
     entries: links,
     sellers: sellers.map(queue => {
-      Seller { offered: queue.first, next: queue.first, left: queue.size, next_to_check: nobody }
+      Seller {
+        offered: queue.first,
+        next: queue.first,
+        left: queue.size,
+        next_to_check: nobody,
+        last_round,
+      }
     }),
     offers: RankSet.new(size),
     due_offers: RankSet.new(size),
@@ -200,6 +247,7 @@ fn Schedule.new(
     rounds_left: rounds,
     numbers,
     distance,
+    goal: proof_only(goal),
     lists: proof_only(Lists { sizes: range_list(0, rounds + 1).map(_ => 0) }),
   }
 
@@ -207,11 +255,16 @@ fn Schedule.new(
     invariant schedule.numbers == old queues.numbers,
       schedule.distance == distance,
       schedule.filled == 0
-    invariant schedule.rounds_left == rounds, schedule.is_sound(), schedule.due_count == 0
+    invariant schedule.rounds_left == rounds,
+      schedule.is_sound(),
+      schedule.due_count == due_count,
+      schedule.goal == goal
     invariant schedule.sellers.size == sellers.size, schedule.lists.buckets.size == number
     invariant schedule.are_listed(rounds + 1), schedule.offers_only_due()
     invariant every other in 0..sellers.size {
       schedule.sellers[other].left == sellers[other].size
+        and schedule.sellers[other].last_round > rounds
+        and (other >= number or schedule.lists.buckets[other] == min(sellers[other].size, rounds))
         and schedule.offers.holds(schedule.sellers[other].offered) == (other < number)
     }
 
@@ -221,6 +274,7 @@ fn Schedule.new(
     schedule.offer_next(u32(number))
   }
 
+  prove schedule.counts() == (old queues).counts()
   schedule
 }
 
@@ -230,8 +284,8 @@ fn Schedule.find_due_sellers(edit self) {
   proved require @is_sound(), @is_between_rounds(), @rounds_left >= 1
 
   claim @is_sound(), @is_in_round(), @has_only_relisted(old self)
-  claim @due_count == due_in(old @sellers, @rounds_left)
 
+  proof due_sellers_add_supply(@sellers, @rounds_left)
   if @rounds_left >= @to_check.size { return }
 
   var number = @to_check[@rounds_left]
@@ -244,12 +298,11 @@ fn Schedule.find_due_sellers(edit self) {
     invariant @lists.buckets.size == @sellers.size, @rounds_left < @to_check.size
     invariant @lists.leads_to(number, @rounds_left, @lists.size_of(@rounds_left))
     invariant every other in 0..@sellers.size {
-      @sellers[other].left <= @rounds_left
-        and @lists.buckets[other] <= @rounds_left
+      @lists.buckets[other] <= @rounds_left
         and (@lists.buckets[other] == @rounds_left or @is_watched(other))
     }
 
-    invariant @due_count == found_due(old @sellers, @lists.buckets, @rounds_left)
+    invariant @due_count == old @due_count + found_due(old @sellers, @lists.buckets, @rounds_left)
     decreases @lists.size_of(@rounds_left)
 
     spec buckets = @lists.buckets
@@ -321,6 +374,7 @@ inline fn Schedule.place_best(edit self, position: u32, slots_after: Int) -> u32
   claim @is_sound(), @is_in_round(), @due_count <= slots_after, @has_only_placed(old self, result)
   claim @has_placed_best(old self, result, slots_after)
 
+  proof supply_is_bounded(@sellers, @rounds_left - 1)
   best = if @due_count > slots_after { @due_offers.best() } else { @offers.best() }
   rank = best else panic("some seller has rested, since the counts allow the distance")
   if @sellers[@entries[rank]].left >= @rounds_left {
@@ -328,17 +382,25 @@ inline fn Schedule.place_best(edit self, position: u32, slots_after: Int) -> u32
     @due_count -= 1
   }
 
-  @place_offer(rank, position)
+  number = @place_offer(rank, position)
+  prove @counts() == (old self).counts().with_item_at(number, (old @sellers)[number].left - 1)
+  number
 }
 
 // Returns the number of the item's seller.
 inline fn Schedule.place_offer(edit self, rank: u32, position: u32) -> u32 {
+  proved require @is_sound(), @offers.holds(rank), position == @filled
+
+  claim @is_sound(), @has_only_placed(old self, result), rank == @sellers[result].offered
+  claim @due_count == old @due_count, identical(@due_offers, old @due_offers)
+
   number = replace(edit @entries[rank], position)
   @offers.remove(rank)
   @filled = proof_only(position + 1)
 
   edit seller = @sellers[number]
   seller.left -= 1
+  seller.last_round = proof_only(@rounds_left)
   @entries.prefetch(seller.next)  // This can be far down the feed, so it's fetched during the rest.
   number
 }

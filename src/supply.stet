@@ -29,10 +29,11 @@ internal fn for_rounds(queues: Queues, rounds: Size) -> Int {
 // The length of the longest spaced top that any order has, up to the wanted one.
 internal fn longest_top(queues: Queues, distance: Int, wanted: Size) -> Size {
   require distance >= 1
-  proved require queues.is_threaded(), wanted <= queues.links.size
+  proved require queues.is_threaded()
 
-  claim result <= wanted and can_fill(queues.counts(), distance, result)
-  claim result == wanted or is_top_out_of_reach(queues.numbers, distance, result + 1)
+  claim result <= min(wanted, queues.links.size) and can_fill(queues.counts(), distance, result)
+  claim result == min(wanted, queues.links.size)
+    or is_top_out_of_reach<Int>(queues.numbers, distance, result + 1)
 
   // Each round has no more sellers than the last, so the rounds that they can fill come first.
   var full = 0, last = wanted.ceil_div(distance)
@@ -50,8 +51,10 @@ internal fn longest_top(queues: Queues, distance: Int, wanted: Size) -> Size {
   proof one_round_less(queues.counts(), last)
   proof fewer_rounds_are_full(queues.counts(), full, distance)
   prove length.ceil_div(distance) == if length == full * distance { full } else { last }
-  prove length == wanted or is_top_out_of_reach(queues.numbers, distance, length + 1) by {
-    if length < wanted { shortage_rules_out(queues, distance, last, length + 1) }
+  prove if length < min(wanted, queues.links.size) {
+    is_top_out_of_reach<Int>(queues.numbers, distance, length + 1)
+  } by {
+    shortage_rules_out(queues, distance, last, length + 1)
   }
 
   length
@@ -79,7 +82,7 @@ proof fn shortage_rules_out(queues: Queues, distance: Int, rounds: Int, length: 
   require queues.is_threaded(), distance >= 1, rounds >= 0, 0 <= length <= queues.links.size
   require of(queues.counts(), rounds) < length <= rounds * distance
 
-  claim is_top_out_of_reach(queues.numbers, distance, length)
+  claim is_top_out_of_reach<Int>(queues.numbers, distance, length)
 
   spec limits = queues.counts().map(count => min(count, rounds))
   prove every positions: List<u32> {

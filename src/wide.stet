@@ -1,11 +1,13 @@
 // Spreads a feed to any distance, by counting and queuing every seller's items.
 
+import ./choosing
 import ./crowding as counts { Crowding }
 import ./majority
 import ./outcome { Fallback, Outcome }
+import ./passing
 import ./queues as seller_queues { Queue, Queues }
 import ./reorder { Movement }
-import ./rules { is_moved, numbers_stand_for }
+import ./rules { is_best, is_moved, numbers_stand_for }
 import ./schedule { Placement }
 import ./supply
 
@@ -66,10 +68,18 @@ internal fn spread_queued<T>(
       schedule.place(queues, achieved, items.size).positions
     }
 
+    prove has_majority or is_best(positions, outcome.sellers, achieved) by {
+      if not has_majority {
+        choosing.whole_top_is_best(positions, outcome.sellers, achieved)
+      }
+    }
+
     outcome.movement = Movement.of(positions)
     outcome.crowded_position = positions[crowding.longest.first]
     outcome.positions = proof_only(positions)
     reorder.apply(edit items, positions)
+  } else {
+    proof passing.fair_is_best(outcome.positions, outcome.sellers, achieved)
   }
 
   outcome
@@ -82,6 +92,9 @@ fn spread_top<T>(
   take queues: Queues,
   crowded: Queue,
 ) -> Outcome {
+  proved require queues.are_complete(items.size), wanted >= 1
+  proved require crowded.first < items.size
+
   // No two items can be the feed's length apart, so any wider distance asks the same of them.
   distance = min(wanted, items.size)
   goal = supply.longest_top(queues, distance, depth)
@@ -101,7 +114,13 @@ fn spread_top<T>(
 }
 
 proof fn room_means_rounds_fit(queues: Queues, crowding: Crowding, distance: Int) {
+  require queues.is_threaded()
   require crowding.sums_up(queues), crowding.has_room(distance), crowding.tied >= 1, distance >= 1
 
-  claim schedule.fits_in_rounds(queues, distance)
+  claim supply.can_fill(queues.counts(), distance, queues.links.size)
+
+  spec rounds = queues.links.size.ceil_div(distance)
+  prove crowding.longest.size <= rounds
+  prove supply.of(queues.counts(), rounds) == queues.links.size
+  supply.one_round_less(queues.counts(), rounds)
 }

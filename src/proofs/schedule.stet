@@ -76,17 +76,23 @@ spec fn Schedule.rests_are(self, resting: [u32], slot: Int) -> Bool {
         and @sellers[number].offered < @entries.size
         and @entries[@sellers[number].offered]
           == @filled + slot - at - (if at <= slot { @distance } else { 0 })
-        and (at <= slot or slot == -1 or @sellers[number].left < @rounds_left))
-  })
-    and every number in 0..@sellers.size {
-      @sellers[number].left == 0
-        or @offers.holds(@sellers[number].offered)
-        or resting.has(u32.wrap(number))
-    }
+        and (at <= slot or slot == -1 or @sellers[number].last_round == @rounds_left))
+  }) and @offers_or_rests(resting)
 }
 
+spec fn Schedule.offers_or_rests(self, resting: [u32]) -> Bool {
+  every number in 0..@sellers.size {
+    @sellers[number].left == 0
+      or @offers.holds(@sellers[number].offered)
+      or resting.has(u32.wrap(number))
+  }
+}
+
+spec fn Schedule.counts(self) -> [Int] { @sellers.map(seller => Int(seller.left)) }
+
+// How many due sellers have yet to appear in this round.
 spec fn due_in(sellers: [Seller], rounds: Int) -> Int {
-  sellers.count(seller => seller.left == rounds)
+  sellers.count(seller => seller.left >= rounds and seller.last_round > rounds)
 }
 
 spec fn Schedule.offers_only_due(self) -> Bool {
@@ -95,7 +101,7 @@ spec fn Schedule.offers_only_due(self) -> Bool {
       @offers.holds(rank)
         and rank < @numbers.size
         and @numbers[rank] < @sellers.size
-        and @sellers[@numbers[rank]].left == @rounds_left
+        and @sellers[@numbers[rank]].left >= @rounds_left
     }
   }
 }
@@ -105,25 +111,29 @@ spec fn Schedule.is_watched(self, number: Int) -> Bool {
   require 0 <= number < @sellers.size == @lists.buckets.size
 
   seller = @sellers[number]
-  seller.left <= @rounds_left
+  seller.last_round >= @rounds_left
     and min(seller.left, @rounds_left - 1) <= @lists.buckets[number] < @rounds_left
-    and (if seller.left == @rounds_left and @offers.holds(seller.offered) {
+    and (if seller.left >= @rounds_left and @offers.holds(seller.offered) {
       @due_offers.holds(seller.offered)
     })
 }
 
 spec fn Schedule.is_between_rounds(self) -> Bool {
-  @due_count == 0
+  @due_count == @goal - @filled - supply.of(@counts(), @rounds_left) <= 0
     and @offers_only_due()
     and @are_listed(@rounds_left + 1)
     and @lists.buckets.size == @sellers.size
     and every number in 0..@sellers.size {
-      @sellers[number].left <= @lists.buckets[number] <= @rounds_left
+      min(@sellers[number].left, @rounds_left)
+        <= @lists.buckets[number]
+        <= @rounds_left
+        < @sellers[number].last_round
     }
 }
 
 spec fn Schedule.is_in_round(self) -> Bool {
-  @due_count == due_in(@sellers, @rounds_left)
+  @due_count == @goal - @filled - supply.of(@counts(), @rounds_left - 1)
+    and @due_count <= due_in(@sellers, @rounds_left)
     and @offers_only_due()
     and @are_listed(@rounds_left)
     and @rounds_left >= 1
@@ -133,7 +143,7 @@ spec fn Schedule.is_in_round(self) -> Bool {
 
 spec fn Schedule.has_offer(self, slots_after: Int) -> Bool {
   any seller in @sellers {
-    @offers.holds(seller.offered) and (@due_count <= slots_after or seller.left == @rounds_left)
+    @offers.holds(seller.offered) and (@due_count <= slots_after or seller.left >= @rounds_left)
   }
 }
 
@@ -143,6 +153,8 @@ spec fn Schedule.has_only_relisted(self, before: Schedule) -> Bool {
     and @distance == before.distance
     and @filled == before.filled
     and @rounds_left == before.rounds_left
+    and @goal == before.goal
+    and @counts() == before.counts()
     and @entries == before.entries
     and identical(@offers, before.offers)
     and @sellers.size == before.sellers.size
@@ -151,6 +163,7 @@ spec fn Schedule.has_only_relisted(self, before: Schedule) -> Bool {
       @sellers[number].offered == before.sellers[number].offered
         and @sellers[number].next == before.sellers[number].next
         and @sellers[number].left == before.sellers[number].left
+        and @sellers[number].last_round == before.sellers[number].last_round
     }
 }
 
@@ -158,6 +171,7 @@ spec fn Schedule.has_only_changed(self, before: Schedule, number: Int) -> Bool {
   @numbers == before.numbers
     and @distance == before.distance
     and @rounds_left == before.rounds_left
+    and @goal == before.goal
     and @to_check == before.to_check
     and @lists == before.lists
     and 0 <= number < @sellers.size == before.sellers.size
@@ -194,7 +208,16 @@ spec fn Schedule.has_only_placed(self, before: Schedule, number: Int) -> Bool {
     and before.offers.holds(before.sellers[number].offered)
     and @is_placed(@sellers[number].offered)
     and @entries[@sellers[number].offered] == before.filled
-    and @sellers[number].left < @rounds_left
+    and @sellers[number].offered == before.sellers[number].offered
+    and @sellers[number].next == before.sellers[number].next
+    and @sellers[number].left == before.sellers[number].left - 1
+    and @sellers[number].last_round == @rounds_left
+    and @sellers == before.sellers.with_item_at(number, @sellers[number])
+    and every rank in 0..@entries.size {
+      rank == @sellers[number].offered
+        or (@entries[rank] == before.entries[rank]
+          and @offers.holds(rank) == before.offers.holds(rank))
+    }
 }
 
 // For each seller that's listed, the list that it's in, and its place there counted from the end.
@@ -255,7 +278,7 @@ spec fn found_due(sellers: [Seller], buckets: [Int], rounds: Int) -> Int {
   count = min(sellers.size, buckets.size)
   if count == 0 { return 0 }
   found_due(sellers[..count - 1], buckets, rounds)
-    + Int(sellers[count - 1].left == rounds and buckets[count - 1] < rounds)
+    + Int(sellers[count - 1].left >= rounds and buckets[count - 1] < rounds)
 }
 
 proof fn one_more_found(sellers: [Seller], before: [Int], after: [Int], rounds: Int, number: Int) {
@@ -265,7 +288,7 @@ proof fn one_more_found(sellers: [Seller], before: [Int], after: [Int], rounds: 
 
   claim found_due(sellers, after, rounds)
     == found_due(sellers, before, rounds)
-      + Int(number < sellers.size and sellers[number].left == rounds)
+      + Int(number < sellers.size and sellers[number].left >= rounds)
 
   if sellers.size > 0 {
     one_more_found(sellers[..sellers.size - 1], before, after, rounds, number)
@@ -273,54 +296,55 @@ proof fn one_more_found(sellers: [Seller], before: [Int], after: [Int], rounds: 
 }
 
 proof fn all_are_found(sellers: [Seller], buckets: [Int], rounds: Int) {
-  require sellers.size <= buckets.size
+  require sellers.size <= buckets.size, every seller in sellers { seller.last_round > rounds }
 
   claim 0 <= found_due(sellers, buckets, rounds) <= sellers.size
   claim if every bucket in buckets { bucket < rounds } {
     found_due(sellers, buckets, rounds) == due_in(sellers, rounds)
   }
 
-  claim if every number in 0..sellers.size { sellers[number].left <= buckets[number] } {
+  claim if every number in 0..sellers.size {
+    min(sellers[number].left, rounds) <= buckets[number]
+  } {
     found_due(sellers, buckets, rounds) == 0
   }
 
   if sellers.size > 0 { all_are_found(sellers[..sellers.size - 1], buckets, rounds) }
 }
 
-// The items that are left fill the rounds that are left, so at most `distance` sellers can be due.
-proof fn next_round_fits(sellers: [Seller], rounds: Int, distance: Int) {
-  require sellers.sum(seller => seller.left) == (rounds - 1) * distance
+// Between rounds, the due sellers are those with an item that the later rounds can't use.
+proof fn due_sellers_add_supply(sellers: [Seller], rounds: Int) {
+  require every seller in sellers { seller.last_round > rounds }
 
-  claim rounds <= 1 or due_in(sellers, rounds - 1) <= distance
+  spec counts = sellers.map(seller => Int(seller.left))
+  claim supply.of(counts, rounds) == supply.of(counts, rounds - 1) + due_in(sellers, rounds)
 
-  items_are_bounded(sellers, rounds - 1)
+  if sellers.size > 0 { due_sellers_add_supply(sellers[..sellers.size - 1], rounds) }
 }
 
-proof fn items_are_bounded(sellers: [Seller], rounds: Int) {
-  spec items = sellers.sum(seller => seller.left)
-  claim due_in(sellers, rounds) * rounds <= items
-  claim if rounds >= 1 and every seller in sellers { seller.left <= rounds } {
-    items <= sellers.count(seller => seller.left >= 1) * (rounds - 1) + due_in(sellers, rounds)
-  }
+proof fn supply_is_bounded(sellers: [Seller], rounds: Int) {
+  require rounds >= 0
 
-  if sellers.size > 0 { items_are_bounded(sellers[..sellers.size - 1], rounds) }
+  spec items = supply.of(sellers.map(seller => Int(seller.left)), rounds)
+  claim items <= sellers.count(seller => seller.left >= 1) * rounds
+  claim 0 <= items <= sellers.sum(seller => seller.left)
+
+  if sellers.size > 0 { supply_is_bounded(sellers[..sellers.size - 1], rounds) }
 }
 
-// There are no more sellers with this many items than a list that has them all is long.
-proof fn listed_count(sellers: [Seller], least: Int, listed: [u32]) {
+// No more sellers pass a test than a list that has them all is long.
+proof fn listed_count(sellers: [Seller], listed: [u32], passes: fn(Seller) -> Bool) {
   require sellers.size <= max_items
-  require every number in 0..sellers.size {
-    sellers[number].left < least or listed.has(u32(number))
-  }
+  require every number in 0..sellers.size { not passes(sellers[number]) or listed.has(u32(number)) }
 
-  claim sellers.count(seller => seller.left >= least) <= listed.size
+  claim sellers.count(passes) <= listed.size
 
   if sellers.size > 0 {
     spec last = sellers.size - 1
-    if sellers[last].left >= least and listed.find(u32(last)) is some(at) {
-      listed_count(sellers[..last], least, listed.without(at))
+    if passes(sellers[last]) and listed.find(u32(last)) is some(at) {
+      listed_count(sellers[..last], listed.without(at), passes)
     } else {
-      listed_count(sellers[..last], least, listed)
+      listed_count(sellers[..last], listed, passes)
     }
   }
 }
@@ -348,165 +372,25 @@ proof fn placing_starts_rest(
 }
 
 // Only `slot` due sellers can be resting, so if there are more, one has rested. And the sellers in
-// the other slots haven't enough items to fill the feed.
+// the other slots haven't enough items to reach the goal.
 proof fn someone_has_rested(schedule: Schedule, resting: [u32], slot: Int) {
   spec (sellers, rounds) = (schedule.sellers, schedule.rounds_left)
 
   require 0 <= slot < resting.size, sellers.size <= max_items, schedule.is_in_round()
-  require sellers.sum(seller => seller.left) == (rounds - 1) * resting.size + slot + 1
+  require schedule.goal - schedule.filled == (rounds - 1) * resting.size + slot + 1
   require schedule.rests_are(resting, slot), resting[slot] == nobody
+  require resting.size == schedule.distance
 
-  claim schedule.has_offer(slot)
+  claim schedule.has_offer(slot), schedule.offers_all_rested()
 
   if not schedule.has_offer(slot) {
-    if schedule.due_count > slot {
-      listed_count(sellers, rounds, resting[..slot])
-    } else {
-      listed_count(sellers, 1, resting[..slot] + resting[slot + 1..])
-      items_are_bounded(sellers, rounds)
-      prove sellers.count(seller => seller.left >= 1) * (rounds - 1) <= resting.size * (rounds - 1)
-    }
-  }
-}
-
-// Each placed item's position, and -1 for the others.
-spec fn Schedule.places(self) -> [Int] {
-  opaque
-
-  claim result.size == @entries.size and every rank in 0..result.size {
-    result[rank] == if @is_placed(rank) { @entries[rank] } else { -1 }
-  }
-
-  range_list(0, @entries.size)
-    .map(rank => if @is_placed(rank) { Int(@entries.get(rank) else 0) } else { -1 })
-}
-
-spec fn Schedule.has_been_fair(self, end: Int) -> Bool {
-  is_fair(@places(), @numbers, @distance, end)
-}
-
-// Once the due sellers need all of a round's slots, they get them.
-spec fn Schedule.promised_end(self) -> Int {
-  round_end = @numbers.size - (@rounds_left - 1) * @distance
-  if @filled + @due_count == round_end { round_end } else { @filled }
-}
-
-spec fn Schedule.has_placed_best(self, before: Schedule, number: Int, slots_after: Int) -> Bool {
-  require 0 <= number < @sellers.size == before.sellers.size
-
-  (best, is_due) = (@sellers[number].offered, before.sellers[number].left == @rounds_left)
-  is_tight = before.due_count > slots_after
-  best == before.sellers[number].offered
-    and @sellers[number].next == before.sellers[number].next
-    and @due_count == before.due_count - Int(is_due)
-    and (is_due or not is_tight)
-    and (every rank in 0..@entries.size {
-      rank == best
-        or (rank < before.entries.size
-          and @entries[rank] == before.entries[rank]
-          and @offers.holds(rank) == before.offers.holds(rank))
-    })
-    and every rank: u32 {
-      rank >= best
-        or not (if is_tight { before.due_offers.holds(rank) } else { before.offers.holds(rank) })
-    }
-}
-
-proof fn same_places_stay_fair(before: Schedule, after: Schedule, end: Int, new_end: Int) {
-  require before.has_been_fair(end),
-    end <= new_end,
-    before.numbers == after.numbers,
-    before.distance == after.distance
-  require before.entries.size == after.entries.size,
-    every rank in 0..after.entries.size {
-      after.is_placed(rank) == before.is_placed(rank)
-        and (not after.is_placed(rank) or after.entries[rank] == before.entries[rank])
-    }
-
-  claim after.has_been_fair(new_end)
-
-  prove after.places() == before.places()
-}
-
-proof fn offer_has_all_left(schedule: Schedule, rank: Int) {
-  require schedule.is_sound(), 0 <= rank < schedule.numbers.size, schedule.offers.holds(rank)
-
-  spec number = schedule.numbers[rank]
-  claim schedule.sellers[number].offered == rank
-    and schedule.sellers[number].left == left_from(schedule.numbers, rank)
-
-  spec next = min(schedule.sellers[number].next, schedule.numbers.size)
-
-  counts_skip(schedule.numbers, number, rank + 1, next)
-}
-
-// An item that isn't placed is offered, unless it has to wait for its seller.
-proof fn waiting_item_is_blocked(schedule: Schedule, resting: [u32], slot: Int, rank: Int) {
-  require schedule.is_sound(),
-    schedule.rests_are(resting, slot),
-    0 <= slot < resting.size == schedule.distance
-  require resting[slot] == nobody,
-    0 <= rank < schedule.numbers.size,
-    not schedule.is_placed(rank),
-    not schedule.offers.holds(rank)
-
-  claim passing.is_blocked(
-    schedule.places(),
-    schedule.numbers,
-    schedule.distance,
-    rank,
-    schedule.filled,
-  )
-}
-
-proof fn placing_is_fair(
-  before: Schedule,
-  after: Schedule,
-  resting: [u32],
-  slot: Int,
-  number: Int,
-) {
-  spec sellers = before.numbers
-  spec distance = before.distance
-
-  require before.is_sound(),
-    before.is_in_round(),
-    before.rests_are(resting, slot),
-    before.due_count <= slot + 1
-  require 0 <= slot < resting.size == distance,
-    resting[slot] == nobody,
-    before.has_been_fair(before.promised_end())
-  require sellers.size - before.filled == (before.rounds_left - 1) * distance + slot + 1
-  require after.has_only_placed(before, number), after.has_placed_best(before, number, slot)
-
-  claim after.has_been_fair(after.promised_end())
-
-  spec (best, places) = (after.sellers[number].offered, after.places())
-  offer_has_all_left(before, best)
-  prove places == before.places().with_item_at(best, before.filled)
-  prove every rank in 0..sellers.size { before.places()[rank] < before.filled }
-
-  prove every rank in 0..sellers.size {
-    every better in 0..rank {
-      passes_fairly(places, sellers, distance, after.promised_end(), better, rank)
-    }
-  } by {
-    if rank != best {
-      passing.stays_fair(
-        before.places(),
-        places,
-        sellers,
-        distance,
-        before.filled,
-        before.promised_end(),
-        after.promised_end(),
-        better,
-        rank,
-      )
-    } else if before.offers.holds(better) {
-      prove before.is_entry_right(better) and before.is_watched(sellers[better])
-    } else {
-      waiting_item_is_blocked(before, resting, slot, better)
-    }
+    listed_count(
+      sellers,
+      resting[..slot],
+      seller => seller.left >= rounds and seller.last_round > rounds,
+    )
+    listed_count(sellers, resting[..slot] + resting[slot + 1..], seller => seller.left >= 1)
+    supply_is_bounded(sellers, rounds - 1)
+    prove sellers.count(seller => seller.left >= 1) * (rounds - 1) <= resting.size * (rounds - 1)
   }
 }

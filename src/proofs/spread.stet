@@ -57,14 +57,9 @@ proof fn best_by_numbers<K: Exact + Equal>(
   ranked: [K],
   distance: Int,
 ) {
-  require numbers_stand_for(numbers, ranked),
-    is_reordering(positions),
-    keeps_apart(positions, numbers, distance)
-  require passing.is_fair(positions, numbers, distance, numbers.size), distance >= 1
+  require numbers_stand_for(numbers, ranked), is_best(positions, numbers, distance)
 
   claim is_best(positions, ranked, distance)
-
-  passing.fair_is_best(positions, numbers, distance)
 }
 
 proof fn first_is_named<K: Exact + Equal>(
