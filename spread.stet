@@ -10,9 +10,11 @@ import ./src/narrow
 import ./src/outcome { Fallback, Outcome }
 import ./src/queues
 import ./src/reorder
+import ./src/restating
 import ./src/rules {
-  alternates, count_from, count_of_seller, is_best, is_first_of_most, is_most_crowded, is_moved,
-  is_out_of_reach, is_reordering, is_spaced, keeps_apart, keeps_order, numbers_stand_for, spaces,
+  alternates, count_from, count_of_seller, is_best, is_best_top, is_dead_end, is_first_of_most,
+  is_most_crowded, is_moved, is_out_of_reach, is_reordering, is_spaced, is_top_out_of_reach,
+  keeps_apart, keeps_order, numbers_stand_for, spaces, spaces_top, takes_turns,
 }
 import ./src/wide
 
@@ -123,9 +125,65 @@ pub fn top_by_seller<T, K: Key + Copy>(
 ) -> TopReport {
   require items.size <= max_items
 
-  outcome = spread_items(edit items, min_distance, :top(min(depth, items.size)), seller_of)
+  spec ranked = (old items).map(seller_of)
+  spec top = result.spaced_top
+
+  // No item is lost or repeated.
+  claim is_permutation(items, old items)
+
+  // Each seller's items keep their order, each position gets the item that it should, and the
+  // report says how far the items really moved.
+  claim any positions: List<Int> {
+    is_reordering(positions)
+      and is_moved(items, old items, positions)
+      and keeps_order(positions, ranked)
+      and is_chosen_for_top(positions, ranked, min_distance, depth, top)
+      and result.movement.measures(positions, items.size)
+  }
+
+  // The top is spaced, and it reaches the depth unless no order has a longer one.
+  claim top <= items.size and is_spaced(items.map(seller_of)[..top], min_distance)
+  claim top >= min(depth, items.size) or is_top_out_of_reach(ranked, min_distance, top + 1)
+
+  // The reported top and distance are exact, and the feed falls short only if every order would.
+  claim match result.spacing {
+    :met => top == items.size
+    :short(shortfall) => shortfall.wanted == min_distance
+      and top < items.size
+      and not is_spaced(items.map(seller_of)[..top + 1], min_distance)
+      and is_spaced(items.map(seller_of), shortfall.achieved)
+      and not is_spaced(items.map(seller_of), shortfall.achieved + 1)
+      and is_out_of_reach(ranked, min_distance)
+  }
+
+  claim if result.spacing is :short(shortfall) {
+    is_first_of_most(
+      items.map(seller_of),
+      ranked,
+      shortfall.crowded_position,
+      shortfall.crowded_count,
+    )
+  }
+
+  // A feed that already meets the spacing is unchanged.
+  claim if is_spaced(ranked, min_distance) {
+    identical(items, old items) and result.spacing is :met and result.movement == Movement {}
+  }
+
+  claim never panics
+  claim terminates
+
+  depth_in_feed = min(depth, items.size)
+  outcome = spread_items(edit items, min_distance, :top(depth_in_feed), seller_of)
   spacing = spacing_of(outcome, min_distance)
-  spaced_top = if spacing is :met { items.size } else { outcome.spaced_top }
+  spaced_top = if spacing is :met {
+    proof keeps_promises(outcome, min_distance, ranked, items.map(seller_of))
+    items.size
+  } else {
+    proof keeps_top_promises(outcome, min_distance, depth_in_feed, ranked, items.map(seller_of))
+    outcome.spaced_top
+  }
+
   TopReport { spacing, movement: outcome.movement, spaced_top }
 }
 
@@ -163,4 +221,19 @@ spec fn is_chosen<K: Exact + Equal>(
 
   shortfall.crowded_position < sellers.size
     and alternates(positions, ranked, sellers[shortfall.crowded_position], shortfall.crowded_count)
+}
+
+// The same for top_by_seller, where `top` is the length of the spaced top.
+spec fn is_chosen_for_top<K: Exact + Equal>(
+  positions: [Int],
+  ranked: [K],
+  wanted: Int,
+  depth: Int,
+  top: Int,
+) -> Bool {
+  if top == ranked.size { return is_best(positions, ranked, wanted) }
+
+  is_best_top(positions, ranked, wanted, min(depth, top))
+    and is_dead_end(positions, ranked, wanted, top)
+    and takes_turns(positions, ranked, top)
 }

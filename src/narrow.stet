@@ -42,7 +42,7 @@ pub fn spread<T, K: Key + Copy>(
   require can_spread(items.size, wanted)
 
   claim is_permutation(items, old items)
-  claim is_moved(items, old items, result.positions) and result.is_right(wanted)
+  claim is_moved(items, old items, result.positions) and result.is_right(wanted, fallback)
   claim numbers_stand_for(result.sellers, (old items).map(seller_of))
 
   Plan { order, crowded, cut, board } = if wanted <= 8 {
@@ -86,17 +86,18 @@ pub fn spread<T, K: Key + Copy>(
 type Plan { order: Order, crowded: Queue, cut: ProofOnly<Cut>, board: ProofOnly<Board> }
 type Order = in_lanes(SmallDistance, List<Run>, Tail) | alternating(List<u32>) | undecided(Queues)
 
-spec fn Plan.is_right(self, size: Int, wanted: Int) -> Bool {
+spec fn Plan.is_right(self, size: Int, wanted: Int, fallback: Fallback) -> Bool {
   sellers = @cut.sellers
   names_crowded = is_most_crowded(sellers, @crowded.first, @crowded.size)
   sellers.size == size and (every number in sellers { 0 <= number < size }) and match @order {
     :in_lanes(distance, runs, tail) => is_laid_out(distance, runs, tail, @cut, @board)
       and is_widest(sellers, distance, wanted)
-      and (distance == wanted or names_crowded)
+      and (distance == wanted or (names_crowded and fallback is :widest))
     :alternating(positions) => is_reordering(positions)
       and keeps_apart(positions, sellers, 1)
       and is_widest(sellers, 1, wanted)
       and names_crowded
+      and fallback is :widest
       and alternates(positions, sellers, sellers[@crowded.first], @crowded.size)
     :undecided(queues) => queues.are_complete(size) and numbers_stand_for(queues.numbers, sellers)
   }
@@ -124,7 +125,7 @@ fn plan_for<T: Any, K: Key + Copy, width>(
 ) -> Plan {
   proved require 1 <= items.size <= max_items, wanted <= width <= max_lanes
 
-  claim result.is_right(items.size, wanted)
+  claim result.is_right(items.size, wanted, fallback)
   claim numbers_stand_for(result.cut.sellers, items.map(seller_of))
 
   var (feed, lanes) = read_and_pick<T, K, width>(items, wanted, seller_of)
@@ -136,6 +137,7 @@ fn plan_for<T: Any, K: Key + Copy, width>(
     invariant cut.has_sellers(feed.sellers) and cut.has_sizes(feed.runs, longest)
     invariant have_picked(lanes, feed, cut) and is_widest(cut.sellers, lanes.distance, wanted)
     invariant lanes.distance == wanted or is_most_crowded(cut.sellers, crowded.first, crowded.size)
+    invariant lanes.distance == wanted or fallback is :widest
     decreases lanes.distance
 
     distance = lanes.distance

@@ -1,6 +1,7 @@
 import ./reorder { Movement }
 import ./rules {
-  alternates, is_best, is_most_crowded, is_reordering, is_spaced, is_unmoved, is_widest,
+  alternates, is_best, is_best_top, is_dead_end, spaces_top, takes_turns, is_most_crowded,
+  is_reordering, is_out_of_reach, is_spaced, is_top_out_of_reach, is_unmoved, is_widest,
   keeps_apart,
 }
 
@@ -22,7 +23,12 @@ pub data Outcome {
 }
 
 // What both ways of spreading a feed promise.
-pub spec fn Outcome.is_right(self, wanted: Int) -> Bool {
+pub spec fn Outcome.is_right(self, wanted: Int, fallback: Fallback) -> Bool {
+  if @achieved != wanted and fallback is :top(depth) { return @spaces_only_top(wanted, depth) }
+  @spaces_throughout(wanted)
+}
+
+pub spec fn Outcome.spaces_throughout(self, wanted: Int) -> Bool {
   is_reordering(@positions)
     and keeps_apart(@positions, @sellers, @achieved)
     and @movement.measures(@positions, @positions.size)
@@ -34,4 +40,23 @@ pub spec fn Outcome.is_right(self, wanted: Int) -> Bool {
         and @positions[first] == @crowded_position
         and (@achieved > 1 or alternates(@positions, @sellers, @sellers[first], @crowded_count))
     })
+}
+
+pub spec fn Outcome.spaces_only_top(self, wanted: Int, depth: Int) -> Bool {
+  is_reordering(@positions)
+    and 1 <= @achieved < wanted
+    and keeps_apart(@positions, @sellers, @achieved)
+    and not keeps_apart(@positions, @sellers, @achieved + 1)
+    and @movement.measures(@positions, @positions.size)
+    and is_out_of_reach(@sellers, wanted)
+    and not is_spaced(@sellers, wanted)
+    and @spaced_top < @sellers.size
+    and spaces_top(@positions, @sellers, wanted, @spaced_top)
+    and (@spaced_top >= depth or is_top_out_of_reach(@sellers, wanted, @spaced_top + 1))
+    and is_best_top(@positions, @sellers, wanted, min(depth, @spaced_top))
+    and is_dead_end(@positions, @sellers, wanted, @spaced_top)
+    and takes_turns(@positions, @sellers, @spaced_top)
+    and any first in 0..@sellers.size {
+      is_most_crowded(@sellers, first, @crowded_count) and @positions[first] == @crowded_position
+    }
 }

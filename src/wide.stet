@@ -7,7 +7,10 @@ import ./outcome { Fallback, Outcome }
 import ./passing
 import ./queues as seller_queues { Queue, Queues }
 import ./reorder { Movement }
-import ./rules { is_best, is_moved, numbers_stand_for }
+import ./restating
+import ./rules {
+  is_best, is_most_crowded, is_moved, is_out_of_reach, is_spaced, numbers_stand_for, spaces,
+}
 import ./schedule { Placement }
 import ./supply
 
@@ -20,7 +23,7 @@ pub fn spread<T, K: Key + Copy>(
   require items.size <= seller_queues.max_items, wanted >= 1
 
   claim is_permutation(items, old items)
-  claim is_moved(items, old items, result.positions) and result.is_right(wanted)
+  claim is_moved(items, old items, result.positions) and result.is_right(wanted, fallback)
   claim numbers_stand_for(result.sellers, (old items).map(seller_of))
   claim never panics
   claim terminates
@@ -37,7 +40,7 @@ internal fn spread_queued<T>(
   proved require queues.are_complete(items.size), wanted >= 1
 
   claim is_permutation(items, old items)
-  claim is_moved(items, old items, result.positions) and result.is_right(wanted)
+  claim is_moved(items, old items, result.positions) and result.is_right(wanted, fallback)
   claim result.sellers == (old queues).numbers
 
   var outcome = Outcome {
@@ -93,7 +96,12 @@ fn spread_top<T>(
   crowded: Queue,
 ) -> Outcome {
   proved require queues.are_complete(items.size), wanted >= 1
-  proved require crowded.first < items.size
+  proved require is_most_crowded(queues.numbers, crowded.first, crowded.size)
+  proved require is_out_of_reach<Int>(queues.numbers, wanted), not is_spaced(queues.numbers, wanted)
+
+  claim is_permutation(items, old items)
+  claim is_moved(items, old items, result.positions) and result.spaces_only_top(wanted, depth)
+  claim result.sellers == (old queues).numbers
 
   // No two items can be the feed's length apart, so any wider distance asks the same of them.
   distance = min(wanted, items.size)
@@ -109,6 +117,16 @@ fn spread_top<T>(
     positions: proof_only(positions),
   }
 
+  prove goal == min(depth, spaced_top) by {
+    if goal < min(depth, items.size) {
+      restating.top_ends_above(positions, outcome.sellers, distance, goal + 1)
+    }
+  }
+
+  proof restating.top_is_the_same(
+    positions, outcome.sellers, distance, outcome.sellers, wanted, goal, spaced_top,
+  )
+  prove not spaces(positions, outcome.sellers, wanted)
   reorder.apply(edit items, positions)
   outcome
 }

@@ -12,7 +12,7 @@ proof fn keeps_promises<K: Exact + Equal>(
   spec positions = outcome.positions
   spec numbers = outcome.sellers
 
-  require outcome.is_right(wanted),
+  require outcome.spaces_throughout(wanted),
     numbers_stand_for(numbers, ranked),
     is_moved(sellers, ranked, positions)
 
@@ -48,6 +48,68 @@ proof fn keeps_promises<K: Exact + Equal>(
     }
   } by {
     first_is_named(numbers, ranked, sellers, positions, first, outcome.crowded_count)
+  }
+}
+
+proof fn keeps_top_promises<K: Exact + Equal>(
+  outcome: Outcome,
+  wanted: Int,
+  depth: Int,
+  ranked: [K],
+  sellers: [K],
+) {
+  spec (positions, numbers, top) = (outcome.positions, outcome.sellers, outcome.spaced_top)
+
+  require outcome.spaces_only_top(wanted, depth),
+    numbers_stand_for(numbers, ranked),
+    is_moved(sellers, ranked, positions)
+
+  claim keeps_order(positions, ranked) and is_chosen_for_top(positions, ranked, wanted, depth, top)
+  claim is_spaced(sellers[..top], wanted) and not is_spaced(sellers[..top + 1], wanted)
+  claim is_spaced(sellers, outcome.achieved) and not is_spaced(sellers, outcome.achieved + 1)
+  claim is_out_of_reach(ranked, wanted)
+  claim top >= depth or is_top_out_of_reach(ranked, wanted, top + 1)
+  claim is_first_of_most(sellers, ranked, outcome.crowded_position, outcome.crowded_count)
+
+  restating.top_is_the_same(positions, numbers, wanted, ranked, wanted, min(depth, top), top)
+  spec ranks = counting.inverse(positions)
+  counting.every_position_is_filled(positions)
+  prove every at in 0..sellers.size { sellers[at] == ranked[ranks[at]] }
+  prove positions[ranks[top]] == top
+  top_is_spaced(positions, ranked, sellers, wanted, top)
+
+  unfold is_out_of_reach(numbers, wanted)
+  prove every other: List<u32> { not (is_reordering(other) and spaces(other, ranked, wanted)) }
+
+  prove every first in 0..numbers.size {
+    if is_most_crowded(numbers, first, outcome.crowded_count) {
+      is_first_of_most(sellers, ranked, positions[first], outcome.crowded_count)
+    }
+  } by {
+    first_is_named(numbers, ranked, sellers, positions, first, outcome.crowded_count)
+  }
+}
+
+proof fn top_is_spaced<K: Exact + Equal>(
+  positions: [Int],
+  ranked: [K],
+  sellers: [K],
+  distance: Int,
+  top: Int,
+) {
+  require is_reordering(positions), is_moved(sellers, ranked, positions)
+  require spaces_top(positions, ranked, distance, top), 0 <= top <= sellers.size
+
+  claim is_spaced(sellers[..top], distance)
+
+  spec ranks = counting.inverse(positions)
+  counting.every_position_is_filled(positions)
+  prove every later in 0..top {
+    every earlier in 0..later {
+      if sellers[earlier] == sellers[later] { later - earlier >= distance }
+    }
+  } by {
+    prove ranked[ranks[earlier]] == ranked[ranks[later]]
   }
 }
 
