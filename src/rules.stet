@@ -295,3 +295,15 @@ pub proof fn wrong_answers_are_refused() {
   claim not is_first_of_most([0, 1, 0], aab, 2, 2) and not is_first_of_most([0, 1, 0], aab, 1, 1)
   claim not is_first_of_most([0, 1, 0, 1], [0, 0, 1, 1], 1, 2)
 }
+
+pub proof fn wrong_tops_are_refused() {
+  spec (aab, abb) = ([0, 0, 1], [0, 1, 1])
+  claim not spaces_top([0, 1, 2], abb, 2, 3) and spaces_top([0, 1, 2], abb, 2, 2)
+  claim not is_top_out_of_reach(aab, 3, 2)
+  claim not is_best_top([1, 0, 2], abb, 3, 2) and not is_best_top([1, 0, 2], abb, 3, 0)
+  claim not is_dead_end([0, 1, 2], aab, 3, 1) and not is_dead_end([0, 2, 1], aab, 2, 2)
+  claim not takes_turns([0, 1, 2, 3], [0, 1, 1, 0], 2)
+
+  spec aba: List<u32> = [0, 2, 1]
+  prove is_reordering(aba) and spaces_top(aba, aab, 3, 2)
+}
