@@ -119,10 +119,10 @@ internal fn place(take queues: Queues, distance: Int, goal: Size) -> Placement {
       invariant schedule.numbers == old queues.numbers,
         schedule.distance == distance,
         schedule.goal == goal
-      invariant schedule.filled == position, schedule.is_sound(), resting.size == distance
-      invariant schedule.rounds_left == unchecked.rounds_left
       invariant goal - position == (schedule.rounds_left - 1) * distance + slots_after
       invariant schedule.is_in_round() and schedule.rests_are(resting, slots_after - 1)
+
+      // The round always has a slot for each due seller that it still needs.
       invariant schedule.due_count <= slots_after and schedule.has_been_best(distance)
 
       schedule.fill_slot(edit resting, u32(position), slots_after)
@@ -130,9 +130,7 @@ internal fn place(take queues: Queues, distance: Int, goal: Size) -> Placement {
     }
 
     proof supply.fewer_rounds_are_full(schedule.counts(), schedule.rounds_left - 1, distance)
-    spec ended = schedule
     schedule.rounds_left -= 1
-    proof places_are_kept(ended, schedule)
   }
 
   resting.reverse()
@@ -252,9 +250,6 @@ fn Schedule.new(
   }
 
   for number, queue in sellers {
-    invariant schedule.numbers == old queues.numbers,
-      schedule.distance == distance,
-      schedule.filled == 0
     invariant schedule.rounds_left == rounds,
       schedule.is_sound(),
       schedule.due_count == due_count,
@@ -274,7 +269,6 @@ fn Schedule.new(
     schedule.offer_next(u32(number))
   }
 
-  prove schedule.counts() == (old queues).counts()
   schedule
 }
 

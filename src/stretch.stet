@@ -40,9 +40,7 @@ pub proof fn has_one_for_each_round(stretch: Stretch, distance: Int, rounds: Int
 
   claim stretch.count(seller, 0) <= rounds
 
-  if rounds == 0 {
-    skips_earlier_items(stretch, seller, stretch.sellers.size)
-  } else {
+  if rounds > 0 {
     spec middle = min(stretch.start + distance, stretch.end)
     splits(stretch, middle, seller, 0)
     round_has_one(Stretch { ..stretch, end: middle }, distance, seller, 0)
@@ -60,10 +58,7 @@ pub proof fn is_within_limits(stretch: Stretch, limits: [Int]) {
 
   claim stretch.end - stretch.start <= limits.sum()
 
-  if stretch.start == stretch.end {
-    prove every limit in limits { limit >= 0 }
-    return
-  }
+  if stretch.start == stretch.end { return }
 
   every_position_is_filled(stretch.positions)
   spec last = stretch.end - 1

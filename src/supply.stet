@@ -39,6 +39,8 @@ internal fn longest_top(queues: Queues, distance: Int, wanted: Size) -> Size {
   var full = 0, last = wanted.ceil_div(distance)
   while last - full > 1 {
     invariant 0 <= full <= last <= wanted.ceil_div(distance), full < last or wanted == 0
+
+    // The top has at least `full` whole rounds, and ends within `last` rounds.
     invariant of(queues.counts(), full) >= full * distance
     invariant min(wanted - 1, of(queues.counts(), last)) < last * distance
     decreases last - full

@@ -139,6 +139,4 @@ proof fn room_means_rounds_fit(queues: Queues, crowding: Crowding, distance: Int
 
   spec rounds = queues.links.size.ceil_div(distance)
   prove crowding.longest.size <= rounds
-  prove supply.of(queues.counts(), rounds) == queues.links.size
-  supply.one_round_less(queues.counts(), rounds)
 }

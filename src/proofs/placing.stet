@@ -60,9 +60,6 @@ proof fn one_place_is_added(before: Schedule, after: Schedule, number: Int) {
     before.sellers[number].offered,
     before.filled,
   )
-
-  prove after.places()
-    == before.places().with_item_at(before.sellers[number].offered, before.filled)
 }
 
 // An item that isn't offered is either placed, or has to wait for its seller.
@@ -72,13 +69,6 @@ proof fn waiting_item_is_ruled_out(schedule: Schedule, wanted: Int, rank: Int) {
 
   spec (places, sellers) = (schedule.places(), schedule.numbers)
   claim is_ruled_out<Int>(places, sellers, wanted, schedule.goal, rank, schedule.filled)
-
-  prove schedule.is_entry_right(rank) and schedule.is_seller_right(sellers[rank])
-  prove places[rank] < schedule.filled or any above in 0..rank {
-    sellers[above] == sellers[rank] and places[above] > schedule.filled - wanted
-  }
-
-  choosing.blocked_is_ruled_out(places, sellers, wanted, schedule.goal, rank, schedule.filled)
 }
 
 // Once the later rounds have nothing to spare, they need every item of a seller that isn't due.
@@ -96,7 +86,6 @@ proof fn needed_item_is_ruled_out(schedule: Schedule, rank: Int) {
 
   spec shares = schedule.counts().map(count => min(count, later_rounds))
   spec limits = shares.with_item_at(sellers[rank], shares[sellers[rank]] - 1)
-  prove limits.sum() < goal - start
   prove every other: List<u32> {
     if is_reordering(other)
         and agree_above(other, schedule.places(), schedule.filled)
@@ -126,9 +115,6 @@ proof fn only_items_left_are_below(schedule: Schedule, below: Stretch, rank: Int
   spec seller = schedule.sellers[number]
   claim below.count(number, 0) <= seller.left - Int(below.sellers[rank] == number)
 
-  prove schedule.is_seller_right(number)
-    and schedule.is_entry_right(rank)
-    and schedule.is_entry_right(seller.offered)
   if schedule.offers.holds(seller.offered) and seller.offered != rank {
     counts_skip(below.sellers, number, seller.offered + 1, min(seller.next, below.sellers.size))
     stretch.skips_earlier_items(below, number, seller.offered)
@@ -153,7 +139,6 @@ proof fn slot_gets_best(before: Schedule, after: Schedule, slot: Int, number: In
     is_ruled_out<Int>(places, sellers, distance, goal, better, before.filled)
   } by {
     if before.offers.holds(better) {
-      prove before.is_entry_right(better) and before.is_watched(sellers[better])
       needed_item_is_ruled_out(before, better)
     } else {
       waiting_item_is_ruled_out(before, distance, better)
@@ -233,9 +218,8 @@ proof fn narrowing_is_right(
 
   claim after.is_sound(), after.is_past_goal(wanted, min(spaced_top, before.filled))
 
-  places_are_kept(before, after)
-  prove any seller in before.sellers { seller.left > 0 }
   prove resting.size >= 1 and before.offers_all_rested()
+
   spec (places, sellers) = (before.places(), before.numbers)
   prove every rank in 0..sellers.size {
     if places[rank] >= before.filled {
@@ -248,7 +232,6 @@ proof fn narrowing_is_right(
     prove before.is_entry_right(rank) and before.is_seller_right(sellers[rank])
   }
 
-  prove is_dead_end(places, sellers, wanted, before.filled)
   prove takes_turns<Int>(places, sellers, before.filled)
 }
 
@@ -279,7 +262,6 @@ proof fn placing_is_right(
   claim after.is_past_goal(wanted, spaced_top)
   claim after.distance == wanted or after.offers_only_from(nobody)
 
-  one_place_is_added(before, after, number)
   prove every better in 0..best {
     is_ruled_out<Int>(places, sellers, wanted, before.goal, better, before.filled)
   } by {
@@ -306,7 +288,6 @@ proof fn placing_is_right(
   }
 
   choosing.turns_go_on(places, after.places(), sellers, spaced_top, best, before.filled)
-  prove previous < best and after.places()[best] - after.places()[previous] == before.distance
 }
 
 proof fn last_rest_starts(before: Schedule, after: Schedule, resting: [u32], number: u32) {
