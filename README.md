@@ -40,6 +40,27 @@ If no order meets the spacing, the feed gets the widest distance that the seller
 | `movement.items_moved`, `.total_distance` | How many items changed position, and by how many positions in all |
 | `movement.furthest_up`, `.furthest_down` | The largest promotion and the largest demotion |
 
+## Keeping the top spaced
+With `by_seller`, one bulk seller at the bottom can narrow the spacing everywhere. Choose `top_by_seller` when shoppers mostly see the top of the feed, and it's fine for the bottom to clump. Keep `by_seller` when the whole feed matters alike.
+
+It also takes a *depth*, which is how many positions at the top matter most. That's 0 or more, and may exceed the feed's length. Here each letter is an item's seller, the distance is 3 and the depth is 6:
+
+```stet
+var feed = copy "abcdzzzz".bytes
+report = spread.top_by_seller(edit feed, 3, 6, letter => letter)
+Console.print("{feed.utf8_lossy()} {report.spaced_top}")  // abzcdzzz 6
+```
+
+A feed's *spaced top* is its longest opening stretch that meets the distance. An item is *allowed* at a position if it's the best that its seller has left, and isn't too close to that seller's previous one.
+
+1. If the whole feed can meet the distance, it gets `by_seller`'s order, whatever the depth.
+2. Otherwise the *goal* is the depth, or the length of the longest spaced top that any order has, if that's less.
+3. Each position gets the best allowed item that still lets the spaced top reach the goal.
+4. Past the goal, each position gets the best allowed item.
+5. Once no item is allowed, the remaining sellers take turns. Each position goes to the one whose previous item is furthest up.
+
+The report has all the fields above, and `spaced_top`, the length of the spaced top that the feed now has. That's the feed's length if the spacing is met, and it may be more or less than the depth. A shortfall is reported whenever the whole feed misses the distance, even if the depth was reached. Here `achieved` may be narrower than the counts allow.
+
 ## Speed
 The work grows about linearly with the feed, and a call uses one core. In these loads a listing has 24 bytes, the distance is 8, one seller has a tenth of the items, and items often come in runs of up to five from one seller.
 
@@ -59,32 +80,50 @@ To repeat them, run `stet build bench/main.stet -o tmp/bench && tmp/bench large 
 | A million sellers, kept 357,142 apart | 1.3 s |
 | 15 sellers that fill nine tenths of the feed, and are all promoted | 1.4 s |
 
+`top_by_seller` does the same work as `by_seller` on a feed that can meet the distance. These are its times on 10 million items that can't, and the depth hardly changes them. test/bulk_seller.stet times the first, and test/scale.stet the others.
+
+| Feed | Time |
+|-|-|
+| 7 million sellers with an item each, and then one with 3 million, at a distance of 8 | 0.9 s, with about 300 MB beyond the feed |
+| One crowded seller among 1,000 to 100,000 | 0.3 to 0.6 s |
+| A million sellers, at a distance of a million | 2 s |
+
 **At a distance of 2 to 16,** only the sellers that are resting have queues, so no seller is hashed and the number of sellers hardly matters. A call keeps a seller and a byte for each run. It also needs 4 bytes for each position that the furthest move spans, about 5 for each item below the first promotion, and 8 for each run that's queued. With fewer sellers than the distance, most runs can be queued at once. Sellers are compared often, so a number is faster than text, and borrowed text is faster than a copy. The tops of src/lanes.stet and src/promotion.stet explain the method.
 
-**At any other distance,** or with about 2^31 items or more, every seller is counted in a Map and has a queue. That needs 4 to 6 bytes for each item, and some tens of bytes for each seller. The top of src/schedule.stet explains it. A feed at a small distance is finished this way too, if its promotions would take more than one pass over it.
+**At any other distance,** or with about 2^31 items or more, every seller is counted in a Map and has a queue. That needs 4 to 6 bytes for each item, and some tens of bytes for each seller. The top of src/schedule.stet explains it. A feed at a small distance is finished this way too, if its promotions would take more than one pass over it, or if `top_by_seller` finds that it can't meet the distance.
 
 ## What's proved
-These are the claims on `by_seller`, in the words of src/rules.stet. They hold on both paths, for every feed of up to 2^32 - 1 items and at every distance. proved.stet shows that all such calls are accepted.
+These are the claims on `by_seller` and `top_by_seller`, in the words of src/rules.stet. They hold on both paths, for every feed of up to 2^32 - 1 items and at every distance and depth. proved.stet shows that all such calls are accepted.
 
+For both calls:
 - No item is lost or repeated, and each seller's items keep their order.
-- If the report says `:met`, the feed has the spacing. Otherwise it has the distance `achieved`, and no order at all has a wider one. So the spacing is met whenever it can be.
-- Each position gets the best item that it can have. No other order that keeps that distance and each seller's order is the same down to some position, and has a better item there. If even 2 is impossible, the order is the alternating one instead.
+- If the report says `:met`, the feed has the spacing. Otherwise no order at all has it. So the spacing is met whenever it can be.
+- When it's met, each position gets the best item that it can have. No other order that keeps the distance and each seller's order is the same down to some position, and has a better item there.
 - A feed that already meets the spacing is unchanged, and its report says so.
-- Each field of the report is what the table above says.
+- Each field of the report is what's described above, including the exact length of the spaced top.
 - A call finishes, and doesn't panic.
+
+When `by_seller` falls short:
+- The feed has the distance `achieved`, and no order at all has a wider one.
+- Each position gets the best item that it can have at that distance. If even 2 is impossible, the order is the alternating one instead.
+
+When `top_by_seller` falls short:
+- The spaced top reaches the depth, or else no order at all has a longer one.
+- No position of the spaced top could have had a better item, without ending it there or above the goal.
+- The spaced top ends only where no item is allowed, and from there the sellers take turns as described above.
 
 **Where the proofs stop.** They're made for the types that this project's programs use: sellers that are an Int, a u64 or text (owned or borrowed), and a `seller_of` that reads a field. Other types run the same code. The claims say nothing of a `seller_of` that changes something, or of running out of memory.
 
-`stet add` says that the package has 7 calls of `panic`, 156 unproved guards and 7 loops that may not end. It counts those without using the claims, and the last claim above rules them all out. They stay in the build as run-time checks. To rule them out for your own types, write `claim never panics` and `claim terminates` on your function that calls `by_seller`. Proving those takes a few minutes. A program with no such claim has nothing to prove. But `must not panic` doesn't use the claims either, so a release refuses a call under that line. `must only panic explicitly` allows it.
+`stet add` says that the package has 8 calls of `panic`, 167 unproved guards and 7 loops that may not end. It counts those without using the claims, and the claim that a call finishes without a panic rules them all out. They stay in the build as run-time checks. To rule them out for your own types, write `claim never panics` and `claim terminates` on your function that makes the call. Proving those takes a few minutes. A program with no such claim has nothing to prove. But `must not panic` doesn't use the claims either, so a release refuses a call under that line. `must only panic explicitly` allows it.
 
-**Reading the proofs.** Both paths prove `Outcome.is_right`, in src/outcome.stet. Start the wide one at src/proofs/schedule.stet. The narrow one is tied to the model in src/board.stet, and src/lateness.stet, src/settling.stet and src/fairness.stet explain its promotions. `stet doc FILE --code` prints a file without its proofs.
+**Reading the proofs.** Both paths prove `Outcome.is_right`, in src/outcome.stet. Start the wide one at src/proofs/schedule.stet and src/proofs/placing.stet. src/supply.stet shows how long a spaced top can be. The narrow one is tied to the model in src/board.stet, and src/lateness.stet, src/settling.stet and src/fairness.stet explain its promotions. `stet doc FILE --code` prints a file without its proofs.
 
 ## What's only tested
 - That `seller_of` is called once for each item, in ranked order.
 - That sellers of other types, such as variants and tuples, get the same order and report.
-- That a call takes at most ten times as long as a sort, on 49 feeds of 3 million items (test/speed.stet).
+- That either call takes at most ten times as long as a sort, on 50 feeds of 3 million items (test/speed.stet).
 - That a program can be released with other types, such as items that hold a file, without proving anything (test/importer.sh).
 
-The tests also check the order without using the claims' words. It's compared with a brute-force search on every feed of up to 7 items, and with a plain version on random feeds of up to a few hundred. The two paths are compared on feeds of up to 10,000. test/scale.stet checks every pick and the whole report on feeds of 3 million.
+The tests also check the order without using the claims' words. Each call is compared with a brute-force search on every feed of up to 7 items, and with a plain version on longer random feeds. The two paths are compared on feeds of up to 10,000. On feeds of 3 million, test/scale.stet checks every pick of `by_seller`, and the whole report of both calls.
 
-The times and memory above are only measured by hand. That the distance is at least 1 and the feed isn't too long are checked at run time, with a panic.
+The times and memory above are only measured by hand. That the distance is at least 1, the depth isn't negative and the feed isn't too long are checked at run time, with a panic.
