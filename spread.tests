@@ -299,10 +299,10 @@ test "longer feeds get the plain version's spaced top" (seed: u32) {
 }
 
 test "a distance and a depth may both be any size" {
-  feed = each("", "a", "aa", "abc", "aabbc").bytes
+  feed = each("", "a", "aa", "abc", "aabbc", "\"2147483647aa").bytes
   (distance, depth) = (Int.max_value(), each(0, Int.max_value()))
   expect checked_top_order(feed.map(Int), distance, depth)
-    == top_model.best_order(feed, distance, depth)
+    == top_model.plain_order(feed, distance, depth)
 }
 
 test "a bulk seller at the bottom doesn't disturb the top" {

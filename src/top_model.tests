@@ -66,20 +66,21 @@ fn greedy_top(feed: [u8], distance: Int, start: [Int]) -> Int {
     number = if start.get(position) is some(rank) {
       Int(feed[rank])
     } else {
-      sellers.find_max_by(seller => seller.on_offer(position)) else panic("there's a seller")
+      sellers.find_max_by(seller => seller.on_offer(position, distance))
+        else panic("there's a seller")
     }
 
-    if sellers[number].on_offer(position) == 0 { return position }
-    sellers[number] = Progress { left: sellers[number].left - 1, free_at: position + distance }
+    if sellers[number].on_offer(position, distance) == 0 { return position }
+    sellers[number] = Progress { left: sellers[number].left - 1, previous: position }
   }
 
   feed.size
 }
 
-data Progress { left: Int = 0, free_at: Int = 0 }
+data Progress { left: Int = 0, previous: Int? = none }
 
-fn Progress.on_offer(self, position: Int) -> Int {
-  if @free_at <= position { @left } else { 0 }
+fn Progress.on_offer(self, position: Int, distance: Int) -> Int {
+  if @previous is some(above) and position - above < distance { 0 } else { @left }
 }
 
 test "the plain version of a spaced top agrees with the search" {
