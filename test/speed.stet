@@ -17,16 +17,14 @@ fn time_to_sort() -> Duration {
   Clock.monotonic() - start
 }
 
-fn check_times(sellers: [Int], distance: spread.Distance, limit: Duration) {
+fn check_times(sellers: [Int], distance: spread.Distance, depth: spread.Depth, limit: Duration) {
   check_time(sellers, distance, limit, (edit feed) => {
     _ = spread.by_seller(edit feed, distance, seller => seller)
   })
 
-  for depth in [100, size] {
-    check_time(sellers, distance, limit, (edit feed) => {
-      _ = spread.top_by_seller(edit feed, distance, depth, seller => seller)
-    })
-  }
+  check_time(sellers, distance, limit, (edit feed) => {
+    _ = spread.top_by_seller(edit feed, distance, depth, seller => seller)
+  })
 }
 
 // Other work on the machine can only add time, so the best of three tries counts.
@@ -67,11 +65,13 @@ fn drawn_feed(edit rng: random.Rng, distance: spread.Distance) -> List<Int> {
 
 fn main() {
   limit = time_to_sort() * sorts_allowed
-  check_times(bulk_at_bottom(), 16, limit)
-  check_times(one_outlasts_many(), size / 3, limit)
+  check_times(bulk_at_bottom(), 16, size, limit)
+  check_times(one_outlasts_many(), size / 3, size, limit)
 
   var rng = random.new(1)
   for distance in [2, 3, 5, 8, 9, 12, 14, 15, 16, 17, 100, 10_000] {
-    for _ in 0..4 { check_times(drawn_feed(edit rng, distance), distance, limit) }
+    for depth in [0, 100, size / 2, size] {
+      check_times(drawn_feed(edit rng, distance), distance, depth, limit)
+    }
   }
 }
