@@ -1,10 +1,10 @@
 # Notes
 
 ## Open questions
-None.
+**Should the best item keep first place even if that costs a spacing that could be met?** At distance 3, `abcdzzz` meets the spacing only as `zabzcdz`, and with `a` first it would fall short, at 2. The ticket "Keep the best item in first place" says that the best item stays first, but SPEC.md and rule 3 say that the spacing is met whenever the counts allow it. The ticket doesn't lift that rule, and accepts a narrower distance only for a feed that's too crowded for the wanted one. So for now such a feed meets the spacing, and its best item moves down. If first place should win there too, rule 3 and SPEC.md have to change, and `top_by_seller` would no longer give those feeds `by_seller`'s order.
 
 ## Rules that always hold
-These are for both `by_seller` and `top_by_seller`, at every depth.
+These are for both `by_seller` and `top_by_seller`, at every depth, unless they name one.
 1. Every item appears exactly once.
 2. Each seller's items keep their ranked order.
 3. The spacing is met whenever some order meets it. Otherwise the report says how far short it fell.
@@ -14,6 +14,8 @@ These are for both `by_seller` and `top_by_seller`, at every depth.
 7. If any order keeps the distance through the first `depth` positions, `top_by_seller`'s does. If none does, no order has a longer spaced top.
 8. A call with a valid distance, depth and size finishes, and doesn't panic.
 9. The work grows about linearly with the feed, at any distance and depth, however many sellers are promoted.
+10. `by_seller` keeps the best item first, unless moving it is the only way to meet the wanted distance (rule 3). So a feed that falls short always opens with its best item.
+11. When `by_seller` falls short, no order that opens with the best item has a wider distance than it reports.
 
 ## Other rules
 - Distance is the difference between two positions, so neighbors are at distance 1.
