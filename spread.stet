@@ -55,7 +55,7 @@ pub data Shortfall {
 // Reorders items, which are ranked best first, so that any two from one seller are at least
 // min_distance apart. Each position, from the top, gets the best item that leaves that possible.
 // If the sellers' counts rule it out, the widest distance that they allow is used and reported.
-// If even a distance of 2 is impossible, the crowded seller alternates with the rest from the top.
+// If even a distance of 2 is impossible, the crowded seller alternates with the rest.
 //
 // seller_of is called once for each item, before anything moves.
 pub fn by_seller<T, K: Key + Copy>(

@@ -3,11 +3,7 @@ import ./src/model
 import ./src/top_model
 
 // Each letter is an item, and is also its seller.
-fn spread_letters(feed: Str, distance: Distance) -> Text {
-  var letters = copy feed.bytes
-  _ = by_seller(edit letters, distance, letter => letter)
-  letters.utf8_lossy()
-}
+fn spread_letters(feed: Str, distance: Distance) -> Text { letters_and_report(feed, distance).0 }
 
 test spread_letters {
   "", 3        => ""
@@ -20,7 +16,7 @@ test spread_letters {
   "cdeaabb", 4 => "cabdeab"
   "aabbcc", 4  => "abcabc"
   "aaaaabc", 3 => "abacaaa"
-  "bbaaaa", 2  => "ababaa"
+  "bbaaaa", 2  => "babaaa"
   "aaaab", 1   => "aaaab"
   "aaa", 2     => "aaa"
 }
@@ -33,6 +29,26 @@ test "a shortfall gives the distance achieved, and points at the crowded seller"
   }
 
   expect letters.utf8_lossy() == "abcadea"
+}
+
+fn letters_and_report(feed: Str, distance: Distance) -> (Text, Report) {
+  var letters = copy feed.bytes
+  report = by_seller(edit letters, distance, letter => letter)
+  (letters.utf8_lossy(), report)
+}
+
+fn report_of(spacing: Spacing, moves: (Int, Int, Int, Int)) -> Report {
+  (items_moved, total_distance, furthest_up, furthest_down) = moves
+  movement = Movement { items_moved, total_distance, furthest_up, furthest_down }
+  Report { spacing, movement }
+}
+
+test "a bulk seller alternates from the second position, unless the best item is its own" {
+  wanted = each(3, 17)
+  expect letters_and_report("abzzzzz", wanted)
+    == ("azbzzzz", report_of(short(wanted, 1, 1, 5), (2, 2, 1, 1)))
+  expect letters_and_report("zabzzzz", wanted)
+    == ("zazbzzz", report_of(short(wanted, 1, 0, 5), (2, 2, 1, 1)))
 }
 
 test "the crowded seller's first item is named, even if it's not at the top" {
@@ -212,9 +228,7 @@ fn top_letters(feed: Str, distance: Int, depth: Int) -> (Text, TopReport) {
 }
 
 fn top_report(spacing: Spacing, spaced_top: Size, moves: (Int, Int, Int, Int)) -> TopReport {
-  (items_moved, total_distance, furthest_up, furthest_down) = moves
-  movement = Movement { items_moved, total_distance, furthest_up, furthest_down }
-  TopReport { spacing, movement, spaced_top }
+  TopReport { spacing, movement: report_of(spacing, moves).movement, spaced_top }
 }
 
 fn short(wanted: Distance, achieved: Distance, position: Size, count: Size) -> Spacing {

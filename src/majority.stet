@@ -6,8 +6,8 @@ import ./counting { counts_down }
 import ./queues { Queue, max_items, next_from }
 import ./rules { alternates, count_from, is_most_crowded, is_reordering, keeps_apart }
 
-// Returns the new position of each rank. The crowded seller's items alternate with the others from
-// the top of the feed, and its surplus goes to the bottom. `sellers` is for proofs.
+// Returns the new position of each rank. The crowded seller's items alternate with the others, and
+// its surplus goes to the bottom. Whichever has the best item goes first. `sellers` is for proofs.
 internal fn positions(
   take links: List<u32>,
   crowded: Queue,
@@ -23,6 +23,7 @@ internal fn positions(
 
   spec (seller, size) = (sellers[crowded.first], sellers.size)
   other_count = links.size - crowded.size
+  start = Int(crowded.first != 0)
   var next_crowded = crowded.first, crowded_above = 0
   for rank, edit entry in links {
     invariant next_crowded == next_from(sellers, seller, rank)
@@ -30,10 +31,11 @@ internal fn positions(
     invariant every above in 0..rank { links[above] == alternating(sellers, seller, above) }
 
     if rank == next_crowded {
-      next_crowded = replace(edit entry, u32(crowded_above + min(crowded_above, other_count)))
+      others_above = min(start + crowded_above, other_count)
+      next_crowded = replace(edit entry, u32(crowded_above + others_above))
       crowded_above += 1
     } else {
-      entry = u32(2 * (rank - crowded_above) + 1)
+      entry = u32(2 * (rank - crowded_above) + 1 - start)
     }
   }
 

@@ -70,7 +70,7 @@ test "the plain version agrees with the search" {
   }
 }
 
-// The order for a feed that one seller has most of.
+// The order for a feed that one seller has most of. The best item stays first.
 pub fn alternated(feed: [u8]) -> List<Int> {
   var crowded = List<Int>(), others = List<Int>(), order = List<Int>()
   for rank, seller in feed {
@@ -81,6 +81,7 @@ pub fn alternated(feed: [u8]) -> List<Int> {
     }
   }
 
+  if others.first() == 0 { order.push(others.remove(0)) }
   for turn, rank in crowded {
     order.push(rank)
     if others.get(turn) is some(other) { order.push(other) }

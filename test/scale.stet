@@ -75,7 +75,7 @@ fn check(ranked: [Item], feed: [Item], wanted: Int, report: spread.Report) {
     most = shortfall.crowded_count
     tied = counts.count((_, count) => count == most)
     if (most - 1) * (distance + 1) + tied <= feed.size { fail Problem.not_widest }
-    if distance == 1 { return check_alternating(feed, shortfall.crowded_count) }
+    if distance == 1 { return check_alternating(feed, shortfall) }
   }
 
   check_picks(ranked, feed, distance)
@@ -147,11 +147,14 @@ fn check_shortfall(
   if not is_right { fail Problem.wrong_shortfall }
 }
 
-// The crowded seller is at the top, and the others' items are in ranked order between its own.
-fn check_alternating(feed: [Item], crowded_count: Int) {
+// The best item is at the top, and the others' are in ranked order between the crowded seller's.
+fn check_alternating(feed: [Item], shortfall: spread.Shortfall) {
+  if feed[0].rank != 0 { fail Problem.passed_over }
+  crowded = feed[shortfall.crowded_position].seller
+  others_start = if feed[0].seller == crowded { 1 } else { 0 }
   for position, item in feed {
-    is_other = position % 2 == 1 and position < 2 * (feed.size - crowded_count)
-    if is_other == (item.seller == feed[0].seller) { fail Problem.not_alternating }
+    is_other = position % 2 == others_start and position < 2 * (feed.size - shortfall.crowded_count)
+    if is_other == (item.seller == crowded) { fail Problem.not_alternating }
     if is_other and position > 1 and feed[position - 2].rank > item.rank {
       fail Problem.passed_over
     }
