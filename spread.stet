@@ -43,8 +43,8 @@ pub data TopReport {
 // No order could meet the wanted distance.
 pub data Shortfall {
   wanted: Distance,
-  // The least distance that's now between two items from one seller. After by_seller, no order has
-  // a wider one.
+  // The least distance that's now between two items from one seller. After by_seller, no order that
+  // opens with the best item has a wider one.
   achieved: Distance,
   // The seller with the most items is the cause. This is where its first item is now.
   crowded_position: Size,
@@ -54,8 +54,9 @@ pub data Shortfall {
 
 // Reorders items, which are ranked best first, so that any two from one seller are at least
 // min_distance apart. Each position, from the top, gets the best item that leaves that possible.
-// If the sellers' counts rule it out, the widest distance that they allow is used and reported.
-// If even a distance of 2 is impossible, the crowded seller alternates with the rest.
+// If the sellers' counts rule it out, the best item stays first, and the widest distance that's
+// possible with it there is used and reported. If that's 1, the crowded seller alternates with the
+// rest. So the best item only moves if that's the one way to meet min_distance.
 //
 // seller_of is called once for each item, before anything moves.
 pub fn by_seller<T, K: Key + Copy>(

@@ -24,11 +24,11 @@ test spread_letters {
 test "a shortfall gives the distance achieved, and points at the crowded seller" {
   var letters = copy "bcdeaaa".bytes
   expect by_seller(edit letters, 5, letter => letter) == Report {
-    spacing: :short(Shortfall { wanted: 5, achieved: 3, crowded_position: 0, crowded_count: 3 }),
-    movement: Movement { items_moved: 6, total_distance: 12, furthest_up: 4, furthest_down: 2 },
+    spacing: :short(Shortfall { wanted: 5, achieved: 2, crowded_position: 2, crowded_count: 3 }),
+    movement: Movement { items_moved: 4, total_distance: 6, furthest_up: 2, furthest_down: 2 },
   }
 
-  expect letters.utf8_lossy() == "abcadea"
+  expect letters.utf8_lossy() == "bcadaea"
 }
 
 fn letters_and_report(feed: Str, distance: Distance) -> (Text, Report) {
@@ -49,6 +49,32 @@ test "a bulk seller alternates from the second position, unless the best item is
     == ("azbzzzz", report_of(short(wanted, 1, 1, 5), (2, 2, 1, 1)))
   expect letters_and_report("zabzzzz", wanted)
     == ("zazbzzz", report_of(short(wanted, 1, 0, 5), (2, 2, 1, 1)))
+}
+
+test "a feed that falls short keeps its best item first, even at a narrower distance" {
+  wanted = each(5, 17)
+  expect letters_and_report("abcdefzzz", wanted)
+    == ("abzcdzefz", report_of(short(wanted, 3, 2, 3), (6, 12, 4, 2)))
+  expect letters_and_report("abyyzz", wanted)
+    == ("ayzbyz", report_of(short(wanted, 3, 1, 2), (4, 6, 2, 2)))
+  expect letters_and_report("abzzz", wanted - 2)
+    == ("azbzz", report_of(short(wanted - 2, 1, 1, 3), (2, 2, 1, 1)))
+}
+
+test "first place costs no distance if there's room, or a most crowded seller has the best item" {
+  expect letters_and_report("aabc", 3) == ("abca", report_of(:met, (3, 4, 1, 2)))
+  expect letters_and_report("abcdezzz", 4)
+    == ("azbczdez", report_of(short(4, 3, 1, 3), (6, 12, 4, 2)))
+  expect letters_and_report("yyabzz", each(5, 17)).0 == "yzabyz"
+  expect letters_and_report("", 3) == ("", report_of(:met, (0, 0, 0, 0)))
+}
+
+// This is rule 3 of NOTES.md, and its open question.
+test "the best item gives up first place if that's the only way to meet the wanted distance" {
+  expect letters_and_report("abcdzzz", 3) == ("zabzcdz", report_of(:met, (6, 12, 4, 2)))
+  expect letters_and_report("abzzz", 2) == ("zazbz", report_of(:met, (4, 6, 2, 2)))
+  expect letters_and_report("abcdefghijklmnopzz", 17)
+    == ("zabcdefghijklmnopz", report_of(:met, (17, 32, 16, 1)))
 }
 
 test "the crowded seller's first item is named, even if it's not at the top" {
@@ -104,15 +130,12 @@ test "part of a list can be spread by itself" {
 
 test "every small feed keeps the rules, in the best order at the widest distance" {
   for feed in model.all_feeds(each(0..=7)) {
-    var best = List<Int>(), widest = 0
-    for distance in 1..=feed.size + 1 {
-      if model.best_order(feed, distance) is some(order) { (best, widest) = (order, distance) }
-
+    // The last distance takes the other path.
+    for distance in List.filled_by(feed.size + 1, less => less + 1) + [17] {
       sellers = feed.map(seller => Int(seller))
       expect_rules(sellers, distance)
       (order, report) = spread_ranks(sellers, distance)
-      expect order == if widest == 1 and distance > 1 { model.alternated(feed) } else { best }
-      expect report.distance_kept(distance) == widest
+      expect (order, report.distance_kept(distance)) == model.spread(feed, distance)
     }
   }
 }
@@ -123,7 +146,12 @@ test "longer feeds get the plain version's order" (seed: u32) {
   sellers = clumped_feed(edit rng, 30)
   feed = sellers.map(seller => u8(seller))
   widest = widest_reported(sellers)
-  expect widest == sellers.size or model.plain_order(feed, widest + 1) is none
+  if widest < sellers.size and model.plain_order(feed, widest + 1) is some(order) {
+    // One wider is possible, but only without the best item first.
+    expect order[0] != 0 and order == spread_ranks(sellers, widest + 1).0
+    expect model.plain_order(feed, widest + 2) is none
+  }
+
   for distance in [1 + rng.below(widest), widest] {
     expect model.plain_order(feed, distance) == spread_ranks(sellers, distance).0
   }
@@ -133,7 +161,9 @@ test "long feeds keep the rules, at and around the widest distance" (seed: u32) 
   var rng = random.new(seed)
   sellers = clumped_feed(edit rng, 100)
   widest = widest_reported(sellers)
-  for distance in [1 + rng.below(widest), widest, widest + 1] { expect_rules(sellers, distance) }
+  for distance in [1 + rng.below(widest), widest, widest + 1, widest + 2] {
+    expect_rules(sellers, distance)
+  }
 }
 
 // Each seller's items start out together, and then some are scattered. Many sellers tie for the
@@ -172,6 +202,7 @@ fn Report.distance_kept(self, wanted: Int) -> Int {
 fn expect_rules(sellers: [Int], distance: Distance) {
   (order, report) = spread_ranks(sellers, distance)
   expect_true_report(sellers, distance, order, report)
+  expect report.spacing is :met or order[0] == 0
 
   // Spreading it again changes nothing.
   expect spread_ranks(order.map(rank => sellers[rank]), distance).0 == order.sorted()

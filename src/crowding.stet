@@ -50,15 +50,20 @@ internal fn Crowding.of(queues: Queues) -> Crowding? {
   Crowding { item_count: u32(queues.links.size), longest, tied: u32(tied) }
 }
 
-// The widest distance, up to the wanted one, that some order of the feed meets.
+// The wanted distance if any order of the feed meets it, and otherwise the widest one that an order
+// meets with the best item first.
 pub fn Crowding.widest_distance(self, wanted: Int) -> Int {
   require wanted >= 1, @longest.size >= 1, Int(@longest.size) - 1 + @tied <= @item_count
 
   claim 1 <= result <= wanted and @has_room(result)
   claim every wider in result + 1..=wanted { not @has_room(wider) }
 
-  gaps = Int(@longest.size) - 1
-  if gaps == 0 { wanted } else { min(wanted, (Int(@item_count) - @tied) / gaps) }
+  (gaps, room) = (Int(@longest.size) - 1, Int(@item_count) - @tied)
+  if gaps == 0 or room / gaps >= wanted { return wanted }
+
+  // Unless the best item is in a longest queue, those have to start below it. With that position to
+  // spare, none of them is promoted to the top.
+  (room - Int(@longest.first != 0)) / gaps
 }
 
 // No longest queue can end before position (size - 1) * distance, and each needs a position of its

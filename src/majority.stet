@@ -1,6 +1,6 @@
-// The order for a feed where one seller has so many items that some of them have to be neighbors.
-// Every order meets the widest distance there, which is 1, so that alone would leave the worst
-// feeds as they are.
+// The order for a feed where one seller has so many items that some of them have to be neighbors,
+// given that the best item stays first. Every order meets the widest distance there, which is 1, so
+// that alone would leave the worst feeds as they are.
 
 import ./counting { counts_down }
 import ./queues { Queue, max_items, next_from }

@@ -70,8 +70,20 @@ test "the plain version agrees with the search" {
   }
 }
 
+// The order and the distance that a whole feed gets. The best order at a distance opens with the
+// best item if any does.
+pub fn spread(feed: [u8], wanted: Int) -> (List<Int>, Int) {
+  if best_order(feed, wanted) is some(order) { return (order, wanted) }
+
+  for distance in reverse 2..wanted {
+    if best_order(feed, distance) is some(order) and order[0] == 0 { return (order, distance) }
+  }
+
+  (alternated(feed), 1)
+}
+
 // The order for a feed that one seller has most of. The best item stays first.
-pub fn alternated(feed: [u8]) -> List<Int> {
+fn alternated(feed: [u8]) -> List<Int> {
   var crowded = List<Int>(), others = List<Int>(), order = List<Int>()
   for rank, seller in feed {
     if 2 * feed.count(s => s == seller) > feed.size {

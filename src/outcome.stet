@@ -5,8 +5,8 @@ import ./rules {
   keeps_apart,
 }
 
-// What a feed gets if no order meets the wanted distance: the widest distance throughout, or the
-// wanted one down to a depth.
+// What a feed gets if no order meets the wanted distance: the widest distance throughout that keeps
+// its best item first, or the wanted one down to a depth.
 pub type Fallback = widest | top(Size)
 
 // What became of a feed. The crowded seller is only known if the wanted distance wasn't achieved.

@@ -74,7 +74,12 @@ fn check(ranked: [Item], feed: [Item], wanted: Int, report: spread.Report) {
     check_shortfall(ranked, feed, counts, wanted, shortfall)
     most = shortfall.crowded_count
     tied = counts.count((_, count) => count == most)
-    if (most - 1) * (distance + 1) + tied <= feed.size { fail Problem.not_widest }
+    if (most - 1) * wanted + tied <= feed.size { fail Problem.wrong_shortfall }
+
+    // The best item stays first, so the most crowded sellers start below it unless it's theirs.
+    if feed[0].rank != 0 { fail Problem.passed_over }
+    start = if counts[feed[0].seller] == most { 0 } else { 1 }
+    if start + (most - 1) * (distance + 1) + tied <= feed.size { fail Problem.not_widest }
     if distance == 1 { return check_alternating(feed, shortfall) }
   }
 
@@ -147,9 +152,8 @@ fn check_shortfall(
   if not is_right { fail Problem.wrong_shortfall }
 }
 
-// The best item is at the top, and the others' are in ranked order between the crowded seller's.
+// The others' items are in ranked order between the crowded seller's.
 fn check_alternating(feed: [Item], shortfall: spread.Shortfall) {
-  if feed[0].rank != 0 { fail Problem.passed_over }
   crowded = feed[shortfall.crowded_position].seller
   others_start = if feed[0].seller == crowded { 1 } else { 0 }
   for position, item in feed {
