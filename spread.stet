@@ -13,8 +13,9 @@ import ./src/reorder
 import ./src/restating
 import ./src/rules {
   alternates, count_from, count_of_seller, is_best, is_best_top, is_dead_end, is_first_of_most,
-  is_most_crowded, is_moved, is_out_of_reach, is_reordering, is_spaced, is_top_out_of_reach,
-  keeps_apart, keeps_order, numbers_stand_for, spaces, spaces_top, takes_turns,
+  is_most_crowded, is_moved, is_out_of_reach, is_out_of_reach_below_best, is_reordering, is_spaced,
+  is_top_out_of_reach, keeps_apart, keeps_order, numbers_stand_for, opens_with_best, spaces,
+  spaces_top, takes_turns,
 }
 import ./src/wide
 
@@ -87,8 +88,12 @@ pub fn by_seller<T, K: Key + Copy>(
     :short(shortfall) => shortfall.wanted == min_distance
       and shortfall.achieved < min_distance
       and is_spaced(items.map(seller_of), shortfall.achieved)
-      and is_out_of_reach(ranked, shortfall.achieved + 1)
+      and is_out_of_reach(ranked, min_distance)
+      and is_out_of_reach_below_best(ranked, shortfall.achieved + 1)
   }
+
+  // A feed that falls short never costs the best item its place.
+  claim if result.spacing is :short(_) { items.size > 0 and identical(items[0], (old items)[0]) }
 
   claim if result.spacing is :short(shortfall) {
     is_first_of_most(

@@ -1,7 +1,10 @@
 // Counting arguments, above all why the sellers' counts limit the distance. It's all proof, and
 // none of it runs.
 
-import ./rules { count_from, is_out_of_reach, is_reordering, is_spaced, left_from, spaces }
+import ./rules {
+  count_from, is_out_of_reach, is_out_of_reach_below_best, is_reordering, is_spaced, left_from,
+  opens_with_best, spaces,
+}
 
 pub proof fn counts_down(sellers: [Int], seller: Int, rank: Int, later: Int) {
   require 0 <= rank <= later
@@ -96,26 +99,28 @@ pub spec fn is_crowd(sellers: [Int], crowd: [Int], most: Int) -> Bool {
   }
 }
 
-// A seller's last item can't be above position (most - 1) * distance, and the crowd's last items
-// each need a position of their own.
+// If the crowd has nothing above `start`, a seller's last item is at least (most - 1) * distance
+// below that, and the crowd's last items each need a position of their own.
 pub proof fn crowd_needs_room(
   sellers: [Int],
   crowd: [Int],
   most: Int,
   positions: [Int],
   distance: Int,
+  start: Int,
 ) {
   require is_crowd(sellers, crowd, most), most >= 1, crowd.size >= 1, distance >= 1
   require is_reordering(positions), spaces(positions, sellers, distance)
+  require start >= 0, every seller in crowd { starts_from(sellers, positions, seller, start) }
 
-  claim (most - 1) * distance + crowd.size <= sellers.size
+  claim start + (most - 1) * distance + crowd.size <= sellers.size
 
   spec size = sellers.size
-  spec lowest = (most - 1) * distance
+  spec lowest = start + (most - 1) * distance
   prove every seller in crowd {
     lowest <= last_position(sellers, positions, seller, size) < size
   } by {
-    last_is_low(sellers, positions, distance, seller, size)
+    last_is_low(sellers, positions, distance, seller, start, size)
   }
 
   pigeonhole_in_range(
@@ -135,21 +140,39 @@ pub proof fn crowd_rules_out(sellers: [Int], crowd: [Int], most: Int, distance: 
   prove every positions: List<u32> {
     not (is_reordering(positions) and spaces(positions, sellers, distance))
   } by {
-    crowd_needs_room(sellers, crowd, most, positions, distance)
+    crowd_needs_room(sellers, crowd, most, positions, distance, 0)
   }
 
   if is_spaced(sellers, distance) {
-    crowd_needs_room(sellers, crowd, most, range_list(0, sellers.size), distance)
+    crowd_needs_room(sellers, crowd, most, range_list(0, sellers.size), distance, 0)
   }
 }
 
-// The crowd's items are all different ones.
+// With the best item first, a crowd that it's not in has one position less.
+pub proof fn crowd_rules_out_below_best(sellers: [Int], crowd: [Int], most: Int, distance: Int) {
+  spec start = Int(left_from(sellers, 0) < most)
+
+  require is_crowd(sellers, crowd, most), most >= 1, crowd.size >= 1, distance >= 1
+  require start + (most - 1) * distance + crowd.size > sellers.size
+
+  claim is_out_of_reach_below_best(sellers, distance)
+
+  prove every positions: List<u32> {
+    not (is_reordering(positions)
+      and opens_with_best(positions)
+      and spaces(positions, sellers, distance))
+  } by {
+    crowd_needs_room(sellers, crowd, most, positions, distance, start)
+  }
+}
+
+// The crowd's items are all different ones, and the best item may not be among them.
 pub proof fn crowd_fits(sellers: [Int], crowd: [Int], most: Int) {
   require is_crowd(sellers, crowd, most)
 
-  claim crowd.size * most <= sellers.size
+  claim Int(0 < left_from(sellers, 0) < most) + crowd.size * most <= sellers.size
 
-  counts_fit(sellers, crowd, most, 0)
+  counts_fit(sellers, crowd, most, Int(0 < left_from(sellers, 0) < most))
 }
 
 proof fn counts_fit(sellers: [Int], crowd: [Int], most: Int, rank: Int) {
@@ -175,6 +198,11 @@ spec fn has_position(sellers: [Int], positions: [Int], seller: Int, position: In
     and any rank in 0..sellers.size { sellers[rank] == seller and positions[rank] == position }
 }
 
+spec fn starts_from(sellers: [Int], positions: [Int], seller: Int, start: Int) -> Bool {
+  positions.size == sellers.size
+    and every rank in 0..sellers.size { sellers[rank] != seller or positions[rank] >= start }
+}
+
 // How many of the seller's items from this rank on have positions above `end`.
 spec fn count_above(sellers: [Int], positions: [Int], seller: Int, end: Int, rank: Int) -> Int {
   require positions.size == sellers.size, rank >= 0
@@ -196,16 +224,25 @@ proof fn one_more_above(sellers: [Int], positions: [Int], seller: Int, end: Int,
   if rank < sellers.size { one_more_above(sellers, positions, seller, end, rank + 1) }
 }
 
-proof fn last_is_low(sellers: [Int], positions: [Int], distance: Int, seller: Int, end: Int) {
+proof fn last_is_low(
+  sellers: [Int],
+  positions: [Int],
+  distance: Int,
+  seller: Int,
+  start: Int,
+  end: Int,
+) {
   require is_reordering(positions), spaces(positions, sellers, distance), end >= 0, distance >= 1
+  require start >= 0, starts_from(sellers, positions, seller, start)
   decreases end
 
   spec count = count_above(sellers, positions, seller, end, 0)
   claim count == 0
-    or (count > 0 and last_position(sellers, positions, seller, end) >= (count - 1) * distance >= 0)
+    or (count > 0
+      and last_position(sellers, positions, seller, end) >= start + (count - 1) * distance >= 0)
 
   if end > 0 {
-    last_is_low(sellers, positions, distance, seller, end - 1)
+    last_is_low(sellers, positions, distance, seller, start, end - 1)
     one_more_above(sellers, positions, seller, end - 1, 0)
   }
 }

@@ -2,7 +2,9 @@
 
 import ./counting { is_crowd }
 import ./queues { Queue, Queues }
-import ./rules { is_most_crowded, is_out_of_reach, is_spaced }
+import ./rules {
+  count_from, is_most_crowded, is_out_of_reach, is_out_of_reach_below_best, is_spaced, left_from,
+}
 
 pub data Crowding {
   item_count: u32,
@@ -23,8 +25,11 @@ pub spec fn Crowding.describes(self, sellers: [Int]) -> Bool {
 
 pub spec data Crowd { members: List<Int> }
 
+// It has all the sellers with `most` items, and there are `count` of them.
 pub spec fn Crowd.has(self, sellers: [Int], count: Int, most: Int) -> Bool {
-  @members.size == count and is_crowd(sellers, @members, most)
+  @members.size == count and is_crowd(sellers, @members, most) and every rank in 0..sellers.size {
+    count_from(sellers, sellers[rank], 0) != most or @members.has(sellers[rank])
+  }
 }
 
 pub spec fn Crowding.sums_up(self, queues: Queues) -> Bool {
@@ -53,10 +58,11 @@ internal fn Crowding.of(queues: Queues) -> Crowding? {
 // The wanted distance if any order of the feed meets it, and otherwise the widest one that an order
 // meets with the best item first.
 pub fn Crowding.widest_distance(self, wanted: Int) -> Int {
-  require wanted >= 1, @longest.size >= 1, Int(@longest.size) - 1 + @tied <= @item_count
+  require wanted >= 1, @longest.size >= 1
+  require Int(@longest.size) - 1 + @tied + Int(@longest.first != 0) <= @item_count
 
-  claim 1 <= result <= wanted and @has_room(result)
-  claim every wider in result + 1..=wanted { not @has_room(wider) }
+  claim 1 <= result <= wanted and @has_room(result) and (result == wanted) == @has_room(wanted)
+  claim result == wanted or (@has_room_below_best(result) and not @has_room_below_best(result + 1))
 
   (gaps, room) = (Int(@longest.size) - 1, Int(@item_count) - @tied)
   if gaps == 0 or room / gaps >= wanted { return wanted }
@@ -72,19 +78,29 @@ pub spec fn Crowding.has_room(self, distance: Int) -> Bool {
   (@longest.size - 1) * distance + @tied <= @item_count
 }
 
+// The same with the best item first.
+pub spec fn Crowding.has_room_below_best(self, distance: Int) -> Bool {
+  Int(@longest.first != 0) + (@longest.size - 1) * distance + @tied <= @item_count
+}
+
 // What the counts say about any order of the feed.
 pub proof fn limits_of(crowding: Crowding, sellers: [Int], distance: Int) {
   require crowding.describes(sellers), distance >= 1
 
   spec most = Int(crowding.longest.size)
-  claim most - 1 + crowding.tied <= crowding.item_count
-  claim crowding.has_room(2) or crowding.item_count < 2 * most
+  claim crowding.has_room_below_best(1)
+  claim crowding.has_room_below_best(2) or crowding.item_count < 2 * most
+  claim crowding.has_room_below_best(distance) or is_out_of_reach_below_best(sellers, distance)
   claim crowding.has_room(distance)
     or (is_out_of_reach(sellers, distance) and not is_spaced(sellers, distance))
 
+  spec start = Int(crowding.longest.first != 0)
+  prove start == Int(left_from(sellers, 0) < most)
   prove every crowd: Crowd {
     if crowd.has(sellers, crowding.tied, most) {
-      crowding.tied * most <= sellers.size
+      start + crowding.tied * most <= sellers.size
+        and (crowding.has_room_below_best(distance)
+          or is_out_of_reach_below_best(sellers, distance))
         and (crowding.has_room(distance)
           or (is_out_of_reach(sellers, distance) and not is_spaced(sellers, distance)))
     }
@@ -92,6 +108,10 @@ pub proof fn limits_of(crowding: Crowding, sellers: [Int], distance: Int) {
     counting.crowd_fits(sellers, crowd.members, most)
     if not crowding.has_room(distance) {
       counting.crowd_rules_out(sellers, crowd.members, most, distance)
+    }
+
+    if not crowding.has_room_below_best(distance) {
+      counting.crowd_rules_out_below_best(sellers, crowd.members, most, distance)
     }
   }
 }
@@ -112,6 +132,8 @@ spec fn tied_numbers(sellers: [Queue], most: Int, count: Int) -> [Int] {
       and sellers[result[later]].size == most
       and every earlier in 0..later { result[earlier] < result[later] }
   }
+
+  claim every number in 0..count { sellers[number].size != most or result.has(number) }
 
   if count == 0 { return [] }
   above = tied_numbers(sellers, most, count - 1)

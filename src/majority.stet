@@ -4,7 +4,9 @@
 
 import ./counting { counts_down }
 import ./queues { Queue, max_items, next_from }
-import ./rules { alternates, count_from, is_most_crowded, is_reordering, keeps_apart }
+import ./rules {
+  alternates, count_from, is_most_crowded, is_reordering, keeps_apart, opens_with_best,
+}
 
 // Returns the new position of each rank. The crowded seller's items alternate with the others, and
 // its surplus goes to the bottom. Whichever has the best item goes first. `sellers` is for proofs.
@@ -18,12 +20,13 @@ internal fn positions(
     and is_most_crowded(sellers, crowded.first, crowded.size)
   proved require is_threaded(links, sellers, sellers[crowded.first])
 
-  claim is_reordering(result) and keeps_apart(result, sellers, 1)
+  claim is_reordering(result) and keeps_apart(result, sellers, 1) and opens_with_best(result)
   claim alternates(result, sellers, sellers[crowded.first], crowded.size)
 
   spec (seller, size) = (sellers[crowded.first], sellers.size)
   other_count = links.size - crowded.size
   start = Int(crowded.first != 0)
+  prove start == Int(sellers[0] != seller)
   var next_crowded = crowded.first, crowded_above = 0
   for rank, edit entry in links {
     invariant next_crowded == next_from(sellers, seller, rank)
@@ -50,7 +53,8 @@ internal fn positions(
 
   prove every rank in 0..size {
     links[rank] < size
-      and (sellers[rank] != seller) == (links[rank] % 2 == 1 and links[rank] < 2 * other_count)
+      and (sellers[rank] != seller)
+        == (links[rank] % 2 == 1 - start and links[rank] < 2 * other_count)
   }
 
   links
@@ -68,9 +72,10 @@ spec fn alternating(sellers: [Int], crowded: Int, rank: Int) -> Int {
 
   most = count_from(sellers, crowded, 0)
   above = most - count_from(sellers, crowded, rank)
+  start = Int(sellers[0] != crowded)
   if sellers[rank] == crowded {
-    above + min(above, sellers.size - most)
+    above + min(start + above, sellers.size - most)
   } else {
-    2 * (rank - above) + 1
+    2 * (rank - above) + 1 - start
   }
 }

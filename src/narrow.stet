@@ -3,7 +3,7 @@
 // is to be spaced, wide.stet finishes the job, with the sellers that were read here.
 
 import ./board { Board }
-import ./crowding as counts
+import ./crowding as counts { Crowding }
 import ./lanes as picking { Lanes }
 import ./majority
 import ./outcome { Fallback, Outcome }
@@ -13,6 +13,7 @@ import ./queues as seller_queues { Queue, Queues, end_of_queue, next_from }
 import ./reorder { Movement }
 import ./rules {
   alternates, is_most_crowded, is_moved, is_reordering, is_widest, keeps_apart, numbers_stand_for,
+  opens_with_best,
 }
 import ./runs as feed_runs {
   Cut, Run, Runs, SmallDistance, are_on_board, max_items, max_lanes, max_run_size, row_size,
@@ -92,9 +93,13 @@ spec fn Plan.is_right(self, size: Int, wanted: Int, fallback: Fallback) -> Bool 
   sellers.size == size and (every number in sellers { 0 <= number < size }) and match @order {
     :in_lanes(distance, runs, tail) => is_laid_out(distance, runs, tail, @cut, @board)
       and is_widest(sellers, distance, wanted)
-      and (distance == wanted or (names_crowded and fallback is :widest))
+      and (distance == wanted
+        or (names_crowded
+          and fallback is :widest
+          and opens_with_best(tail.below(@board, @cut.starts))))
     :alternating(positions) => is_reordering(positions)
       and keeps_apart(positions, sellers, 1)
+      and opens_with_best(positions)
       and is_widest(sellers, 1, wanted)
       and names_crowded
       and fallback is :widest
@@ -132,26 +137,38 @@ fn plan_for<T: Any, K: Key + Copy, width>(
   var crowded = Queue { first: 0, size: 0 }
   cut: ProofOnly<Cut> = proof_only(feed.cut())
   spec longest = picking.longest_run(wanted)
+
+  // This says nothing until the feed has been found too crowded.
+  spec var counted = Crowding { item_count: 0, longest: crowded, tied: 0 }
   proof feed_runs.runs_are_cut(feed, longest)
   loop {
     invariant cut.has_sellers(feed.sellers) and cut.has_sizes(feed.runs, longest)
     invariant have_picked(lanes, feed, cut) and is_widest(cut.sellers, lanes.distance, wanted)
-    invariant lanes.distance == wanted or is_most_crowded(cut.sellers, crowded.first, crowded.size)
+    invariant crowded == counted.longest
+    invariant lanes.distance == wanted
+      or (counted.describes(cut.sellers) and counted.has_room_below_best(lanes.distance))
     invariant lanes.distance == wanted or fallback is :widest
     decreases lanes.distance
 
     distance = lanes.distance
     board: ProofOnly<Board> = proof_only(lanes.pass.board)
     match promotion.finish(lanes, edit feed, items.size, budget) {
-      :fits(tail) => return Plan {
-        order: :in_lanes(distance, take feed.runs, tail),
-        crowded,
-        cut,
-        board,
+      :fits(tail) => {
+        proof if distance != wanted {
+          passing.fair_opens_with_best(
+            tail.below(board, cut.starts),
+            cut.sellers,
+            distance,
+            counted,
+          )
+        }
+
+        return Plan { order: :in_lanes(distance, take feed.runs, tail), crowded, cut, board }
       }
       :too_crowded(crowding) if fallback is :widest => {
         crowded = crowding.longest
-        proof counts.limits_of(crowding, cut.sellers, distance)
+        spec counted = crowding
+        proof counts.limits_of(crowding, cut.sellers, wanted)
         widest = crowding.widest_distance(wanted)
         proof counts.limits_of(crowding, cut.sellers, widest + 1)
         if widest == 1 {

@@ -2,7 +2,7 @@ import ./reorder { Movement }
 import ./rules {
   alternates, is_best, is_best_top, is_dead_end, spaces_top, takes_turns, is_most_crowded,
   is_reordering, is_out_of_reach, is_spaced, is_top_out_of_reach, is_unmoved, is_widest,
-  keeps_apart,
+  keeps_apart, opens_with_best,
 }
 
 // What a feed gets if no order meets the wanted distance: the widest distance throughout that keeps
@@ -35,6 +35,7 @@ pub spec fn Outcome.spaces_throughout(self, wanted: Int) -> Bool {
     and is_widest(@sellers, @achieved, wanted)
     and (if is_spaced(@sellers, wanted) { is_unmoved(@positions) })
     and (@achieved == 1 < wanted or is_best(@positions, @sellers, @achieved))
+    and (@achieved == wanted or opens_with_best(@positions))
     and (@achieved == wanted or any first in 0..@sellers.size {
       is_most_crowded(@sellers, first, @crowded_count)
         and @positions[first] == @crowded_position

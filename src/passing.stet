@@ -2,9 +2,11 @@
 // better. It's all proof, and none of it runs. `places` has each placed item's position, and -1 for
 // the rest.
 
-import ./counting { every_position_is_filled, inverse, next_after }
+import ./counting { counts_down, every_position_is_filled, inverse, next_after }
+import ./crowding { Crowd, Crowding }
 import ./rules {
-  agree_above, beats, is_best, is_reordering, keeps_apart, keeps_order, left_from, spaces,
+  agree_above, beats, is_best, is_reordering, keeps_apart, keeps_order, left_from, opens_with_best,
+  spaces,
 }
 
 // The item's seller has an earlier one that isn't placed yet, or is too close above this position.
@@ -131,6 +133,44 @@ pub proof fn fair_is_best(positions: [Int], sellers: [Int], distance: Int) {
     } by {
       nothing_better_fits(positions, other, sellers, distance, better, rank)
     }
+  }
+}
+
+// To take the first position from the best item, sellers with more items than its own would have to
+// fill the whole top round.
+pub proof fn fair_opens_with_best(
+  positions: [Int],
+  sellers: [Int],
+  distance: Int,
+  crowding: Crowding,
+) {
+  require is_reordering(positions), keeps_apart(positions, sellers, distance), distance >= 1
+  require is_fair(positions, sellers, distance, sellers.size)
+  require crowding.describes(sellers), crowding.has_room_below_best(distance)
+
+  claim opens_with_best(positions)
+
+  every_position_is_filled(positions)
+  spec top = inverse(positions)[0]
+  if top == 0 { return }
+
+  spec (most, end) = (Int(crowding.longest.size), deadline(sellers, distance, top))
+  unfold is_fair(positions, sellers, distance, sellers.size)
+  prove passes_fairly(positions, sellers, distance, sellers.size, 0, top)
+  is_before_deadline(positions, sellers, distance, top)
+  counts_down(sellers, sellers[top], 0, top)
+  prove end <= distance and left_from(sellers, top) == most and crowding.longest.first != 0
+
+  spec pressed = inverse(positions)[..end]
+  prove every item in pressed { left_from(sellers, item) >= most }
+  prove every crowd: Crowd {
+    if crowd.has(sellers, crowding.tied, most) { end <= crowding.tied }
+  } by {
+    prove every item in pressed { crowd.members.has(sellers[item]) } by {
+      counts_down(sellers, sellers[item], 0, item)
+    }
+
+    pigeonhole(pressed, item => sellers.get(item) else 0, crowd.members)
   }
 }
 

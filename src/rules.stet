@@ -72,6 +72,19 @@ pub spec fn is_out_of_reach<K: Exact + Equal>(sellers: [K], distance: Int) -> Bo
   }
 }
 
+pub spec fn opens_with_best(positions: [Int]) -> Bool { positions.size > 0 and positions[0] == 0 }
+
+// The same as is_out_of_reach, for the orders that open with the best item.
+pub spec fn is_out_of_reach_below_best<K: Exact + Equal>(sellers: [K], distance: Int) -> Bool {
+  opaque
+
+  every positions: List<u32> {
+    not (is_reordering(positions)
+      and opens_with_best(positions)
+      and spaces(positions, sellers, distance))
+  }
+}
+
 // The item with rank `first` is the best of all whose sellers have the most items, which is `most`.
 pub spec fn is_most_crowded(sellers: [Int], first: Int, most: Int) -> Bool {
   0 <= first < sellers.size
@@ -103,11 +116,14 @@ pub spec fn is_unmoved(positions: [Int]) -> Bool {
   every rank in 0..positions.size { positions[rank] == rank }
 }
 
-// The distance is the wanted one, or else the next one up is too wide.
+// The distance is the wanted one. Or else no order meets that, and the next one up is too wide with
+// the best item first.
 pub spec fn is_widest(sellers: [Int], distance: Int, wanted: Int) -> Bool {
   1 <= distance <= wanted
     and (distance == wanted
-      or (is_out_of_reach(sellers, distance + 1) and not is_spaced(sellers, wanted)))
+      or (is_out_of_reach(sellers, wanted)
+        and not is_spaced(sellers, wanted)
+        and is_out_of_reach_below_best(sellers, distance + 1)))
 }
 
 // The item at `position` is its seller's first, and that seller has the most items, which is
@@ -158,8 +174,8 @@ pub spec fn agree_above(a: [Int], b: [Int], end: Int) -> Bool {
     and every rank in 0..a.size { a[rank] == b[rank] or min(a[rank], b[rank]) >= end }
 }
 
-// The crowded seller's items take the top position and every second one after it, and all that are
-// left at the bottom. The other items are in ranked order between them.
+// The other items take every second position in ranked order, and the crowded seller's take the
+// rest. They start at the top if the best item is one of them, and otherwise just below it.
 pub spec fn alternates<K: Exact + Equal>(
   positions: [Int],
   sellers: [K],
@@ -167,7 +183,8 @@ pub spec fn alternates<K: Exact + Equal>(
   most: Int,
 ) -> Bool {
   positions.size == sellers.size and every rank in 0..sellers.size {
-    is_between = positions[rank] % 2 == 1 and positions[rank] < 2 * (sellers.size - most)
+    is_between = positions[rank] % 2 == Int(sellers[0] == crowded)
+      and positions[rank] < 2 * (sellers.size - most)
     is_between == (sellers[rank] != crowded) and every above in 0..rank {
       sellers[above] == crowded or not is_between or positions[above] < positions[rank]
     }
@@ -294,6 +311,15 @@ pub proof fn wrong_answers_are_refused() {
     and not alternates([0, 2, 4, 5, 3, 1], [0, 0, 0, 0, 1, 2], 0, 4)
   claim not is_first_of_most([0, 1, 0], aab, 2, 2) and not is_first_of_most([0, 1, 0], aab, 1, 1)
   claim not is_first_of_most([0, 1, 0, 1], [0, 0, 1, 1], 1, 2)
+}
+
+pub proof fn wrong_openings_are_refused() {
+  spec (aab, abbb) = ([0, 0, 1], [0, 1, 1, 1])
+  claim not opens_with_best([1, 0, 2]) and not is_out_of_reach_below_best(aab, 2)
+  claim not alternates([1, 0, 2, 3], abbb, 1, 3) and alternates([0, 1, 2, 3], abbb, 1, 3)
+
+  spec aba: List<u32> = [0, 2, 1]
+  prove is_reordering(aba) and opens_with_best(aba) and spaces(aba, aab, 2)
 }
 
 pub proof fn wrong_tops_are_refused() {

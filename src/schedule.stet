@@ -18,7 +18,7 @@ import ./queues { Queues, end_of_queue, max_items, next_from }
 import ./rank_set { RankSet }
 import ./rules {
   agree_above, count_from, has_waited_longer, is_best_top, is_dead_end, is_reordering, is_ruled_out,
-  keeps_apart, spaces_top, takes_turns,
+  keeps_apart, opens_with_best, spaces_top, takes_turns,
 }
 import ./stretch { Stretch }
 import ./supply
@@ -89,7 +89,17 @@ internal fn place(take queues: Queues, distance: Int, goal: Size) -> Placement {
   require 1 <= distance <= queues.links.size, goal <= queues.links.size
   proved require queues.is_threaded() and supply.can_fill(queues.counts(), distance, goal)
 
+  // The whole feed is to be spaced, and its top round has a slot for the best item.
+  spec spares_best = goal == old queues.links.size
+    and supply.can_spare(
+      (old queues).counts(),
+      count_from(old queues.numbers, old queues.numbers[0], 0),
+      distance,
+      goal.ceil_div(distance),
+    )
+
   claim result.is_right(old queues.numbers, distance, goal)
+  claim if spares_best { opens_with_best(result.positions) }
 
   var schedule = Schedule.new(queues, goal, goal.ceil_div(distance), proof_only(distance))
   proof choosing.starts_best(schedule.places(), schedule.numbers, distance, goal)
@@ -108,7 +118,7 @@ internal fn place(take queues: Queues, distance: Int, goal: Size) -> Placement {
     invariant position == 0 or goal - position == rounds * distance
     invariant schedule.is_between_rounds() and schedule.rests_are(resting, -1)
     invariant rounds == 0 or supply.of(schedule.counts(), rounds - 1) >= (rounds - 1) * distance
-    invariant schedule.has_been_best(distance)
+    invariant schedule.has_been_best(distance), not spares_best or schedule.favors_best()
     decreases schedule.rounds_left
 
     spec unchecked = schedule
@@ -124,6 +134,7 @@ internal fn place(take queues: Queues, distance: Int, goal: Size) -> Placement {
 
       // The round always has a slot for each due seller that it still needs.
       invariant schedule.due_count <= slots_after and schedule.has_been_best(distance)
+      invariant not spares_best or schedule.favors_best()
 
       schedule.fill_slot(edit resting, u32(position), slots_after)
       position += 1
@@ -147,7 +158,7 @@ inline fn Schedule.fill_slot(edit self, edit resting: [u32], position: u32, slot
   proved require @goal - position == (@rounds_left - 1) * @distance + slot + 1
   proved require @has_been_best(@distance), @goal <= @numbers.size
 
-  claim @has_been_best(@distance)
+  claim @has_been_best(@distance), if (old self).favors_best() { @favors_best() }
   claim @is_sound(), @is_in_round(), @rests_are(resting, slot - 1), @due_count <= slot
   claim @numbers == old @numbers, @distance == old @distance, @rounds_left == old @rounds_left
   claim @filled == position + 1, @goal == old @goal
@@ -177,10 +188,12 @@ fn Schedule.fill_past_goal(edit self, take resting: Deque<u32>, goal: Size) -> (
 
   claim @is_sound(), @is_past_goal(wanted, result.0), result.1 == @distance
   claim @numbers == old @numbers, @goal == goal, @filled == @numbers.size
+  claim goal < @numbers.size or @places() == (old self).places()
 
   var spaced_top: Size = @entries.size, position: Size = goal
   while position < @entries.size {
     invariant @numbers == old @numbers, @goal == goal, @filled == position
+    invariant goal < @numbers.size or @places() == (old self).places()
     invariant @is_sound(), @rests_in_order(resting.items()), resting.size == @distance
     invariant @is_past_goal(wanted, spaced_top), @distance == wanted or @offers_only_from(nobody)
     decreases @entries.size - position + resting.size

@@ -17,6 +17,11 @@ pub spec fn can_fill(counts: [Int], distance: Int, length: Int) -> Bool {
     and (rounds == 0 or of(counts, rounds - 1) >= (rounds - 1) * distance)
 }
 
+// The top round can have an item from a seller with this many, and still leave enough for the rest.
+pub spec fn can_spare(counts: [Int], count: Int, distance: Int, rounds: Int) -> Bool {
+  count >= rounds or of(counts, rounds - 1) > (rounds - 1) * distance
+}
+
 internal fn for_rounds(queues: Queues, rounds: Size) -> Int {
   proved require queues.is_threaded()
 

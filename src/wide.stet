@@ -9,7 +9,8 @@ import ./queues as seller_queues { Queue, Queues }
 import ./reorder { Movement }
 import ./restating
 import ./rules {
-  is_best, is_most_crowded, is_moved, is_out_of_reach, is_spaced, numbers_stand_for, spaces,
+  count_from, is_best, is_most_crowded, is_moved, is_out_of_reach, is_spaced, numbers_stand_for,
+  spaces,
 }
 import ./schedule { Placement }
 import ./supply
@@ -68,6 +69,7 @@ internal fn spread_queued<T>(
     } else {
       proof counts.single_items_are_spaced(crowding, outcome.sellers, achieved)
       proof room_means_rounds_fit(queues, crowding, achieved)
+      proof if achieved < wanted { room_spares_best(queues, crowding, achieved) }
       schedule.place(queues, achieved, items.size).positions
     }
 
@@ -139,4 +141,21 @@ proof fn room_means_rounds_fit(queues: Queues, crowding: Crowding, distance: Int
 
   spec rounds = queues.links.size.ceil_div(distance)
   prove crowding.longest.size <= rounds
+}
+
+// Either the best item's seller is due from the start, or the due sellers don't fill the top round.
+proof fn room_spares_best(queues: Queues, crowding: Crowding, distance: Int) {
+  require queues.is_threaded(), crowding.describes(queues.numbers), crowding.sums_up(queues)
+  require crowding.has_room_below_best(distance), distance >= 1
+
+  spec rounds = queues.links.size.ceil_div(distance)
+  claim supply.can_spare(
+    queues.counts(),
+    count_from(queues.numbers, queues.numbers[0], 0),
+    distance,
+    rounds,
+  )
+
+  prove crowding.longest.size <= rounds
+  supply.one_round_less(queues.counts(), rounds)
 }

@@ -18,6 +18,16 @@ spec fn Schedule.has_been_best(self, wanted: Int) -> Bool {
   is_best_top<Int>(@places(), @numbers, wanted, @goal)
 }
 
+// The best item has the first position, or is about to get it.
+spec fn Schedule.favors_best(self) -> Bool {
+  opaque
+
+  if @filled > 0 { return opens_with_best(@places()) }
+  @numbers.size > 0
+    and @numbers[0] < @sellers.size
+    and supply.can_spare(@counts(), @sellers[@numbers[0]].left, @distance, @rounds_left)
+}
+
 // A seller that has items left offers one, unless its last is too close.
 spec fn Schedule.offers_all_rested(self) -> Bool {
   every seller in @sellers {
@@ -132,9 +142,11 @@ proof fn slot_gets_best(before: Schedule, after: Schedule, slot: Int, number: In
   require after.has_only_placed(before, number), after.has_placed_best(before, number, slot)
 
   claim after.has_been_best(distance)
+  claim if before.favors_best() { after.favors_best() }
 
   spec (best, places) = (before.sellers[number].offered, before.places())
   one_place_is_added(before, after, number)
+  if before.filled == 0 { prove before.offers.holds(0) }
   prove every better in 0..best {
     is_ruled_out<Int>(places, sellers, distance, goal, better, before.filled)
   } by {

@@ -19,7 +19,9 @@ proof fn keeps_promises<K: Exact + Equal>(
   claim keeps_order(positions, ranked) and is_spaced(sellers, outcome.achieved)
   claim is_spaced(ranked, wanted) == is_spaced(numbers, wanted)
   claim if is_spaced(ranked, wanted) { outcome.movement == Movement {} }
-  claim outcome.achieved == wanted or is_out_of_reach(ranked, outcome.achieved + 1)
+  claim outcome.achieved == wanted
+    or (is_out_of_reach(ranked, wanted)
+      and is_out_of_reach_below_best(ranked, outcome.achieved + 1))
   claim outcome.achieved == wanted
     or is_first_of_most(sellers, ranked, outcome.crowded_position, outcome.crowded_count)
   claim if outcome.achieved == 1 < wanted {
@@ -38,9 +40,14 @@ proof fn keeps_promises<K: Exact + Equal>(
   if is_spaced(ranked, wanted) { reorder.nothing_moves(positions, positions.size) }
   if outcome.achieved == wanted { return }
 
+  unfold is_out_of_reach(numbers, wanted)
+  prove every other: List<u32> { not (is_reordering(other) and spaces(other, ranked, wanted)) }
+
   spec wider = outcome.achieved + 1
-  unfold is_out_of_reach(numbers, wider)
-  prove every other: List<u32> { not (is_reordering(other) and spaces(other, ranked, wider)) }
+  unfold is_out_of_reach_below_best(numbers, wider)
+  prove every other: List<u32> {
+    not (is_reordering(other) and opens_with_best(other) and spaces(other, ranked, wider))
+  }
 
   prove every first in 0..numbers.size {
     if is_most_crowded(numbers, first, outcome.crowded_count) {
