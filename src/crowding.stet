@@ -95,7 +95,6 @@ pub proof fn limits_of(crowding: Crowding, sellers: [Int], distance: Int) {
     or (is_out_of_reach(sellers, distance) and not is_spaced(sellers, distance))
 
   spec start = Int(crowding.longest.first != 0)
-  prove start == Int(left_from(sellers, 0) < most)
   prove every crowd: Crowd {
     if crowd.has(sellers, crowding.tied, most) {
       start + crowding.tied * most <= sellers.size

@@ -155,14 +155,13 @@ pub proof fn fair_opens_with_best(
   if top == 0 { return }
 
   spec (most, end) = (Int(crowding.longest.size), deadline(sellers, distance, top))
-  unfold is_fair(positions, sellers, distance, sellers.size)
   prove passes_fairly(positions, sellers, distance, sellers.size, 0, top)
-  is_before_deadline(positions, sellers, distance, top)
   counts_down(sellers, sellers[top], 0, top)
+
+  // So the item at the top is from a most crowded seller, and the best item isn't.
   prove end <= distance and left_from(sellers, top) == most and crowding.longest.first != 0
 
   spec pressed = inverse(positions)[..end]
-  prove every item in pressed { left_from(sellers, item) >= most }
   prove every crowd: Crowd {
     if crowd.has(sellers, crowding.tied, most) { end <= crowding.tied }
   } by {

@@ -193,7 +193,6 @@ fn Schedule.fill_past_goal(edit self, take resting: Deque<u32>, goal: Size) -> (
   var spaced_top: Size = @entries.size, position: Size = goal
   while position < @entries.size {
     invariant @numbers == old @numbers, @goal == goal, @filled == position
-    invariant goal < @numbers.size or @places() == (old self).places()
     invariant @is_sound(), @rests_in_order(resting.items()), resting.size == @distance
     invariant @is_past_goal(wanted, spaced_top), @distance == wanted or @offers_only_from(nobody)
     decreases @entries.size - position + resting.size

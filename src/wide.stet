@@ -155,7 +155,4 @@ proof fn room_spares_best(queues: Queues, crowding: Crowding, distance: Int) {
     distance,
     rounds,
   )
-
-  prove crowding.longest.size <= rounds
-  supply.one_round_less(queues.counts(), rounds)
 }
