@@ -30,7 +30,18 @@ Neighbors are at distance 1, so a distance of 3 leaves two other items in betwee
 ## The order and the report
 Each position, from the top, gets the best-ranked item that still lets the whole feed meet the spacing. So a crowded seller is promoted only at the last moment, and a feed that's already spaced is unchanged. Each seller's items always keep their order.
 
-If no order meets the spacing, the feed gets the widest distance that the sellers' counts allow. If even 2 is impossible, the crowded seller alternates with the rest from the top, and its surplus goes to the bottom.
+**The first position** goes to the best-ranked item, unless moving it is the only way to meet the wanted distance.
+
+If no order meets that distance, the best item always stays first, and the feed gets the widest distance that's possible with it there. That can be narrower than another order would have. If it's 1, the crowded seller alternates with the rest, which keep their ranked order, and its surplus goes to the bottom. It begins at the first position if the best item is its own, and otherwise at the second.
+
+Here each letter is an item's seller:
+
+| Feed | Distance | Becomes | Why |
+|-|-|-|-|
+| `abcdefzzz` | 3 | `abzcdzefz` | The distance can be met with `a` first |
+| `abcdefzzz` | 4 | `zabczdefz` | It can be met, but only with `z` first |
+| `abcdefzzz` | 5 | `abzcdzefz` | It can't be met, so `a` stays first, and 3 is achieved |
+| `abzzzzz` | 3 | `azbzzzz` | Only 1 is achieved, so `z` alternates from the second position |
 
 | In the report | What it says |
 |-|-|
@@ -59,7 +70,7 @@ A feed's *spaced top* is its longest opening stretch that meets the distance. An
 4. Past the goal, each position gets the best allowed item.
 5. Once no item is allowed, the remaining sellers take turns. Each position goes to the one whose previous item is furthest up.
 
-The report has all the fields above, and `spaced_top`, the length of the spaced top that the feed now has. That's the feed's length if the spacing is met, and it may be more or less than the depth. A shortfall is reported whenever the whole feed misses the distance, even if the depth was reached. Here `achieved` may be narrower than the counts allow.
+The report has all the fields above, and `spaced_top`, the length of the spaced top that the feed now has. That's the feed's length if the spacing is met, and it may be more or less than the depth. A shortfall is reported whenever the whole feed misses the distance, even if the depth was reached. Here `achieved` may be narrower than the counts allow, and a seller may be promoted to the first position even though the feed falls short.
 
 ## Speed
 The work grows about linearly with the feed, and a call uses one core. In these loads a listing has 24 bytes, the distance is 8, one seller has a tenth of the items, and items often come in runs of up to five from one seller.
@@ -104,8 +115,9 @@ For both calls:
 - A call finishes, and doesn't panic.
 
 When `by_seller` falls short:
-- The feed has the distance `achieved`, and no order at all has a wider one.
-- Each position gets the best item that it can have at that distance. If even 2 is impossible, the order is the alternating one instead.
+- The best item is still first.
+- The feed has the distance `achieved`, and no order that opens with the best item has a wider one.
+- Each position gets the best item that it can have at that distance. If that's 1, the order is the alternating one instead.
 
 When `top_by_seller` falls short:
 - The spaced top reaches the depth, or else no order at all has a longer one.
@@ -124,6 +136,6 @@ When `top_by_seller` falls short:
 - That either call takes at most ten times as long as a sort, on 50 feeds of 3 million items (test/speed.stet).
 - That a program can be released with other types, such as items that hold a file, without proving anything (test/importer.sh).
 
-The tests also check the order without using the claims' words. Each call is compared with a brute-force search on every feed of up to 7 items, and with a plain version on longer random feeds. The two paths are compared on feeds of up to 10,000. On feeds of 3 million, test/scale.stet checks every pick of `by_seller`, and the whole report of both calls.
+The tests also check the order without using the claims' words. Each call is compared with a brute-force search on every feed of up to 7 items, and with a plain version on longer random feeds. The two paths are compared on feeds of up to 10,000. On feeds of 3 million, test/scale.stet checks every pick of `by_seller`, and the whole report of both calls. On 10 million, test/best_first.stet checks every position of two feeds that fall short.
 
 The times and memory above are only measured by hand. That the distance is at least 1, the depth isn't negative and the feed isn't too long are checked at run time, with a panic.

@@ -6,19 +6,21 @@ import ./src/top_model
 fn spread_letters(feed: Str, distance: Distance) -> Text { letters_and_report(feed, distance).0 }
 
 test spread_letters {
-  "", 3        => ""
-  "a", 3       => "a"
-  "aabb", 1    => "aabb"
-  "aabb", 2    => "abab"
-  "abcabc", 3  => "abcabc"
-  "aabcde", 3  => "abcade"
-  "bcdeaaa", 2 => "bcadaea"
-  "cdeaabb", 4 => "cabdeab"
-  "aabbcc", 4  => "abcabc"
-  "aaaaabc", 3 => "abacaaa"
-  "bbaaaa", 2  => "babaaa"
-  "aaaab", 1   => "aaaab"
-  "aaa", 2     => "aaa"
+  "", 3          => ""
+  "a", 3         => "a"
+  "aabb", 1      => "aabb"
+  "aabb", 2      => "abab"
+  "abcabc", 3    => "abcabc"
+  "aabcde", 3    => "abcade"
+  "bcdeaaa", 2   => "bcadaea"
+  "cdeaabb", 4   => "cabdeab"
+  "abcdefzzz", 3 => "abzcdzefz"
+  "abcdefzzz", 4 => "zabczdefz"
+  "aabbcc", 4    => "abcabc"
+  "aaaaabc", 3   => "abacaaa"
+  "bbaaaa", 2    => "babaaa"
+  "aaaab", 1     => "aaaab"
+  "aaa", 2       => "aaa"
 }
 
 test "a shortfall gives the distance achieved, and points at the crowded seller" {
