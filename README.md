@@ -101,15 +101,15 @@ To repeat them, run `stet build bench/main.stet -o tmp/bench && tmp/bench large 
 
 **At a distance of 2 to 16,** only the sellers that are resting have queues, so no seller is hashed and the number of sellers hardly matters. A call keeps a seller and a byte for each run. It also needs 4 bytes for each position that the furthest move spans, about 5 for each item below the first promotion, and 8 for each run that's queued. With fewer sellers than the distance, most runs can be queued at once. Sellers are compared often, so a number is faster than text, and borrowed text is faster than a copy. The tops of src/lanes.stet and src/promotion.stet explain the method.
 
-**At any other distance,** or with about 2^31 items or more, every seller is counted in a Map and has a queue. That needs 4 to 6 bytes for each item, and some tens of bytes for each seller. The top of src/schedule.stet explains it. A feed at a small distance is finished this way too, if its promotions would take more than one pass over it, or if `top_by_seller` finds that it can't meet the distance.
+**At any other distance,** or with about 2^31 items or more, every seller is counted in a Map and has a queue. That needs 4 to 6 bytes for each item, and some tens of bytes for each seller. A huge distance adds up to about 8 bytes for each position that it spans in the feed. The top of src/schedule.stet explains it. A feed at a small distance is finished this way too, if its promotions would take more than one pass over it, or if `top_by_seller` finds that it can't meet the distance. Such feeds have taken 12 to 18 bytes for each item, with Ints as sellers.
 
 ## What's proved
-These are the claims on `by_seller` and `top_by_seller`, in the words of src/rules.stet. They hold on both paths, for every feed of up to 2^32 - 1 items and at every distance and depth. proved.stet shows that all such calls are accepted.
+These rules are proved for every feed of up to 2^32 - 1 items, at every distance of 1 or more and every depth of 0 or more. A call outside those limits panics.
 
 For both calls:
 - No item is lost or repeated, and each seller's items keep their order.
 - If the report says `:met`, the feed has the spacing. Otherwise no order at all has it. So the spacing is met whenever it can be.
-- When it's met, each position gets the best item that it can have. No other order that keeps the distance and each seller's order is the same down to some position, and has a better item there.
+- When it's met, each position, from the top, gets the best item that still lets the whole feed meet it. So the best item loses first place only if the spacing needs that.
 - A feed that already meets the spacing is unchanged, and its report says so.
 - Each field of the report is what's described above, including the exact length of the spaced top.
 - A call finishes, and doesn't panic.
@@ -117,18 +117,21 @@ For both calls:
 When `by_seller` falls short:
 - The best item is still first.
 - The feed has the distance `achieved`, and no order that opens with the best item has a wider one.
-- Each position gets the best item that it can have at that distance. If that's 1, the order is the alternating one instead.
+- Each position gets the best item that still lets the whole feed have that distance. If that's 1, the order is the alternating one instead.
 
 When `top_by_seller` falls short:
 - The spaced top reaches the depth, or else no order at all has a longer one.
-- No position of the spaced top could have had a better item, without ending it there or above the goal.
+- Each position of the spaced top gets the best allowed item that still lets it reach that far. The best item may lose first place.
 - The spaced top ends only where no item is allowed, and from there the sellers take turns as described above.
 
-**Where the proofs stop.** They're made for the types that this project's programs use: sellers that are an Int, a u64 or text (owned or borrowed), and a `seller_of` that reads a field. Other types run the same code. The claims say nothing of a `seller_of` that changes something, or of running out of memory.
+**Where the proofs stop.** They're made for the item types in this project's own programs, where `seller_of` reads a field that's an Int, a u64 or text. Your types run the same code, but adding the package doesn't prove it again for them. Nothing is proved about a `seller_of` that changes something or panics, or about running out of memory.
 
-`stet add` says that the package has 8 calls of `panic`, 167 unproved guards and 7 loops that may not end. It counts those without using the claims, and the claim that a call finishes without a panic rules them all out. They stay in the build as run-time checks. To rule them out for your own types, write `claim never panics` and `claim terminates` on your function that makes the call. Proving those takes a few minutes. A program with no such claim has nothing to prove. But `must not panic` doesn't use the claims either, so a release refuses a call under that line. `must only panic explicitly` allows it.
+**Panics, and your own proofs.** `stet add` says that the package has 8 calls of `panic`, 167 unproved guards and 7 loops that may not end. That count ignores the proof that a call finishes without a panic, which rules them all out. The checks stay in the build all the same.
+- You needn't prove anything to use the package.
+- To get that proof for your own types, write `claim never panics` and `claim terminates` on your function that makes the call. Proving those takes a few minutes.
+- A release refuses a call under `must not panic`, but allows one under `must only panic explicitly`.
 
-**Reading the proofs.** Both paths prove `Outcome.is_right`, in src/outcome.stet. Start the wide one at src/proofs/schedule.stet and src/proofs/placing.stet. src/supply.stet shows how long a spaced top can be. The narrow one is tied to the model in src/board.stet, and src/lateness.stet, src/settling.stet and src/fairness.stet explain its promotions. `stet doc FILE --code` prints a file without its proofs.
+**Reading the proofs.** The claims are in spread.stet, and src/rules.stet defines their words. proved.stet shows that every call within the limits is accepted. The code has two paths: a *narrow* one for distances of 2 to 16, and a *wide* one for the rest. Both prove `Outcome.is_right`, in src/outcome.stet. Start the wide one at src/proofs/schedule.stet and src/proofs/placing.stet. src/supply.stet shows how long a spaced top can be. The narrow one is tied to the model in src/board.stet, and src/lateness.stet, src/settling.stet and src/fairness.stet explain its promotions. `stet doc FILE --code` prints a file without its proofs.
 
 ## What's only tested
 - That `seller_of` is called once for each item, in ranked order.
@@ -138,4 +141,4 @@ When `top_by_seller` falls short:
 
 The tests also check the order without using the claims' words. Each call is compared with a brute-force search on every feed of up to 7 items, and with a plain version on longer random feeds. The two paths are compared on feeds of up to 10,000. On feeds of 3 million, test/scale.stet checks every pick of `by_seller`, and the whole report of both calls. On 10 million, test/best_first.stet checks every position of two feeds that fall short.
 
-The times and memory above are only measured by hand. That the distance is at least 1, the depth isn't negative and the feed isn't too long are checked at run time, with a panic.
+The times and memory above are only measured by hand.
