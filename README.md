@@ -120,8 +120,8 @@ When `by_seller` falls short:
 - Each position gets the best item that still lets the whole feed have that distance. If that's 1, the order is the alternating one instead.
 
 When `top_by_seller` falls short:
-- The spaced top reaches the depth, or else no order at all has a longer one.
-- Each position of the spaced top gets the best allowed item that still lets it reach that far. The best item may lose first place.
+- The spaced top reaches the goal: the depth, or else as far as any order is spaced.
+- Each position of the spaced top gets the best allowed item that still lets it reach the goal. The best item may lose first place.
 - The spaced top ends only where no item is allowed, and from there the sellers take turns as described above.
 
 **Where the proofs stop.** They're made for the item types in this project's own programs, where `seller_of` reads a field that's an Int, a u64 or text. Your types run the same code, but adding the package doesn't prove it again for them. Nothing is proved about a `seller_of` that changes something or panics, or about running out of memory.
