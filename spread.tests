@@ -369,3 +369,40 @@ test "spacing the top also asks each item for its seller once, in ranked order" 
 
   expect asked == order.sorted()
 }
+
+unique type Hold { id: Int } must finish
+type Holder<T: Any> { seller: Int, held: T }
+
+// Each hold's id is its item's rank.
+fn with_holds(letters: Str) -> List<Holder<Hold>> {
+  var feed = List<Holder<Hold>>()
+  for id, letter in letters.bytes { feed.push(Holder { seller: letter, held: Hold { id } }) }
+  feed
+}
+
+fn finish(take hold: Hold) -> Int {
+  Hold { id } = take hold
+  id
+}
+
+fn finish_all(take feed: List<Holder<Hold>>) -> List<Int> {
+  var ids = List<Int>()
+  for item in take feed { ids.push(finish(take item.held)) }
+  ids
+}
+
+test "an item may hold a value that must be finished" {
+  var feed = with_holds("aabc")
+  expect by_seller(edit feed, 3, item => item.seller) == report_of(:met, (3, 4, 1, 2))
+  expect finish_all(feed) == [0, 2, 3, 1]
+
+  feed = with_holds("abcdefzzz")
+  expect by_seller(edit feed, 17, item => item.seller)
+    == report_of(short(17, 3, 2, 3), (6, 12, 4, 2))
+  expect finish_all(feed) == [0, 1, 6, 2, 3, 7, 4, 5, 8]
+
+  feed = with_holds("abcdzzzz")
+  expect top_by_seller(edit feed, 3, 6, item => item.seller)
+    == top_report(short(3, 1, 2, 4), 6, (3, 4, 2, 1))
+  expect finish_all(feed) == [0, 1, 4, 2, 3, 5, 6, 7]
+}
