@@ -3,7 +3,9 @@
 
 import ./spread
 
-pub data Listing { seller: Text, id: Int }
+// A listing can't be copied or dropped, because of its hold.
+pub unique type Hold { id: Int } must finish
+pub data Listing { seller: Text, id: Int, hold: Hold? }
 
 pub fn spread_any_feed(edit feed: [Listing], distance: Int) -> spread.Report {
   require feed.size < 1 << 32, distance >= 1

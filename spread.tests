@@ -373,11 +373,21 @@ test "spacing the top also asks each item for its seller once, in ranked order" 
 unique type Hold { id: Int } must finish
 type Holder<T: Any> { seller: Int, held: T }
 
+fn holding<T: Any>(sellers: [Int], for_rank: fn(Int) -> T) -> List<Holder<T>> {
+  var feed = List<Holder<T>>()
+  for rank, seller in sellers { feed.push(Holder { seller, held: for_rank(rank) }) }
+  feed
+}
+
+fn into_ranks<T: Any>(take feed: List<Holder<T>>, into_rank: fn(take T) -> Int) -> List<Int> {
+  var ranks = List<Int>()
+  for item in take feed { ranks.push(into_rank(take item.held)) }
+  ranks
+}
+
 // Each hold's id is its item's rank.
 fn with_holds(letters: Str) -> List<Holder<Hold>> {
-  var feed = List<Holder<Hold>>()
-  for id, letter in letters.bytes { feed.push(Holder { seller: letter, held: Hold { id } }) }
-  feed
+  holding(letters.bytes.map(Int), id => Hold { id })
 }
 
 fn finish(take hold: Hold) -> Int {
@@ -385,11 +395,7 @@ fn finish(take hold: Hold) -> Int {
   id
 }
 
-fn finish_all(take feed: List<Holder<Hold>>) -> List<Int> {
-  var ids = List<Int>()
-  for item in take feed { ids.push(finish(take item.held)) }
-  ids
-}
+fn finish_all(take feed: List<Holder<Hold>>) -> List<Int> { into_ranks(feed, finish) }
 
 test "an item may hold a value that must be finished" {
   var feed = with_holds("aabc")
@@ -405,4 +411,31 @@ test "an item may hold a value that must be finished" {
   expect top_by_seller(edit feed, 3, 6, item => item.seller)
     == top_report(short(3, 1, 2, 4), 6, (3, 4, 2, 1))
   expect finish_all(feed) == [0, 1, 4, 2, 3, 5, 6, 7]
+}
+
+// With `T: Any`, this only compiles if both calls accept an item whatever it holds, and so if
+// neither can copy or drop one.
+fn expect_plain_answers<T: Any>(
+  sellers: [Int],
+  distance: Distance,
+  depth: Depth,
+  for_rank: fn(Int) -> T,
+  into_rank: fn(take T) -> Int,
+) {
+  var feed = holding(sellers, for_rank)
+  report = by_seller(edit feed, distance, item => item.seller)
+  expect (into_ranks(feed, into_rank), report) == spread_ranks(sellers, distance)
+
+  feed = holding(sellers, for_rank)
+  top = top_by_seller(edit feed, distance, depth, item => item.seller)
+  expect (into_ranks(feed, into_rank), top) == top_ranks(sellers, distance, depth)
+}
+
+test "the order and the report don't depend on what the items hold" (seed: u32) {
+  var rng = random.new(seed)
+  sellers = clumped_feed(edit rng, 100)
+  depth = rng.below(sellers.size + 2)
+  for distance in [1, 2 + rng.below(7), 9 + rng.below(8), 17 + rng.below(30)] {
+    expect_plain_answers(sellers, distance, depth, id => Hold { id }, finish)
+  }
 }
