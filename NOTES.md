@@ -5,7 +5,7 @@
 
 ## Rules that always hold
 These are for both `by_seller` and `top_by_seller`, at every depth, unless they name one.
-1. Every item appears exactly once.
+1. Every item appears exactly once. None is ever copied or dropped, whatever it holds.
 2. Each seller's items keep their ranked order.
 3. The spacing is met whenever some order meets it. Otherwise the report says how far short it fell.
 4. A feed that already meets the spacing is unchanged.
@@ -21,5 +21,5 @@ These are for both `by_seller` and `top_by_seller`, at every depth, unless they 
 - Distance is the difference between two positions, so neighbors are at distance 1.
 - A depth is 0 or more, and may exceed the feed's length. A negative one is refused, as a distance of 0 is.
 - `seller_of` is called once for each item, in ranked order, before anything moves.
-- An item may hold anything, such as an open file. A parallel loop over the items would stop such callers from compiling.
+- An item may hold anything, such as an open file or a `must finish` value. A parallel loop over the items would stop such callers from compiling.
 - A program that adds the package doesn't have to prove its claims. A `must` line here, or a `proved require` on a `pub` function, would make it.

@@ -25,7 +25,7 @@ fn main() {
 }
 ```
 
-Neighbors are at distance 1, so a distance of 3 leaves two other items in between. Items are swapped and never copied. A seller can be any map key, and the `[..]` borrows its text. A feed can have up to 2^32 - 1 items. demo/main.stet is a longer example.
+Neighbors are at distance 1, so a distance of 3 leaves two other items in between. Items are swapped, and never copied or dropped, so they may hold anything, even a `must finish` value. A seller can be any map key, and the `[..]` borrows its text. A feed can have up to 2^32 - 1 items. demo/main.stet is a longer example.
 
 ## The order and the report
 Each position, from the top, gets the best-ranked item that still lets the whole feed meet the spacing. So a crowded seller is promoted only at the last moment, and a feed that's already spaced is unchanged. Each seller's items always keep their order.

@@ -60,7 +60,7 @@ pub data Shortfall {
 // rest. So the best item only moves if that's the one way to meet min_distance.
 //
 // seller_of is called once for each item, before anything moves.
-pub fn by_seller<T, K: Key + Copy>(
+pub fn by_seller<T: Any, K: Key + Copy>(
   edit items: [T],
   min_distance: Distance,
   seller_of: fn(T) -> K,
@@ -123,7 +123,7 @@ pub fn by_seller<T, K: Key + Copy>(
 // the spacing lasts until every remaining seller is too close. From there on they take turns.
 //
 // seller_of is called once for each item, before anything moves.
-pub fn top_by_seller<T, K: Key + Copy>(
+pub fn top_by_seller<T: Any, K: Key + Copy>(
   edit items: [T],
   min_distance: Distance,
   depth: Depth,
@@ -193,7 +193,7 @@ pub fn top_by_seller<T, K: Key + Copy>(
   TopReport { spacing, movement: outcome.movement, spaced_top }
 }
 
-fn spread_items<T, K: Key + Copy>(
+fn spread_items<T: Any, K: Key + Copy>(
   edit items: [T],
   wanted: Distance,
   fallback: Fallback,

@@ -33,7 +33,7 @@ const batch_size = 256
 // queuing every seller, or quicker. A small feed gets more passes, since it stays in the cache.
 pub fn promotion_budget(item_count: Size) -> Size { max(item_count, 4096) }
 
-pub fn spread<T, K: Key + Copy>(
+pub fn spread<T: Any, K: Key + Copy>(
   edit items: [T],
   wanted: SmallDistance,
   fallback: Fallback,
@@ -303,7 +303,7 @@ fn links_from<K: Equal>(
 const block_runs = 128
 
 // Returns the movement, and where the item with the watched rank went.
-fn apply<T>(
+fn apply<T: Any>(
   edit items: [T],
   distance: SmallDistance,
   runs: [Run],
@@ -319,7 +319,7 @@ fn apply<T>(
   claim is_moved(items, old items, targets) and result.0.measures(targets, items.size)
   claim watched >= items.size or result.1 == targets[watched]
 
-  ranked: ProofOnly<List<T>> = proof_only(items)
+  spec ranked = items
   var sweep = Sweep.new(items.size, proof_only(targets)), fronts = [u32(0); max_lanes]
   for lane in 0..max_lanes { fronts[lane] = u32(lane) }
   var block = [u32(0); block_runs * row_size], rank = 0, watched_position = 0, first_run = 0
@@ -344,7 +344,7 @@ fn apply<T>(
       board,
     )
     if block[..count].get(watched - rank) is some(position) { watched_position = position }
-    sweep.send(edit items, block[..count], ranked)
+    sweep.send(edit items, block[..count])
     (rank, first_run) = (rank + count, end_run)
   }
 
@@ -355,7 +355,7 @@ fn apply<T>(
     invariant sweep.has_sent(rank + sent, items, ranked)
 
     end = min(sent + block.size, tail.positions.size)
-    sweep.send(edit items, tail.positions[sent..end], ranked)
+    sweep.send(edit items, tail.positions[sent..end])
     sent = end
   }
 

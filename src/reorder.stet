@@ -72,7 +72,7 @@ const chain_count = 64
 // Each swap sends an item to its final position, and brings back one that has to be sent on in
 // turn. Following one such chain would wait for a cache miss at every step, so many chains take
 // turns, and their misses overlap.
-internal fn apply<T>(edit items: [T], take positions: List<u32>) {
+internal fn apply<T: Any>(edit items: [T], take positions: List<u32>) {
   require positions.size == items.size
 
   proved require is_reordering(positions)

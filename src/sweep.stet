@@ -61,23 +61,26 @@ internal fn Sweep.new(item_count: Size, targets: ProofOnly<List<Int>>) -> Sweep 
 
 pub spec fn Sweep.is_new(self) -> Bool { @is_sound() and @top == 0 and @partners.size == 0 }
 
-// Sends the next items in ranked order to these positions. `ranked` is the feed as it was at first.
-internal fn Sweep.send<T>(
-  edit self,
-  edit items: [T],
-  positions: [u32],
-  ranked: ProofOnly<List<T>>,
-) {
+// Sends the next items in ranked order to these positions.
+//
+// The claims here and in swap_each hold for every `ranked` that the feed could have been at first.
+// The real one can't be passed in, since a ProofOnly can't hold items that must be finished.
+internal fn Sweep.send<T: Any>(edit self, edit items: [T], positions: [u32]) {
   spec first = (old self).sent_count()
-  proved require @has_sent(first, items, ranked), first + positions.size <= items.size
+  proved require @is_sound(), first + positions.size <= items.size == @targets.size
   proved require every at in 0..positions.size { positions[at] == @targets[first + at] }
 
   claim is_permutation(items, old items)
-  claim @targets == old @targets and @has_sent(first + positions.size, items, ranked)
+  claim @targets == old @targets
+  claim every ranked: List<T> {
+    if (old self).has_sent(first, old items, ranked) {
+      @has_sent(first + positions.size, items, ranked)
+    }
+  }
 
   if @sent >= @slide_at {
     @slide()
-    proof sliding_loses_nothing(old self, self, items, ranked)
+    proof sliding_loses_nothing(old self, self, items)
   }
 
   spec (before, unsent) = (self, items)
@@ -90,7 +93,7 @@ internal fn Sweep.send<T>(
     edit @partners,
     min(@sent + positions.size + movement.furthest_down, items.size - @top),
   )
-  proof growing_loses_nothing(before, @partners, items, ranked)
+  proof growing_loses_nothing(before, @partners, items)
   if movement.items_moved > 0 {
     swap_each(
       edit items[@top..@top + @partners.size],
@@ -99,12 +102,10 @@ internal fn Sweep.send<T>(
       @top,
       @sent,
       @sources,
-      ranked,
     )
   } else {
     proof staying_loses_nothing(
       items[@top..@top + @partners.size],
-      ranked,
       @partners,
       @sources,
       @top,
@@ -118,32 +119,38 @@ internal fn Sweep.send<T>(
 
 pub spec fn Sweep.sent_count(self) -> Int { @top + @sent }
 
-fn swap_each<T>(
+fn swap_each<T: Any>(
   edit items: [T],
   edit partners: [i32],
   positions: [u32],
   top: Size,
   sent: Size,
   sources: ProofOnly<List<Int>>,
-  ranked: ProofOnly<List<T>>,
 ) {
   require sent + positions.size <= partners.size, partners.size == items.size
   proved require are_paired(partners, sources, top, sent)
-    and are_found(items, ranked, partners, sources, top, sent)
   proved require every at in 0..positions.size {
     top <= positions[at] < top + items.size and sources[positions[at]] == top + sent + at
   }
 
   claim is_permutation(items, old items)
   claim are_paired(partners, sources, top, sent + positions.size)
-  claim are_found(items, ranked, partners, sources, top, sent + positions.size)
+  claim every ranked: List<T> {
+    if are_found(old items, ranked, old partners, sources, top, sent) {
+      are_found(items, ranked, partners, sources, top, sent + positions.size)
+    }
+  }
 
   // The processor makes each read of `partners` wait for the writes before it, which often hit the
   // same place. So two items share one wait, and the second allows for what the first did.
   for pair in 0..positions.size / 2 {
     invariant is_permutation(items, old items)
     invariant are_paired(partners, sources, top, sent + 2 * pair)
-    invariant are_found(items, ranked, partners, sources, top, sent + 2 * pair)
+    invariant every ranked: List<T> {
+      if are_found(old items, ranked, old partners, sources, top, sent) {
+        are_found(items, ranked, partners, sources, top, sent + 2 * pair)
+      }
+    }
 
     rank = sent + 2 * pair
     items.prefetch(rank + lookahead)
@@ -152,11 +159,11 @@ fn swap_each<T>(
     (was_at, was_there) = (partners[rank + 1], partners[next_to])
     next_at = if pushed_out == rank + 1 { at } else { was_at }
     next_pushed_out = if next_to == at { pushed_out } else { was_there }
-    proof one_swap(items, ranked, partners, sources, top, rank, to)
+    proof one_swap(items, partners, sources, top, rank, to)
     pair_up(edit partners, at, pushed_out)
     spec between = partners
     prove next_at == between[rank + 1] and next_pushed_out == between[next_to]
-    proof one_swap(swapped(items, at, to), ranked, between, sources, top, rank + 1, next_to)
+    proof one_swap(swapped(items, at, to), between, sources, top, rank + 1, next_to)
     pair_up(edit partners, next_at, next_pushed_out)
     items.swap(at, to)
     items.swap(next_at, next_to)
@@ -166,7 +173,7 @@ fn swap_each<T>(
     last = positions.size - 1
     to = Int(positions[last]) - top
     at = partners[sent + last]
-    proof one_swap(items, ranked, partners, sources, top, sent + last, to)
+    proof one_swap(items, partners, sources, top, sent + last, to)
     pair_up(edit partners, at, partners[to])
     items.swap(at, to)
   }

@@ -15,7 +15,7 @@ import ./rules {
 import ./schedule { Placement }
 import ./supply
 
-pub fn spread<T, K: Key + Copy>(
+pub fn spread<T: Any, K: Key + Copy>(
   edit items: [T],
   wanted: Int,
   fallback: Fallback,
@@ -32,7 +32,7 @@ pub fn spread<T, K: Key + Copy>(
   spread_queued(edit items, wanted, fallback, Queues.of(items, seller_of))
 }
 
-internal fn spread_queued<T>(
+internal fn spread_queued<T: Any>(
   edit items: [T],
   wanted: Int,
   fallback: Fallback,
@@ -90,7 +90,7 @@ internal fn spread_queued<T>(
   outcome
 }
 
-fn spread_top<T>(
+fn spread_top<T: Any>(
   edit items: [T],
   wanted: Int,
   depth: Size,

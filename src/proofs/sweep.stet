@@ -66,47 +66,51 @@ spec fn swapped<T: Exact>(items: [T], a: Int, b: Int) -> [T] {
   items.with_item_at(a, items[b]).with_item_at(b, items[a])
 }
 
-proof fn one_swap<T: Exact>(
+proof fn one_swap<T: Any>(
   items: [T],
-  ranked: [T],
   partners: [Int],
   sources: [Int],
   top: Int,
   rank: Int,
   to: Int,
 ) {
-  require are_paired(partners, sources, top, rank),
-    are_found(items, ranked, partners, sources, top, rank)
+  require are_paired(partners, sources, top, rank), items.size == partners.size
   require rank < partners.size, 0 <= to < partners.size, sources[top + to] == top + rank
 
   claim 0 <= partners[rank] <= rank <= partners[to] < partners.size
   claim are_paired(paired_up(partners, rank, to), sources, top, rank + 1)
-  claim are_found(
-    swapped(items, partners[rank], to),
-    ranked,
-    paired_up(partners, rank, to),
-    sources,
-    top,
-    rank + 1,
-  )
+  claim every ranked: List<T> {
+    if are_found(items, ranked, partners, sources, top, rank) {
+      are_found(
+        swapped(items, partners[rank], to),
+        ranked,
+        paired_up(partners, rank, to),
+        sources,
+        top,
+        rank + 1,
+      )
+    }
+  }
 }
 
-proof fn staying_loses_nothing<T: Exact>(
+proof fn staying_loses_nothing<T: Any>(
   items: [T],
-  ranked: [T],
   partners: [Int],
   sources: [Int],
   top: Int,
   sent: Int,
   count: Int,
 ) {
-  require are_paired(partners, sources, top, sent),
-    are_found(items, ranked, partners, sources, top, sent)
+  require are_paired(partners, sources, top, sent)
   require 0 <= count <= partners.size - sent,
     every at in top + sent..top + sent + count { sources[at] == at }
 
   claim are_paired(partners, sources, top, sent + count)
-  claim are_found(items, ranked, partners, sources, top, sent + count)
+  claim every ranked: List<T> {
+    if are_found(items, ranked, partners, sources, top, sent) {
+      are_found(items, ranked, partners, sources, top, sent + count)
+    }
+  }
 }
 
 spec fn has_counted(numbers: [Int], before: [Int]) -> Bool {
@@ -115,14 +119,18 @@ spec fn has_counted(numbers: [Int], before: [Int]) -> Bool {
   }
 }
 
-proof fn growing_loses_nothing<T: Exact>(sweep: Sweep, partners: [Int], items: [T], ranked: [T]) {
+proof fn growing_loses_nothing<T: Any>(sweep: Sweep, partners: [Int], items: [T]) {
   spec top = sweep.top
 
-  require sweep.has_sent(sweep.sent_count(), items, ranked)
+  require sweep.is_sound(), items.size == sweep.targets.size
   require has_counted(partners, sweep.partners), top + partners.size <= items.size
 
   claim are_paired(partners, sweep.sources, top, sweep.sent)
-  claim are_found(items[top..top + partners.size], ranked, partners, sweep.sources, top, sweep.sent)
+  claim every ranked: List<T> {
+    if sweep.has_sent(sweep.sent_count(), items, ranked) {
+      are_found(items[top..top + partners.size], ranked, partners, sweep.sources, top, sweep.sent)
+    }
+  }
 }
 
 spec fn Sweep.has_slid_from(self, before: Sweep) -> Bool {
@@ -135,12 +143,14 @@ spec fn Sweep.has_slid_from(self, before: Sweep) -> Bool {
     and every at in 0..@partners.size { @partners[at] == before.partners[at + step] - step }
 }
 
-proof fn sliding_loses_nothing<T: Exact>(before: Sweep, after: Sweep, items: [T], ranked: [T]) {
-  require before.has_sent(before.sent_count(), items, ranked),
-    after.is_sound(),
-    after.has_slid_from(before)
+proof fn sliding_loses_nothing<T: Any>(before: Sweep, after: Sweep, items: [T]) {
+  spec count = before.sent_count()
 
-  claim after.has_sent(before.sent_count(), items, ranked)
+  require after.is_sound(), after.has_slid_from(before)
+
+  claim every ranked: List<T> {
+    if before.has_sent(count, items, ranked) { after.has_sent(count, items, ranked) }
+  }
 }
 
 // What `measure` adds up. The total is only of the moves down.
