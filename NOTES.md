@@ -16,6 +16,7 @@ These are for both `by_seller` and `top_by_seller`, at every depth, unless they 
 9. The work grows about linearly with the feed, at any distance and depth, however many sellers are promoted.
 10. `by_seller` keeps the best item first, unless moving it is the only way to meet the wanted distance (rule 3). So a feed that falls short always opens with its best item.
 11. When `by_seller` falls short, no order that opens with the best item has a wider distance than it reports.
+12. A caller can pass on everything that a call returns, including to another language, where every field is readable.
 
 ## Other rules
 - Distance is the difference between two positions, so neighbors are at distance 1.

@@ -51,6 +51,8 @@ Here each letter is an item's seller:
 | `movement.items_moved`, `.total_distance` | How many items changed position, and by how many positions in all |
 | `movement.furthest_up`, `.furthest_down` | The largest promotion and the largest demotion |
 
+Your own `export fn` can return either call's report to a host in another language, such as Python, Rust, Go or C, which can read every field. test/hosts.sh has an example.
+
 ## Keeping the top spaced
 With `by_seller`, one bulk seller at the bottom can narrow the spacing everywhere. Choose `top_by_seller` when shoppers mostly see the top of the feed, and it's fine for the bottom to clump. Keep `by_seller` when the whole feed matters alike.
 
@@ -138,6 +140,7 @@ When `top_by_seller` falls short:
 - That sellers of other types, such as variants and tuples, get the same order and report.
 - That either call takes at most ten times as long as a sort, on 50 feeds of 3 million items (test/speed.stet).
 - That a program can be released with other types, such as items that hold a file, without proving anything (test/importer.sh).
+- That a library that returns the reports builds for Python, Rust, Go and C, and that Python reads the same in every field as Stet does (test/hosts.sh).
 
 The tests also check the order without using the claims' words. Each call is compared with a brute-force search on every feed of up to 7 items, and with a plain version on longer random feeds. The two paths are compared on feeds of up to 10,000. On feeds of 3 million, test/scale.stet checks every pick of `by_seller`, and the whole report of both calls. On 10 million, test/best_first.stet checks every position of two feeds that fall short.
 

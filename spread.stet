@@ -9,7 +9,7 @@ import ./src/counting
 import ./src/narrow
 import ./src/outcome { Fallback, Outcome }
 import ./src/queues
-import ./src/reorder
+import ./src/reorder { largest_drop, largest_rise }
 import ./src/restating
 import ./src/rules {
   alternates, count_from, count_of_seller, is_best, is_best_top, is_dead_end, is_first_of_most,
@@ -29,9 +29,11 @@ pub type Distance = Int where it >= 1
 // How many positions at the top of a feed matter most. It may exceed the feed's length.
 pub type Depth = Int where it >= 0
 
+// A report's types have to be declared here. One that's only an alias of a private module's type
+// can't be passed on to another language.
+
 pub data Report { spacing: Spacing, movement: Movement }
 pub type Spacing = met | short(Shortfall)
-pub type Movement = reorder.Movement
 
 pub data TopReport {
   spacing: Spacing,
@@ -51,6 +53,14 @@ pub data Shortfall {
   crowded_position: Size,
   // How many items that seller has.
   crowded_count: Size,
+}
+
+// Distances are in positions, and up is toward the top of the feed.
+pub data Movement {
+  items_moved: Int = 0,
+  total_distance: Int = 0,
+  furthest_up: Int = 0,
+  furthest_down: Int = 0,
 }
 
 // Reorders items, which are ranked best first, so that any two from one seller are at least
@@ -211,6 +221,25 @@ fn spacing_of(outcome: Outcome, wanted: Distance) -> Spacing {
   if achieved == wanted { return :met }
 
   :short(Shortfall { wanted, achieved, crowded_position, crowded_count })
+}
+
+internal fn Movement.add(edit self, more: Movement) {
+  proved require 0 <= @items_moved + more.items_moved <= Int.max_value()
+  proved require 0 <= @total_distance + more.total_distance <= Int.max_value()
+
+  @items_moved += more.items_moved
+  @total_distance += more.total_distance
+  @furthest_up = max(@furthest_up, more.furthest_up)
+  @furthest_down = max(@furthest_down, more.furthest_down)
+}
+
+// Whether this is how far the first `count` items move, on their way to these positions.
+pub spec fn Movement.measures(self, positions: [Int], count: Int) -> Bool {
+  0 <= count <= positions.size
+    and @items_moved == range_list(0, count).count(rank => positions[rank] != rank)
+    and @total_distance == range_list(0, count).sum(rank => (positions[rank] - rank).abs())
+    and @furthest_up == largest_rise(positions, count)
+    and @furthest_down == largest_drop(positions, count)
 }
 
 // Which order a feed gets. `ranked` has its sellers before the items moved, and `sellers`

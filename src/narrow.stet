@@ -2,6 +2,7 @@
 // give those lanes, and once to move them. If the promotions would take too long, or only the top
 // is to be spaced, wide.stet finishes the job, with the sellers that were read here.
 
+import ../spread as public { Movement }
 import ./board { Board }
 import ./crowding as counts { Crowding }
 import ./lanes as picking { Lanes }
@@ -10,7 +11,7 @@ import ./outcome { Fallback, Outcome }
 import ./passing
 import ./promotion { Tail }
 import ./queues as seller_queues { Queue, Queues, end_of_queue, next_from }
-import ./reorder { Movement }
+import ./reorder
 import ./rules {
   alternates, is_most_crowded, is_moved, is_reordering, is_widest, keeps_apart, numbers_stand_for,
   opens_with_best,
@@ -71,7 +72,7 @@ pub fn spread<T: Any, K: Key + Copy>(
         achieved: 1,
         crowded_position: positions[crowded.first],
         crowded_count: crowded.size,
-        movement: Movement.of(positions),
+        movement: reorder.movement_of(positions),
         sellers: proof_only(cut.sellers),
         positions: proof_only(positions),
       }

@@ -1,4 +1,4 @@
-import ./reorder { Movement }
+import ../spread { Movement }
 import ./rules {
   alternates, is_best, is_best_top, is_dead_end, spaces_top, takes_turns, is_most_crowded,
   is_reordering, is_out_of_reach, is_spaced, is_top_out_of_reach, is_unmoved, is_widest,

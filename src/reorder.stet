@@ -1,24 +1,8 @@
 // Moves items to their new positions in place, and measures how far that takes them.
 
+import ../spread { Movement }
 import ./counting { sums_over_ranks }
 import ./rules { is_moved, is_reordering, is_unmoved }
-
-// Distances are in positions, and up is toward the top of the feed.
-pub data Movement {
-  items_moved: Int = 0,
-  total_distance: Int = 0,
-  furthest_up: Int = 0,
-  furthest_down: Int = 0,
-}
-
-// Whether this is how far the first `count` items move, on their way to these positions.
-pub spec fn Movement.measures(self, positions: [Int], count: Int) -> Bool {
-  0 <= count <= positions.size
-    and @items_moved == range_list(0, count).count(rank => positions[rank] != rank)
-    and @total_distance == range_list(0, count).sum(rank => (positions[rank] - rank).abs())
-    and @furthest_up == largest_rise(positions, count)
-    and @furthest_down == largest_drop(positions, count)
-}
 
 pub spec fn largest_rise(positions: [Int], count: Int) -> Int {
   require count <= positions.size
@@ -34,7 +18,7 @@ pub spec fn largest_drop(positions: [Int], count: Int) -> Int {
   max(largest_drop(positions, count - 1), positions[count - 1] - (count - 1))
 }
 
-internal fn Movement.of(positions: [u32]) -> Movement {
+internal fn movement_of(positions: [u32]) -> Movement {
   proved require is_reordering(positions), positions.size < 1 << 32
 
   claim result.measures(positions, positions.size)
@@ -52,16 +36,6 @@ internal fn Movement.of(positions: [u32]) -> Movement {
   }
 
   movement
-}
-
-internal fn Movement.add(edit self, more: Movement) {
-  proved require 0 <= @items_moved + more.items_moved <= Int.max_value()
-  proved require 0 <= @total_distance + more.total_distance <= Int.max_value()
-
-  @items_moved += more.items_moved
-  @total_distance += more.total_distance
-  @furthest_up = max(@furthest_up, more.furthest_up)
-  @furthest_down = max(@furthest_down, more.furthest_down)
 }
 
 // Enough chains of swaps to keep the memory system busy.

@@ -3,8 +3,9 @@
 
 part proofs/sweep
 
+import ../spread { Movement }
 import ./counting { every_position_is_filled, inverse, is_inverse, sums_over_ranks }
-import ./reorder { Movement, largest_drop, largest_rise }
+import ./reorder { largest_drop, largest_rise }
 import ./rules { is_moved, is_reordering }
 import ./runs { max_items }
 

@@ -10,7 +10,7 @@ test "each item ends up at its position, whether the moves are near or far" {
   var items = List.filled_by(size, rank => rank), sweep = Sweep.new(size, proof_only(positions))
   for block in positions.chunks(block_size) { sweep.send(edit items, block) }
   for rank, position in positions { expect items[position] == rank }
-  expect sweep.movement == Movement.of(positions)
+  expect sweep.movement == reorder.movement_of(positions)
 }
 
 test "a block's moves may add up to more than 32 bits" {

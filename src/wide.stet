@@ -6,7 +6,7 @@ import ./majority
 import ./outcome { Fallback, Outcome }
 import ./passing
 import ./queues as seller_queues { Queue, Queues }
-import ./reorder { Movement }
+import ./reorder
 import ./restating
 import ./rules {
   count_from, is_best, is_most_crowded, is_moved, is_out_of_reach, is_spaced, numbers_stand_for,
@@ -79,7 +79,7 @@ internal fn spread_queued<T: Any>(
       }
     }
 
-    outcome.movement = Movement.of(positions)
+    outcome.movement = reorder.movement_of(positions)
     outcome.crowded_position = positions[crowding.longest.first]
     outcome.positions = proof_only(positions)
     reorder.apply(edit items, positions)
@@ -111,7 +111,7 @@ fn spread_top<T: Any>(
   Placement { positions, spaced_top, achieved } = schedule.place(queues, distance, goal)
   outcome = Outcome {
     achieved,
-    movement: Movement.of(positions),
+    movement: reorder.movement_of(positions),
     crowded_position: positions[crowded.first],
     crowded_count: crowded.size,
     spaced_top,
