@@ -1,8 +1,5 @@
 # Notes
 
-## Open questions
-**Should the best item keep first place even if that costs a spacing that could be met?** At distance 3, `abcdzzz` meets the spacing only as `zabzcdz`, and with `a` first it would fall short, at 2. The ticket "Keep the best item in first place" says that the best item stays first, but SPEC.md and rule 3 say that the spacing is met whenever the counts allow it. The ticket doesn't lift that rule, and accepts a narrower distance only for a feed that's too crowded for the wanted one. So for now such a feed meets the spacing, and its best item moves down. If first place should win there too, rule 3 and SPEC.md have to change, and `top_by_seller` would no longer give those feeds `by_seller`'s order.
-
 ## Rules that always hold
 These are for both `by_seller` and `top_by_seller`, at every depth, unless they name one.
 1. Every item appears exactly once. None is ever copied or dropped, whatever it holds.

@@ -72,7 +72,9 @@ A feed's *spaced top* is its longest opening stretch that meets the distance. An
 4. Past the goal, each position gets the best allowed item.
 5. Once no item is allowed, the remaining sellers take turns. Each position goes to the one whose previous item is furthest up.
 
-The report has all the fields above, and `spaced_top`, the length of the spaced top that the feed now has. That's the feed's length if the spacing is met, and it may be more or less than the depth. A shortfall is reported whenever the whole feed misses the distance, even if the depth was reached. Here `achieved` may be narrower than the counts allow, and a seller may be promoted to the first position even though the feed falls short.
+The report has all the fields above, and `spaced_top`, the length of the spaced top that the feed now has. That's the feed's length if the spacing is met, and it may be more or less than the depth. A shortfall is reported whenever the whole feed misses the distance, even if the depth was reached. Here `achieved` may be narrower than the counts allow, and a seller may be promoted to the first position even though the feed falls short, or misses the depth.
+
+**It can leave neighbors at the bottom of a feed that had none,** even at depth 0. At distance 3, `azbzczdz` becomes `azbczdzz`. Its spaced top grows from 3 to 6, but its least distance falls from 2 to 1. `by_seller` leaves that feed unchanged.
 
 ## Speed
 The work grows about linearly with the feed, and a call uses one core. In these loads a listing has 24 bytes, the distance is 8, one seller has a tenth of the items, and items often come in runs of up to five from one seller.
@@ -103,13 +105,15 @@ To repeat them, run `stet build bench/main.stet -o tmp/bench && tmp/bench large 
 
 **At a distance of 2 to 16,** only the sellers that are resting have queues, so no seller is hashed and the number of sellers hardly matters. A call keeps a seller and a byte for each run. It also needs 4 bytes for each position that the furthest move spans, about 5 for each item below the first promotion, and 8 for each run that's queued. With fewer sellers than the distance, most runs can be queued at once. Sellers are compared often, so a number is faster than text, and borrowed text is faster than a copy. The tops of src/lanes.stet and src/promotion.stet explain the method.
 
+**Long seller names that start alike** can be several times slower at a distance of 16 than at 17. With names of 90 bytes, 4 million items from 7 sellers took 2.2 s against 0.5 s. If your names are like that, use a number as the seller.
+
 **At any other distance,** or with about 2^31 items or more, every seller is counted in a Map and has a queue. That needs 4 to 6 bytes for each item, and some tens of bytes for each seller. A huge distance adds up to about 8 bytes for each position that it spans in the feed. The top of src/schedule.stet explains it. A feed at a small distance is finished this way too, if its promotions would take more than one pass over it, or if `top_by_seller` finds that it can't meet the distance. Such feeds have taken 12 to 18 bytes for each item, with Ints as sellers.
 
 ## What's proved
 These rules are proved for every feed of up to 2^32 - 1 items, at every distance of 1 or more and every depth of 0 or more. A call outside those limits panics.
 
 For both calls:
-- No item is lost or repeated, and each seller's items keep their order.
+- No item is lost or repeated, and each seller's items keep their order. The compiler also checks that none is copied or dropped, whatever its type.
 - If the report says `:met`, the feed has the spacing. Otherwise no order at all has it. So the spacing is met whenever it can be.
 - When it's met, each position, from the top, gets the best item that still lets the whole feed meet it. So the best item loses first place only if the spacing needs that.
 - A feed that already meets the spacing is unchanged, and its report says so.
@@ -126,18 +130,19 @@ When `top_by_seller` falls short:
 - Each position of the spaced top gets the best allowed item that still lets it reach the goal. The best item may lose first place.
 - The spaced top ends only where no item is allowed, and from there the sellers take turns as described above.
 
-**Where the proofs stop.** They're made for the item types in this project's own programs, where `seller_of` reads a field that's an Int, a u64 or text. Your types run the same code, but adding the package doesn't prove it again for them. Nothing is proved about a `seller_of` that changes something or panics, or about running out of memory.
+**Where the proofs stop.** They're made for the item types in this project's own programs, where `seller_of` reads a field that's an Int, a u64 or text. One of those types holds a `must finish` value. Your types run the same code, but adding the package doesn't prove it again for them. Nothing is proved about a `seller_of` that changes something or panics, or about running out of memory.
 
 **Panics, and your own proofs.** `stet add` says that the package has 8 calls of `panic`, 167 unproved guards and 7 loops that may not end. That count ignores the proof that a call finishes without a panic, which rules them all out. The checks stay in the build all the same.
 - You needn't prove anything to use the package.
-- To get that proof for your own types, write `claim never panics` and `claim terminates` on your function that makes the call. Proving those takes a few minutes.
+- A published release doesn't carry its proofs for importers, so you have to prove any claims that your own proofs rely on.
+- To rule out panics for your own types, write `claim never panics` and `claim terminates` on your function that makes the call. Proving those takes a few minutes.
 - A release refuses a call under `must not panic`, but allows one under `must only panic explicitly`.
 
 **Reading the proofs.** The claims are in spread.stet, and src/rules.stet defines their words. proved.stet shows that every call within the limits is accepted. The code has two paths: a *narrow* one for distances of 2 to 16, and a *wide* one for the rest. Both prove `Outcome.is_right`, in src/outcome.stet. Start the wide one at src/proofs/schedule.stet and src/proofs/placing.stet. src/supply.stet shows how long a spaced top can be. The narrow one is tied to the model in src/board.stet, and src/lateness.stet, src/settling.stet and src/fairness.stet explain its promotions. `stet doc FILE --code` prints a file without its proofs.
 
 ## What's only tested
 - That `seller_of` is called once for each item, in ranked order.
-- That sellers of other types, such as variants and tuples, get the same order and report.
+- That sellers of other types, such as variants and tuples, get the same order and report, and that items with a `must finish` value get the same as plain ones.
 - That either call takes at most ten times as long as a sort, on 50 feeds of 3 million items (test/speed.stet).
 - That a program can be released with other types, such as items that hold a file, without proving anything (test/importer.sh).
 - That a library that returns the reports builds for Python, Rust, Go and C, and that Python reads the same in every field as Stet does (test/hosts.sh).

@@ -71,7 +71,7 @@ test "first place costs no distance if there's room, or a most crowded seller ha
   expect letters_and_report("", 3) == ("", report_of(:met, (0, 0, 0, 0)))
 }
 
-// This is rule 3 of NOTES.md, and its open question.
+// This is rule 3 of NOTES.md, which outranks first place.
 test "the best item gives up first place if that's the only way to meet the wanted distance" {
   expect letters_and_report("abcdzzz", 3) == ("zabzcdz", report_of(:met, (6, 12, 4, 2)))
   expect letters_and_report("abzzz", 2) == ("zazbz", report_of(:met, (4, 6, 2, 2)))
@@ -269,7 +269,7 @@ fn short(wanted: Distance, achieved: Distance, position: Size, count: Size) -> S
 }
 
 test "a feed that can meet the distance does, whatever the depth" {
-  expect top_letters("abcdzzz", 3, 1) == ("zabzcdz", top_report(:met, 7, (6, 12, 4, 2)))
+  expect top_letters("abcdzzz", 3, each(0..=8)) == ("zabzcdz", top_report(:met, 7, (6, 12, 4, 2)))
   expect top_letters("", 3, 5) == ("", top_report(:met, 0, (0, 0, 0, 0)))
 }
 
@@ -294,6 +294,13 @@ test "once no item is allowed, the remaining sellers take turns" {
     == ("yzabyzyz", top_report(short(4, 2, 0, 3), 6, (7, 14, 4, 2)))
   expect top_letters("aaaabbbcc", 20, 5)
     == ("abcabcaba", top_report(short(20, 2, 0, 4), 3, (8, 24, 5, 5)))
+}
+
+test "spacing the top may leave neighbors at the bottom of a feed that had none" {
+  expect top_letters("azbzczdz", 3, 0)
+    == ("azbczdzz", top_report(short(3, 1, 1, 4), 6, (4, 4, 1, 1)))
+  expect letters_and_report("azbzczdz", 3)
+    == ("azbzczdz", report_of(short(3, 2, 1, 4), (0, 0, 0, 0)))
 }
 
 fn top_ranks(sellers: [Int], distance: Distance, depth: Depth) -> (List<Int>, TopReport) {
