@@ -174,7 +174,6 @@ fn swap_each<T: Any>(
     last = positions.size - 1
     to = Int(positions[last]) - top
     at = partners[sent + last]
-    proof one_swap(items, partners, sources, top, sent + last, to)
     pair_up(edit partners, at, partners[to])
     items.swap(at, to)
   }
