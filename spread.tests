@@ -71,7 +71,7 @@ test "first place costs no distance if there's room, or a most crowded seller ha
   expect letters_and_report("", 3) == ("", report_of(:met, (0, 0, 0, 0)))
 }
 
-// This is rule 3 of NOTES.md, which outranks first place.
+// Meeting the spacing outranks first place.
 test "the best item gives up first place if that's the only way to meet the wanted distance" {
   expect letters_and_report("abcdzzz", 3) == ("zabzcdz", report_of(:met, (6, 12, 4, 2)))
   expect letters_and_report("abzzz", 2) == ("zazbz", report_of(:met, (4, 6, 2, 2)))
