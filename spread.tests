@@ -79,6 +79,18 @@ test "the best item gives up first place if that's the only way to meet the want
     == ("zabcdefghijklmnopz", report_of(:met, (17, 32, 16, 1)))
 }
 
+test "at an achieved distance of 1, the other sellers aren't spread among themselves" {
+  expect letters_and_report("aabbzzzzzzz", 3)
+    == ("azazbzbzzzz", report_of(short(3, 1, 1, 7), (6, 12, 3, 3)))
+}
+
+test "the narrow path's last distance and the wide path's first give the same order" {
+  expect letters_and_report("aabcdefghijklmnop", 16)
+    == ("abcdefghijklmnopa", report_of(:met, (16, 30, 1, 15)))
+  expect letters_and_report("aabcdefghijklmnop", 17)
+    == ("abcdefghijklmnopa", report_of(short(17, 16, 0, 2), (16, 30, 1, 15)))
+}
+
 test "the crowded seller's first item is named, even if it's not at the top" {
   // Distances of 2 and 16 take one path, and 17 the other.
   expect_rules("abcdeddeefgde".bytes.map(Int), each(5, 16, 17))
@@ -96,6 +108,12 @@ test "items needn't be copyable, and a seller can be borrowed text" {
   for id, shop in ["ann", "ann", "bo"] { feed.push(Listing { shop, id }) }
   expect by_seller(edit feed, 2, listing => listing.shop[..]).spacing == :met
   expect feed.map(listing => listing.id) == [0, 2, 1]
+}
+
+test "empty text is a seller like any other, and capitals matter" {
+  var sellers: List<Text> = ["", "", "ann", "Ann"]
+  expect by_seller(edit sellers, 3, seller => seller[..]) == report_of(:met, (3, 4, 1, 2))
+  expect sellers == ["", "ann", "Ann", ""]
 }
 
 type Shop = house | brand(Int) | person(Text)
@@ -280,6 +298,18 @@ test "a crowded seller is promoted only as far as the depth needs" {
     == ("abzcdzzz", top_report(short(3, 1, 2, 4), 6, (3, 4, 2, 1)))
   expect top_letters("abcdzzzz", 3, each(7, 100, Int.max_value()))
     == ("zabzcdzz", top_report(short(3, 1, 0, 4), 7, (6, 12, 4, 2)))
+}
+
+test "the best item may give up first place for a top that still misses the depth" {
+  expect top_letters("abzzzzz", 3, 5) == ("zabzzzz", top_report(short(3, 1, 0, 5), 4, (3, 4, 2, 1)))
+  expect top_letters("zabzzzz", 3, 5) == ("zabzzzz", top_report(short(3, 1, 0, 5), 4, (0, 0, 0, 0)))
+}
+
+test "the report on part of a list counts from the start of that part" {
+  var letters = copy "xxabcdzzzzzz".bytes
+  expect top_by_seller(edit letters[2..10], 3, 6, letter => letter)
+    == top_report(short(3, 1, 2, 4), 6, (3, 4, 2, 1))
+  expect letters.utf8_lossy() == "xxabzcdzzzzz"
 }
 
 test "the spacing goes on past the depth while some item is allowed" {
