@@ -5,13 +5,13 @@ pub module
 
 part src/proofs/spread
 
-import ./src/counting
-import ./src/narrow
+import ./src/proofs/counting
+import ./src/narrow/narrow
 import ./src/outcome { Fallback, Outcome }
 import ./src/queues
 import ./src/reorder { largest_drop, largest_rise }
-import ./src/restating
-import ./src/rules {
+import ./src/proofs/restating
+import ./src/proofs/rules {
   alternates, count_from, count_of_seller, is_best, is_best_top, is_dead_end, is_first_of_most,
   is_most_crowded, is_moved, is_out_of_reach, is_out_of_reach_below_best, is_reordering, is_spaced,
   is_top_out_of_reach, keeps_apart, keeps_order, numbers_stand_for, opens_with_best, spaces,

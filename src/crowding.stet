@@ -1,8 +1,8 @@
 // How much spacing the sellers' counts allow. Only the sellers with the most items matter.
 
-import ./counting { is_crowd }
+import ./proofs/counting { is_crowd }
 import ./queues { Queue, Queues }
-import ./rules {
+import ./proofs/rules {
   count_from, is_most_crowded, is_out_of_reach, is_out_of_reach_below_best, is_spaced, left_from,
 }
 

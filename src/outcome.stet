@@ -1,5 +1,5 @@
 import ../spread { Movement }
-import ./rules {
+import ./proofs/rules {
   alternates, is_best, is_best_top, is_dead_end, spaces_top, takes_turns, is_most_crowded,
   is_reordering, is_out_of_reach, is_spaced, is_top_out_of_reach, is_unmoved, is_widest,
   keeps_apart, opens_with_best,

@@ -1,7 +1,7 @@
 // Each seller's items as a queue in ranked order, with all the queues threaded through one array.
 // An item is known by its rank, which is its position in the feed before any reordering.
 
-import ./rules { count_from, is_spaced, numbers_stand_for }
+import ./proofs/rules { count_from, is_spaced, numbers_stand_for }
 
 // Ranks are stored in 32 bits, and the largest such number marks the end of a queue.
 pub const end_of_queue: u32 = 0xffff_ffff

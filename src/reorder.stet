@@ -1,8 +1,8 @@
 // Moves items to their new positions in place, and measures how far that takes them.
 
 import ../spread { Movement }
-import ./counting { sums_over_ranks }
-import ./rules { is_moved, is_reordering, is_unmoved }
+import ./proofs/counting { sums_over_ranks }
+import ./proofs/rules { is_moved, is_reordering, is_unmoved }
 
 pub spec fn largest_rise(positions: [Int], count: Int) -> Int {
   require count <= positions.size

@@ -2,7 +2,7 @@
 // `distance` positions, so the top ends in the first round that the sellers can't fill.
 
 import ./queues { Queues }
-import ./rules { is_reordering, is_top_out_of_reach, spaces_top }
+import ./proofs/rules { is_reordering, is_top_out_of_reach, spaces_top }
 import ./stretch as stretches { Stretch }
 
 // How many items sellers with these counts have for this many rounds.

@@ -4,11 +4,11 @@ import ./choosing
 import ./crowding as counts { Crowding }
 import ./majority
 import ./outcome { Fallback, Outcome }
-import ./passing
+import ./proofs/passing
 import ./queues as seller_queues { Queue, Queues }
 import ./reorder
-import ./restating
-import ./rules {
+import ./proofs/restating
+import ./proofs/rules {
   count_from, is_best, is_most_crowded, is_moved, is_out_of_reach, is_spaced, numbers_stand_for,
   spaces,
 }

@@ -2,8 +2,8 @@
 // runs.
 
 import ./board as boards { Board, item_at, no_gap_at, pair_is_sound, slot_in }
-import ./counting { fewer_are_left, next_after }
-import ./rules { count_from, left_from }
+import ../../proofs/counting { fewer_are_left, next_after }
+import ../../proofs/rules { count_from, left_from }
 
 // Where the seller's lane would end if its items followed this one as closely as they may.
 pub spec fn ending(board: Board, rank: Int) -> Int {

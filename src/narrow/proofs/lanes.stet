@@ -458,15 +458,6 @@ proof fn lane_is_allowed<K: Exact + Equal>(
   }
 }
 
-pub proof fn common_bit(a: u64, b: u64) {
-  spec first = (a & b).trailing_zeros()
-  claim if (a & b) == 0 {
-    every bit in 0..64 { not (has_bit(a, bit) and has_bit(b, bit)) }
-  } else {
-    has_bit(a, first) and has_bit(b, first)
-  }
-}
-
 proof fn all_are_placed(pass: Pass, runs: [Run], queues: [List<Int>]) {
   require pass.is_sound(runs.size), pass.has_runs(runs, queues), pass.has_queues(queues)
   require every queue in queues { queue.size == 0 }

@@ -3,10 +3,10 @@
 
 part proofs/sweep
 
-import ../spread { Movement }
-import ./counting { every_position_is_filled, inverse, is_inverse, sums_over_ranks }
-import ./reorder { largest_drop, largest_rise }
-import ./rules { is_moved, is_reordering }
+import ../../spread { Movement }
+import ../proofs/counting { every_position_is_filled, inverse, is_inverse, sums_over_ranks }
+import ../reorder { largest_drop, largest_rise }
+import ../proofs/rules { is_moved, is_reordering }
 import ./runs { max_items }
 
 pub type Sweep {

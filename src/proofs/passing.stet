@@ -3,7 +3,7 @@
 // the rest.
 
 import ./counting { counts_down, every_position_is_filled, inverse, next_after }
-import ./crowding { Crowd, Crowding }
+import ../crowding { Crowd, Crowding }
 import ./rules {
   agree_above, beats, is_best, is_reordering, keeps_apart, keeps_order, left_from, opens_with_best,
   spaces,

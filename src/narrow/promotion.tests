@@ -1,6 +1,6 @@
 import ./lanes as picking
-import ./model
-import ./queues { Queues }
+import ../model
+import ../queues { Queues }
 import ./runs { Runs }
 
 fn outcome_for(sellers: [u8], distance: SmallDistance, budget: Size = 1000) -> Outcome {

@@ -7,7 +7,7 @@
 
 part proofs/lanes
 
-import ./board as boards { Board, lane_is_remainder, lane_of, slot_in }
+import ./proofs/board as boards { Board, lane_is_remainder, lane_of, slot_in }
 import ./runs { Cut, Lane, Run, RunSize, SmallDistance, are_on_board, max_lanes, max_run_size }
 import ./waiting { Waiting }
 

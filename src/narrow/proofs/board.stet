@@ -3,7 +3,7 @@
 // Items are taken in ranked order. One whose seller owns a lane goes to the end of that lane. Any
 // other goes to the open lane that ends highest up, and its seller becomes the owner.
 
-import ./rules { is_spaced }
+import ../../proofs/rules { is_spaced }
 
 // Positions are nowhere near this, even when every item is in one lane.
 pub const far = 1 << 40

@@ -9,21 +9,23 @@
 
 part proofs/missed_round, proofs/repair
 
-import ./board as boards { Board, item_at, lane_is_remainder, lane_of, run_moves_front, slot_in }
-import ./counting { counts_skip, fewer_are_left }
-import ./crowding { Crowd, Crowding }
-import ./fairness { are_due_in_order, starts_fairly }
+import ./proofs/board as boards {
+  Board, item_at, lane_is_remainder, lane_of, run_moves_front, slot_in,
+}
+import ../proofs/counting { counts_skip, fewer_are_left }
+import ../crowding { Crowd, Crowding }
+import ./proofs/fairness { are_due_in_order, starts_fairly }
 import ./lanes as picking { Lanes, Pass, have_same_sizes, lanes_where }
-import ./lateness {
+import ./proofs/lateness {
   is_late, is_late_by, is_late_lane, is_on_course, is_orderly, leaves_room, tracks,
 }
-import ./passing { is_fair }
-import ./queues { Queue }
-import ./rules {
+import ../proofs/passing { is_fair }
+import ../queues { Queue }
+import ../proofs/rules {
   count_from, is_most_crowded, is_reordering, is_spaced, is_unmoved, keeps_apart, left_from,
 }
 import ./runs as feed_runs { Cut, Run, Runs, SmallDistance, are_on_board, max_lanes, row_size }
-import ./settling { Round, is_settled, may_settle, taken_from, takes_from }
+import ./proofs/settling { Round, is_settled, may_settle, taken_from, takes_from }
 
 // The bottom of the feed, where a run's lane no longer says where its items go.
 pub data Tail { first_run: Size, positions: List<u32> }
