@@ -29,21 +29,35 @@ pub fn spread<T: Any, K: Key + Copy>(
   claim never panics
   claim terminates
 
-  spread_queued(edit items, wanted, fallback, Queues.of(items, seller_of))
+  spread_queued(edit items, wanted, fallback, QueuedFeed.of(items, seller_of))
 }
 
-internal fn spread_queued<T: Any>(
+// How the narrow path hands a feed over. The claim is on a type because a `proved require` on a
+// `pub` function would have every program that adds the package prove its claims again.
+pub type QueuedFeed { pub readonly queues: Queues }
+  claim @queues.are_complete(@queues.links.size)
+
+pub fn QueuedFeed.of<T: Any, K: Key + Copy>(items: [T], seller_of: fn(T) -> K) -> QueuedFeed {
+  require items.size <= seller_queues.max_items
+
+  claim numbers_stand_for(result.queues.numbers, items.map(seller_of))
+
+  QueuedFeed { queues: Queues.of(items, seller_of) }
+}
+
+pub fn spread_queued<T: Any>(
   edit items: [T],
   wanted: Int,
   fallback: Fallback,
-  take queues: Queues,
+  take feed: QueuedFeed,
 ) -> Outcome {
-  proved require queues.are_complete(items.size), wanted >= 1
+  require feed.queues.links.size == items.size, wanted >= 1
 
   claim is_permutation(items, old items)
   claim is_moved(items, old items, result.positions) and result.is_right(wanted, fallback)
-  claim result.sellers == (old queues).numbers
+  claim result.sellers == (old feed).queues.numbers
 
+  QueuedFeed { queues } = take feed
   var outcome = Outcome {
     achieved: wanted,
     sellers: proof_only(queues.numbers),

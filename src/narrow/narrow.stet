@@ -20,7 +20,7 @@ import ./runs as feed_runs {
   Cut, Run, Runs, SmallDistance, are_on_board, max_items, max_lanes, max_run_size, row_size,
 }
 import ./sweep as sweeping { Sweep }
-import ../wide
+import ../wide { QueuedFeed }
 
 pub fn can_spread(item_count: Size, distance: Int) -> Bool {
   1 <= item_count <= max_items and 2 <= distance <= max_lanes
@@ -80,13 +80,17 @@ pub fn spread<T: Any, K: Key + Copy>(
       reorder.apply(edit items, positions)
       outcome
     }
-    :undecided(queues) => wide.spread_queued(edit items, wanted, fallback, queues)
+    :undecided(queued) => wide.spread_queued(edit items, wanted, fallback, queued)
   }
 }
 
 // `cut` and `board` are for proofs.
 type Plan { order: Order, crowded: Queue, cut: ProofOnly<Cut>, board: ProofOnly<Board> }
-type Order = in_lanes(SmallDistance, List<Run>, Tail) | alternating(List<u32>) | undecided(Queues)
+
+type Order =
+  | in_lanes(SmallDistance, List<Run>, Tail)
+  | alternating(List<u32>)
+  | undecided(QueuedFeed)
 
 spec fn Plan.is_right(self, size: Int, wanted: Int, fallback: Fallback) -> Bool {
   sellers = @cut.sellers
@@ -105,7 +109,7 @@ spec fn Plan.is_right(self, size: Int, wanted: Int, fallback: Fallback) -> Bool 
       and names_crowded
       and fallback is :widest
       and alternates(positions, sellers, sellers[@crowded.first], @crowded.size)
-    :undecided(queues) => queues.are_complete(size) and numbers_stand_for(queues.numbers, sellers)
+    :undecided(queued) => numbers_stand_for(queued.queues.numbers, sellers)
   }
 }
 
@@ -183,8 +187,8 @@ fn plan_for<T: Any, K: Key + Copy, width>(
         lanes.advance(feed.sellers, edit feed.runs, () => {})
       }
       :too_crowded(_) | :over_budget => {
-        queues = Queues.of(feed.item_sellers(), seller => seller)
-        return Plan { order: :undecided(queues), crowded, cut, board }
+        queued = QueuedFeed.of(feed.item_sellers(), seller => seller)
+        return Plan { order: :undecided(queued), crowded, cut, board }
       }
     }
   }
