@@ -5,11 +5,12 @@ pub module
 
 part src/proofs/spread
 
-import ./src/proofs/counting
 import ./src/narrow/narrow
 import ./src/outcome { Fallback, Outcome }
 import ./src/queues
 import ./src/reorder { largest_drop, largest_rise }
+import ./src/wide/wide
+import ./src/proofs/counting
 import ./src/proofs/restating
 import ./src/proofs/rules {
   alternates, count_from, count_of_seller, is_best, is_best_top, is_dead_end, is_first_of_most,
@@ -17,7 +18,6 @@ import ./src/proofs/rules {
   is_top_out_of_reach, keeps_apart, keeps_order, numbers_stand_for, opens_with_best, spaces,
   spaces_top, takes_turns,
 }
-import ./src/wide
 
 // Positions are stored in 32 bits, which halves the memory that a call needs for each item.
 pub const max_items: Int = queues.max_items

@@ -1,6 +1,6 @@
 import random
-import ./src/model
-import ./src/top_model
+import ./src/models/model
+import ./src/models/top_model
 
 // Each letter is an item, and is also its seller.
 fn spread_letters(feed: Str, distance: Distance) -> Text { letters_and_report(feed, distance).0 }

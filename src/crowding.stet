@@ -1,7 +1,7 @@
 // How much spacing the sellers' counts allow. Only the sellers with the most items matter.
 
-import ./proofs/counting { is_crowd }
 import ./queues { Queue, Queues }
+import ./proofs/counting { is_crowd }
 import ./proofs/rules {
   count_from, is_most_crowded, is_out_of_reach, is_out_of_reach_below_best, is_spaced, left_from,
 }

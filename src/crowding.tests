@@ -1,4 +1,4 @@
-import ./model
+import ./models/model
 
 fn crowding_in(feed: [u8]) -> Crowding? { Crowding.of(Queues.of(feed, seller => seller)) }
 

@@ -2,8 +2,8 @@
 // given that the best item stays first. Every order meets the widest distance there, which is 1, so
 // that alone would leave the worst feeds as they are.
 
-import ./proofs/counting { counts_down }
 import ./queues { Queue, max_items, next_from }
+import ./proofs/counting { counts_down }
 import ./proofs/rules {
   alternates, count_from, is_most_crowded, is_reordering, keeps_apart, opens_with_best,
 }

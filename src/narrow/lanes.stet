@@ -7,9 +7,9 @@
 
 part proofs/lanes
 
-import ./proofs/board as boards { Board, lane_is_remainder, lane_of, slot_in }
 import ./runs { Cut, Lane, Run, RunSize, SmallDistance, are_on_board, max_lanes, max_run_size }
 import ./waiting { Waiting }
+import ./proofs/board as boards { Board, lane_is_remainder, lane_of, slot_in }
 
 // The longest run whose end still fits in `openings`.
 pub fn longest_run(distance: SmallDistance) -> RunSize {

@@ -1,26 +1,26 @@
 // Spreads a feed to a small distance. It goes over the items twice: once to read their runs and
 // give those lanes, and once to move them. If the promotions would take too long, or only the top
-// is to be spaced, wide.stet finishes the job, with the sellers that were read here.
+// is to be spaced, the wide path finishes the job, with the sellers that were read here.
 
 import ../../spread as public { Movement }
-import ./proofs/board { Board }
 import ../crowding as counts { Crowding }
-import ./lanes as picking { Lanes }
 import ../majority
 import ../outcome { Fallback, Outcome }
-import ../proofs/passing
-import ./promotion { Tail }
 import ../queues as seller_queues { Queue, Queues, end_of_queue, next_from }
 import ../reorder
-import ../proofs/rules {
-  alternates, is_most_crowded, is_moved, is_reordering, is_widest, keeps_apart, numbers_stand_for,
-  opens_with_best,
-}
+import ../wide/wide { QueuedFeed }
+import ./lanes as picking { Lanes }
+import ./promotion { Tail }
 import ./runs as feed_runs {
   Cut, Run, Runs, SmallDistance, are_on_board, max_items, max_lanes, max_run_size, row_size,
 }
 import ./sweep as sweeping { Sweep }
-import ../wide { QueuedFeed }
+import ../proofs/passing
+import ../proofs/rules {
+  alternates, is_most_crowded, is_moved, is_reordering, is_widest, keeps_apart, numbers_stand_for,
+  opens_with_best,
+}
+import ./proofs/board { Board }
 
 pub fn can_spread(item_count: Size, distance: Int) -> Bool {
   1 <= item_count <= max_items and 2 <= distance <= max_lanes

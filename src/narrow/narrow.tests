@@ -1,6 +1,6 @@
 import random
-import ../model
-import ../wide
+import ../models/model
+import ../wide/wide
 
 // wide.spread is the plain version, which gave every feed its order before this module was written.
 fn expect_plain_answer(sellers: [Int], distance: SmallDistance) {

@@ -1,30 +1,30 @@
 // Promotes the sellers that the lanes would carry past the bottom of the feed.
 //
-// Rounds and due sellers are as in schedule.stet. The lanes' picks are right up to the first round
-// that a due seller misses, which is usually near the bottom. There that seller takes the last
-// slot, and since it's due in every later round too, that lane is *reserved* for it. The other
-// lanes pick again from there, until nobody misses a round. Each pass reserves at least one more
-// lane, but goes all the way to the bottom. So the passes have a budget, and a feed that needs more
-// is left to schedule.stet.
+// Rounds and due sellers are as in src/wide/schedule.stet. The lanes' picks are right up to the
+// first round that a due seller misses, which is usually near the bottom. There that seller takes
+// the last slot, and since it's due in every later round too, that lane is *reserved* for it. The
+// other lanes pick again from there, until nobody misses a round. Each pass reserves at least one
+// more lane, but goes all the way to the bottom. So the passes have a budget, and a feed that needs
+// more is left to the wide path.
 
 part proofs/missed_round, proofs/repair
 
-import ./proofs/board as boards {
-  Board, item_at, lane_is_remainder, lane_of, run_moves_front, slot_in,
-}
-import ../proofs/counting { counts_skip, fewer_are_left }
 import ../crowding { Crowd, Crowding }
-import ./proofs/fairness { are_due_in_order, starts_fairly }
-import ./lanes as picking { Lanes, Pass, have_same_sizes, lanes_where }
-import ./proofs/lateness {
-  is_late, is_late_by, is_late_lane, is_on_course, is_orderly, leaves_room, tracks,
-}
-import ../proofs/passing { is_fair }
 import ../queues { Queue }
+import ./lanes as picking { Lanes, Pass, have_same_sizes, lanes_where }
+import ./runs as feed_runs { Cut, Run, Runs, SmallDistance, are_on_board, max_lanes, row_size }
+import ../proofs/counting { counts_skip, fewer_are_left }
+import ../proofs/passing { is_fair }
 import ../proofs/rules {
   count_from, is_most_crowded, is_reordering, is_spaced, is_unmoved, keeps_apart, left_from,
 }
-import ./runs as feed_runs { Cut, Run, Runs, SmallDistance, are_on_board, max_lanes, row_size }
+import ./proofs/board as boards {
+  Board, item_at, lane_is_remainder, lane_of, run_moves_front, slot_in,
+}
+import ./proofs/fairness { are_due_in_order, starts_fairly }
+import ./proofs/lateness {
+  is_late, is_late_by, is_late_lane, is_on_course, is_orderly, leaves_room, tracks,
+}
 import ./proofs/settling { Round, is_settled, may_settle, taken_from, takes_from }
 
 // The bottom of the feed, where a run's lane no longer says where its items go.

@@ -1,6 +1,6 @@
-import ./lanes as picking
-import ../model
+import ../models/model
 import ../queues { Queues }
+import ./lanes as picking
 import ./runs { Runs }
 
 fn outcome_for(sellers: [u8], distance: SmallDistance, budget: Size = 1000) -> Outcome {

@@ -1,8 +1,8 @@
 // A feed as a list of runs, which are stretches of neighboring items from one seller. A run is
 // scheduled in one step, and a long stretch is simply several runs.
 
-import ./proofs/board { Board, run_moves_front }
 import ../proofs/rules { numbers_stand_for }
+import ./proofs/board { Board, run_moves_front }
 
 pub const max_lanes = 16
 pub const max_run_size = 7

@@ -4,10 +4,10 @@
 part proofs/sweep
 
 import ../../spread { Movement }
-import ../proofs/counting { every_position_is_filled, inverse, is_inverse, sums_over_ranks }
 import ../reorder { largest_drop, largest_rise }
-import ../proofs/rules { is_moved, is_reordering }
 import ./runs { max_items }
+import ../proofs/counting { every_position_is_filled, inverse, is_inverse, sums_over_ranks }
+import ../proofs/rules { is_moved, is_reordering }
 
 pub type Sweep {
   // Everything above `top` is finished. The other numbers count from there.

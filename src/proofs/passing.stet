@@ -2,8 +2,8 @@
 // better. It's all proof, and none of it runs. `places` has each placed item's position, and -1 for
 // the rest.
 
-import ./counting { counts_down, every_position_is_filled, inverse, next_after }
 import ../crowding { Crowd, Crowding }
+import ./counting { counts_down, every_position_is_filled, inverse, next_after }
 import ./rules {
   agree_above, beats, is_best, is_reordering, keeps_apart, keeps_order, left_from, opens_with_best,
   spaces,

@@ -3,9 +3,9 @@
 
 import ./board as boards { Board, item_at, lane_of, no_gap_at, pair_is_sound, slot_in }
 import ./lateness { is_on_course, leaves_room }
+import ./settling { Round, taken_from }
 import ../../proofs/passing { deadline, is_blocked, is_fair, is_pressed, passes_fairly }
 import ../../proofs/rules { left_from }
-import ./settling { Round, taken_from }
 
 // That was so of all that was settled before the lanes started.
 pub spec fn starts_fairly(board: Board) -> Bool {

@@ -2,8 +2,8 @@
 // of it runs. `places` has each settled item's final position, and -1 for the others.
 
 import ./board as boards { Board, item_at, lane_of, no_gap_at, pair_is_sound, slot_in }
-import ../../proofs/counting { fewer_are_left }
 import ./lateness { is_late, is_late_by, is_on_course, is_orderly, leaves_room }
+import ../../proofs/counting { fewer_are_left }
 import ../../proofs/rules { is_reordering, keeps_apart, left_from }
 
 // The settled items fill the positions above `end`, and keep the rules among themselves.

@@ -1,6 +1,6 @@
-import ./crowding { Crowding }
-import ./model
-import ./top_model
+import ../crowding { Crowding }
+import ../models/model
+import ../models/top_model
 
 fn positions_for(feed: [u8], distance: Int) -> List<u32> {
   require counts_allow(feed, distance)

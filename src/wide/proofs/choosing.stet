@@ -1,7 +1,7 @@
 // What stays true of an order as it's filled from the top. It's all proof, and none of it runs.
 // `places` has each placed item's position, and the feed's size for the rest.
 
-import ./proofs/rules { has_waited_longer, is_best, is_best_top, is_ruled_out, takes_turns }
+import ../../proofs/rules { has_waited_longer, is_best, is_best_top, is_ruled_out, takes_turns }
 
 // `after` gives the next position, which is `filled`, to the item with this rank.
 pub spec fn is_next(after: [Int], before: [Int], rank: Int, filled: Int) -> Bool {

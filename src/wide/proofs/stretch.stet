@@ -1,8 +1,8 @@
 // How many items a seller can have in a spaced stretch of any order. It's all proof, and none of it
 // runs.
 
-import ./proofs/counting { every_position_is_filled, inverse }
-import ./proofs/rules { count_from, is_reordering, spaces_top }
+import ../../proofs/counting { every_position_is_filled, inverse }
+import ../../proofs/rules { count_from, is_reordering, spaces_top }
 
 // The positions from `start` up to `end`, in an order of a feed.
 pub spec data Stretch { sellers: List<Int>, positions: List<Int>, start: Int, end: Int }

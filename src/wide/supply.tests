@@ -1,6 +1,6 @@
-import ./model
-import ./queues { Queues }
-import ./top_model
+import ../models/model
+import ../models/top_model
+import ../queues { Queues }
 
 test "the longest top is the one that a search finds" {
   for feed in model.all_feeds(each(0..=7)) {

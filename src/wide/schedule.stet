@@ -12,16 +12,16 @@
 
 part proofs/placing, proofs/schedule
 
-import ./choosing
-import ./proofs/counting { counts_skip }
-import ./queues { Queues, end_of_queue, max_items, next_from }
+import ../queues { Queues, end_of_queue, max_items, next_from }
 import ./rank_set { RankSet }
-import ./proofs/rules {
+import ./supply
+import ../proofs/counting { counts_skip }
+import ../proofs/rules {
   agree_above, count_from, has_waited_longer, is_best_top, is_dead_end, is_reordering, is_ruled_out,
   keeps_apart, opens_with_best, spaces_top, takes_turns,
 }
-import ./stretch { Stretch }
-import ./supply
+import ./proofs/choosing
+import ./proofs/stretch { Stretch }
 
 const nobody: u32 = 0xffff_ffff
 

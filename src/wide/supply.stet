@@ -1,9 +1,9 @@
 // How long a spaced top the sellers' counts allow. A seller fits at most one item in a round of
 // `distance` positions, so the top ends in the first round that the sellers can't fill.
 
-import ./queues { Queues }
-import ./proofs/rules { is_reordering, is_top_out_of_reach, spaces_top }
-import ./stretch as stretches { Stretch }
+import ../queues { Queues }
+import ../proofs/rules { is_reordering, is_top_out_of_reach, spaces_top }
+import ./proofs/stretch as stretches { Stretch }
 
 // How many items sellers with these counts have for this many rounds.
 pub spec fn of(counts: [Int], rounds: Int) -> Int { counts.sum(count => min(count, rounds)) }

@@ -1,19 +1,19 @@
 // Spreads a feed to any distance, by counting and queuing every seller's items.
 
-import ./choosing
-import ./crowding as counts { Crowding }
-import ./majority
-import ./outcome { Fallback, Outcome }
-import ./proofs/passing
-import ./queues as seller_queues { Queue, Queues }
-import ./reorder
-import ./proofs/restating
-import ./proofs/rules {
+import ../crowding as counts { Crowding }
+import ../majority
+import ../outcome { Fallback, Outcome }
+import ../queues as seller_queues { Queue, Queues }
+import ../reorder
+import ./schedule { Placement }
+import ./supply
+import ../proofs/passing
+import ../proofs/restating
+import ../proofs/rules {
   count_from, is_best, is_most_crowded, is_moved, is_out_of_reach, is_spaced, numbers_stand_for,
   spaces,
 }
-import ./schedule { Placement }
-import ./supply
+import ./proofs/choosing
 
 pub fn spread<T: Any, K: Key + Copy>(
   edit items: [T],
