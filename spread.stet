@@ -8,15 +8,16 @@ part src/proofs/spread
 import ./src/narrow/narrow
 import ./src/outcome { Fallback, Outcome }
 import ./src/queues
-import ./src/reorder { largest_drop, largest_rise }
+import ./src/tally { Tally }
 import ./src/wide/wide
 import ./src/proofs/counting
+import ./src/proofs/moves { moves_of }
 import ./src/proofs/restating
 import ./src/proofs/rules {
   alternates, count_from, count_of_seller, is_best, is_best_top, is_dead_end, is_first_of_most,
   is_most_crowded, is_moved, is_out_of_reach, is_out_of_reach_below_best, is_reordering, is_spaced,
-  is_top_out_of_reach, keeps_apart, keeps_order, numbers_stand_for, opens_with_best, spaces,
-  spaces_top, takes_turns,
+  is_top_out_of_reach, is_unmoved, keeps_apart, keeps_order, numbers_stand_for, opens_with_best,
+  spaces, spaces_top, takes_turns,
 }
 
 // Positions are stored in 32 bits, which halves the memory that a call needs for each item.
@@ -30,7 +31,7 @@ pub type Distance = Int where it >= 1
 pub type Depth = Int where it >= 0
 
 // A report's types have to be declared here. One that's only an alias of a private module's type
-// can't be passed on to another language.
+// can't be passed on to another language, and moving one would break a caller that saves reports.
 
 pub data Report { spacing: Spacing, movement: Movement }
 pub type Spacing = met | short(Shortfall)
@@ -124,7 +125,7 @@ pub fn by_seller<T: Any, K: Key + Copy>(
 
   outcome = spread_items(edit items, min_distance, :widest, seller_of)
   proof keeps_promises(outcome, min_distance, ranked, items.map(seller_of))
-  Report { spacing: spacing_of(outcome, min_distance), movement: outcome.movement }
+  Report { spacing: spacing_of(outcome, min_distance), movement: movement_of(outcome) }
 }
 
 // Gives the same order as by_seller if the whole feed can meet min_distance. If it can't, the full
@@ -200,7 +201,7 @@ pub fn top_by_seller<T: Any, K: Key + Copy>(
     outcome.spaced_top
   }
 
-  TopReport { spacing, movement: outcome.movement, spaced_top }
+  TopReport { spacing, movement: movement_of(outcome), spaced_top }
 }
 
 fn spread_items<T: Any, K: Key + Copy>(
@@ -223,14 +224,22 @@ fn spacing_of(outcome: Outcome, wanted: Distance) -> Spacing {
   :short(Shortfall { wanted, achieved, crowded_position, crowded_count })
 }
 
-internal fn Movement.add(edit self, more: Movement) {
-  proved require 0 <= @items_moved + more.items_moved <= Int.max_value()
-  proved require 0 <= @total_distance + more.total_distance <= Int.max_value()
+fn movement_of(outcome: Outcome) -> Movement {
+  spec positions = outcome.positions
+  proved require is_reordering(positions), positions.size <= max_items
+  proved require outcome.tally.is_of(positions, 0, positions.size)
 
-  @items_moved += more.items_moved
-  @total_distance += more.total_distance
-  @furthest_up = max(@furthest_up, more.furthest_up)
-  @furthest_down = max(@furthest_down, more.furthest_down)
+  claim result.measures(positions, positions.size)
+  claim if is_unmoved(positions) { result == Movement {} }
+
+  proof moves_are_measured(positions, positions.size)
+  proof moves.half_is_down(positions)
+  proof moves.total_fits(positions, positions.size)
+  proof if is_unmoved(positions) { moves.nothing_moves(positions, positions.size) }
+  Tally { items_moved, total_down, furthest_up, furthest_down } = outcome.tally
+
+  // A whole feed moves as far up as it does down.
+  Movement { items_moved, total_distance: 2 * total_down, furthest_up, furthest_down }
 }
 
 // Whether this is how far the first `count` items move, on their way to these positions.
@@ -240,6 +249,20 @@ pub spec fn Movement.measures(self, positions: [Int], count: Int) -> Bool {
     and @total_distance == range_list(0, count).sum(rank => (positions[rank] - rank).abs())
     and @furthest_up == largest_rise(positions, count)
     and @furthest_down == largest_drop(positions, count)
+}
+
+spec fn largest_rise(positions: [Int], count: Int) -> Int {
+  require count <= positions.size
+
+  if count <= 0 { return 0 }
+  max(largest_rise(positions, count - 1), count - 1 - positions[count - 1])
+}
+
+spec fn largest_drop(positions: [Int], count: Int) -> Int {
+  require count <= positions.size
+
+  if count <= 0 { return 0 }
+  max(largest_drop(positions, count - 1), positions[count - 1] - (count - 1))
 }
 
 // Which order a feed gets. `ranked` has its sellers before the items moved, and `sellers`

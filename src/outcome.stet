@@ -1,4 +1,4 @@
-import ../spread { Movement }
+import ./tally { Tally }
 import ./proofs/rules {
   alternates, is_best, is_best_top, is_dead_end, spaces_top, takes_turns, is_most_crowded,
   is_reordering, is_out_of_reach, is_spaced, is_top_out_of_reach, is_unmoved, is_widest,
@@ -12,7 +12,7 @@ pub type Fallback = widest | top(Size)
 // What became of a feed. The crowded seller is only known if the wanted distance wasn't achieved.
 pub data Outcome {
   achieved: Int,
-  movement: Movement = Movement {},
+  tally: Tally = Tally {},
   crowded_position: Size = 0,
   crowded_count: Size = 0,
   // This is only known if the feed fell back to spacing its top.
@@ -31,7 +31,7 @@ pub spec fn Outcome.is_right(self, wanted: Int, fallback: Fallback) -> Bool {
 pub spec fn Outcome.spaces_throughout(self, wanted: Int) -> Bool {
   is_reordering(@positions)
     and keeps_apart(@positions, @sellers, @achieved)
-    and @movement.measures(@positions, @positions.size)
+    and @tally.is_of(@positions, 0, @positions.size)
     and is_widest(@sellers, @achieved, wanted)
     and (if is_spaced(@sellers, wanted) { is_unmoved(@positions) })
     and (@achieved == 1 < wanted or is_best(@positions, @sellers, @achieved))
@@ -48,7 +48,7 @@ pub spec fn Outcome.spaces_only_top(self, wanted: Int, depth: Int) -> Bool {
     and 1 <= @achieved < wanted
     and keeps_apart(@positions, @sellers, @achieved)
     and not keeps_apart(@positions, @sellers, @achieved + 1)
-    and @movement.measures(@positions, @positions.size)
+    and @tally.is_of(@positions, 0, @positions.size)
     and is_out_of_reach(@sellers, wanted)
     and not is_spaced(@sellers, wanted)
     and @spaced_top < @sellers.size

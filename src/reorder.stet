@@ -1,42 +1,6 @@
-// Moves items to their new positions in place, and measures how far that takes them.
+// Moves items to their new positions in place.
 
-import ../spread { Movement }
-import ./proofs/counting { sums_over_ranks }
-import ./proofs/rules { is_moved, is_reordering, is_unmoved }
-
-pub spec fn largest_rise(positions: [Int], count: Int) -> Int {
-  require count <= positions.size
-
-  if count <= 0 { return 0 }
-  max(largest_rise(positions, count - 1), count - 1 - positions[count - 1])
-}
-
-pub spec fn largest_drop(positions: [Int], count: Int) -> Int {
-  require count <= positions.size
-
-  if count <= 0 { return 0 }
-  max(largest_drop(positions, count - 1), positions[count - 1] - (count - 1))
-}
-
-internal fn movement_of(positions: [u32]) -> Movement {
-  proved require is_reordering(positions), positions.size < 1 << 32
-
-  claim result.measures(positions, positions.size)
-
-  var movement = Movement {}
-  for rank, position in positions {
-    invariant movement.measures(positions, rank)
-
-    proof total_fits(positions, rank + 1)
-    drop = Int(position) - rank
-    movement.items_moved += Int(drop != 0)
-    movement.total_distance += drop.abs()
-    movement.furthest_up = max(movement.furthest_up, -drop)
-    movement.furthest_down = max(movement.furthest_down, drop)
-  }
-
-  movement
-}
+import ./proofs/rules { is_moved, is_reordering }
 
 // Enough chains of swaps to keep the memory system busy.
 const chain_count = 64
@@ -120,48 +84,4 @@ proof fn swap_settles(before: [Int], after: [Int], at: Int, target: Int) {
   spec between = before.with_item_at(at, before[target])
   spec all = range_list(0, before.size)
   count_differs_at(all, target, k => between[k] != k, k => after[k] != k)
-}
-
-pub proof fn nothing_moves(positions: [Int], count: Int) {
-  require is_unmoved(positions), 0 <= count <= positions.size
-
-  claim Movement {}.measures(positions, count)
-
-  if count > 0 { nothing_moves(positions, count - 1) }
-}
-
-// Even the longest feed, turned upside down, moves by a little less than 2^63 in all. No item goes
-// further than it would by way of the middle.
-proof fn total_fits(positions: [Int], count: Int) {
-  require is_reordering(positions), 0 <= count <= positions.size < 1 << 32
-
-  claim range_list(0, count).sum(rank => (positions[rank] - rank).abs()) <= Int.max_value()
-
-  by_way_of_middle(positions, count, positions.size)
-  sums_over_ranks(positions, from_middle)
-  sum_from_middle(positions.size)
-}
-
-// In half positions.
-spec fn from_middle(position: Int) -> Int { (2 * position + 1 - (1 << 32)).abs() }
-
-proof fn by_way_of_middle(positions: [Int], count: Int, end: Int) {
-  require 0 <= count <= end <= positions.size
-  decreases end
-
-  claim 2 * range_list(0, count).sum(rank => (positions[rank] - rank).abs())
-    <= positions[..end].sum(from_middle) + range_list(0, end).sum(from_middle)
-
-  if end > 0 { by_way_of_middle(positions, min(count, end - 1), end - 1) }
-}
-
-proof fn sum_from_middle(end: Int) {
-  require 0 <= end < 1 << 32
-
-  spec product = end * ((1 << 32) - end)
-  claim range_list(0, end).sum(from_middle)
-    == if end <= 1 << 31 { product } else { (1 << 63) - product }
-  claim range_list(0, end).sum(from_middle) < 1 << 63
-
-  if end > 0 { sum_from_middle(end - 1) }
 }

@@ -10,10 +10,3 @@ test "each item ends up at its position" (seed: u32) {
   apply(edit items, positions)
   for rank, position in positions { expect items[position] == "item {rank}" }
 }
-
-expect movement_of([0, 1, 2]) == Movement {}
-
-test "moves up and moves down are measured apart" {
-  expect movement_of([0, 4, 1, 2, 3, 5])
-    == Movement { items_moved: 4, total_distance: 6, furthest_up: 1, furthest_down: 3 }
-}

@@ -2,12 +2,12 @@
 // give those lanes, and once to move them. If the promotions would take too long, or only the top
 // is to be spaced, the wide path finishes the job, with the sellers that were read here.
 
-import ../../spread as public { Movement }
 import ../crowding as counts { Crowding }
 import ../majority
 import ../outcome { Fallback, Outcome }
 import ../queues as seller_queues { Queue, Queues, end_of_queue, next_from }
 import ../reorder
+import ../tally { Tally }
 import ../wide/wide { QueuedFeed }
 import ./lanes as picking { Lanes }
 import ./promotion { Tail }
@@ -55,14 +55,13 @@ pub fn spread<T: Any, K: Key + Copy>(
 
   match take order {
     :in_lanes(distance, runs, tail) => {
-      (movement, crowded_position) =
-        apply(edit items, distance, runs, tail, crowded.first, cut, board)
+      (tally, crowded_position) = apply(edit items, distance, runs, tail, crowded.first, cut, board)
       proof passing.fair_is_best(tail.below(board, cut.starts), cut.sellers, distance)
       Outcome {
         achieved: distance,
         crowded_position,
         crowded_count: crowded.size,
-        movement,
+        tally,
         sellers: proof_only(cut.sellers),
         positions: proof_only(tail.below(board, cut.starts)),
       }
@@ -72,7 +71,7 @@ pub fn spread<T: Any, K: Key + Copy>(
         achieved: 1,
         crowded_position: positions[crowded.first],
         crowded_count: crowded.size,
-        movement: reorder.movement_of(positions),
+        tally: Tally.of(positions),
         sellers: proof_only(cut.sellers),
         positions: proof_only(positions),
       }
@@ -307,7 +306,7 @@ fn links_from<K: Equal>(
 
 const block_runs = 128
 
-// Returns the movement, and where the item with the watched rank went.
+// Returns the tally, and where the item with the watched rank went.
 fn apply<T: Any>(
   edit items: [T],
   distance: SmallDistance,
@@ -316,12 +315,12 @@ fn apply<T: Any>(
   watched: Size,
   cut: ProofOnly<Cut>,
   board: ProofOnly<Board>,
-) -> (Movement, Size) {
+) -> (Tally, Size) {
   spec targets = tail.below(board, cut.starts)
   proved require is_laid_out(distance, runs, tail, cut, board), items.size == cut.sellers.size
 
   claim is_permutation(items, old items)
-  claim is_moved(items, old items, targets) and result.0.measures(targets, items.size)
+  claim is_moved(items, old items, targets) and result.0.is_of(targets, 0, items.size)
   claim watched >= items.size or result.1 == targets[watched]
 
   spec ranked = items
@@ -365,7 +364,7 @@ fn apply<T: Any>(
   }
 
   proof sweeping.ends_right(sweep, items, ranked)
-  (sweep.movement, watched_position)
+  (sweep.tally, watched_position)
 }
 
 proof fn block_is_laid_out(

@@ -17,7 +17,7 @@ fn expect_plain_answer(sellers: [Int], distance: SmallDistance) {
     })
 
     expect order == plain_order and asked == ranks
-    expect outcome.achieved == plain.achieved and outcome.movement == plain.movement
+    expect outcome.achieved == plain.achieved and outcome.tally == plain.tally
     if plain.achieved < distance {
       expect outcome.crowded_position == plain.crowded_position
       expect outcome.crowded_count == plain.crowded_count

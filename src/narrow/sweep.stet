@@ -3,10 +3,10 @@
 
 part proofs/sweep
 
-import ../../spread { Movement }
-import ../reorder { largest_drop, largest_rise }
+import ../tally { Tally }
 import ./runs { max_items }
-import ../proofs/counting { every_position_is_filled, inverse, is_inverse, sums_over_ranks }
+import ../proofs/counting { every_position_is_filled, inverse, is_inverse }
+import ../proofs/moves { moves_join, moves_of }
 import ../proofs/rules { is_moved, is_reordering }
 
 pub type Sweep {
@@ -18,7 +18,7 @@ pub type Sweep {
   // rank and that position are then each other's partners. Any other item is its own partner.
   partners: List<i32> = [],
   slide_at: Size = slide_interval,
-  pub readonly movement: Movement = Movement {},
+  pub readonly tally: Tally = Tally {},
   // For proofs: the position of each rank in the whole feed, and the rank for each position.
   pub readonly targets: ProofOnly<List<Int>>,
   sources: ProofOnly<List<Int>>,
@@ -37,11 +37,7 @@ pub spec fn Sweep.has_sent<T: Exact>(self, count: Int, items: [T], ranked: [T]) 
 pub proof fn ends_right<T: Exact>(sweep: Sweep, items: [T], ranked: [T]) {
   require sweep.has_sent(items.size, items, ranked)
 
-  claim is_moved(items, ranked, sweep.targets)
-    and sweep.movement.measures(sweep.targets, items.size)
-
-  moves_are_measured(sweep.targets, items.size)
-  sums_over_ranks(sweep.targets, position => position)
+  claim is_moved(items, ranked, sweep.targets) and sweep.tally.is_of(sweep.targets, 0, items.size)
 }
 
 const slide_interval = 2048
@@ -85,17 +81,14 @@ internal fn Sweep.send<T: Any>(edit self, edit items: [T], positions: [u32]) {
   }
 
   spec (before, unsent) = (self, items)
-  movement = measure(positions, @top + @sent)
+  block = measure(positions, @top + @sent)
   proof moves_join(@targets, positions, first, positions.size)
   proof moves_are_bounded(@targets, 0, first + positions.size)
   proof moves_are_bounded(positions, first, positions.size)
-  @movement.add(movement)
-  count_up_to(
-    edit @partners,
-    min(@sent + positions.size + movement.furthest_down, items.size - @top),
-  )
+  @tally.add(block)
+  count_up_to(edit @partners, min(@sent + positions.size + block.furthest_down, items.size - @top))
   proof growing_loses_nothing(before, @partners, items)
-  if movement.items_moved > 0 {
+  if block.items_moved > 0 {
     swap_each(
       edit items[@top..@top + @partners.size],
       edit @partners,
@@ -214,12 +207,12 @@ simd fn count_up_to(edit numbers: List<i32>, size: Int) {
   for number in numbers.size..size { numbers.push(i32(number)) }
 }
 
-// This counts twice the moves down, and not the moves up, since a whole feed has as much of each.
-simd fn measure(positions: [u32], first_rank: Size) -> Movement {
+// The tally of one block. Unlike Tally.of, it works in 32 bits where it can.
+simd fn measure(positions: [u32], first_rank: Size) -> Tally {
   require first_rank + positions.size <= max_items
   proved require every position in positions { position < max_items }
 
-  claim moves_of(positions, first_rank, positions.size).matches(result)
+  claim result.is_of(positions, first_rank, positions.size)
 
   var moved: u32 = 0, total: u64 = 0, up: u32 = 0, down: u32 = 0, rank = u32(first_rank)
   for at, position in positions {
@@ -233,10 +226,5 @@ simd fn measure(positions: [u32], first_rank: Size) -> Movement {
     rank += 1
   }
 
-  Movement {
-    items_moved: moved,
-    total_distance: 2 * Int(total),
-    furthest_up: up,
-    furthest_down: down,
-  }
+  Tally { items_moved: moved, total_down: Int(total), furthest_up: up, furthest_down: down }
 }

@@ -10,14 +10,11 @@ test "each item ends up at its position, whether the moves are near or far" {
   var items = List.filled_by(size, rank => rank), sweep = Sweep.new(size, proof_only(positions))
   for block in positions.chunks(block_size) { sweep.send(edit items, block) }
   for rank, position in positions { expect items[position] == rank }
-  expect sweep.movement == reorder.movement_of(positions)
+  expect sweep.tally == Tally.of(positions)
 }
 
 test "a block's moves may add up to more than 32 bits" {
   positions = List.filled_by(1024, rank => u32(2_000_000_000 + rank))
-  expect measure(positions, 0) == Movement {
-    items_moved: 1024,
-    total_distance: 2 * 1024 * 2_000_000_000,
-    furthest_down: 2_000_000_000,
-  }
+  expect measure(positions, 0)
+    == Tally { items_moved: 1024, total_down: 1024 * 2_000_000_000, furthest_down: 2_000_000_000 }
 }

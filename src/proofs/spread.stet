@@ -18,7 +18,6 @@ proof fn keeps_promises<K: Exact + Equal>(
 
   claim keeps_order(positions, ranked) and is_spaced(sellers, outcome.achieved)
   claim is_spaced(ranked, wanted) == is_spaced(numbers, wanted)
-  claim if is_spaced(ranked, wanted) { outcome.movement == Movement {} }
   claim outcome.achieved == wanted
     or (is_out_of_reach(ranked, wanted)
       and is_out_of_reach_below_best(ranked, outcome.achieved + 1))
@@ -37,7 +36,6 @@ proof fn keeps_promises<K: Exact + Equal>(
   spec ranks = counting.inverse(positions)
   counting.every_position_is_filled(positions)
   prove every at in 0..sellers.size { sellers[at] == ranked[ranks[at]] }
-  if is_spaced(ranked, wanted) { reorder.nothing_moves(positions, positions.size) }
   if outcome.achieved == wanted { return }
 
   unfold is_out_of_reach(numbers, wanted)
@@ -150,4 +148,15 @@ proof fn first_is_named<K: Exact + Equal>(
   prove every rank in 0..ranked.size {
     count_of_seller(ranked, ranked[rank]) == count_from(numbers, numbers[rank], 0)
   }
+}
+
+proof fn moves_are_measured(positions: [Int], count: Int) {
+  require 0 <= count <= positions.size
+
+  spec tallied = moves_of(positions, 0, count)
+  claim tallied.moved == range_list(0, count).count(rank => positions[rank] != rank)
+  claim tallied.up == largest_rise(positions, count)
+  claim tallied.down == largest_drop(positions, count)
+
+  if count > 0 { moves_are_measured(positions, count - 1) }
 }

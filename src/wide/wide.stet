@@ -5,8 +5,10 @@ import ../majority
 import ../outcome { Fallback, Outcome }
 import ../queues as seller_queues { Queue, Queues }
 import ../reorder
+import ../tally { Tally }
 import ./schedule { Placement }
 import ./supply
+import ../proofs/moves
 import ../proofs/passing
 import ../proofs/restating
 import ../proofs/rules {
@@ -64,7 +66,7 @@ pub fn spread_queued<T: Any>(
     positions: proof_only(range_list(0, items.size)),
   }
 
-  proof reorder.nothing_moves(outcome.positions, items.size)
+  proof moves.nothing_moves(outcome.positions, items.size)
   crowding = Crowding.of(queues) else return outcome
   proof counts.limits_of(crowding, queues.numbers, wanted)
   achieved = crowding.widest_distance(wanted)
@@ -93,7 +95,7 @@ pub fn spread_queued<T: Any>(
       }
     }
 
-    outcome.movement = reorder.movement_of(positions)
+    outcome.tally = Tally.of(positions)
     outcome.crowded_position = positions[crowding.longest.first]
     outcome.positions = proof_only(positions)
     reorder.apply(edit items, positions)
@@ -125,7 +127,7 @@ fn spread_top<T: Any>(
   Placement { positions, spaced_top, achieved } = schedule.place(queues, distance, goal)
   outcome = Outcome {
     achieved,
-    movement: reorder.movement_of(positions),
+    tally: Tally.of(positions),
     crowded_position: positions[crowded.first],
     crowded_count: crowded.size,
     spaced_top,

@@ -10,7 +10,7 @@ spec fn Sweep.is_sound(self) -> Bool {
     and are_paired(@partners, @sources, @top, @sent)
     and (every at in 0..@top { @sources[at] < @top + @sent })
     and (every at in end..@sources.size { @sources[at] >= @top + @sent })
-    and moves_of(@targets, 0, @top + @sent).matches(@movement)
+    and @tally.is_of(@targets, 0, @top + @sent)
 }
 
 spec fn are_paired(partners: [Int], sources: [Int], top: Int, sent: Int) -> Bool {
@@ -153,46 +153,6 @@ proof fn sliding_loses_nothing<T: Any>(before: Sweep, after: Sweep, items: [T]) 
   }
 }
 
-// What `measure` adds up. The total is only of the moves down.
-spec data Moves { moved: Int = 0, total: Int = 0, up: Int = 0, down: Int = 0 }
-
-spec fn Moves.matches(self, movement: Movement) -> Bool {
-  movement.items_moved == @moved
-    and movement.total_distance == 2 * @total
-    and movement.furthest_up == @up
-    and movement.furthest_down == @down
-}
-
-spec fn Moves.plus(self, more: Moves) -> Moves {
-  Moves {
-    moved: @moved + more.moved,
-    total: @total + more.total,
-    up: max(@up, more.up),
-    down: max(@down, more.down),
-  }
-}
-
-spec fn moves_of(positions: [Int], first_rank: Int, count: Int) -> Moves {
-  require count <= positions.size
-
-  claim result.moved >= 0 and result.total >= 0 and result.up >= 0 and result.down >= 0
-
-  if count <= 0 { return Moves {} }
-  drop = positions[count - 1] - (first_rank + count - 1)
-  last = Moves { moved: Int(drop != 0), total: max(drop, 0), up: -drop, down: drop }
-  moves_of(positions, first_rank, count - 1).plus(last)
-}
-
-proof fn moves_join(positions: [Int], block: [Int], first: Int, count: Int) {
-  require first >= 0, 0 <= count <= block.size, first + count <= positions.size
-  require every at in 0..count { block[at] == positions[first + at] }
-
-  claim moves_of(positions, 0, first + count)
-    == moves_of(positions, 0, first).plus(moves_of(block, first, count))
-
-  if count > 0 { moves_join(positions, block, first, count - 1) }
-}
-
 proof fn moves_are_bounded(positions: [Int], first: Int, count: Int) {
   require first >= 0,
     0 <= count <= positions.size,
@@ -205,19 +165,4 @@ proof fn moves_are_bounded(positions: [Int], first: Int, count: Int) {
   }
 
   if count > 0 { moves_are_bounded(positions, first, count - 1) }
-}
-
-proof fn moves_are_measured(positions: [Int], count: Int) {
-  require 0 <= count <= positions.size
-
-  spec moves = moves_of(positions, 0, count)
-  spec ranks = range_list(0, count)
-  claim moves.moved == ranks.count(rank => positions[rank] != rank)
-  claim moves.up == largest_rise(positions, count) and moves.down == largest_drop(positions, count)
-  claim 2 * moves.total
-    == ranks.sum(rank => (positions[rank] - rank).abs())
-      + positions[..count].sum(position => position)
-      - ranks.sum(position => position)
-
-  if count > 0 { moves_are_measured(positions, count - 1) }
 }
