@@ -2,7 +2,7 @@
 // give those lanes, and once to move them. If the promotions would take too long, or only the top
 // is to be spaced, the wide path finishes the job, with the sellers that were read here.
 
-import ../crowding as counts { Crowding }
+import ../crowding { Crowding, limits_of }
 import ../majority
 import ../outcome { Fallback, Outcome }
 import ../queues as seller_queues { Queue, Queues, end_of_queue, next_from }
@@ -12,7 +12,7 @@ import ../wide/wide { QueuedFeed }
 import ./lanes as picking { Lanes }
 import ./promotion { Tail }
 import ./runs as feed_runs {
-  Cut, Run, Runs, SmallDistance, are_on_board, max_items, max_lanes, max_run_size, row_size,
+  Cut, Run, Runs, SmallDistance, are_on_board, max_narrow_items, max_lanes, max_run_size, row_size,
 }
 import ./sweep as sweeping { Sweep }
 import ../proofs/passing
@@ -23,7 +23,7 @@ import ../proofs/rules {
 import ./proofs/board { Board }
 
 pub fn can_spread(item_count: Size, distance: Int) -> Bool {
-  1 <= item_count <= max_items and 2 <= distance <= max_lanes
+  1 <= item_count <= max_narrow_items and 2 <= distance <= max_lanes
 }
 
 // Reading and picking take turns, so that one batch is fetched from memory while the last is
@@ -132,7 +132,7 @@ fn plan_for<T: Any, K: Key + Copy, width>(
   budget: Size,
   seller_of: fn(T) -> K,
 ) -> Plan {
-  proved require 1 <= items.size <= max_items, wanted <= width <= max_lanes
+  proved require 1 <= items.size <= max_narrow_items, wanted <= width <= max_lanes
 
   claim result.is_right(items.size, wanted, fallback)
   claim numbers_stand_for(result.cut.sellers, items.map(seller_of))
@@ -172,9 +172,9 @@ fn plan_for<T: Any, K: Key + Copy, width>(
       :too_crowded(crowding) if fallback is :widest => {
         crowded = crowding.longest
         spec counted = crowding
-        proof counts.limits_of(crowding, cut.sellers, wanted)
+        proof limits_of(crowding, cut.sellers, wanted)
         widest = crowding.widest_distance(wanted)
-        proof counts.limits_of(crowding, cut.sellers, widest + 1)
+        proof limits_of(crowding, cut.sellers, widest + 1)
         if widest == 1 {
           links = links_from(feed, crowded.first, items.size, cut)
           positions = majority.positions(links, crowded, proof_only(cut.sellers))
@@ -205,7 +205,7 @@ simd fn read_and_pick<T: Any, K: Equal + Copy, width>(
   distance: SmallDistance,
   seller_of: fn(T) -> K,
 ) -> (Runs<K>, Lanes<K, width>) {
-  proved require 1 <= items.size <= max_items, distance <= width <= max_lanes
+  proved require 1 <= items.size <= max_narrow_items, distance <= width <= max_lanes
 
   claim result.0.is_sound(picking.longest_run(distance))
     and result.0.seen.sellers.size == items.size

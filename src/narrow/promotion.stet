@@ -46,7 +46,8 @@ pub spec fn Tail.completes(self, board: Board, starts: [Int]) -> Bool {
     and if is_spaced(board.sellers, board.distance) { is_unmoved(@below(board, starts)) }
 }
 
-pub type Outcome = fits(Tail) | too_crowded(Crowding) | over_budget
+// Whether the promotions could finish the feed at the lanes' distance.
+pub type Verdict = fits(Tail) | too_crowded(Crowding) | over_budget
 
 // Finishes the lanes, which have seen all the runs of a feed of `size` items. The passes may go
 // over `budget` runs in all.
@@ -55,7 +56,7 @@ internal fn finish<K: Equal + Copy, width>(
   edit feed: Runs<K>,
   size: Size,
   budget: Size,
-) -> Outcome {
+) -> Verdict {
   spec board = (old lanes).pass.board
   spec cut = (old lanes).pass.cut()
   proved require lanes.keep_to_board(feed.sellers, feed.runs), lanes.has_seen(feed.runs.size)
@@ -67,7 +68,8 @@ internal fn finish<K: Equal + Copy, width>(
   claim match result {
     :fits(tail) =>
       are_on_board(feed.runs, cut.starts, 0, board) and tail.completes(board, cut.starts)
-    :too_crowded(counts) => counts.describes(cut.sellers) and not counts.has_room(board.distance)
+    :too_crowded(crowding) =>
+      crowding.describes(cut.sellers) and not crowding.has_room(board.distance)
     :over_budget => true
   }
 
@@ -106,7 +108,7 @@ internal fn finish<K: Equal + Copy, width>(
     decreases rounds_left
 
     if not repair.promote(edit due, rounds_left) {
-      return :too_crowded(crowding(due, rounds_left, size, repair.cut))
+      return :too_crowded(crowding_of(due, rounds_left, size, repair.cut))
     }
 
     runs_left = repair.runs.size - repair.cursor.run
@@ -120,7 +122,7 @@ internal fn finish<K: Equal + Copy, width>(
 }
 
 // If the due sellers don't fit in a round, that's the top one, and they have the most items.
-fn crowding(due: [Item], most: Int, size: Size, cut: ProofOnly<Cut>) -> Crowding {
+fn crowding_of(due: [Item], most: Int, size: Size, cut: ProofOnly<Cut>) -> Crowding {
   spec sellers = cut.sellers
   proved require are_most_crowded(ranks_of(due), sellers, most), size == sellers.size < 1 << 31
 

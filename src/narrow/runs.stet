@@ -9,7 +9,7 @@ pub const max_run_size = 7
 pub const row_size = max_run_size + 1
 
 // Positions have to fit an i32, with room for a row of them past the bottom of the feed.
-pub const max_items = (1 << 31) - 2 * row_size * max_lanes
+pub const max_narrow_items = (1 << 31) - 2 * row_size * max_lanes
 
 pub type SmallDistance = Int where 2 <= it <= max_lanes
 
@@ -54,7 +54,7 @@ pub spec data Seen<K: Exact> { sellers: List<K> }
 pub spec data Cut { sellers: List<Int>, starts: List<Int> }
 
 pub spec fn Cut.is_sound(self) -> Bool {
-  @sellers.size <= max_items and is_cut(@sellers, @starts, @sellers.size)
+  @sellers.size <= max_narrow_items and is_cut(@sellers, @starts, @sellers.size)
 }
 
 spec fn is_cut<K: Exact + Equal>(sellers: [K], starts: [Int], end: Int) -> Bool {
@@ -132,7 +132,7 @@ pub proof fn numbers_are_kept<K: Exact + Equal>(before: [K], sellers: [K]) {
 }
 
 pub spec fn Runs.is_sound<K: Equal>(self, longest: Int) -> Bool {
-  @seen.sellers.size <= max_items
+  @seen.sellers.size <= max_narrow_items
     and spells(@sellers, @runs, @seen.sellers, @starts, @runs.size, longest)
     and @sellers.size == @runs.size
     and @starts[@runs.size] == @seen.sellers.size
@@ -186,7 +186,7 @@ internal inline fn Runs.read<K: Equal + Copy, T: Any>(
   seller_of: fn(T) -> K,
 ) {
   require items.size > 0, longest > 0
-  proved require @is_sound(longest), @seen.sellers.size + items.size <= max_items
+  proved require @is_sound(longest), @seen.sellers.size + items.size <= max_narrow_items
   from items, seller_of
 
   claim @is_sound(longest)
@@ -289,7 +289,7 @@ internal simd fn list_positions(
   }
 
   proved require end <= board.sellers.size,
-    every rank in first..end { board.positions[rank] < max_items }
+    every rank in first..end { board.positions[rank] < max_narrow_items }
 
   claim result == end - first and board.had_fronts(fronts, end)
   claim every at in 0..result { positions[at] == board.positions[first + at] }

@@ -4,7 +4,7 @@
 part proofs/sweep
 
 import ../tally { Tally }
-import ./runs { max_items }
+import ./runs { max_narrow_items }
 import ../proofs/counting { every_position_is_filled, inverse, is_inverse }
 import ../proofs/moves { moves_join, moves_of }
 import ../proofs/rules { is_moved, is_reordering }
@@ -46,7 +46,7 @@ const slide_interval = 2048
 const lookahead = 128
 
 internal fn Sweep.new(item_count: Size, targets: ProofOnly<List<Int>>) -> Sweep {
-  proved require is_reordering(targets), targets.size <= max_items
+  proved require is_reordering(targets), targets.size <= max_narrow_items
 
   claim result.targets == targets and result.is_new()
 
@@ -200,7 +200,7 @@ simd fn Sweep.slide(edit self) {
 }
 
 simd fn count_up_to(edit numbers: List<i32>, size: Int) {
-  require size <= max_items
+  require size <= max_narrow_items
 
   claim has_counted(numbers, old numbers) and numbers.size == max(size, old numbers.size)
 
@@ -209,14 +209,14 @@ simd fn count_up_to(edit numbers: List<i32>, size: Int) {
 
 // The tally of one block. Unlike Tally.of, it works in 32 bits where it can.
 simd fn measure(positions: [u32], first_rank: Size) -> Tally {
-  require first_rank + positions.size <= max_items
-  proved require every position in positions { position < max_items }
+  require first_rank + positions.size <= max_narrow_items
+  proved require every position in positions { position < max_narrow_items }
 
   claim result.is_of(positions, first_rank, positions.size)
 
   var moved: u32 = 0, total: u64 = 0, up: u32 = 0, down: u32 = 0, rank = u32(first_rank)
   for at, position in positions {
-    invariant rank == first_rank + at, moved <= at, total <= at * max_items
+    invariant rank == first_rank + at, moved <= at, total <= at * max_narrow_items
 
     lower = max(position, rank)
     moved += u32(Int(position != rank))

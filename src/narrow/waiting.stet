@@ -1,6 +1,6 @@
 // The queues of the lanes' owners, threaded through one array. Its first entries are their heads.
 
-import ./runs { Lane, max_items, max_lanes }
+import ./runs { Lane, max_narrow_items, max_lanes }
 
 pub type Waiting {
   links: List<Link>,
@@ -16,7 +16,7 @@ pub type Waiting {
 }
   claim @queues.size == max_lanes and @chains.are_in(@links) and @lanes < 1 << max_lanes
   claim @links.size == max_lanes + @queues.sum(queue => queue.size) + @chains.links[spares].size
-  claim @links.size <= max_lanes + max_items and @spare == @chains.link(spares, 0)
+  claim @links.size <= max_lanes + max_narrow_items and @spare == @chains.link(spares, 0)
   claim every lane in 0..max_lanes {
     size = @queues[lane].size
     @chains.links[lane].size == size
@@ -68,7 +68,7 @@ fn Waiting.with_links(count: u8) -> Waiting {
 }
 
 fn Waiting.add_spare(edit self) {
-  proved require @links.size < max_lanes + max_items
+  proved require @links.size < max_lanes + max_narrow_items
 
   claim @queues == old @queues, @links.size == old @links.size + 1, @spare != no_link
 
@@ -90,7 +90,7 @@ pub fn Waiting.first_lane(self) -> Lane? {
 }
 
 internal inline fn Waiting.push(edit self, lane: Lane, run: Size) {
-  proved require @count() <= run < max_items
+  proved require @count() <= run < max_narrow_items
 
   claim @queues == (old @queues).with_item_at(lane, (old @queues)[lane] + [run])
 

@@ -1,6 +1,6 @@
 // Spreads a feed to any distance, by counting and queuing every seller's items.
 
-import ../crowding as counts { Crowding }
+import ../crowding { Crowding, limits_of, single_items_are_spaced }
 import ../majority
 import ../outcome { Fallback, Outcome }
 import ../queues as seller_queues { Queue, Queues }
@@ -68,13 +68,13 @@ pub fn spread_queued<T: Any>(
 
   proof moves.nothing_moves(outcome.positions, items.size)
   crowding = Crowding.of(queues) else return outcome
-  proof counts.limits_of(crowding, queues.numbers, wanted)
+  proof limits_of(crowding, queues.numbers, wanted)
   achieved = crowding.widest_distance(wanted)
   if achieved < wanted and fallback is :top(depth) {
     return spread_top(edit items, wanted, depth, queues, crowding.longest)
   }
 
-  proof counts.limits_of(crowding, queues.numbers, achieved + 1)
+  proof limits_of(crowding, queues.numbers, achieved + 1)
   has_majority = achieved == 1 and wanted > 1
 
   (outcome.achieved, outcome.crowded_count) = (achieved, crowding.longest.size)
@@ -83,7 +83,7 @@ pub fn spread_queued<T: Any>(
     positions = if has_majority {
       majority.positions(take queues.links, crowding.longest, outcome.sellers)
     } else {
-      proof counts.single_items_are_spaced(crowding, outcome.sellers, achieved)
+      proof single_items_are_spaced(crowding, outcome.sellers, achieved)
       proof room_means_rounds_fit(queues, crowding, achieved)
       proof if achieved < wanted { room_spares_best(queues, crowding, achieved) }
       schedule.place(queues, achieved, items.size).positions

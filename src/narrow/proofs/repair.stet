@@ -6,7 +6,7 @@ part of promotion
 spec fn Repair.has_shape(self) -> Bool {
   @distance <= width <= max_lanes
     and @size == @cut.sellers.size == @places.size
-    and @size <= feed_runs.max_items
+    and @size <= feed_runs.max_narrow_items
     and @cut.starts.size == @runs.size + 1
     and @pending.size == @runs.size == @sellers.size
     and @first_rank == @cut.starts[0] == @head.size

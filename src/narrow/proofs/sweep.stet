@@ -16,7 +16,7 @@ spec fn Sweep.is_sound(self) -> Bool {
 spec fn are_paired(partners: [Int], sources: [Int], top: Int, sent: Int) -> Bool {
   0 <= top
     and 0 <= sent <= partners.size
-    and top + partners.size <= sources.size <= max_items
+    and top + partners.size <= sources.size <= max_narrow_items
     and (every later in 0..sources.size {
       0 <= sources[later] < sources.size and every at in 0..later { sources[at] != sources[later] }
     })
@@ -156,10 +156,12 @@ proof fn sliding_loses_nothing<T: Any>(before: Sweep, after: Sweep, items: [T]) 
 proof fn moves_are_bounded(positions: [Int], first: Int, count: Int) {
   require first >= 0,
     0 <= count <= positions.size,
-    every position in positions { position < max_items }
+    every position in positions { position < max_narrow_items }
 
   spec moves = moves_of(positions, first, count)
-  claim moves.moved <= count and moves.total <= count * max_items and moves.down <= max_items
+  claim moves.moved <= count
+    and moves.total <= count * max_narrow_items
+    and moves.down <= max_narrow_items
   claim every at in 0..count {
     positions[at] <= first + at + moves.down and (moves.moved > 0 or positions[at] == first + at)
   }
