@@ -293,38 +293,39 @@ fn Repair.promote<K: Equal, width>(edit self, edit due: List<Item>, rounds_left:
 
   picks = @settle_above(start)
 
-  // A pick that loses its slot may be due as well, and then takes the slot from another.
-  var cut = end
-  while end - cut < due.size {
-    invariant start <= cut <= end, end - cut <= due.size
-    invariant round.has_due(ranks_of(due), cut), are_in_runs(due, @cut)
+  // The due sellers take the open slots from `due_start` on. A pick that loses its slot may be due
+  // as well, and then takes the slot from another.
+  var due_start = end
+  while end - due_start < due.size {
+    invariant start <= due_start <= end, end - due_start <= due.size
+    invariant round.has_due(ranks_of(due), due_start), are_in_runs(due, @cut)
 
-    if cut == start {
+    if due_start == start {
       proof if round_end >= @distance { settling.due_items_fit(round, ranks_of(due)) }
-      proof top_round_is_crowded(round, ranks_of(due), cut)
+      proof top_round_is_crowded(round, ranks_of(due), due_start)
       return false
     }
 
-    cut -= 1
+    due_start -= 1
     spec before = due
-    proof pick_is_listed(round, @cut, picks, cut)
-    proof if picks[cut % @distance] is some(item) { first_pending_is(self, item, start) }
-    if picks[cut % @distance] is some(item)
+    proof pick_is_listed(round, @cut, picks, due_start)
+    proof if picks[due_start % @distance] is some(item) { first_pending_is(self, item, start) }
+    if picks[due_start % @distance] is some(item)
         and @items_left(item.run, proof_only(item.rank)) == rounds_left {
       due.push(item)
     }
 
-    proof one_more_slot_is_taken(round, before, due, cut)
+    proof one_more_slot_is_taken(round, before, due, due_start)
   }
 
-  for position in start..cut {
+  for position in start..due_start {
     invariant @is_settled_above(position),
       @has_same_tail(old self),
-      round.is_mended(@places, cut, position)
+      round.is_mended(@places, due_start, position)
     invariant @reserved_count == round.reserved
 
     proof pick_is_listed(round, @cut, picks, position)
-    proof settling.pick_may_settle(round, @places, cut, position)
+    proof settling.pick_may_settle(round, @places, due_start, position)
     @settle(
       picks[position % @distance] else panic("no slot is empty until one is missed"),
       position,
@@ -333,41 +334,41 @@ fn Repair.promote<K: Equal, width>(edit self, edit due: List<Item>, rounds_left:
 
   spec unsorted = due
   due.sort_by(item => item.rank)
-  proof sorting_keeps_due(round, @cut, @places, unsorted, due, cut)
-  for position in cut..end {
+  proof sorting_keeps_due(round, @cut, @places, unsorted, due, due_start)
+  for position in due_start..end {
     invariant @is_settled_above(position),
       @has_same_tail(old self),
-      round.is_mended(@places, cut, position)
+      round.is_mended(@places, due_start, position)
     invariant @reserved_count == round.reserved, due.size == end - position
-    invariant are_in_runs(due, @cut), are_waiting(round, @places, due, cut)
-    invariant are_due_in_order(round, @places, cut), is_ranked(due)
+    invariant are_in_runs(due, @cut), are_waiting(round, @places, due, due_start)
+    invariant are_due_in_order(round, @places, due_start), is_ranked(due)
 
-    proof some_due_seller_has_rested(round, @cut, @places, @last_runs, due, cut, position)
+    proof some_due_seller_has_rested(round, @cut, @places, @last_runs, due, due_start, position)
     best = due.find_where(item => not @is_resting(item.run, position, end))
     proof if best is some(at) {
-      due_item_may_settle(round, @cut, @places, @last_runs, due, cut, position, at)
-      better_items_are_resting(round, @cut, @places, @last_runs, due, cut, position, at)
+      due_item_may_settle(round, @cut, @places, @last_runs, due, due_start, position, at)
+      better_items_are_resting(round, @cut, @places, @last_runs, due, due_start, position, at)
     }
 
     @settle(due.remove(best else panic("some due seller has rested")), position)
   }
 
-  @reserved_count += end - cut
+  @reserved_count += end - due_start
   for position in end..round_end {
     invariant @is_settled_above(position),
       @has_same_tail(old self),
-      round.is_mended(@places, cut, position)
-    invariant @reserved_count == round_end - cut, are_waiting(round, @places, due, cut)
-    invariant are_due_in_order(round, @places, cut)
+      round.is_mended(@places, due_start, position)
+    invariant @reserved_count == round_end - due_start, are_waiting(round, @places, due, due_start)
+    invariant are_due_in_order(round, @places, due_start)
 
     proof pick_is_listed(round, @cut, picks, position)
-    proof settling.pick_may_settle(round, @places, cut, position)
-    proof reserved_pick_keeps_order(round, @places, cut, position)
+    proof settling.pick_may_settle(round, @places, due_start, position)
+    proof reserved_pick_keeps_order(round, @places, due_start, position)
     @settle(picks[position % @distance] else panic("a reserved lane is full"), position)
   }
 
-  proof settling.mended_round_leaves_room(round, @places, cut)
-  proof fairness.mended_round_is_fair(round, @places, cut)
+  proof settling.mended_round_leaves_room(round, @places, due_start)
+  proof fairness.mended_round_is_fair(round, @places, due_start)
   true
 }
 

@@ -102,7 +102,7 @@ internal fn place(take queues: Queues, distance: Int, goal: Size) -> Placement {
   claim if spares_best { opens_with_best(result.positions) }
 
   var schedule = Schedule.new(queues, goal, goal.ceil_div(distance), proof_only(distance))
-  proof choosing.starts_best(schedule.places(), schedule.numbers, distance, goal)
+  proof choosing.starts_best(schedule.positions_so_far(), schedule.numbers, distance, goal)
 
   // Who took each slot of the round before. A seller has rested when its slot comes around again.
   var resting = List.filled(distance, nobody)
@@ -123,7 +123,7 @@ internal fn place(take queues: Queues, distance: Int, goal: Size) -> Placement {
 
     spec unchecked = schedule
     schedule.find_due_sellers()
-    proof places_are_kept(unchecked, schedule)
+    proof positions_are_kept(unchecked, schedule)
     slots = goal - position - (schedule.rounds_left - 1) * distance
     for slots_after in reverse 0..slots {
       invariant schedule.numbers == old queues.numbers,
@@ -148,7 +148,7 @@ internal fn place(take queues: Queues, distance: Int, goal: Size) -> Placement {
   (spaced_top, achieved) = schedule.fill_past_goal(Deque.of(resting), goal)
   prove every seller in schedule.sellers { seller.left == 0 }
   prove every rank in 0..schedule.entries.size { schedule.is_placed(rank) }
-  prove schedule.places() == schedule.entries
+  prove schedule.positions_so_far() == schedule.entries
   Placement { positions: take schedule.entries, spaced_top, achieved }
 }
 
@@ -170,7 +170,7 @@ inline fn Schedule.fill_slot(edit self, edit resting: [u32], position: u32, slot
     if resting[slot] != nobody { offering_ends_rest(old self, self, resting, slot) }
   }
 
-  proof places_are_kept(old self, self)
+  proof positions_are_kept(old self, self)
   spec (offered, others) = (self, resting.with_item_at(slot, nobody))
   proof someone_has_rested(self, others, slot)
   resting[slot] = @place_best(position, slot)
@@ -188,7 +188,7 @@ fn Schedule.fill_past_goal(edit self, take resting: Deque<u32>, goal: Size) -> (
 
   claim @is_sound(), @is_past_goal(wanted, result.0), result.1 == @distance
   claim @numbers == old @numbers, @goal == goal, @filled == @numbers.size
-  claim goal < @numbers.size or @places() == (old self).places()
+  claim goal < @numbers.size or @positions_so_far() == (old self).positions_so_far()
 
   var spaced_top: Size = @entries.size, position: Size = goal
   while position < @entries.size {
@@ -204,7 +204,7 @@ fn Schedule.fill_past_goal(edit self, take resting: Deque<u32>, goal: Size) -> (
     proof first_rest_ends(before, self, all_resting)
 
     best = @offers.best()
-    proof places_are_kept(before, self)
+    proof positions_are_kept(before, self)
     spec offered = self
     if best is some(rank) {
       number = @place_offer(rank, u32(position))

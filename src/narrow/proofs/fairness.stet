@@ -18,28 +18,28 @@ pub proof fn first_pass_starts_fairly(board: Board) {
   claim starts_fairly(board)
 }
 
-// The item stays where the board has it, if the open lanes are only kept above `cut`.
-spec fn is_kept(board: Board, cut: Int, end: Int, rank: Int) -> Bool {
+// The item stays where the board has it, if the open lanes are only kept above `due_start`.
+spec fn is_kept(board: Board, due_start: Int, end: Int, rank: Int) -> Bool {
   require board.has_shape(), 0 <= rank < board.sellers.size
 
-  board.positions[rank] < if board.is_open[board.lane(rank)] { cut } else { end }
+  board.positions[rank] < if board.is_open[board.lane(rank)] { due_start } else { end }
 }
 
 // `places` is settled down to the last `rounds` rounds, and differs from the board only in the open
-// lanes from `cut` on.
-spec fn is_kept_above(board: Board, places: [Int], cut: Int, rounds: Int) -> Bool {
+// lanes from `due_start` on.
+spec fn is_kept_above(board: Board, places: [Int], due_start: Int, rounds: Int) -> Bool {
   (size, distance) = (board.sellers.size, board.distance)
   end = size - rounds * distance
   board.has_shape()
     and places.size == size
-    and board.top <= cut <= end
+    and board.top <= due_start <= end
     and rounds >= 0
     and every rank in 0..size {
       place = places[rank]
-      (if is_kept(board, cut, end, rank) {
+      (if is_kept(board, due_start, end, rank) {
         place == board.positions[rank]
       } else {
-        place < 0 or (cut <= place < end and board.is_open[lane_of(place, distance)])
+        place < 0 or (due_start <= place < end and board.is_open[lane_of(place, distance)])
       })
         and if place < 0 {
           left_from(board.sellers, rank) <= rounds
@@ -53,14 +53,17 @@ spec fn is_kept_above(board: Board, places: [Int], cut: Int, rounds: Int) -> Boo
 proof fn chained_is_blocked(
   board: Board,
   places: [Int],
-  cut: Int,
+  due_start: Int,
   rounds: Int,
   rank: Int,
   position: Int,
 ) {
-  require board.is_complete(), is_kept_above(board, places, cut, rounds), board.is_chained(rank)
+  require board.is_complete(),
+    is_kept_above(board, places, due_start, rounds),
+    board.is_chained(rank)
   require position < board.positions[rank],
-    position < cut or is_kept(board, cut, board.sellers.size - rounds * board.distance, rank)
+    position < due_start
+      or is_kept(board, due_start, board.sellers.size - rounds * board.distance, rank)
 
   claim is_blocked(places, board.sellers, board.distance, rank, position)
 
@@ -106,7 +109,7 @@ proof fn kept_item_passes_fairly(
   rounds_at_top: Int,
   reserved: Int,
   places: [Int],
-  cut: Int,
+  due_start: Int,
   rounds: Int,
   better: Int,
   rank: Int,
@@ -117,8 +120,8 @@ proof fn kept_item_passes_fairly(
 
   require is_on_course(board, rounds_at_top, reserved),
     starts_fairly(board),
-    is_kept_above(board, places, cut, rounds)
-  require 0 <= better < rank < sellers.size, is_kept(board, cut, end, rank)
+    is_kept_above(board, places, due_start, rounds)
+  require 0 <= better < rank < sellers.size, is_kept(board, due_start, end, rank)
 
   claim passes_fairly(places, sellers, distance, end, better, rank)
 
@@ -139,14 +142,14 @@ proof fn kept_item_passes_fairly(
   } else if 0 <= places[better] < position {
     return
   } else if board.is_open[board.lane(rank)] {
-    chained_is_blocked(board, places, cut, rounds, better, position)
+    chained_is_blocked(board, places, due_start, rounds, better, position)
   } else {
     boards.positions_differ(board, rank)
     spec left = left_from(sellers, rank)
     prove every other in 0..sellers.size {
       if position <= places[other] < deadline(sellers, distance, rank) {
         deadline(sellers, distance, other) - distance <= places[other]
-          and is_kept(board, cut, end, other)
+          and is_kept(board, due_start, end, other)
           and board.is_chained(other)
       }
     } by {
@@ -155,7 +158,7 @@ proof fn kept_item_passes_fairly(
 
     if left_from(sellers, better) >= left {
       prove (left_from(sellers, better) - left) * distance >= 0
-      chained_is_blocked(board, places, cut, rounds, better, position)
+      chained_is_blocked(board, places, due_start, rounds, better, position)
     }
   }
 }
@@ -186,12 +189,12 @@ pub proof fn board_that_fits_is_fair(board: Board, rounds_at_top: Int, reserved:
 }
 
 // A due item is only passed over by a worse one while its seller is resting.
-pub spec fn are_due_in_order(round: Round, places: [Int], cut: Int) -> Bool {
+pub spec fn are_due_in_order(round: Round, places: [Int], due_start: Int) -> Bool {
   opaque
 
   every rank in 0..places.size {
     every better in 0..rank {
-      if round.is_due(better, cut) and round.is_due(rank, cut) and places[rank] >= 0 {
+      if round.is_due(better, due_start) and round.is_due(rank, due_start) and places[rank] >= 0 {
         0 <= places[better] < places[rank] or is_resting(round, better, places[rank])
       }
     }
@@ -207,7 +210,7 @@ pub spec fn is_resting(round: Round, rank: Int, position: Int) -> Bool {
   }
 }
 
-pub proof fn mended_round_is_fair(round: Round, places: [Int], cut: Int) {
+pub proof fn mended_round_is_fair(round: Round, places: [Int], due_start: Int) {
   spec board = round.board
   spec sellers = board.sellers
   spec distance = board.distance
@@ -215,10 +218,10 @@ pub proof fn mended_round_is_fair(round: Round, places: [Int], cut: Int) {
 
   require round.is_missed(),
     starts_fairly(board),
-    round.is_mended(places, cut, end),
-    are_due_in_order(round, places, cut)
-  require round.start() <= cut <= round.open_end(), end > 0
-  require leaves_room(places, sellers, distance, end, round.rounds - 1, end - cut)
+    round.is_mended(places, due_start, end),
+    are_due_in_order(round, places, due_start)
+  require round.start() <= due_start <= round.open_end(), end > 0
+  require leaves_room(places, sellers, distance, end, round.rounds - 1, end - due_start)
 
   claim is_fair(places, sellers, distance, end)
 
@@ -229,27 +232,27 @@ pub proof fn mended_round_is_fair(round: Round, places: [Int], cut: Int) {
     settling.slot_is_open(round, position)
   }
 
-  prove is_kept_above(board, places, cut, round.rounds - 1)
+  prove is_kept_above(board, places, due_start, round.rounds - 1)
   prove every rank in 0..places.size {
     every better in 0..rank { passes_fairly(places, sellers, distance, end, better, rank) }
   } by {
-    if is_kept(board, cut, end, rank) {
+    if is_kept(board, due_start, end, rank) {
       kept_item_passes_fairly(
         board,
         round.rounds_at_top,
         round.reserved,
         places,
-        cut,
+        due_start,
         round.rounds - 1,
         better,
         rank,
       )
     } else {
-      prove round.is_due(rank, cut) and is_pressed(places, sellers, distance, rank)
-      if round.is_due(better, cut) {
-        unfold are_due_in_order(round, places, cut)
+      prove round.is_due(rank, due_start) and is_pressed(places, sellers, distance, rank)
+      if round.is_due(better, due_start) {
+        unfold are_due_in_order(round, places, due_start)
       } else {
-        chained_is_blocked(board, places, cut, round.rounds - 1, better, places[rank])
+        chained_is_blocked(board, places, due_start, round.rounds - 1, better, places[rank])
       }
     }
   }

@@ -453,11 +453,11 @@ spec fn are_most_crowded(ranks: [Int], sellers: [Int], most: Int) -> Bool {
     and every rank in 0..sellers.size { left_from(sellers, rank) < most or ranks.has(rank) }
 }
 
-proof fn top_round_is_crowded(round: Round, ranks: [Int], cut: Int) {
+proof fn top_round_is_crowded(round: Round, ranks: [Int], due_start: Int) {
   require round.is_missed(),
-    round.has_due(ranks, cut),
+    round.has_due(ranks, due_start),
     ranks.size >= 1,
-    cut <= 0,
+    due_start <= 0,
     round.end() <= round.board.distance
 
   claim are_most_crowded(ranks, round.board.sellers, round.rounds) and round.reserved == 0

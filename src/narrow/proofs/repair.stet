@@ -269,35 +269,35 @@ proof fn pick_is_listed(round: Round, cut: Cut, picks: [Item?], position: Int) {
   boards.no_gap_at(board, position)
 }
 
-proof fn one_more_slot_is_taken(round: Round, before: [Item], due: [Item], cut: Int) {
+proof fn one_more_slot_is_taken(round: Round, before: [Item], due: [Item], due_start: Int) {
   spec board = round.board
-  spec rank = item_at(board.positions, cut)
+  spec rank = item_at(board.positions, due_start)
 
   require round.is_missed(),
-    round.has_due(ranks_of(before), cut + 1),
+    round.has_due(ranks_of(before), due_start + 1),
     rank >= 0,
-    0 <= cut < round.open_end()
+    0 <= due_start < round.open_end()
   require if left_from(board.sellers, rank) == round.rounds {
     due.size == before.size + 1 and before.is_prefix_of(due) and due[before.size].rank == rank
   } else {
     due == before
   }
 
-  claim round.has_due(ranks_of(due), cut)
+  claim round.has_due(ranks_of(due), due_start)
 
   prove due == before or ranks_of(due) == ranks_of(before) + [rank]
 }
 
 // `due` has each due item that isn't settled, once.
-spec fn are_waiting(round: Round, places: [Int], due: [Item], cut: Int) -> Bool {
+spec fn are_waiting(round: Round, places: [Int], due: [Item], due_start: Int) -> Bool {
   places.size == round.board.positions.size
     and (every later in 0..due.size {
-      round.is_due(due[later].rank, cut)
+      round.is_due(due[later].rank, due_start)
         and places[due[later].rank] == -1
         and every at in 0..later { due[at].rank != due[later].rank }
     })
     and every rank in 0..places.size {
-      if round.is_due(rank, cut) and places[rank] < 0 {
+      if round.is_due(rank, due_start) and places[rank] < 0 {
         any item in due { item.rank == rank }
       }
     }
@@ -309,17 +309,17 @@ proof fn sorting_keeps_due(
   places: [Int],
   unsorted: [Item],
   due: [Item],
-  first_slot: Int,
+  due_start: Int,
 ) {
   require round.is_missed(),
-    round.has_due(ranks_of(unsorted), first_slot),
+    round.has_due(ranks_of(unsorted), due_start),
     are_in_runs(unsorted, cut)
   require is_permutation(due, unsorted),
-    round.is_mended(places, first_slot, first_slot),
-    first_slot <= round.open_end()
+    round.is_mended(places, due_start, due_start),
+    due_start <= round.open_end()
 
-  claim are_in_runs(due, cut) and are_waiting(round, places, due, first_slot)
-  claim are_due_in_order(round, places, first_slot)
+  claim are_in_runs(due, cut) and are_waiting(round, places, due, due_start)
+  claim are_due_in_order(round, places, due_start)
 }
 
 spec fn took_later_slot(
@@ -345,13 +345,13 @@ proof fn some_due_seller_has_rested(
   places: [Int],
   last_runs: [Size?],
   due: [Item],
-  first_slot: Int,
+  due_start: Int,
   position: Int,
 ) {
   spec end = round.open_end()
   spec distance = round.board.distance
 
-  require are_waiting(round, places, due, first_slot),
+  require are_waiting(round, places, due, due_start),
     are_in_runs(due, cut),
     due.size == end - position >= 1
   require cut.is_sound(), cut.sellers == round.board.sellers
@@ -389,16 +389,16 @@ proof fn due_item_may_settle(
   places: [Int],
   last_runs: [Size?],
   due: [Item],
-  first_slot: Int,
+  due_start: Int,
   position: Int,
   at: Int,
 ) {
   spec board = round.board
 
   require round.is_missed(),
-    round.is_mended(places, first_slot, position),
-    are_waiting(round, places, due, first_slot)
-  require round.start() <= first_slot <= position < round.open_end(),
+    round.is_mended(places, due_start, position),
+    are_waiting(round, places, due, due_start)
+  require round.start() <= due_start <= position < round.open_end(),
     0 <= at < due.size,
     are_in_runs(due, cut)
   require cut.is_sound(),
@@ -416,8 +416,8 @@ proof fn due_item_may_settle(
   spec rank = due[at].rank
   spec after = places.with_item_at(rank, position)
   claim may_settle(places, board.sellers, board.distance, rank, position)
-  claim round.is_mended(after, first_slot, position + 1)
-    and are_waiting(round, after, due.without(at), first_slot)
+  claim round.is_mended(after, due_start, position + 1)
+    and are_waiting(round, after, due.without(at), due_start)
 
   prove every above in 0..rank {
     if board.sellers[above] == board.sellers[rank] {
@@ -441,7 +441,7 @@ proof fn better_items_are_resting(
   places: [Int],
   last_runs: [Size?],
   due: [Item],
-  first_slot: Int,
+  due_start: Int,
   position: Int,
   at: Int,
 ) {
@@ -449,22 +449,22 @@ proof fn better_items_are_resting(
   spec distance = board.distance
 
   require round.is_missed(),
-    round.is_mended(places, first_slot, position),
-    are_waiting(round, places, due, first_slot)
-  require round.start() <= first_slot <= position < round.open_end(),
+    round.is_mended(places, due_start, position),
+    are_waiting(round, places, due, due_start)
+  require round.start() <= due_start <= position < round.open_end(),
     0 <= at < due.size,
     are_in_runs(due, cut)
   require cut.is_sound(),
     cut.sellers == board.sellers,
     remembers(last_runs, cut, places, distance, position)
   require is_settled(places, cut.sellers, distance, position),
-    are_due_in_order(round, places, first_slot),
+    are_due_in_order(round, places, due_start),
     is_ranked(due)
   require every item in due[..at] {
     took_later_slot(cut, last_runs, distance, cut.seller(item.run), position, round.open_end())
   }
 
-  claim are_due_in_order(round, places.with_item_at(due[at].rank, position), first_slot)
+  claim are_due_in_order(round, places.with_item_at(due[at].rank, position), due_start)
     and is_ranked(due.without(at))
 
   settling.round_is_inside(round)
@@ -485,17 +485,17 @@ proof fn better_items_are_resting(
     }
   }
 
-  unfold are_due_in_order(round, places, first_slot)
+  unfold are_due_in_order(round, places, due_start)
 }
 
-proof fn reserved_pick_keeps_order(round: Round, places: [Int], cut: Int, position: Int) {
+proof fn reserved_pick_keeps_order(round: Round, places: [Int], due_start: Int, position: Int) {
   spec rank = item_at(round.board.positions, position)
 
-  require are_due_in_order(round, places, cut),
+  require are_due_in_order(round, places, due_start),
     round.open_end() <= position < round.end(),
     0 <= rank < places.size
 
-  claim are_due_in_order(round, places.with_item_at(rank, position), cut)
+  claim are_due_in_order(round, places.with_item_at(rank, position), due_start)
 }
 
 // The item is in this run, and neither it nor any of its seller's later ones is settled.

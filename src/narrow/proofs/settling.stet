@@ -105,11 +105,11 @@ pub spec fn Round.is_missed(self) -> Bool {
     }
 }
 
-// The item has to be in this round, but it isn't, or it's in an open slot from `cut` on.
-pub spec fn Round.is_due(self, rank: Int, cut: Int) -> Bool {
+// The item has to be in this round, but it isn't, or it's in an open slot from `due_start` on.
+pub spec fn Round.is_due(self, rank: Int, due_start: Int) -> Bool {
   0 <= rank < @board.positions.size
     and left_from(@board.sellers, rank) == @rounds
-    and (@board.positions[rank] >= @end() or cut <= @board.positions[rank] < @open_end())
+    and (@board.positions[rank] >= @end() or due_start <= @board.positions[rank] < @open_end())
 }
 
 pub proof fn round_is_inside(round: Round) {
@@ -191,13 +191,13 @@ pub proof fn due_seller_is_above(round: Round, rank: Int, above: Int) {
   }
 }
 
-// These are all the due items, once the slots from `cut` on have been taken back.
-pub spec fn Round.has_due(self, ranks: [Int], cut: Int) -> Bool {
+// These are all the due items, once the slots from `due_start` on have been taken back.
+pub spec fn Round.has_due(self, ranks: [Int], due_start: Int) -> Bool {
   (every later in 0..ranks.size {
-    @is_due(ranks[later], cut) and every at in 0..later { ranks[at] != ranks[later] }
+    @is_due(ranks[later], due_start) and every at in 0..later { ranks[at] != ranks[later] }
   })
     and every rank in 0..@board.sellers.size {
-      if @is_due(rank, cut) { ranks.has(rank) }
+      if @is_due(rank, due_start) { ranks.has(rank) }
     }
 }
 
@@ -224,42 +224,43 @@ pub proof fn due_items_fit(round: Round, ranks: [Int]) {
   lateness.due_sellers_fit(board, ranks + picks, round.start(), round.rounds)
 }
 
-// The round is settled above `position`, with the due items from `cut` on and the picks elsewhere.
-pub spec fn Round.is_mended(self, places: [Int], cut: Int, position: Int) -> Bool {
+// The round is settled above `position`, with the due items from `due_start` on and the picks
+// elsewhere.
+pub spec fn Round.is_mended(self, places: [Int], due_start: Int, position: Int) -> Bool {
   places.size == @board.positions.size and every rank in 0..places.size {
     pick = @board.positions[rank]
-    if pick < min(cut, position) or @open_end() <= pick < position {
+    if pick < min(due_start, position) or @open_end() <= pick < position {
       places[rank] == pick
     } else {
       places[rank] == -1
-        or (@is_due(rank, cut) and cut <= places[rank] < min(position, @open_end()))
+        or (@is_due(rank, due_start) and due_start <= places[rank] < min(position, @open_end()))
     }
   }
 }
 
-pub proof fn pick_may_settle(round: Round, places: [Int], cut: Int, position: Int) {
+pub proof fn pick_may_settle(round: Round, places: [Int], due_start: Int, position: Int) {
   spec board = round.board
 
   require round.is_missed(),
-    round.is_mended(places, cut, position),
-    round.start() <= cut <= round.open_end()
-  require round.start() <= position < cut or round.open_end() <= position < round.end()
+    round.is_mended(places, due_start, position),
+    round.start() <= due_start <= round.open_end()
+  require round.start() <= position < due_start or round.open_end() <= position < round.end()
 
   spec rank = item_at(board.positions, position)
   claim may_settle(places, board.sellers, board.distance, rank, position)
-  claim round.is_mended(places.with_item_at(rank, position), cut, position + 1)
+  claim round.is_mended(places.with_item_at(rank, position), due_start, position + 1)
 
   round_is_inside(round)
 }
 
-pub proof fn mended_round_leaves_room(round: Round, places: [Int], cut: Int) {
+pub proof fn mended_round_leaves_room(round: Round, places: [Int], due_start: Int) {
   spec board = round.board
 
   require round.is_missed(),
-    round.is_mended(places, cut, round.end()),
-    round.start() <= cut <= round.open_end()
+    round.is_mended(places, due_start, round.end()),
+    round.start() <= due_start <= round.open_end()
   require round.end() > 0,
-    every rank in 0..places.size { places[rank] >= 0 or not round.is_due(rank, cut) }
+    every rank in 0..places.size { places[rank] >= 0 or not round.is_due(rank, due_start) }
 
   claim leaves_room(
     places,
@@ -267,12 +268,12 @@ pub proof fn mended_round_leaves_room(round: Round, places: [Int], cut: Int) {
     board.distance,
     round.end(),
     round.rounds - 1,
-    round.end() - cut,
+    round.end() - due_start,
   )
 
   prove every rank in 0..places.size {
     left = left_from(board.sellers, rank)
-    (places[rank] < cut or left == round.rounds)
+    (places[rank] < due_start or left == round.rounds)
       and (places[rank] < 0
         or places[rank] + left * board.distance < board.sellers.size + board.distance)
   } by {

@@ -1,5 +1,6 @@
 // What stays true of an order as it's filled from the top. It's all proof, and none of it runs.
-// `places` has each placed item's position, and the feed's size for the rest.
+// The positions so far have each placed item's, and the feed's size for the rest. That puts those
+// below the whole feed, so the words in src/proofs/rules.stet apply to an unfinished order too.
 
 import ../../proofs/rules { has_waited_longer, is_best, is_best_top, is_ruled_out, takes_turns }
 
@@ -8,13 +9,13 @@ pub spec fn is_next(after: [Int], before: [Int], rank: Int, filled: Int) -> Bool
   0 <= rank < before.size
     and 0 <= filled < before.size == before[rank]
     and after == before.with_item_at(rank, filled)
-    and every place in before { place < filled or place == before.size }
+    and every position in before { position < filled or position == before.size }
 }
 
-pub proof fn starts_best(places: [Int], sellers: [Int], distance: Int, goal: Int) {
-  require places.size == sellers.size, every place in places { place == places.size }
+pub proof fn starts_best(so_far: [Int], sellers: [Int], distance: Int, goal: Int) {
+  require so_far.size == sellers.size, every position in so_far { position == so_far.size }
 
-  claim is_best_top(places, sellers, distance, goal)
+  claim is_best_top(so_far, sellers, distance, goal)
 }
 
 pub proof fn stays_best(

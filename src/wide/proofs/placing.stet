@@ -3,7 +3,7 @@
 part of schedule
 
 // Each placed item's position, and the feed's size for the others.
-spec fn Schedule.places(self) -> [Int] {
+spec fn Schedule.positions_so_far(self) -> [Int] {
   opaque
 
   claim result.size == @entries.size and every rank in 0..result.size {
@@ -15,14 +15,14 @@ spec fn Schedule.places(self) -> [Int] {
 }
 
 spec fn Schedule.has_been_best(self, wanted: Int) -> Bool {
-  is_best_top<Int>(@places(), @numbers, wanted, @goal)
+  is_best_top<Int>(@positions_so_far(), @numbers, wanted, @goal)
 }
 
 // The best item has the first position, or is about to get it.
 spec fn Schedule.favors_best(self) -> Bool {
   opaque
 
-  if @filled > 0 { return opens_with_best(@places()) }
+  if @filled > 0 { return opens_with_best(@positions_so_far()) }
   @numbers.size > 0
     and @numbers[0] < @sellers.size
     and supply.can_spare(@counts(), @sellers[@numbers[0]].left, @distance, @rounds_left)
@@ -49,24 +49,24 @@ spec fn Schedule.has_placed_best(self, before: Schedule, number: Int, slots_afte
   }
 }
 
-proof fn places_are_kept(before: Schedule, after: Schedule) {
+proof fn positions_are_kept(before: Schedule, after: Schedule) {
   require before.entries.size == after.entries.size,
     every rank in 0..after.entries.size {
       after.is_placed(rank) == before.is_placed(rank)
         and (not after.is_placed(rank) or after.entries[rank] == before.entries[rank])
     }
 
-  claim after.places() == before.places()
+  claim after.positions_so_far() == before.positions_so_far()
 }
 
-proof fn one_place_is_added(before: Schedule, after: Schedule, number: Int) {
+proof fn one_position_is_added(before: Schedule, after: Schedule, number: Int) {
   require before.is_sound(),
     after.has_only_placed(before, number),
     before.filled < before.numbers.size
 
   claim choosing.is_next(
-    after.places(),
-    before.places(),
+    after.positions_so_far(),
+    before.positions_so_far(),
     before.sellers[number].offered,
     before.filled,
   )
@@ -77,8 +77,8 @@ proof fn waiting_item_is_ruled_out(schedule: Schedule, wanted: Int, rank: Int) {
   require schedule.is_sound(), schedule.offers_all_rested(), wanted >= schedule.distance >= 1
   require 0 <= rank < schedule.numbers.size, not schedule.offers.holds(rank)
 
-  spec (places, sellers) = (schedule.places(), schedule.numbers)
-  claim is_ruled_out<Int>(places, sellers, wanted, schedule.goal, rank, schedule.filled)
+  spec (so_far, sellers) = (schedule.positions_so_far(), schedule.numbers)
+  claim is_ruled_out<Int>(so_far, sellers, wanted, schedule.goal, rank, schedule.filled)
 }
 
 // Once the later rounds have nothing to spare, they need every item of a seller that isn't due.
@@ -92,13 +92,20 @@ proof fn needed_item_is_ruled_out(schedule: Schedule, rank: Int) {
   require schedule.sellers[sellers[rank]].left <= later_rounds
   require supply.of(schedule.counts(), later_rounds) <= later_rounds * distance
 
-  claim is_ruled_out<Int>(schedule.places(), sellers, distance, goal, rank, schedule.filled)
+  claim is_ruled_out<Int>(
+    schedule.positions_so_far(),
+    sellers,
+    distance,
+    goal,
+    rank,
+    schedule.filled,
+  )
 
   spec shares = schedule.counts().map(count => min(count, later_rounds))
   spec limits = shares.with_item_at(sellers[rank], shares[sellers[rank]] - 1)
   prove every other: List<u32> {
     if is_reordering(other)
-        and agree_above(other, schedule.places(), schedule.filled)
+        and agree_above(other, schedule.positions_so_far(), schedule.filled)
         and other[rank] == schedule.filled {
       not spaces_top(other, sellers, distance, goal)
     }
@@ -119,7 +126,7 @@ proof fn only_items_left_are_below(schedule: Schedule, below: Stretch, rank: Int
     0 <= number < schedule.sellers.size,
     below.sellers == schedule.numbers
   require 0 <= rank < below.sellers.size, schedule.offers.holds(rank)
-  require agree_above(below.positions, schedule.places(), schedule.filled)
+  require agree_above(below.positions, schedule.positions_so_far(), schedule.filled)
   require below.positions[rank] == schedule.filled < below.start
 
   spec seller = schedule.sellers[number]
@@ -144,11 +151,11 @@ proof fn slot_gets_best(before: Schedule, after: Schedule, slot: Int, number: In
   claim after.has_been_best(distance)
   claim if before.favors_best() { after.favors_best() }
 
-  spec (best, places) = (before.sellers[number].offered, before.places())
-  one_place_is_added(before, after, number)
+  spec (best, so_far) = (before.sellers[number].offered, before.positions_so_far())
+  one_position_is_added(before, after, number)
   if before.filled == 0 { prove before.offers.holds(0) }
   prove every better in 0..best {
-    is_ruled_out<Int>(places, sellers, distance, goal, better, before.filled)
+    is_ruled_out<Int>(so_far, sellers, distance, goal, better, before.filled)
   } by {
     if before.offers.holds(better) {
       needed_item_is_ruled_out(before, better)
@@ -157,7 +164,15 @@ proof fn slot_gets_best(before: Schedule, after: Schedule, slot: Int, number: In
     }
   }
 
-  choosing.stays_best(places, after.places(), sellers, distance, goal, best, before.filled)
+  choosing.stays_best(
+    so_far,
+    after.positions_so_far(),
+    sellers,
+    distance,
+    goal,
+    best,
+    before.filled,
+  )
 }
 
 // Every seller that has items left either offers one, or took one of the latest positions, whose
@@ -180,14 +195,14 @@ spec fn Schedule.is_past_goal(self, wanted: Int, spaced_top: Int) -> Bool {
   @goal <= @filled <= size
     and 1 <= @distance <= wanted
     and @has_been_best(wanted)
-    and spaces_top(@places(), @numbers, wanted, spaced_top)
+    and spaces_top(@positions_so_far(), @numbers, wanted, spaced_top)
     and if @distance == wanted {
       spaced_top == size
     } else {
       @goal <= spaced_top <= min(@filled, size - 1)
-        and is_dead_end(@places(), @numbers, wanted, spaced_top)
-        and takes_turns<Int>(@places(), @numbers, spaced_top)
-        and (@filled < size or not keeps_apart(@places(), @numbers, @distance + 1))
+        and is_dead_end(@positions_so_far(), @numbers, wanted, spaced_top)
+        and takes_turns<Int>(@positions_so_far(), @numbers, spaced_top)
+        and (@filled < size or not keeps_apart(@positions_so_far(), @numbers, @distance + 1))
     }
 }
 
@@ -206,10 +221,10 @@ proof fn first_rest_ends(before: Schedule, after: Schedule, resting: [u32]) {
   }
 
   claim after.rests_in_order(resting[1..]), after.offers_all_rested()
-  claim after.places() == before.places()
+  claim after.positions_so_far() == before.positions_so_far()
   claim if before.offers_only_from(nobody) { after.offers_only_from(resting[0]) }
 
-  places_are_kept(before, after)
+  positions_are_kept(before, after)
   prove after.rests_in_order(resting[1..])
 }
 
@@ -232,19 +247,19 @@ proof fn narrowing_is_right(
 
   prove resting.size >= 1 and before.offers_all_rested()
 
-  spec (places, sellers) = (before.places(), before.numbers)
+  spec (so_far, sellers) = (before.positions_so_far(), before.numbers)
   prove every rank in 0..sellers.size {
-    if places[rank] >= before.filled {
+    if so_far[rank] >= before.filled {
       last = before.sellers[sellers[rank]].offered
       last < rank
         and sellers[last] == sellers[rank]
-        and before.filled - wanted < places[last] < before.filled
+        and before.filled - wanted < so_far[last] < before.filled
     }
   } by {
     prove before.is_entry_right(rank) and before.is_seller_right(sellers[rank])
   }
 
-  prove takes_turns<Int>(places, sellers, before.filled)
+  prove takes_turns<Int>(so_far, sellers, before.filled)
 }
 
 // If the distance has narrowed, `previous` is the last item of the seller that has just rested.
@@ -256,7 +271,7 @@ proof fn placing_is_right(
   wanted: Int,
   spaced_top: Int,
 ) {
-  spec (sellers, places) = (before.numbers, before.places())
+  spec (sellers, so_far) = (before.numbers, before.positions_so_far())
 
   require before.is_sound(), before.is_past_goal(wanted, spaced_top), before.filled < sellers.size
   require before.offers_all_rested(), after.is_sound(), after.has_only_placed(before, number)
@@ -268,24 +283,32 @@ proof fn placing_is_right(
     before.offers_only_from(number)
       and 0 <= previous < sellers.size
       and sellers[previous] == number
-      and places[previous] == before.filled - before.distance
+      and so_far[previous] == before.filled - before.distance
   }
 
   claim after.is_past_goal(wanted, spaced_top)
   claim after.distance == wanted or after.offers_only_from(nobody)
 
   prove every better in 0..best {
-    is_ruled_out<Int>(places, sellers, wanted, before.goal, better, before.filled)
+    is_ruled_out<Int>(so_far, sellers, wanted, before.goal, better, before.filled)
   } by {
     waiting_item_is_ruled_out(before, wanted, better)
   }
 
-  choosing.stays_best(places, after.places(), sellers, wanted, before.goal, best, before.filled)
+  choosing.stays_best(
+    so_far,
+    after.positions_so_far(),
+    sellers,
+    wanted,
+    before.goal,
+    best,
+    before.filled,
+  )
   if before.distance == wanted { return }
 
   prove every rank in 0..sellers.size {
-    if after.places()[rank] > before.filled {
-      has_waited_longer<Int>(after.places(), sellers, best, rank)
+    if after.positions_so_far()[rank] > before.filled {
+      has_waited_longer<Int>(after.positions_so_far(), sellers, best, rank)
     }
   } by {
     prove before.is_entry_right(rank) and before.is_seller_right(sellers[rank])
@@ -296,10 +319,10 @@ proof fn placing_is_right(
     }
 
     prove sellers[last] == sellers[rank]
-      and before.filled - before.distance <= after.places()[last] < before.filled
+      and before.filled - before.distance <= after.positions_so_far()[last] < before.filled
   }
 
-  choosing.turns_go_on(places, after.places(), sellers, spaced_top, best, before.filled)
+  choosing.turns_go_on(so_far, after.positions_so_far(), sellers, spaced_top, best, before.filled)
 }
 
 proof fn last_rest_starts(before: Schedule, after: Schedule, resting: [u32], number: u32) {
