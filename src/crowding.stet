@@ -59,7 +59,7 @@ internal fn Crowding.of(queues: Queues) -> Crowding? {
 // meets with the best item first.
 pub fn Crowding.widest_distance(self, wanted: Int) -> Int {
   require wanted >= 1, @longest.size >= 1
-  require Int(@longest.size) - 1 + @tied + Int(@longest.first != 0) <= @item_count
+  require Int(@longest.size) - 1 + @tied + @longest.start_below_best() <= @item_count
 
   claim 1 <= result <= wanted and @has_room(result) and (result == wanted) == @has_room(wanted)
   claim result == wanted or (@has_room_below_best(result) and not @has_room_below_best(result + 1))
@@ -69,7 +69,7 @@ pub fn Crowding.widest_distance(self, wanted: Int) -> Int {
 
   // Unless the best item is in a longest queue, those have to start below it. With that position to
   // spare, none of them is promoted to the top.
-  (room - Int(@longest.first != 0)) / gaps
+  (room - @longest.start_below_best()) / gaps
 }
 
 // No longest queue can end before position (size - 1) * distance, and each needs a position of its
@@ -80,7 +80,7 @@ pub spec fn Crowding.has_room(self, distance: Int) -> Bool {
 
 // The same with the best item first.
 pub spec fn Crowding.has_room_below_best(self, distance: Int) -> Bool {
-  Int(@longest.first != 0) + (@longest.size - 1) * distance + @tied <= @item_count
+  @longest.start_below_best() + (@longest.size - 1) * distance + @tied <= @item_count
 }
 
 // What the counts say about any order of the feed.
@@ -94,7 +94,7 @@ pub proof fn limits_of(crowding: Crowding, sellers: [Int], distance: Int) {
   claim crowding.has_room(distance)
     or (is_out_of_reach(sellers, distance) and not is_spaced(sellers, distance))
 
-  spec start = Int(crowding.longest.first != 0)
+  spec start = crowding.longest.start_below_best()
   prove every crowd: Crowd {
     if crowd.has(sellers, crowding.tied, most) {
       start + crowding.tied * most <= sellers.size

@@ -25,7 +25,7 @@ internal fn positions(
 
   spec (seller, size) = (sellers[crowded.first], sellers.size)
   other_count = links.size - crowded.size
-  start = Int(crowded.first != 0)
+  start = crowded.start_below_best()
   prove start == Int(sellers[0] != seller)
   var next_crowded = crowded.first, crowded_above = 0
   for rank, edit entry in links {

@@ -9,6 +9,9 @@ pub const max_items = Int(end_of_queue)
 
 pub data Queue { first: u32, size: u32 }
 
+// The highest position that the queue can start at, if the first is kept for the best item.
+pub fn Queue.start_below_best(self) -> Int { Int(@first != 0) }
+
 pub data Queues {
   // For each rank, the rank of the same seller's next item.
   links: List<u32>,
