@@ -1,6 +1,11 @@
+// What both paths return, and what they promise of it.
+
+import ./queues { Queue, max_items }
+import ./reorder
 import ./tally { Tally }
+import ./proofs/moves
 import ./proofs/rules {
-  alternates, is_best, is_best_top, is_dead_end, spaces_top, takes_turns, is_most_crowded,
+  alternates, is_best, is_best_top, is_dead_end, spaces_top, takes_turns, is_most_crowded, is_moved,
   is_reordering, is_out_of_reach, is_spaced, is_top_out_of_reach, is_unmoved, is_widest,
   keeps_apart, opens_with_best,
 }
@@ -12,14 +17,70 @@ pub type Fallback = widest | top(Size)
 // What became of a feed. The crowded seller is only known if the wanted distance wasn't achieved.
 pub data Outcome {
   achieved: Int,
-  tally: Tally = Tally {},
-  crowded_position: Size = 0,
-  crowded_count: Size = 0,
+  tally: Tally,
+  crowded_position: Size,
+  crowded_count: Size,
   // This is only known if the feed fell back to spacing its top.
   spaced_top: Size = 0,
   // For proofs: each rank's seller as a number, and where that item went.
   sellers: ProofOnly<List<Int>>,
   positions: ProofOnly<List<Int>>,
+}
+
+// Moves each item to its position, and measures the result. `crowded` is the most crowded seller's
+// queue, and `sellers` is for proofs.
+internal fn carry_out<T: Any>(
+  edit items: [T],
+  take positions: List<u32>,
+  achieved: Int,
+  crowded: Queue,
+  sellers: ProofOnly<List<Int>>,
+  spaced_top: Size = 0,
+) -> Outcome {
+  proved require is_reordering(positions), positions.size == items.size
+  proved require crowded.first < items.size <= max_items
+
+  claim is_permutation(items, old items) and is_moved(items, old items, result.positions)
+  claim result.positions == old positions and result.is_measured(crowded)
+  claim result.achieved == achieved
+    and result.sellers == sellers
+    and result.spaced_top == spaced_top
+
+  outcome = Outcome {
+    achieved,
+    tally: Tally.of(positions),
+    crowded_position: positions[crowded.first],
+    crowded_count: crowded.size,
+    spaced_top,
+    sellers,
+    positions: proof_only(positions),
+  }
+
+  reorder.apply(edit items, positions)
+  outcome
+}
+
+// For a feed that stays as it is.
+pub fn Outcome.unmoved(achieved: Int, crowded: Queue, sellers: ProofOnly<List<Int>>) -> Outcome {
+  claim result.positions == range_list(0, sellers.size) and result.is_measured(crowded)
+  claim result.achieved == achieved and result.sellers == sellers
+
+  proof moves.nothing_moves(range_list(0, sellers.size), sellers.size)
+  Outcome {
+    achieved,
+    tally: Tally {},
+    crowded_position: crowded.first,
+    crowded_count: crowded.size,
+    sellers,
+    positions: proof_only(range_list(0, sellers.size)),
+  }
+}
+
+// Its numbers are true of its positions.
+pub spec fn Outcome.is_measured(self, crowded: Queue) -> Bool {
+  @tally.is_of(@positions, 0, @positions.size)
+    and @crowded_count == crowded.size
+    and if crowded.first < @positions.size { @crowded_position == @positions[crowded.first] }
 }
 
 // What both ways of spreading a feed promise.

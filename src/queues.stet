@@ -9,6 +9,9 @@ pub const max_items = Int(end_of_queue)
 
 pub data Queue { first: u32, size: u32 }
 
+// This stands in where no seller is known to be crowded.
+pub const no_queue = Queue { first: 0, size: 0 }
+
 // The highest position that the queue can start at, if the first is kept for the best item.
 pub fn Queue.start_below_best(self) -> Int { Int(@first != 0) }
 

@@ -4,9 +4,8 @@
 
 import ../crowding { Crowding, limits_of }
 import ../majority
-import ../outcome { Fallback, Outcome }
-import ../queues as seller_queues { Queue, Queues, end_of_queue, next_from }
-import ../reorder
+import ../outcome { Fallback, Outcome, carry_out }
+import ../queues as seller_queues { Queue, Queues, end_of_queue, next_from, no_queue }
 import ../tally { Tally }
 import ../wide/wide { QueuedFeed }
 import ./lanes as picking { Lanes }
@@ -66,19 +65,7 @@ pub fn spread<T: Any, K: Key + Copy>(
         positions: proof_only(tail.below(board, cut.starts)),
       }
     }
-    :alternating(positions) => {
-      outcome = Outcome {
-        achieved: 1,
-        crowded_position: positions[crowded.first],
-        crowded_count: crowded.size,
-        tally: Tally.of(positions),
-        sellers: proof_only(cut.sellers),
-        positions: proof_only(positions),
-      }
-
-      reorder.apply(edit items, positions)
-      outcome
-    }
+    :alternating(positions) => carry_out(edit items, positions, 1, crowded, proof_only(cut.sellers))
     :undecided(queued) => wide.spread_queued(edit items, wanted, fallback, queued)
   }
 }
@@ -138,7 +125,7 @@ fn plan_for<T: Any, K: Key + Copy, width>(
   claim numbers_stand_for(result.cut.sellers, items.map(seller_of))
 
   var (feed, lanes) = read_and_pick<T, K, width>(items, wanted, seller_of)
-  var crowded = Queue { first: 0, size: 0 }
+  var crowded = no_queue
   cut: ProofOnly<Cut> = proof_only(feed.cut())
   spec longest = picking.longest_run(wanted)
 

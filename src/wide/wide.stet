@@ -2,13 +2,10 @@
 
 import ../crowding { Crowding, limits_of, single_items_are_spaced }
 import ../majority
-import ../outcome { Fallback, Outcome }
-import ../queues as seller_queues { Queue, Queues }
-import ../reorder
-import ../tally { Tally }
+import ../outcome { Fallback, Outcome, carry_out }
+import ../queues as seller_queues { Queue, Queues, no_queue }
 import ./schedule { Placement }
 import ./supply
-import ../proofs/moves
 import ../proofs/passing
 import ../proofs/restating
 import ../proofs/rules {
@@ -60,14 +57,8 @@ pub fn spread_queued<T: Any>(
   claim result.sellers == (old feed).queues.numbers
 
   QueuedFeed { queues } = take feed
-  var outcome = Outcome {
-    achieved: wanted,
-    sellers: proof_only(queues.numbers),
-    positions: proof_only(range_list(0, items.size)),
-  }
-
-  proof moves.nothing_moves(outcome.positions, items.size)
-  crowding = Crowding.of(queues) else return outcome
+  sellers: ProofOnly<List<Int>> = proof_only(queues.numbers)
+  crowding = Crowding.of(queues) else return Outcome.unmoved(wanted, no_queue, sellers)
   proof limits_of(crowding, queues.numbers, wanted)
   achieved = crowding.widest_distance(wanted)
   if achieved < wanted and fallback is :top(depth) {
@@ -75,35 +66,22 @@ pub fn spread_queued<T: Any>(
   }
 
   proof limits_of(crowding, queues.numbers, achieved + 1)
-  has_majority = achieved == 1 and wanted > 1
-
-  (outcome.achieved, outcome.crowded_count) = (achieved, crowding.longest.size)
-  outcome.crowded_position = crowding.longest.first
-  if has_majority or not queues.are_spaced(achieved) {
-    positions = if has_majority {
-      majority.positions(take queues.links, crowding.longest, outcome.sellers)
-    } else {
-      proof single_items_are_spaced(crowding, outcome.sellers, achieved)
-      proof room_means_rounds_fit(queues, crowding, achieved)
-      proof if achieved < wanted { room_spares_best(queues, crowding, achieved) }
-      schedule.place(queues, achieved, items.size).positions
-    }
-
-    prove has_majority or is_best(positions, outcome.sellers, achieved) by {
-      if not has_majority {
-        choosing.whole_top_is_best(positions, outcome.sellers, achieved)
-      }
-    }
-
-    outcome.tally = Tally.of(positions)
-    outcome.crowded_position = positions[crowding.longest.first]
-    outcome.positions = proof_only(positions)
-    reorder.apply(edit items, positions)
-  } else {
-    proof passing.fair_is_best(outcome.positions, outcome.sellers, achieved)
+  if achieved == 1 < wanted {
+    positions = majority.positions(take queues.links, crowding.longest, sellers)
+    return carry_out(edit items, positions, 1, crowding.longest, sellers)
   }
 
-  outcome
+  if queues.are_spaced(achieved) {
+    proof passing.fair_is_best(range_list(0, items.size), sellers, achieved)
+    return Outcome.unmoved(achieved, crowding.longest, sellers)
+  }
+
+  proof single_items_are_spaced(crowding, sellers, achieved)
+  proof room_means_rounds_fit(queues, crowding, achieved)
+  proof if achieved < wanted { room_spares_best(queues, crowding, achieved) }
+  positions = schedule.place(queues, achieved, items.size).positions
+  proof choosing.whole_top_is_best(positions, sellers, achieved)
+  carry_out(edit items, positions, achieved, crowding.longest, sellers)
 }
 
 fn spread_top<T: Any>(
@@ -121,32 +99,21 @@ fn spread_top<T: Any>(
   claim is_moved(items, old items, result.positions) and result.spaces_only_top(wanted, depth)
   claim result.sellers == (old queues).numbers
 
+  sellers: ProofOnly<List<Int>> = proof_only(queues.numbers)
+
   // No two items can be the feed's length apart, so any wider distance asks the same of them.
   distance = min(wanted, items.size)
   goal = supply.longest_top(queues, distance, depth)
   Placement { positions, spaced_top, achieved } = schedule.place(queues, distance, goal)
-  outcome = Outcome {
-    achieved,
-    tally: Tally.of(positions),
-    crowded_position: positions[crowded.first],
-    crowded_count: crowded.size,
-    spaced_top,
-    sellers: proof_only(old queues.numbers),
-    positions: proof_only(positions),
-  }
-
   prove goal == min(depth, spaced_top) by {
     if goal < min(depth, items.size) {
-      restating.top_ends_above(positions, outcome.sellers, distance, goal + 1)
+      restating.top_ends_above(positions, sellers, distance, goal + 1)
     }
   }
 
-  proof restating.top_is_the_same(
-    positions, outcome.sellers, distance, outcome.sellers, wanted, goal, spaced_top,
-  )
-  prove not spaces(positions, outcome.sellers, wanted)
-  reorder.apply(edit items, positions)
-  outcome
+  proof restating.top_is_the_same(positions, sellers, distance, sellers, wanted, goal, spaced_top)
+  prove not spaces(positions, sellers, wanted)
+  carry_out(edit items, positions, achieved, crowded, sellers, spaced_top)
 }
 
 proof fn room_means_rounds_fit(queues: Queues, crowding: Crowding, distance: Int) {
