@@ -5,8 +5,9 @@ pub module
 
 part src/proofs/spread
 
+import ./src/fallback { Fallback }
 import ./src/narrow/narrow
-import ./src/outcome { Fallback, Outcome }
+import ./src/outcome { Outcome }
 import ./src/queues
 import ./src/tally { Tally }
 import ./src/wide/wide

@@ -1,5 +1,6 @@
 // What both paths return, and what they promise of it.
 
+import ./fallback { Fallback }
 import ./queues { Queue, max_items }
 import ./reorder
 import ./tally { Tally }
@@ -9,10 +10,6 @@ import ./proofs/rules {
   is_reordering, is_out_of_reach, is_spaced, is_top_out_of_reach, is_unmoved, is_widest,
   keeps_apart, opens_with_best,
 }
-
-// What a feed gets if no order meets the wanted distance: the widest distance throughout that keeps
-// its best item first, or the wanted one down to a depth.
-pub type Fallback = widest | top(Size)
 
 // What became of a feed. The crowded seller is only known if the wanted distance wasn't achieved.
 pub data Outcome {
@@ -61,7 +58,13 @@ internal fn carry_out<T: Any>(
 }
 
 // For a feed that stays as it is.
-pub fn Outcome.unmoved(achieved: Int, crowded: Queue, sellers: ProofOnly<List<Int>>) -> Outcome {
+internal fn Outcome.unmoved(
+  achieved: Int,
+  crowded: Queue,
+  sellers: ProofOnly<List<Int>>,
+) -> Outcome {
+  proved require sellers.size <= max_items
+
   claim result.positions == range_list(0, sellers.size) and result.is_measured(crowded)
   claim result.achieved == achieved and result.sellers == sellers
 

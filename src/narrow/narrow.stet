@@ -2,9 +2,10 @@
 // give those lanes, and once to move them. If the promotions would take too long, or only the top
 // is to be spaced, the wide path finishes the job, with the sellers that were read here.
 
-import ../crowding { Crowding, limits_of }
+import ../crowding { Crowding }
+import ../fallback { Fallback }
 import ../majority
-import ../outcome { Fallback, Outcome, carry_out }
+import ../outcome { Outcome, carry_out }
 import ../queues as seller_queues { Queue, Queues, end_of_queue, next_from, no_queue }
 import ../tally { Tally }
 import ../wide/wide { QueuedFeed }
@@ -46,14 +47,14 @@ pub fn spread<T: Any, K: Key + Copy>(
   claim is_moved(items, old items, result.positions) and result.is_right(wanted, fallback)
   claim numbers_stand_for(result.sellers, (old items).map(seller_of))
 
-  Plan { order, crowded, cut, board } = if wanted <= 8 {
+  Plan { order, crowded, cut } = if wanted <= 8 {
     plan_for<T, K, 8>(items, wanted, fallback, budget, seller_of)
   } else {
     plan_for<T, K, max_lanes>(items, wanted, fallback, budget, seller_of)
   }
 
   match take order {
-    :in_lanes(distance, runs, tail) => {
+    :in_lanes(distance, runs, tail, board) => {
       (tally, crowded_position) = apply(edit items, distance, runs, tail, crowded.first, cut, board)
       proof passing.fair_is_best(tail.below(board, cut.starts), cut.sellers, distance)
       Outcome {
@@ -70,11 +71,12 @@ pub fn spread<T: Any, K: Key + Copy>(
   }
 }
 
-// `cut` and `board` are for proofs.
-type Plan { order: Order, crowded: Queue, cut: ProofOnly<Cut>, board: ProofOnly<Board> }
+// A seller may borrow from its item, so a plan holds none, and the items only move once it's made.
+// `cut` and the board are for proofs.
+type Plan { order: Order, crowded: Queue = no_queue, cut: ProofOnly<Cut> }
 
 type Order =
-  | in_lanes(SmallDistance, List<Run>, Tail)
+  | in_lanes(SmallDistance, List<Run>, Tail, ProofOnly<Board>)
   | alternating(List<u32>)
   | undecided(QueuedFeed)
 
@@ -82,12 +84,12 @@ spec fn Plan.is_right(self, size: Int, wanted: Int, fallback: Fallback) -> Bool 
   sellers = @cut.sellers
   names_crowded = is_most_crowded(sellers, @crowded.first, @crowded.size)
   sellers.size == size and (every number in sellers { 0 <= number < size }) and match @order {
-    :in_lanes(distance, runs, tail) => is_laid_out(distance, runs, tail, @cut, @board)
+    :in_lanes(distance, runs, tail, board) => is_laid_out(distance, runs, tail, @cut, board)
       and is_widest(sellers, distance, wanted)
       and (distance == wanted
         or (names_crowded
           and fallback is :widest
-          and opens_with_best(tail.below(@board, @cut.starts))))
+          and opens_with_best(tail.below(board, @cut.starts))))
     :alternating(positions) => is_reordering(positions)
       and keeps_apart(positions, sellers, 1)
       and opens_with_best(positions)
@@ -125,59 +127,68 @@ fn plan_for<T: Any, K: Key + Copy, width>(
   claim numbers_stand_for(result.cut.sellers, items.map(seller_of))
 
   var (feed, lanes) = read_and_pick<T, K, width>(items, wanted, seller_of)
-  var crowded = no_queue
   cut: ProofOnly<Cut> = proof_only(feed.cut())
-  spec longest = picking.longest_run(wanted)
-
-  // This says nothing until the feed has been found too crowded.
-  spec var counted = Crowding { item_count: 0, longest: crowded, tied: 0 }
-  proof feed_runs.runs_are_cut(feed, longest)
-  loop {
-    invariant cut.has_sellers(feed.sellers) and cut.has_sizes(feed.runs, longest)
-    invariant have_picked(lanes, feed, cut) and is_widest(cut.sellers, lanes.distance, wanted)
-    invariant crowded == counted.longest
-    invariant lanes.distance == wanted
-      or (counted.describes(cut.sellers) and counted.has_room_below_best(lanes.distance))
-    invariant lanes.distance == wanted or fallback is :widest
-    decreases lanes.distance
-
-    distance = lanes.distance
-    board: ProofOnly<Board> = proof_only(lanes.pass.board)
-    match promotion.finish(lanes, edit feed, items.size, budget) {
-      :fits(tail) => {
-        proof if distance != wanted {
-          passing.fair_opens_with_best(
-            tail.below(board, cut.starts),
-            cut.sellers,
-            distance,
-            counted,
-          )
-        }
-
-        return Plan { order: :in_lanes(distance, take feed.runs, tail), crowded, cut, board }
-      }
-      :too_crowded(crowding) if fallback is :widest => {
-        crowded = crowding.longest
-        spec counted = crowding
-        proof limits_of(crowding, cut.sellers, wanted)
-        widest = crowding.widest_distance(wanted)
-        proof limits_of(crowding, cut.sellers, widest + 1)
-        if widest == 1 {
-          links = links_from(feed, crowded.first, items.size, cut)
-          positions = majority.positions(links, crowded, proof_only(cut.sellers))
-          return Plan { order: :alternating(positions), crowded, cut, board }
-        }
-
-        lanes = Lanes.new(widest, feed.sellers[0], cut)
-        proof picking.new_keeps_to_board(lanes, feed.sellers, feed.runs, longest)
-        lanes.advance(feed.sellers, edit feed.runs, () => {})
-      }
-      :too_crowded(_) | :over_budget => {
-        queued = QueuedFeed.of(feed.item_sellers(), seller => seller)
-        return Plan { order: :undecided(queued), crowded, cut, board }
-      }
-    }
+  board: ProofOnly<Board> = proof_only(lanes.pass.board)
+  proof feed_runs.runs_are_cut(feed, picking.longest_run(wanted))
+  crowding = match promotion.finish(lanes, edit feed, items.size, budget) {
+    :fits(tail) => return Plan { order: :in_lanes(wanted, take feed.runs, tail, board), cut }
+    :over_budget => return Plan { order: handed_over(feed), cut }
+    :too_crowded(found) => found
   }
+
+  order: Order = match fallback.aim(crowding, wanted, proof_only(cut.sellers)) {
+    :throughout(distance) => narrowed<K, width>(feed, distance, crowding, budget, cut)
+    :alternating => {
+      links = links_from(feed, crowding.longest.first, items.size, cut)
+      :alternating(majority.positions(links, crowding.longest, proof_only(cut.sellers)))
+    }
+    :top(_) => handed_over(feed)
+  }
+
+  Plan { order, crowded: crowding.longest, cut }
+}
+
+// Picks again from the top, at a distance that the sellers' counts allow.
+fn narrowed<K: Key + Copy, width>(
+  take feed: Runs<K>,
+  distance: SmallDistance,
+  crowding: Crowding,
+  budget: Size,
+  cut: ProofOnly<Cut>,
+) -> Order {
+  spec longest = picking.longest_run(distance)
+  proved require feed.is_sound(longest), cut == feed.cut(), distance <= width <= max_lanes
+  proved require crowding.describes(cut.sellers), crowding.has_room_below_best(distance)
+
+  claim match result {
+    :in_lanes(kept, runs, tail, board) => kept == distance
+      and is_laid_out(distance, runs, tail, cut, board)
+      and opens_with_best(tail.below(board, cut.starts))
+    :alternating(_) => false
+    :undecided(queued) => numbers_stand_for(queued.queues.numbers, cut.sellers)
+  }
+
+  proof feed_runs.runs_are_cut(feed, longest)
+  var lanes = Lanes<K, width>.new(distance, feed.sellers[0], cut)
+  proof picking.new_keeps_to_board(lanes, feed.sellers, feed.runs, longest)
+  lanes.advance(feed.sellers, edit feed.runs, () => {})
+  board: ProofOnly<Board> = proof_only(lanes.pass.board)
+
+  // It can't be too crowded now, but the promotions can still go over their budget.
+  :fits(tail) =
+    promotion.finish(lanes, edit feed, crowding.item_count, budget) else return handed_over(feed)
+  proof passing.fair_opens_with_best(tail.below(board, cut.starts), cut.sellers, distance, crowding)
+  :in_lanes(distance, take feed.runs, tail, board)
+}
+
+// Leaves the order to the wide path, without asking for any seller again.
+fn handed_over<K: Key + Copy>(take feed: Runs<K>) -> Order {
+  proved require feed.is_sound(max_run_size)
+
+  claim result is :undecided(queued)
+    and numbers_stand_for(queued.queues.numbers, (old feed).seen.sellers)
+
+  :undecided(QueuedFeed.of(feed.item_sellers(), seller => seller))
 }
 
 // The lanes have been down all of the feed that has been read.

@@ -1,8 +1,9 @@
 // Spreads a feed to any distance, by counting and queuing every seller's items.
 
-import ../crowding { Crowding, limits_of, single_items_are_spaced }
+import ../crowding { Crowding, single_items_are_spaced }
+import ../fallback { Fallback }
 import ../majority
-import ../outcome { Fallback, Outcome, carry_out }
+import ../outcome { Outcome, carry_out }
 import ../queues as seller_queues { Queue, Queues, no_queue }
 import ./schedule { Placement }
 import ./supply
@@ -10,7 +11,7 @@ import ../proofs/passing
 import ../proofs/restating
 import ../proofs/rules {
   count_from, is_best, is_most_crowded, is_moved, is_out_of_reach, is_spaced, numbers_stand_for,
-  spaces,
+  opens_with_best, spaces,
 }
 import ./proofs/choosing
 
@@ -59,29 +60,43 @@ pub fn spread_queued<T: Any>(
   QueuedFeed { queues } = take feed
   sellers: ProofOnly<List<Int>> = proof_only(queues.numbers)
   crowding = Crowding.of(queues) else return Outcome.unmoved(wanted, no_queue, sellers)
-  proof limits_of(crowding, queues.numbers, wanted)
-  achieved = crowding.widest_distance(wanted)
-  if achieved < wanted and fallback is :top(depth) {
-    return spread_top(edit items, wanted, depth, queues, crowding.longest)
+  match fallback.aim(crowding, wanted, sellers) {
+    :throughout(distance) => spread_throughout(edit items, distance, queues, crowding)
+    :alternating => {
+      positions = majority.positions(take queues.links, crowding.longest, sellers)
+      carry_out(edit items, positions, 1, crowding.longest, sellers)
+    }
+    :top(depth) => spread_top(edit items, wanted, depth, queues, crowding.longest)
+  }
+}
+
+fn spread_throughout<T: Any>(
+  edit items: [T],
+  distance: Int,
+  take queues: Queues,
+  crowding: Crowding,
+) -> Outcome {
+  proved require queues.are_complete(items.size), distance >= 1
+  proved require crowding.describes(queues.numbers), crowding.sums_up(queues)
+  proved require crowding.has_room(distance)
+
+  claim is_permutation(items, old items) and is_moved(items, old items, result.positions)
+  claim result.sellers == (old queues).numbers and result.is_measured(crowding.longest)
+  claim result.achieved == distance and result.spaces_throughout(distance)
+  claim if crowding.has_room_below_best(distance) { opens_with_best(result.positions) }
+
+  sellers: ProofOnly<List<Int>> = proof_only(queues.numbers)
+  if queues.are_spaced(distance) {
+    proof passing.fair_is_best(range_list(0, items.size), sellers, distance)
+    return Outcome.unmoved(distance, crowding.longest, sellers)
   }
 
-  proof limits_of(crowding, queues.numbers, achieved + 1)
-  if achieved == 1 < wanted {
-    positions = majority.positions(take queues.links, crowding.longest, sellers)
-    return carry_out(edit items, positions, 1, crowding.longest, sellers)
-  }
-
-  if queues.are_spaced(achieved) {
-    proof passing.fair_is_best(range_list(0, items.size), sellers, achieved)
-    return Outcome.unmoved(achieved, crowding.longest, sellers)
-  }
-
-  proof single_items_are_spaced(crowding, sellers, achieved)
-  proof room_means_rounds_fit(queues, crowding, achieved)
-  proof if achieved < wanted { room_spares_best(queues, crowding, achieved) }
-  positions = schedule.place(queues, achieved, items.size).positions
-  proof choosing.whole_top_is_best(positions, sellers, achieved)
-  carry_out(edit items, positions, achieved, crowding.longest, sellers)
+  proof single_items_are_spaced(crowding, sellers, distance)
+  proof room_means_rounds_fit(queues, crowding, distance)
+  proof if crowding.has_room_below_best(distance) { room_spares_best(queues, crowding, distance) }
+  positions = schedule.place(queues, distance, items.size).positions
+  proof choosing.whole_top_is_best(positions, sellers, distance)
+  carry_out(edit items, positions, distance, crowding.longest, sellers)
 }
 
 fn spread_top<T: Any>(
