@@ -24,8 +24,8 @@ fn complete(edit order: List<Int>, feed: [u8], distance: Int) -> Bool {
   false
 }
 
-// The same order for feeds that are too long to search. It tries each seller's next item, best
-// first, and keeps the first after which the feed can still be finished.
+// The plain model: the same order, for feeds that are too long to search. It tries each seller's
+// next item, best first, and keeps the first after which the feed can still be finished.
 pub fn plain_order(feed: [u8], distance: Int) -> List<Int>? {
   ranks = List.filled_by(feed.size, rank => rank)
   queues = ranks.group_by(rank => feed[rank]).values()
@@ -63,7 +63,7 @@ fn can_finish(take sellers: List<Progress>, chosen: Int, start: Int, distance: I
   true
 }
 
-test "the plain version agrees with the search" {
+test "the plain model agrees with the search" {
   distance = each(1..=7)
   for feed in all_feeds(7) {
     expect plain_order(feed, distance) == best_order(feed, distance)

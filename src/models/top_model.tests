@@ -7,7 +7,7 @@ pub fn best_order(feed: [u8], distance: Int, depth: Int) -> List<Int> {
   order_by(feed, distance, depth, start => longest_top(feed, distance, start))
 }
 
-// The same order for feeds that are too long to search.
+// The plain model: the same order, for feeds that are too long to search.
 pub fn plain_order(feed: [u8], distance: Int, depth: Int) -> List<Int> {
   order_by(feed, distance, depth, start => greedy_top(feed, distance, start))
 }
@@ -83,7 +83,7 @@ fn Progress.on_offer(self, position: Int, distance: Int) -> Int {
   if @previous is some(above) and position - above < distance { 0 } else { @left }
 }
 
-test "the plain version of a spaced top agrees with the search" {
+test "the plain model of a spaced top agrees with the search" {
   (distance, depth) = (each(2..=5), each(0, 3, 5, 7))
   for feed in model.all_feeds(7) {
     expect plain_order(feed, distance, depth) == best_order(feed, distance, depth)

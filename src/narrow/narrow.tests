@@ -2,11 +2,11 @@ import random
 import ../models/model
 import ../wide/wide
 
-// wide.spread is the plain version, which gave every feed its order before this module was written.
-fn expect_plain_answer(sellers: [Int], distance: SmallDistance) {
+// The wide path chooses its orders another way, so each path checks the other.
+fn expect_wide_answer(sellers: [Int], distance: SmallDistance) {
   ranks = List.filled_by(sellers.size, rank => rank)
-  var plain_order = copy ranks
-  plain = wide.spread(edit plain_order, distance, :widest, rank => sellers[rank])
+  var wide_order = copy ranks
+  expected = wide.spread(edit wide_order, distance, :widest, rank => sellers[rank])
 
   // These budgets allow the promotions no pass, at least one, and all that they could need.
   for passes in [0, 1, max_lanes] {
@@ -16,18 +16,18 @@ fn expect_plain_answer(sellers: [Int], distance: SmallDistance) {
       sellers[rank]
     })
 
-    expect order == plain_order and asked == ranks
-    expect outcome.achieved == plain.achieved and outcome.tally == plain.tally
-    if plain.achieved < distance {
-      expect outcome.crowded_position == plain.crowded_position
-      expect outcome.crowded_count == plain.crowded_count
+    expect order == wide_order and asked == ranks
+    expect outcome.achieved == expected.achieved and outcome.tally == expected.tally
+    if expected.achieved < distance {
+      expect outcome.crowded_position == expected.crowded_position
+      expect outcome.crowded_count == expected.crowded_count
     }
   }
 }
 
-test "every small feed gets the plain answer" {
+test "every small feed gets the wide path's answer" {
   distance = each(2, 3, 4, 9)
-  for feed in model.all_feeds(each(1..=8)) { expect_plain_answer(feed.map(Int), distance) }
+  for feed in model.all_feeds(each(1..=8)) { expect_wide_answer(feed.map(Int), distance) }
 }
 
 // A few sellers each have about as many items as one lane can hold, so some are promoted, and some
@@ -48,12 +48,12 @@ fn crowded_feed(edit rng: random.Rng, size: Size, distance: SmallDistance) -> Li
   sellers
 }
 
-test "crowded feeds get the plain answer" (seed: u32, distance: SmallDistance) {
+test "crowded feeds get the wide path's answer" (seed: u32, distance: SmallDistance) {
   var rng = random.new(seed)
-  expect_plain_answer(crowded_feed(edit rng, 1 + rng.below(30 * distance), distance), distance)
+  expect_wide_answer(crowded_feed(edit rng, 1 + rng.below(30 * distance), distance), distance)
 }
 
-test "feeds whose sellers tie for the most items get the plain answer" (
+test "feeds whose sellers tie for the most items get the wide path's answer" (
   seed: u32,
   distance: SmallDistance,
 ) {
@@ -67,13 +67,13 @@ test "feeds whose sellers tie for the most items get the plain answer" (
 
   for _ in 0..rng.below(2 * size) { sellers.swap(rng.below(size), rng.below(size)) }
   if rng.chance(0.5) { sellers.reverse() }
-  expect_plain_answer(sellers, distance)
+  expect_wide_answer(sellers, distance)
 }
 
-test "feeds of many batches and blocks get the plain answer" {
+test "feeds of many batches and blocks get the wide path's answer" {
   distance = each(2, 8, 16)
   var rng = random.new(each(0..4))
-  expect_plain_answer(crowded_feed(edit rng, 10_000, distance), distance)
+  expect_wide_answer(crowded_feed(edit rng, 10_000, distance), distance)
 }
 
 // Its positions are i32s, and the last run may write a row of 8 that are 16 apart.

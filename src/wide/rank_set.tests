@@ -1,6 +1,6 @@
 type Step = add(u8) | remove(u8) | remove_best
 
-test "it agrees with a plain set" (steps: List<Step>) {
+test "it agrees with a Set" (steps: List<Step>) {
   // The strides put the ranks in one word, in neighboring words, and under different summaries.
   stride = each(1, 37, 1500)
   var set = RankSet.new(256 * stride), model = Set<u32>()
