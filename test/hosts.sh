@@ -2,14 +2,7 @@
 # Builds a library that adds this package and returns its reports to other languages.
 set -eu
 
-package=$PWD
-folder=$(mktemp -d)
-trap 'rm -rf "$folder"' EXIT
-cd "$folder"
-
-stet new . tool empty
-stet add "$package" feeds/spread
-rm -rf src/* test
+. test/support/new_importer.sh
 cat > src/main.stet <<'END'
 import feeds/spread
 import json { Json }

@@ -4,14 +4,7 @@
 # package all over again, which is slow and can fail.
 set -eu
 
-package=$PWD
-folder=$(mktemp -d)
-trap 'rm -rf "$folder"' EXIT
-cd "$folder"
-
-stet new . tool empty
-stet add "$package" feeds/spread
-rm -rf src/* test
+. test/support/new_importer.sh
 cat > src/main.stet <<'END'
 import feeds/spread
 import io

@@ -1,15 +1,8 @@
 #!/bin/sh
-# Checks that a distance below 1 stops either call with a panic, which only a built program can show.
+# A distance below 1 stops either call with a panic, which only a built program can show.
 set -eu
 
-package=$PWD
-folder=$(mktemp -d)
-trap 'rm -rf "$folder"' EXIT
-cd "$folder"
-
-stet new . tool empty
-stet add "$package" feeds/spread
-rm -rf src/* test
+. test/support/new_importer.sh
 cat > src/main.stet <<'END'
 import feeds/spread
 
