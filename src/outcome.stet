@@ -25,8 +25,8 @@ pub data Outcome {
 }
 
 // Moves each item to its position, and measures the result. `crowded` is the most crowded seller's
-// queue, and `sellers` is for proofs.
-internal fn carry_out<T: Any>(
+// queue, and `sellers` is for proofs. Its loop takes more instructions unless it's inlined.
+internal inline fn carry_out<T: Any>(
   edit items: [T],
   take positions: List<u32>,
   achieved: Int,

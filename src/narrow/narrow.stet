@@ -57,6 +57,8 @@ pub fn spread<T: Any, K: Key + Copy>(
     :in_lanes(distance, runs, tail, board) => {
       (tally, crowded_position) = apply(edit items, distance, runs, tail, crowded.first, cut, board)
       proof passing.fair_is_best(tail.below(board, cut.starts), cut.sellers, distance)
+
+      // carry_out would need every position in a list, which takes more time and memory.
       Outcome {
         achieved: distance,
         crowded_position,
