@@ -198,7 +198,8 @@ simd fn Cursor.back_to_missed_round<width, K: Equal>(
     }
 
     prove fronts_below.with_item_at(lane, front) == fronts
-    owned = lanes_where<width>(k => lanes.owners[k] == sellers[run])
+    seller = sellers[run]
+    owned = lanes_where<width>(k => lanes.owners[k] == seller)
     proof owner_is_late(lanes.pass, lanes.owners, sellers, run, owned, late_lanes)
     proof track_run(
       board,
