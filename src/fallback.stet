@@ -38,6 +38,7 @@ internal fn Fallback.aim(
   distance = crowding.widest_distance(wanted)
   if distance == wanted { return :throughout(wanted) }
 
+  // No order that opens with the best item meets the next distance up.
   proof limits_of(crowding, sellers, distance + 1)
   match self {
     :widest => if distance > 1 { :throughout(distance) } else { :alternating }

@@ -12,9 +12,9 @@ import ../wide/wide { QueuedFeed }
 import ./lanes as picking { Lanes }
 import ./promotion { Tail }
 import ./runs as feed_runs {
-  Cut, Run, Runs, SmallDistance, are_on_board, max_narrow_items, max_lanes, max_run_size, row_size,
+  Cut, Run, Runs, SmallDistance, are_on_board, max_lanes, max_narrow_items, max_run_size, row_size,
 }
-import ./sweep as sweeping { Sweep }
+import ./sweep { Sweep }
 import ../proofs/passing
 import ../proofs/rules {
   alternates, is_most_crowded, is_moved, is_reordering, is_widest, keeps_apart, numbers_stand_for,
@@ -363,7 +363,6 @@ fn apply<T: Any>(
     sent = end
   }
 
-  proof sweeping.ends_right(sweep, items, ranked)
   (sweep.tally, watched_position)
 }
 

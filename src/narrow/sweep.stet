@@ -34,12 +34,6 @@ pub spec fn Sweep.has_sent<T: Exact>(self, count: Int, items: [T], ranked: [T]) 
     and are_found(items[@top..@top + @partners.size], ranked, @partners, @sources, @top, @sent)
 }
 
-pub proof fn ends_right<T: Exact>(sweep: Sweep, items: [T], ranked: [T]) {
-  require sweep.has_sent(items.size, items, ranked)
-
-  claim is_moved(items, ranked, sweep.targets) and sweep.tally.is_of(sweep.targets, 0, items.size)
-}
-
 const slide_interval = 2048
 
 // How many items ahead the feed is fetched into the cache.
