@@ -78,7 +78,8 @@ pub spec fn Crowding.has_room(self, distance: Int) -> Bool {
   (@longest.size - 1) * distance + @tied <= @item_count
 }
 
-// The same with the best item first.
+// The same with the best item first. This shares start_below_best with the code, but limits_of
+// checks it against the rules' own words, which don't use it.
 pub spec fn Crowding.has_room_below_best(self, distance: Int) -> Bool {
   @longest.start_below_best() + (@longest.size - 1) * distance + @tied <= @item_count
 }
